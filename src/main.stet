@@ -1,4 +1,5 @@
 // The command itself comes once there's a search for it to run.
+import ./fairness
 import ./rules
 
 fn main() {}

@@ -1,4 +1,5 @@
 // Builds problems for the tests.
+import random
 import ./problem { Problem, Score, Shift, Span, Volunteer }
 
 pub fn hours(start: Int, end: Int) -> Span {
@@ -25,4 +26,33 @@ pub fn volunteer(scores: [Int] = []) -> Volunteer {
 
 pub fn problem_of(shifts: [Shift], volunteers: [Volunteer], rest: Duration = 0s) -> Problem {
   Problem { shifts, volunteers, rest }
+}
+
+// A problem that's small enough to try every roster, and in which every rule often matters.
+pub fn small_problem(edit rng: random.Rng) -> Problem {
+  skills: List<Text> = ["van", "first aid"]
+  var shifts = List<Shift>(), volunteers = List<Volunteer>()
+  for _ in 0..rng.below(7) {
+    start = rng.below(20)
+    min_people = [0, 0, 1, 1, 1, 1, 2][rng.below(7)]
+    times = shift(start, start + 1 + rng.below(4), min_people, min_people + rng.below(3) / 2)
+    shifts.push(Shift { ..times, skills: skills.filter(_ => rng.chance(0.15)) })
+  }
+
+  (low, high) =
+    [(0, 1), (0, 5), (1, 9), (-3, 3), (-5, 0), (-2_147_483_648, 2_147_483_647)][rng.below(6)]
+  for _ in 0..[0, 1, 2, 3, 3, 3, 4, 4, 4, 5][rng.below(10)] {
+    var person = volunteer(shifts.map(_ => low + rng.below(high - low + 1)))
+    person.skills = skills.filter(_ => rng.chance(0.7))
+    if rng.chance(0.4) { person.max_shifts = Size(rng.below(4)) }
+    if rng.chance(0.4) { person.max_time = 1h * rng.below(9) }
+    if rng.chance(0.3) {
+      split = 1 + rng.below(18)
+      person.available = [hours(0, split), hours(split + 1, 24)].filter(_ => rng.chance(0.8))
+    }
+
+    volunteers.push(if volunteers.size > 0 and rng.chance(0.15) { volunteers[0] } else { person })
+  }
+
+  problem_of(shifts, volunteers, 1h * rng.below(4))
 }

@@ -1,0 +1,72 @@
+// Tries every roster. It's written from the spec's words, and calls none of the program's code.
+import ./problem { Problem, Volunteer }
+
+fn may_work(problem: Problem, volunteer: Volunteer, chosen: [Size]) -> Bool {
+  var worked = 0s
+  for index in chosen {
+    shift = problem.shifts[index]
+    worked += shift.time.end - shift.time.start
+    for skill in shift.skills {
+      if not volunteer.skills.has(skill) { return false }
+    }
+
+    if volunteer.available is some(spans)
+        and spans.all(span => shift.time.start < span.start or shift.time.end > span.end) {
+      return false
+    }
+
+    for other in chosen {
+      next_start = problem.shifts[other].time.start
+      if other != index and shift.time.start <= next_start < shift.time.end + problem.rest {
+        return false
+      }
+    }
+  }
+
+  chosen.size <= (volunteer.max_shifts else chosen.size)
+    and worked <= (volunteer.max_time else worked)
+}
+
+// Every subset of these shifts that the volunteer could work.
+pub fn schedules(problem: Problem, volunteer: Volunteer, shifts: [Size]) -> List<List<Size>> {
+  var subsets: List<List<Size>> = [[]]
+  for shift in shifts { subsets.append(subsets.map(subset => subset + [shift])) }
+  subsets.filter(subset => may_work(problem, volunteer, subset))
+}
+
+// The sorted satisfactions of every roster that there is for just these shifts.
+pub fn rankings(problem: Problem, shifts: [Size]) -> Set<List<Int>> {
+  // The headcounts and satisfactions of each way to schedule the volunteers so far.
+  var partial = Set.of([(List.filled(problem.shifts.size, 0), List<Int>())])
+  for volunteer in problem.volunteers {
+    var extended = Set<(List<Int>, List<Int>)>()
+    for schedule in schedules(problem, volunteer, shifts) {
+      satisfaction = schedule.sum(shift => Int(volunteer.scores.get(shift) else 0))
+      for (counts, satisfactions) in partial {
+        var added = copy counts
+        for shift in schedule { added[shift] += 1 }
+        if shifts.all(shift => added[shift] <= problem.shifts[shift].max_people) {
+          extended.add((added, (satisfactions + [satisfaction]).sorted()))
+        }
+      }
+    }
+
+    partial = extended
+  }
+
+  var found = Set<List<Int>>()
+  for (counts, satisfactions) in partial {
+    if shifts.all(shift => counts[shift] >= problem.shifts[shift].min_people) {
+      found.add(satisfactions)
+    }
+  }
+
+  found
+}
+
+pub fn can_staff(problem: Problem, shifts: [Size]) -> Bool { rankings(problem, shifts).size > 0 }
+
+// Lists compare item by item, so the greatest sorted list is the fairest.
+pub fn fairest(problem: Problem) -> List<Int>? {
+  rankings(problem, List.filled_by(problem.shifts.size, shift => Size(shift))).keys().max()
+}

@@ -1,0 +1,70 @@
+// Lexicographic max-min fairness.
+import ./problem { Problem, Schedule }
+
+// Everyone's satisfaction, from the least satisfied person to the most.
+pub fn ranking(problem: Problem, roster: [Schedule]) -> List<Int> {
+  require roster.size == problem.volunteers.size
+
+  List.filled_by(roster.size, i => problem.volunteers[i].satisfaction(roster[i])).sorted()
+}
+
+spec fn first_gain_is_at(a: [Int], b: [Int], place: Int) -> Bool {
+  0 <= place < a.size
+    and place < b.size
+    and a[place] > b[place]
+    and every i in 0..place { a[i] == b[i] }
+}
+
+// Compares two rankings. The first place at which they differ decides.
+pub fn is_fairer(a: [Int], b: [Int]) -> Bool {
+  require a.size == b.size
+  claim result == any place in 0..a.size { first_gain_is_at(a, b, place) }
+
+  for place in 0..a.size {
+    if a[place] != b[place] {
+      prove if a[place] > b[place] { first_gain_is_at(a, b, place) }
+      return a[place] > b[place]
+    }
+  }
+
+  false
+}
+
+// No gain for the others, however large, makes up for a loss to the least satisfied person.
+pub proof fn the_least_satisfied_never_pays(a: [Int], b: [Int]) {
+  require a.size == b.size, a.size > 0, a[0] < b[0]
+
+  claim not is_fairer(a, b) and is_fairer(b, a)
+}
+
+// Fairness doesn't level down: a gain that costs nobody anything is always fairer.
+pub proof fn a_free_gain_is_fairer(a: [Int], b: [Int], place: Size) {
+  require a.size == b.size, place < a.size, a[place] > b[place]
+  require every i in 0..a.size { a[i] >= b[i] }
+
+  claim is_fairer(a, b)
+
+  first_gain_exists(a, b, 0, place)
+}
+
+proof fn first_gain_exists(a: [Int], b: [Int], from: Int, place: Int) {
+  require a.size == b.size, 0 <= from <= place < a.size, a[place] > b[place]
+  require every i in 0..a.size { a[i] >= b[i] }, every i in 0..from { a[i] == b[i] }
+  claim any first in 0..a.size { first_gain_is_at(a, b, first) }
+  decreases place - from
+
+  if a[from] == b[from] {
+    first_gain_exists(a, b, from + 1, place)
+  } else {
+    prove first_gain_is_at(a, b, from)
+  }
+}
+
+test is_fairer {
+  [2, 2], [1, 100]       => true
+  [1, 100], [2, 2]       => false
+  [1, 3, 3], [1, 2, 9]   => true
+  [-5, 0, 1], [-5, 0, 0] => true
+  [1, 2], [1, 2]         => false
+  [], []                 => false
+}
