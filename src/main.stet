@@ -1,5 +1,6 @@
 // The command itself comes once there's a search for it to run.
 import ./fairness
+import ./pricing
 import ./rules
 
 fn main() {}

@@ -1,5 +1,6 @@
 // Builds problems for the tests.
 import random
+import ./effort
 import ./problem { Problem, Score, Shift, Span, Volunteer }
 
 pub fn hours(start: Int, end: Int) -> Span {
@@ -55,4 +56,15 @@ pub fn small_problem(edit rng: random.Rng) -> Problem {
   }
 
   problem_of(shifts, volunteers, 1h * rng.below(4))
+}
+
+// Time is up once it has been asked about `checks_left` times, or never if that's none.
+pub type FakeTimer { pub checks_left: Int? = none }
+
+pub FakeTimer is effort.Timer {
+  fn is_up(edit self) -> Bool {
+    left = @checks_left else return false
+    @checks_left = left - 1
+    left <= 0
+  }
 }
