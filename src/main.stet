@@ -1,6 +1,7 @@
 // The command itself comes once there's a search for it to run.
 import ./fairness
-import ./pricing
+
 import ./rules
+import ./search
 
 fn main() {}

@@ -29,6 +29,10 @@ pub fn Person.can_take(self, taken: [Choice], choice: Choice) -> Bool {
     and not taken.any(each => each.clashes_with(choice))
 }
 
+pub fn Person.can_take_all(self, taken: [Choice]) -> Bool {
+  every i in 0..taken.size { @can_take(taken[..i], taken[i]) }
+}
+
 pub fn satisfaction(taken: [Choice]) -> Int { taken.sum(choice => choice.score) }
 
 pub fn ranking(plan: Plan) -> List<Int> { plan.map(taken => satisfaction(taken)).sorted() }
@@ -98,3 +102,33 @@ fn most_without_clashes(choices: [Choice]) -> Size {
 }
 
 pub fn Model.empty_plan(self) -> Plan { List.filled(@people.size, List<Choice>()) }
+
+// At most `max_below` people may have a satisfaction below `level`.
+pub data Quota { level: Int, max_below: Int }
+
+// The quotas that say that the least satisfied person gets at least `floors[0]`, the next at least
+// `floors[1]`, and so on, and that the rest get at least the last floor.
+pub fn quotas_for(floors: [Int]) -> List<Quota> {
+  require floors.is_sorted()
+
+  var quotas = List<Quota>()
+  for place, level in floors {
+    if place == 0 or level > floors[place - 1] { quotas.push(Quota { level, max_below: place }) }
+  }
+
+  quotas
+}
+
+// Whether a plan that suits each person also meets the needs and the quotas.
+pub fn Model.is_met_by(self, plan: Plan, quotas: [Quota]) -> Bool {
+  var counts = List.filled(@needs.size, 0)
+  for taken in plan {
+    for choice in taken { counts[choice.shift] += 1 }
+  }
+
+  satisfactions = ranking(plan)
+  (every shift in 0..counts.size { @needs[shift].min <= counts[shift] <= @needs[shift].max })
+    and quotas.all(
+      quota => satisfactions.partition_point(each => each < quota.level) <= quota.max_below
+    )
+}

@@ -57,7 +57,7 @@ pub fn cheapest(
   edit meter: Meter,
 ) -> Offer? {
   forced = terms.forced
-  if not (every i in 0..forced.size { person.can_take(forced[..i], forced[i]) }) { return none }
+  if not person.can_take_all(forced) { return none }
   choices = person.choices.filter(choice => {
     (choice.score > 0 or prices.shifts[choice.shift] < 0)
       and not terms.banned.has(choice.shift)

@@ -1,0 +1,148 @@
+// The fractional version of a search, in which each person works a weighted mix of schedules. If
+// even that has no solution, the simplex method finds prices that show it, and they're checked here
+// in exact arithmetic.
+import random
+import ./effort { Meter }
+import ./model as models { Model, Plan, Quota, satisfaction }
+import ./pricing { Offer, Prices, Terms }
+import ./simplex { Bounds, Simplex }
+
+// The rows are the people, then the quotas, and then the shifts that take anyone.
+pub type Relaxation {
+  model: read Model,
+  quotas: List<Quota>,
+  shift_rows: List<u32?>,
+  simplex: Simplex,
+  offers: List<(Int, Offer)> = [],  // The person and the offer for each column.
+  pub readonly terms: List<Terms>,
+}
+
+// `stuck` means that rounding errors have left it unable to tell.
+pub type Verdict = has_solution | refuted | stuck | unfinished
+
+pub data Share { offer: Offer, weight: F64 }
+
+// The largest price, once they're scaled to integers.
+const price_scale = F64(1 << 30)
+
+// `start` has to suit each person, but may miss the needs and the quotas.
+pub fn Relaxation.new(model: read Model, quotas: [Quota], start: Plan) -> Relaxation {
+  var rng = random.new(0)
+  var bounds = List.filled(model.people.size, Bounds { low: 1.0, high: 1.0 })
+  for quota in quotas { bounds.push(simplex.loosened(-1, quota.max_below, edit rng)) }
+  var shift_rows = List<u32?>()
+  for need in model.needs {
+    shift_rows.push(if need.max > 0 { u32(bounds.size) } else { none })
+    if need.max > 0 { bounds.push(simplex.loosened(need.min, need.max, edit rng)) }
+  }
+
+  levels = quotas.map(quota => quota.level)
+  open = Terms { min_tier: quotas.count(quota => quota.max_below == 0), max_tier: quotas.size }
+  var relaxation = Relaxation {
+    model,
+    quotas,
+    shift_rows,
+    simplex: Simplex(bounds),
+    terms: List.filled(model.people.size, open),
+  }
+
+  for person, taken in start {
+    relaxation.add(person, Offer { taken, tier: pricing.tier_of(levels, satisfaction(taken)) })
+    relaxation.simplex.start_with(column: person, row: person)
+  }
+
+  relaxation
+}
+
+fn Relaxation.add(edit self, person: Int, take offer: Offer) {
+  var rows: List<u32> = [u32(person)]
+  for quota in offer.tier..@quotas.size { rows.push(u32(@terms.size + quota)) }
+  for choice in offer.taken {
+    rows.push(@shift_rows[choice.shift] else panic("a choice has room"))
+  }
+
+  @simplex.add_column(rows)
+  @simplex.switch(@offers.size, @terms[person].allow(offer))
+  @offers.push((person, offer))
+}
+
+pub fn Relaxation.set_terms(edit self, person: Int, take terms: Terms) {
+  for column, (owner, offer) in @offers {
+    if owner == person { @simplex.switch(column, terms.allow(offer)) }
+  }
+
+  @terms[person] = terms
+}
+
+// Each person's part of the solution.
+pub fn Relaxation.shares(self) -> List<List<Share>> {
+  var shares = List.filled(@terms.size, List<Share>())
+  for (column, weight) in @simplex.weights() {
+    (person, offer) = @offers[column]
+    shares[person].push(Share { offer, weight })
+  }
+
+  shares
+}
+
+// Does a round of pivots, and then asks each person for a better schedule.
+pub fn Relaxation.step(edit self, edit meter: Meter) -> Verdict {
+  progress = @simplex.improve(20 + @terms.size, edit meter)
+  if progress == :feasible { return :has_solution }
+
+  scaled = to_integers(@simplex.prices) else return :stuck
+  prices = @prices_from(scaled)
+  var least_paid = 0, has_added = false
+  for index, person in @model.people {
+    // A schedule that costs less than this would help. The margin covers the rounding of prices.
+    ceiling = -scaled[index] - 256 - 2 * (person.most_shifts + @quotas.size)
+    offer = pricing.cheapest(person, @terms[index], prices, ceiling, edit meter)
+    least_paid += offer.map(found => prices.of(found)) else ceiling
+    if offer is some(found) {
+      @add(index, found)
+      has_added = true
+    }
+  }
+
+  if least_paid > most_collected(@model, @quotas, prices) { return :refuted }
+  if has_added or progress == :unfinished { :unfinished } else { :stuck }
+}
+
+// Someone pays the price of each quota whose level they're below.
+fn Relaxation.prices_from(self, scaled: [Int]) -> Prices {
+  var tiers = List.filled(@quotas.size + 1, 0)
+  for quota in reverse 0..@quotas.size {
+    tiers[quota] = tiers[quota + 1] + max(scaled[@terms.size + quota], 0)
+  }
+
+  Prices {
+    shifts: @shift_rows.map(row => if row is some(index) { scaled[index] } else { 0 }),
+    levels: @quotas.map(quota => quota.level),
+    tiers,
+  }
+}
+
+// The most that the people could pay between them, in a plan that meets the needs and the quotas.
+// If their cheapest schedules come to more, there's no such plan. That holds for any prices at all.
+fn most_collected(model: Model, quotas: [Quota], prices: Prices) -> Int {
+  var total = 0
+  for shift, need in model.needs {
+    total += max(prices.shifts[shift] * need.min, prices.shifts[shift] * need.max)
+  }
+
+  for tier, quota in quotas {
+    total += (prices.tiers[tier] - prices.tiers[tier + 1]) * quota.max_below
+  }
+
+  total
+}
+
+fn to_integers(prices: [F64]) -> List<Int>? {
+  var largest = 1.0, scaled = List<Int>()
+  for price in prices { largest = max(largest, price.abs()) }
+  for price in prices {
+    scaled.push(try (price / largest * price_scale).round().to_int())
+  }
+
+  scaled
+}

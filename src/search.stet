@@ -1,0 +1,169 @@
+// Decides exactly whether some plan meets the needs and a set of quotas, by branch and price. Each
+// branch splits the plans in two, and is only given up once its relaxation has been refuted.
+import ./effort { Meter }
+import ./model as models { Choice, Model, Plan, Quota }
+import ./pricing { Terms }
+import ./relaxation { Relaxation, Share }
+
+pub type Answer = found(Plan) | impossible | undecided
+
+// Something that's either true or false of one person.
+type Question = takes(Choice) | reaches(Int)
+
+data Split { person: Int, question: Question, try_first: Bool }
+
+data Branch { split: Split, is_second_try: Bool, terms_before: Terms }
+
+pub type Search {
+  model: read Model,
+  quotas: List<Quota>,
+  relaxation: Relaxation,
+  path: List<Branch> = [],
+  rounds_here: Int = 0,
+  max_rounds: Int,
+}
+
+// A relaxation that takes more than `max_rounds` may be going in circles, so the search then
+// branches without its advice.
+pub fn Search.new(
+  model: read Model,
+  quotas: [Quota],
+  start: Plan,
+  max_rounds: Int = 10_000,
+) -> Search {
+  Search { model, quotas, relaxation: Relaxation(model, quotas, start), max_rounds }
+}
+
+// Searches for about this much work. After `:undecided`, it can be called again to carry on.
+pub fn Search.run(edit self, work: Int, edit meter: Meter) -> Answer {
+  stop_at = meter.spent + work
+  while meter.spent < stop_at {
+    meter.spend(@model.people.size + @model.needs.size + 1)
+    @rounds_here += 1
+    verdict = if @rounds_here > @max_rounds { :stuck } else { @relaxation.step(edit meter) }
+    if verdict == :unfinished { continue }
+
+    var split: Split? = none
+    if verdict == :has_solution {
+      shares = @relaxation.shares()
+      meter.spend(100 * shares.size)
+      if rounded(shares) is some(plan) and @model.is_met_by(plan, @quotas) { return :found(plan) }
+      split = @advised_split(shares)
+    }
+
+    if verdict != :refuted and split is none {
+      split = @any_split()
+      if split is none and @decided_plan() is some(plan) { return :found(plan) }
+    }
+
+    if split is some(chosen) {
+      @descend(chosen, is_second_try: false)
+    } else if not @backtrack() {
+      return :impossible
+    }
+  }
+
+  :undecided
+}
+
+fn rounded(shares: [List<Share>]) -> Plan? {
+  var plan = List<List<Choice>>()
+  for own in shares {
+    plan.push((try own.max_by(share => share.weight)).offer.taken)
+  }
+
+  plan
+}
+
+fn Search.descend(edit self, split: Split, is_second_try: Bool) {
+  var terms = copy @relaxation.terms[split.person]
+  @path.push(Branch { split, is_second_try, terms_before: terms })
+  is_true = split.try_first != is_second_try
+  match split.question {
+    :takes(choice) => if is_true {
+      terms.forced.push(choice)
+    } else {
+      terms.banned.push(choice.shift)
+    }
+    :reaches(tier) => if is_true { terms.min_tier = tier } else { terms.max_tier = tier - 1 }
+  }
+
+  @relaxation.set_terms(split.person, terms)
+  @rounds_here = 0
+}
+
+// Moves to the next branch that hasn't been tried, if there is one.
+fn Search.backtrack(edit self) -> Bool {
+  while @path.pop() is some(branch) {
+    @relaxation.set_terms(branch.split.person, branch.terms_before)
+    if not branch.is_second_try {
+      @descend(branch.split, is_second_try: true)
+      return true
+    }
+  }
+
+  false
+}
+
+fn is_open(terms: Terms, question: Question) -> Bool {
+  match question {
+    :takes(choice) => not terms.forced.has(choice) and not terms.banned.has(choice.shift)
+    :reaches(tier) => terms.min_tier < tier <= terms.max_tier
+  }
+}
+
+fn holds_for(share: Share, question: Question) -> Bool {
+  match question {
+    :takes(choice) => share.offer.taken.has(choice)
+    :reaches(tier) => share.offer.tier >= tier
+  }
+}
+
+// Splits on something that the fractional solution leaves in doubt.
+fn Search.advised_split(self, shares: [List<Share>]) -> Split? {
+  var best: Split? = none, best_merit = 0.0
+  for person, own in shares {
+    if own.size < 2 { continue }
+    for share in own {
+      for question in share.offer.taken.map(choice => Question.takes(choice))
+          + [Question.reaches(share.offer.tier)] {
+        if own.all(each => holds_for(each, question))
+            or not is_open(@relaxation.terms[person], question) {
+          continue
+        }
+
+        var weight = 0.0
+        for each in own {
+          if holds_for(each, question) { weight += each.weight }
+        }
+
+        merit = if question is :reaches(_) { 2.0 + min(weight, 1.0 - weight) } else { weight }
+        if merit > best_merit {
+          (best, best_merit) =
+            (Split { person, question, try_first: weight >= 0.5 or question is :takes(_) }, merit)
+        }
+      }
+    }
+  }
+
+  best
+}
+
+fn Search.any_split(self) -> Split? {
+  for person, terms in @relaxation.terms {
+    for choice in @model.people[person].choices {
+      if is_open(terms, :takes(choice)) {
+        return Split { person, question: :takes(choice), try_first: false }
+      }
+    }
+  }
+
+  none
+}
+
+// Once every choice is decided, the branch holds just one plan. Returns it if it's a solution.
+fn Search.decided_plan(self) -> Plan? {
+  plan = @relaxation.terms.map(terms => copy terms.forced)
+  suits_everyone = every i in 0..plan.size { @model.people[i].can_take_all(plan[i]) }
+  if suits_everyone and @model.is_met_by(plan, @quotas) { plan } else { none }
+}

@@ -1,0 +1,55 @@
+import random
+import ./brute_force
+import ./effort { Timer }
+import ./fairness
+import ./problem { Problem }
+import ./rules
+import ./samples { FakeTimer, problem_of, shift, small_problem, volunteer }
+
+with Timer = FakeTimer {}
+
+// Searches in small slices, so that it has to carry on where it stopped.
+fn check_floors(asked: Problem, floors: [Int], max_rounds: Int) {
+  reaches = brute_force.rankings(asked, asked.all_shifts()).any(ranking => {
+    every i in 0..floors.size { ranking[i] >= floors[i] }
+  })
+
+  model = Model(asked)
+  var search = Search(model, models.quotas_for(floors), model.empty_plan(), max_rounds)
+  var meter = Meter(), answer = Answer.undecided
+  while answer == :undecided { answer = search.run(100, edit meter) }
+  expect (answer is :found(_)) == reaches
+  if answer is :found(plan) {
+    roster = models.to_roster(plan)
+    expect rules.is_valid(asked, roster, asked.all_shifts())
+    ranking = fairness.ranking(asked, roster)
+    expect every i in 0..floors.size { ranking[i] >= floors[i] }
+  }
+}
+
+// Floors that are close to those of some roster, so that both answers are common.
+fn floors_near(asked: Problem, edit rng: random.Rng) -> List<Int> {
+  ranking = rng.choice(brute_force.rankings(asked, asked.all_shifts()).keys()) else return []
+  ranking[..rng.below(ranking.size + 1)].map(level => level + rng.below(3)).sorted()
+}
+
+test "it finds a plan exactly when some roster reaches the floors" (seed: u32) {
+  var rng = random.new(seed)
+  asked = small_problem(edit rng)
+  for _ in 0..3 { check_floors(asked, floors_near(asked, edit rng), 10_000) }
+}
+
+test "it's still exact if the relaxation gives little advice, or none" (seed: u32) {
+  var rng = random.new(seed)
+  asked = small_problem(edit rng)
+  if asked.shifts.size * asked.volunteers.size > 12 { return }
+  for max_rounds in 0..3 {
+    check_floors(asked, floors_near(asked, edit rng), max_rounds)
+  }
+}
+
+test "it sees at once that 20 people can't cover 21 shifts at the same time" {
+  model = Model(problem_of(List.filled(21, shift(0, 1)), List.filled(20, volunteer())))
+  var search = Search(model, [], model.empty_plan()), meter = Meter()
+  expect search.run(10_000_000, edit meter) == :impossible
+}
