@@ -2,6 +2,6 @@
 import ./fairness
 
 import ./rules
-import ./search
+import ./staffing
 
 fn main() {}

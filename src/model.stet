@@ -132,3 +132,22 @@ pub fn Model.is_met_by(self, plan: Plan, quotas: [Quota]) -> Bool {
       quota => satisfactions.partition_point(each => each < quota.level) <= quota.max_below
     )
 }
+
+// The same people, with all but these shifts closed.
+pub fn Model.only(self, shifts: [Size]) -> Model {
+  var needs = List.filled(@needs.size, Need { min: 0, max: 0 })
+  for shift in shifts { needs[shift] = @needs[shift] }
+  people = @people.map(person => Person {
+    ..person,
+    choices: person.choices.filter(choice => needs[choice.shift].max > 0),
+  })
+
+  Model { needs, people }
+}
+
+// How much work one search does before another has a turn. It grows with the square of the model's
+// size, as the exact search's memory does, so the local searches get a head start on a large one.
+pub fn Model.turn_length(self) -> Int {
+  size = @needs.size + @people.size
+  2000 + 10 * size * size + 50 * @people.sum(person => person.choices.size)
+}

@@ -1,0 +1,72 @@
+// A plan that's being changed. It always suits each person, but shifts may be short or overfull.
+import ./model as models { Choice, Model, Plan }
+
+pub data Candidate { person: Int, choice: Choice }
+
+pub type Draft {
+  pub readonly model: read Model,
+  pub readonly candidates: List<List<Candidate>>,  // Who could take each shift.
+  pub readonly plan: Plan,
+  pub readonly crews: List<List<Candidate>>,  // Who has each shift.
+}
+
+pub fn Draft.new(model: read Model) -> Draft {
+  var candidates = List.filled(model.needs.size, List<Candidate>())
+  for index, person in model.people {
+    for choice in person.choices {
+      candidates[choice.shift].push(Candidate { person: index, choice })
+    }
+  }
+
+  Draft { model, candidates, plan: model.empty_plan(), crews: List.filled(model.needs.size, []) }
+}
+
+pub fn Draft.reset_to(edit self, plan: Plan) {
+  for edit crew in @crews { crew.clear() }
+  for person, taken in plan {
+    @plan[person].clear()
+    for choice in taken { @add(person, choice) }
+  }
+}
+
+pub fn Draft.has(self, person: Int, shift: Size) -> Bool {
+  @plan[person].any(choice => choice.shift == shift)
+}
+
+pub fn Draft.add(edit self, person: Int, choice: Choice) {
+  @plan[person].push(choice)
+  @crews[choice.shift].push(Candidate { person, choice })
+}
+
+pub fn Draft.remove(edit self, person: Int, shift: Size) {
+  @plan[person].retain(choice => choice.shift != shift)
+  @crews[shift].retain(member => member.person != person)
+}
+
+// Sets `dropped` to what the person would have to give up to take `wanted`. Where their limits
+// leave a choice, they give up what has the least `worth`.
+pub fn Draft.find_displaced(
+  self,
+  person: Int,
+  wanted: Choice,
+  edit dropped: List<Choice>,
+  worth: fn(Choice) -> Int,
+) {
+  taken = @plan[person]
+  dropped.clear()
+  var time = wanted.length
+  for choice in taken {
+    if choice.clashes_with(wanted) { dropped.push(choice) } else { time += choice.length }
+  }
+
+  while not @model.people[person].is_within_limits(taken.size + 1 - dropped.size, time) {
+    least = taken.min_by(choice => if dropped.has(choice) {
+      Int.max_value()
+    } else {
+      worth(choice)
+    }) else panic("any one choice is within the limits")
+
+    dropped.push(least)
+    time -= least.length
+  }
+}

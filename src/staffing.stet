@@ -1,0 +1,104 @@
+// Staffs a set of shifts to their minimums, or shows that it can't be done. A local search, which
+// is quick to find plans, takes turns with the exact search, which can rule them out.
+import random
+import ./draft { Candidate, Draft }
+import ./effort { Meter }
+import ./model as models { Choice, Model, Plan }
+import ./search { Search }
+
+// It starts each set of shifts from its last plan, which usually needs only a few changes.
+pub type Staffer {
+  model: read Model,
+  draft: Draft,
+  minimums: List<Int> = [],
+  pub readonly trouble: List<Int>,  // How often each shift has needed someone.
+  rng: random.Rng = random.new(0),
+}
+
+pub fn Staffer.new(model: read Model) -> Staffer {
+  Staffer { model, draft: Draft(model), trouble: List.filled(model.needs.size, 1) }
+}
+
+// Returns none only if no plan exists.
+pub fn Staffer.staff(edit self, required: [Size], edit meter: Meter) -> Plan? {
+  if @try_quickly(required, edit meter) is some(plan) { return plan }
+
+  reduced = @model.only(required)
+  start = @draft.plan.map(taken => taken.filter(choice => reduced.needs[choice.shift].max > 0))
+  var search = Search(reduced, [], start)
+  turn = @model.turn_length()
+  loop {
+    match search.run(2 * turn, edit meter) {
+      :found(plan) => {
+        @draft.reset_to(plan)
+        return plan
+      }
+      :impossible => return none
+      :undecided => if @repair(turn, edit meter) { return @draft.plan }
+    }
+  }
+}
+
+// Uses only the local search, so none shows nothing.
+pub fn Staffer.try_quickly(edit self, required: [Size], edit meter: Meter) -> Plan? {
+  @minimums = List.filled(@model.needs.size, 0)
+  for shift in required { @minimums[shift] = @model.needs[shift].min }
+  if @repair(@model.turn_length(), edit meter) { @draft.plan } else { none }
+}
+
+// Keeps moving someone to a short shift. It prefers to take people from shifts that have been less
+// trouble, so the gap moves on until it reaches someone with time to spare.
+fn Staffer.repair(edit self, work: Int, edit meter: Meter) -> Bool {
+  stop_at = meter.spent + work
+  var short = List<Size>(), dropped = List<Choice>()
+  for shift, minimum in @minimums {
+    if @draft.crews[shift].size < minimum { short.push(shift) }
+  }
+
+  while not short.is_empty() {
+    if meter.spent >= stop_at { return false }
+    at = @rng.below(short.size)
+    shift = short[at]
+    meter.spend(20 * (1 + @draft.candidates[shift].size))
+    @trouble[shift] += 1
+    Candidate { person, choice } = @easiest_to_move(shift) else continue
+    @draft.find_displaced(person, choice, edit dropped, lost => @cost_of_losing(lost))
+    @draft.add(person, choice)
+    if @draft.crews[shift].size == @minimums[shift] { short.swap_remove(at) }
+    for lost in dropped {
+      if @draft.crews[lost.shift].size == @minimums[lost.shift] { short.push(lost.shift) }
+      @draft.remove(person, lost.shift)
+    }
+  }
+
+  true
+}
+
+fn Staffer.cost_of_losing(self, choice: Choice) -> Int {
+  if @draft.crews[choice.shift].size > @minimums[choice.shift] { 0 } else { @trouble[choice.shift] }
+}
+
+fn Staffer.easiest_to_move(edit self, shift: Size) -> Candidate? {
+  candidates = @draft.candidates[shift]
+  if candidates.is_empty() { return none }
+
+  // Starting at a random place breaks ties, and a few random moves keep it from going in circles.
+  first = @rng.below(candidates.size)
+  is_random = @rng.chance(0.02)
+  var best: Candidate? = none, least = Int.max_value(), dropped = List<Choice>()
+  for i in 0..candidates.size {
+    candidate = candidates[(first + i) % candidates.size]
+    if @draft.has(candidate.person, shift) { continue }
+    @draft.find_displaced(
+      candidate.person,
+      candidate.choice,
+      edit dropped,
+      lost => @cost_of_losing(lost),
+    )
+    cost = dropped.sum(lost => @cost_of_losing(lost))
+    if cost < least { (best, least) = (candidate, cost) }
+    if cost == 0 or is_random { break }
+  }
+
+  best
+}
