@@ -2,6 +2,6 @@
 import ./fairness
 
 import ./rules
-import ./staffing
+import ./conflict
 
 fn main() {}
