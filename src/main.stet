@@ -2,6 +2,6 @@
 import ./fairness
 
 import ./rules
-import ./conflict
+import ./allocation
 
 fn main() {}

@@ -1,0 +1,48 @@
+// Runs the searches, and checks what they found before anyone sees it.
+import ./conflict { Conflict }
+import ./effort { Meter, OutOfTime, Timer }
+import ./leximin
+import ./model as models { Model, Plan }
+import ./problem { Problem, Roster }
+import ./rules
+
+pub type Outcome =
+  | fairest(Roster)
+  | impossible(Conflict)
+  | out_of_time(Roster?)  // The fairest roster so far, if there's one.
+
+pub fn allocate(asked: Problem) -> Outcome {
+  claim if result is :fairest(roster) { rules.staffs(asked, roster, asked.all_shifts()) }
+  claim if result is :out_of_time(some(roster)) { rules.staffs(asked, roster, asked.all_shifts()) }
+  claim if result is :impossible(found) { conflict.dropping_any_one_helps(asked, found) }
+  tested claim (result is :out_of_time(_)) == (Timer.is_up returned true)
+
+  model = Model(asked)
+  var meter = Meter()
+  staffing = conflict.staff_all(model, edit meter) catch OutOfTime(_) { return :out_of_time(none) }
+  match staffing {
+    :blocked(found) => {
+      if not conflict.is_minimal(asked, found) {
+        panic("the search named a shift that isn't at fault")
+      }
+
+      :impossible(found)
+    }
+    :staffed(plan) => {
+      var best = copy plan
+      leximin.make_fairest(model, edit best, edit meter) catch OutOfTime(_) {
+        return :out_of_time(checked_roster(asked, best))
+      }
+
+      :fairest(checked_roster(asked, best))
+    }
+  }
+}
+
+fn checked_roster(asked: Problem, plan: Plan) -> Roster {
+  claim rules.staffs(asked, result, asked.all_shifts())
+
+  roster = models.to_roster(plan)
+  if not rules.is_valid(asked, roster, asked.all_shifts()) { panic("the search broke a rule") }
+  roster
+}

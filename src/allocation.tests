@@ -1,0 +1,71 @@
+import random
+import ./brute_force
+import ./fairness
+import ./problem { Volunteer }
+import ./samples { FakeTimer, problem_of, shift, small_problem, volunteer }
+
+with Timer = FakeTimer {}
+
+fn fairest_ranking(asked: Problem) -> List<Int>? {
+  match allocate(asked) {
+    :fairest(roster) => fairness.ranking(asked, roster)
+    :impossible(_) => none
+    :out_of_time(_) => panic("there was no time limit")
+  }
+}
+
+test "small cases agree with trying every roster" (seed: u32) {
+  var rng = random.new(seed)
+  for _ in 0..3 {
+    asked = small_problem(edit rng)
+    expect fairest_ranking(asked) == brute_force.fairest(asked)
+  }
+}
+
+test "fairness doesn't give way to a higher total" {
+  asked = problem_of([shift(0, 1), shift(1, 2)], [volunteer([100, 3]), volunteer([2, 1])])
+  expect allocate(asked) == :fairest([[1], [0]])
+}
+
+test "someone who can't be helped doesn't end the search for the others" {
+  away = Volunteer { ..volunteer([9, 9]), available: [] }
+  asked = problem_of([shift(0, 1), shift(1, 2)], [away, volunteer([100, 3]), volunteer([2, 1])])
+  expect fairest_ranking(asked) == [0, 2, 3]
+}
+
+test "disliked shifts are shared out, and liked ones are filled past their minimum" {
+  disliked = problem_of([shift(0, 1), shift(1, 2)], List.filled(3, volunteer([-2, -2])))
+  expect fairest_ranking(disliked) == [-2, -2, 0]
+  expect fairest_ranking(problem_of([shift(0, 1, 1, 2)], List.filled(3, volunteer([4]))))
+    == [0, 4, 4]
+}
+
+test "there may be no shifts, or no volunteers" {
+  expect allocate(problem_of([], [])) == :fairest([])
+  expect allocate(problem_of([], [volunteer()])) == :fairest([[]])
+  expect allocate(problem_of([shift(0, 1, 0, 1)], [])) == :fairest([])
+  expect fairest_ranking(problem_of([shift(0, 1)], [])) is none
+}
+
+test "wherever time runs out, it says so, and more time never gives a less fair roster" (
+  seed: u32,
+) {
+  var rng = random.new(seed)
+  asked = small_problem(edit rng)
+  in_full = allocate(asked)
+  var checks = 0, earlier: List<Int>? = none
+  loop {
+    Timer.checks_left = checks
+    outcome = allocate(asked)
+    if Timer.checks_left is some(left) and left >= 0 {
+      expect outcome == in_full
+      return
+    }
+
+    :out_of_time(roster) = outcome else panic("it didn't say that time ran out")
+    ranking = roster.map(found => fairness.ranking(asked, found))
+    if earlier is some(before) { expect ranking is some(now) and now >= before }
+    earlier = ranking
+    checks += 1 + rng.below(checks + 1)
+  }
+}
