@@ -1,0 +1,89 @@
+// Reads and writes times as they're shown on the wall. They become instants in the roster's time
+// zone, so that rest and hours are right across a change of the clocks.
+import time
+import zone { Zone }
+import ./problem { Span }
+
+pub table TimeError | message: Str {
+  not_a_time        | "should be a date and time such as 2027-03-06 09:00"
+  not_a_period      | "should be a date, or a period such as 2027-03-06 09:00..17:00"
+  skipped           | "has a time that doesn't exist, since the clocks go forward then"
+  repeated          | "has a time that happens twice, so add its offset, as in 2027-10-31 01:30+01:00"
+  ends_too_soon     | "has to end after it starts"
+}
+
+pub fn parse_moment(text: Str, local: Zone) -> Moment {
+  parsed = zone.parse_iso8601(text) else fail TimeError.not_a_time
+  clock = parsed.local_time().time
+  if not text.has(':') or clock.second != 0 or clock.ms != 0 { fail TimeError.not_a_time }
+  match parsed.moment_in(local) {
+    :unique(moment) => moment
+    :ambiguous(_, _) => fail TimeError.repeated
+    :skipped(_, _) => fail TimeError.skipped
+  }
+}
+
+// An end that's only a time of day is on the day of the start.
+pub fn parse_end(text: Str, start: Moment, local: Zone) -> Moment {
+  has_date = text.get(2) != ':'
+  parse_moment(if has_date { text } else { "{local.to_local(start).date} {text}" }, local)
+}
+
+pub fn span(start: Moment, end: Moment) -> Span {
+  if end <= start { fail TimeError.ends_too_soon }
+  Span { start, end }
+}
+
+// Reads FROM..TO, or one date. A date with no time stands for that whole day.
+pub fn parse_period(text: Str, local: Zone) -> Span {
+  (before, after) = text.cut_text("..")
+  (from, to) = (before.trim(), (after else before).trim())
+  if after is none and time.Date.parse(from) is none { fail TimeError.not_a_period }
+  start = if time.Date.parse(from) is some(day) {
+    local.start_of_day(day)
+  } else {
+    parse_moment(from, local)
+  }
+
+  end = if time.Date.parse(to) is some(day) {
+    end_of_day(day, local)
+  } else {
+    parse_end(to, start, local)
+  }
+
+  span(start, end)
+}
+
+fn end_of_day(day: time.Date, local: Zone) -> Moment {
+  // The calendar's last day has no next one.
+  if day.plus_days(1) is some(next) {
+    local.start_of_day(next)
+  } else {
+    local.start_of_day(day) + 24h
+  }
+}
+
+// Joins spans that touch or overlap, so that a shift can run from one into the next.
+pub fn merged(spans: [Span]) -> List<Span> {
+  var joined = List<Span>()
+  for next in spans.sorted_by(each => each.start) {
+    if joined.last() is some(last) and next.start <= last.end {
+      joined[joined.size - 1] = Span { start: last.start, end: max(last.end, next.end) }
+    } else {
+      joined.push(next)
+    }
+  }
+
+  joined
+}
+
+pub fn format_span(shown: Span, local: Zone) -> Text {
+  is_one_day = local.to_local(shown.start).date == local.to_local(shown.end).date
+  end = local.format(if is_one_day { "%H:%M" } else { "%a %Y-%m-%d %H:%M" }, shown.end)
+  "{local.format("%a %Y-%m-%d %H:%M", shown.start)} to {end}"
+}
+
+pub fn format_length(length: Duration) -> Text {
+  minutes = length / 1m
+  "{minutes / 60}:{(minutes % 60).zero_pad(2)}"
+}

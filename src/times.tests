@@ -1,0 +1,56 @@
+import tzdata
+import ./samples { hours }
+
+fn london() -> Zone {
+  tzdata.load("Europe/London") else panic("that zone is built in")
+}
+
+fn length_of(period: Str) -> Duration { parse_period(period, london()).length() }
+
+test "periods are as long as they really last" {
+  expect length_of("2027-03-06 09:00..17:30") == 8h + 30m
+  expect length_of("2027-03-06 22:00 .. 2027-03-07T06:00") == 8h
+  expect length_of("2027-03-06 22:00..24:00") == 2h
+  expect length_of("2027-03-06") == 24h
+  expect length_of("2027-03-06..2027-03-07") == 48h
+  expect length_of("2027-03-06 18:00..2027-03-06") == 6h
+  expect length_of("9999-12-31") == 24h
+}
+
+test "a change of the clocks is allowed for" {
+  expect length_of("2027-03-27 22:00..2027-03-28 06:00") == 7h
+  expect length_of("2027-10-31") == 25h
+  expect length_of("2027-10-31 01:30+01:00..01:30+00:00") == 1h
+  expect length_of("2027-03-28 01:30..09:00") fails :skipped
+  expect length_of("2027-10-31 01:30..09:00") fails :repeated
+}
+
+test "mistakes are refused" {
+  expect length_of(each("", "Saturday", "2027-02-30", "2027-03-06 09:00")) fails :not_a_period
+  expect length_of(each("2027-03-06 22:00..06:00", "2027-03-06 09:00..09:00")) fails :ends_too_soon
+  expect parse_moment(
+    each("2027-03-06", "09:00", "2027-03-06 09:00:30"),
+    london(),
+  ) fails :not_a_time
+}
+
+test "merging covers the same hours, in spans that don't touch" (periods: List<(u8, u8)>) {
+  spans = periods.map(((start, length)) => hours(start % 30, start % 30 + 1 + length % 4))
+  joined = merged(spans)
+  for hour in 0..35 {
+    moment = Moment.epoch() + 1h * hour
+    expect joined.any(each => each.start <= moment < each.end)
+      == spans.any(each => each.start <= moment < each.end)
+  }
+
+  expect every i in 1..joined.size { joined[i - 1].end < joined[i].start }
+}
+
+test "times are shown in the zone" {
+  shown = ["2027-07-03 09:00..12:00", "2027-07-03 22:00Z..2027-07-04 06:00"].map(text => {
+    format_span(parse_period(text, london()), london())
+  })
+
+  expect shown == ["Sat 2027-07-03 09:00 to 12:00", "Sat 2027-07-03 23:00 to Sun 2027-07-04 06:00"]
+  expect format_length(25h + 5m) == "25:05"
+}
