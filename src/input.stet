@@ -1,0 +1,164 @@
+// Reads the CSV files of shifts and volunteers. README.md describes them.
+import csv
+import unicode
+import zone { Zone }
+import ./problem { Score, Shift, Span, Volunteer }
+import ./times { TimeError }
+
+pub data InputError { line: Int, message: Text }
+
+// A row's cells, by column.
+type Row { line: Int, cells: Map<Text, Text> }
+
+type Hours = Decimal(2)
+
+pub fn parse_shifts(text: Str, local: Zone) -> List<Shift> {
+  rows = read_rows(text, ["name", "start", "end", "skills", "min", "max"])
+  rows.map(row => shift_from(row, local))
+}
+
+pub fn parse_volunteers(text: Str, shifts: [Shift], local: Zone) -> List<Volunteer> {
+  var shift_indexes = Map<Text, Int>()
+  for index, shift in shifts { shift_indexes[unicode.name_key(shift.name)] = index }
+  rows = read_rows(text, ["name", "skills", "available", "max_shifts", "max_hours", "preferences"])
+  rows.map(row => Volunteer {
+    name: row.cell("name"),
+    skills: row.skills(),
+    available: row.availability(local),
+    max_shifts: if row.cell("max_shifts") == "" { none } else { row.count("max_shifts") },
+    max_time: row.max_time(),
+    scores: row.scores(shift_indexes),
+  })
+}
+
+// Every column has to be there, so that a misspelled heading can't silently lift a limit.
+fn read_rows(text: Str, columns: [Str]) -> List<Row> {
+  rows = split_rows(text, columns) catch csv.ParseError(e) {
+    fail InputError { line: e.line, message: "{e.kind.message()}" }
+  }
+
+  var lines_by_name = Map<Text, Int>()
+  for row in rows {
+    name = unicode.name_key(row.cell("name"))
+    if name == "" {
+      fail InputError { line: row.line, message: "the name is blank" }
+    }
+
+    first_line = lines_by_name.get_or_insert(name, row.line)
+    if first_line != row.line { fail row.error("name", "is already on line {first_line}") }
+  }
+
+  rows
+}
+
+fn split_rows(text: Str, columns: [Str]) -> List<Row> {
+  var reader = csv.named_reader(text, ','), rows = List<Row>()
+  reader.rename_columns(name => unicode.name_key(name))
+  for column in columns {
+    if not reader.names.any(name => name == column) {
+      fail InputError { line: reader.line, message: "there's no column called {column}" }
+    }
+  }
+
+  while reader.next() {
+    if reader.row.all(cell => unicode.trim(cell) == "") { continue }
+    var cells = Map<Text, Text>()
+    for column in columns {
+      cells[column] = unicode.trim(reader.get(column) else panic("the header has it"))
+    }
+
+    rows.push(Row { line: reader.line, cells })
+  }
+
+  rows
+}
+
+fn shift_from(row: Row, local: Zone) -> Shift {
+  name = row.cell("name")
+  if name.has(';') {
+    fail row.error("name", "can't have a semicolon, which separates preferences")
+  }
+
+  start = times.parse_moment(row.cell("start"), local) catch e {
+    fail row.error("start", e.message)
+  }
+
+  time = times.span(start, times.parse_end(row.cell("end"), start, local)) catch e {
+    fail row.error("end", if e == :ends_too_soon { "isn't after the start" } else { e.message })
+  }
+
+  (min_people, max_people) = (row.count("min"), row.count("max"))
+  if min_people > max_people { fail row.error("min", "is more than max") }
+  Shift { name, time, skills: row.skills(), min_people, max_people }
+}
+
+fn Row.cell(self, column: Str) -> Str {
+  @cells.get(column) else panic("read_rows was given every column")
+}
+
+fn Row.items(self, column: Str) -> List<Str> {
+  @cell(column).split(';').map(item => unicode.trim(item)).filter(item => item != "")
+}
+
+fn Row.error(self, column: Str, complaint: Str) -> InputError {
+  @item_error(column, @cell(column), complaint)
+}
+
+fn Row.item_error(self, column: Str, item: Str, complaint: Str) -> InputError {
+  InputError { line: @line, message: "{column}: \"{item}\" {complaint}" }
+}
+
+fn Row.count(self, column: Str) -> Size {
+  number = @cell(column).to_int() else fail @error(column, "should be a whole number")
+  Size.of(number)
+    else fail @error(column, if number < 0 { "can't be negative" } else { "is too large" })
+}
+
+fn Row.skills(self) -> List<Text> { @items("skills").map(skill => unicode.name_key(skill)) }
+
+// A blank could mean either always or never, so it's refused.
+fn Row.availability(self, local: Zone) -> List<Span>? {
+  word = unicode.name_key(@cell("available"))
+  if word == "always" { return none }
+  if word == "never" { return List<Span>() }
+  periods = @items("available")
+  if periods.is_empty() {
+    fail @error("available", "should be always, never or a list of periods")
+  }
+
+  times.merged(periods.map(period => {
+    times.parse_period(period, local) catch e { fail @item_error("available", period, e.message) }
+  }))
+}
+
+fn Row.max_time(self) -> Duration? {
+  if @cell("max_hours") == "" { return none }
+  hours = Hours.read(@cell("max_hours"))
+    else fail @error("max_hours", "should be a number such as 8 or 7.25")
+  if hours < 0 { fail @error("max_hours", "can't be negative") }
+  micros = hours.units.checked_mul(36_000_000) else fail @error("max_hours", "is too large")
+  Duration.checked_from_micros(micros) else fail @error("max_hours", "is too large")
+}
+
+fn Row.scores(self, shift_indexes: Map<Text, Int>) -> Map<Int, Score> {
+  var scores = Map<Int, Score>()
+  for item in @items("preferences") {
+    (name, some(number)) =
+      item.cut_last('=') else fail @item_error("preferences", item, "should be SHIFT=SCORE")
+    shift = shift_indexes.get(unicode.name_key(name))
+      else fail @item_error("preferences", item, "names an unknown shift")
+    if scores.has(shift) {
+      fail @item_error("preferences", item, "scores a shift a second time")
+    }
+
+    scores[shift] = parse_score(number) else fail @item_error(
+      "preferences",
+      item,
+      "should have a whole number from -2147483648 to 2147483647",
+    )
+  }
+
+  scores
+}
+
+fn parse_score(text: Str) -> Score? { Score.of(try unicode.trim(text).to_int()) }

@@ -1,0 +1,90 @@
+import ./samples { hours }
+
+const shift_header = "name,start,end,skills,min,max\n"
+const volunteer_header = "name,skills,available,max_shifts,max_hours,preferences\n"
+const two_shifts = """
+  \u{feff}Name, Max, Min, Start, End, Skills, Notes
+  Café,3,2,1970-01-01 09:00,12:00, First Aid ; van;,bring keys
+  ,,,,,,
+  "a=b, late",1,0,1970-01-01 22:00,1970-01-02 06:00,,
+  """
+
+fn volunteers(rows: Str) -> List<Volunteer> {
+  parse_volunteers(
+    volunteer_header + rows,
+    parse_shifts(two_shifts, Zone.new_utc()),
+    Zone.new_utc(),
+  )
+}
+
+fn shift_error(text: Str) -> Text {
+  _ = parse_shifts(text, Zone.new_utc()) catch e { return "{e.line}: {e.message}" }
+  "accepted"
+}
+
+fn volunteer_error(rows: Str) -> Text {
+  _ = volunteers(rows) catch e { return "{e.line}: {e.message}" }
+  "accepted"
+}
+
+test "shifts are read as a spreadsheet saves them" {
+  expect parse_shifts(two_shifts, Zone.new_utc()) == [
+    Shift {
+      name: "Café",
+      time: hours(9, 12),
+      skills: ["first aid", "van"],
+      min_people: 2,
+      max_people: 3,
+    },
+    Shift { name: "a=b, late", time: hours(22, 30), skills: [], min_people: 0, max_people: 1 },
+  ]
+}
+
+test "volunteers are read, with their periods joined" {
+  expect volunteers(`Ann,VAN,1970-01-02; 1970-01-01 09:00..24:00,2,7.25,"CAFÉ = 5; a=b, late=-2"`)
+    == [
+      Volunteer {
+        name: "Ann",
+        skills: ["van"],
+        available: [hours(9, 48)],
+        max_shifts: 2,
+        max_time: 7h + 15m,
+        scores: Map.of_pairs([(0, Score(5)), (1, Score(-2))]),
+      },
+    ]
+
+  [free, away] = volunteers("Bo,,Always,,,\nCy,,never,0,0,") else panic("there are two rows")
+  expect free == Volunteer { ..samples.volunteer(), name: "Bo" }
+  expect away == Volunteer { ..free, name: "Cy", available: [], max_shifts: 0, max_time: 0s }
+}
+
+test "a mistake in the shifts is refused, with its line" {
+  expect shift_error("") == "1: there's no column called name"
+  expect shift_error("name,start,end,skill,min,max") == "1: there's no column called skills"
+  for (rows, message) in [
+    ("a,2027-03-06 09:00,10:00,,1", "2: a row has a different number of cells than the header"),
+    (" ,2027-03-06 09:00,10:00,,1,1", "2: the name is blank"),
+    ("a,2027-03-06 09:00,10:00,,1,1\n\nA,,,,,", `4: name: "A" is already on line 2`),
+    ("a;b,,,,,", `2: name: "a;b" can't have a semicolon, which separates preferences`),
+    ("a,9am,10:00,,1,1", `2: start: "9am" should be a date and time such as 2027-03-06 09:00`),
+    ("a,2027-03-06 22:00,06:00,,1,1", `2: end: "06:00" isn't after the start`),
+    ("a,2027-03-06 09:00,10:00,,2,1", `2: min: "2" is more than max`),
+    ("a,2027-03-06 09:00,10:00,,-1,1", `2: min: "-1" can't be negative`),
+    ("a,2027-03-06 09:00,10:00,,1,", `2: max: "" should be a whole number`),
+  ] {
+    expect shift_error(shift_header + rows) == message
+  }
+}
+
+test volunteer_error {
+  "Ann,,,,,"                       => `2: available: "" should be always, never or a list of periods`
+  "Ann,,2027-03-07..2027-03-06,,," => `2: available: "2027-03-07..2027-03-06" has to end after it starts`
+  "Ann,,always,1.5,,"              => `2: max_shifts: "1.5" should be a whole number`
+  "Ann,,always,,8h,"               => `2: max_hours: "8h" should be a number such as 8 or 7.25`
+  "Ann,,always,,-1,"               => `2: max_hours: "-1" can't be negative`
+  "Ann,,always,,99999999999,"      => `2: max_hours: "99999999999" is too large`
+  "Ann,,always,,,café"             => `2: preferences: "café" should be SHIFT=SCORE`
+  "Ann,,always,,,cafe=1"           => `2: preferences: "cafe=1" names an unknown shift`
+  "Ann,,always,,,café=1;Café=1"    => `2: preferences: "Café=1" scores a shift a second time`
+  "Ann,,always,,,café=2147483648"  => `2: preferences: "café=2147483648" should have a whole number from -2147483648 to 2147483647`
+}
