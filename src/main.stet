@@ -1,7 +1,71 @@
-// The command itself comes once there's a search for it to run.
-import ./fairness
+// fair-shifts SHIFTS VOLUNTEERS --rest 8h
+import cli
+import io
+import system
+import tzdata
+import zone { Zone }
+import ./allocation { Outcome }
+import ./effort { Deadline, Timer }
+import ./input { InputError }
+import ./problem { Problem }
+import ./report
 
-import ./rules
-import ./allocation
+// Assigns volunteers to shifts as fairly as possible, or names shifts that can't all be staffed.
+data Options {
+  shifts: cli.File,  // a CSV file with name, start, end, skills, min and max
+  volunteers: cli.File,  // one with name, skills, available, max_shifts, max_hours and preferences
+  rest: Duration,  // the least time between one person's shifts, such as 8h or 0s
+  time_limit: Duration = 30s,  // how long to search
+  zone: Text?,  // the files' time zone, such as Europe/London, if not this computer's
+}
 
-fn main() {}
+Options is cli.Cli { shifts as "SHIFTS", volunteers as "VOLUNTEERS" }
+
+type BadInput { message: Text }
+
+const bad_input_code: u8 = 2
+const lost_output_code: u8 = 5
+
+table exit_code(outcome: Outcome) -> u8 {
+  :fairest(_)           => 0
+  :impossible(_)        => 1
+  :out_of_time(some(_)) => 3
+  :out_of_time(none)    => 4
+}
+
+fn find_zone(name: Text?) -> Zone {
+  if name is some(given) {
+    return tzdata.load(given)
+      else fail BadInput { message: "--zone: there's no time zone called {given}" }
+  }
+
+  zone.local(system.time_zone()) catch e { fail BadInput { message: "{e}. Name one with --zone" } }
+}
+
+fn parse_file<T: Owned>(file: cli.File, parse: fn(Str) -> T fails InputError) -> T {
+  text = io.read_text(file.path()) catch e { fail BadInput { message: "{e.unquoted()}" } }
+  parse(text) catch e {
+    fail BadInput { message: "{file.text()}: line {e.line}: {e.message}" }
+  }
+}
+
+fn load(options: Options) -> (Problem, Zone) {
+  local = find_zone(options.zone)
+  shifts = parse_file(options.shifts, text => input.parse_shifts(text, local))
+  volunteers = parse_file(options.volunteers, text => input.parse_volunteers(text, shifts, local))
+  (Problem { shifts, volunteers, rest: options.rest }, local)
+}
+
+fn main() -> u8 {
+  options = cli.read<Options>("fair-shifts") catch e { return cli.report(e) }
+  (asked, local) = load(options) catch e {
+    return io.report(bad_input_code, "fair-shifts: {system.unquoted_line(e.message)}")
+  }
+
+  outcome = with Timer = Deadline.after(options.time_limit) { allocation.allocate(asked) }
+  io.with_stdout(add => add(report.render(asked, outcome, local))) catch e {
+    return io.report(lost_output_code, "fair-shifts: the output is incomplete: {e}")
+  }
+
+  exit_code(outcome)
+}

@@ -1,0 +1,122 @@
+// These tests run the real main on a simulated machine.
+import server/scenarios { CommandResult, run_command, start_command, write_file }
+
+const shifts: [u8] = embed "../example/shifts.csv"
+const volunteers: [u8] = embed "../example/volunteers.csv"
+
+fn with_example(scene: fn()) {
+  scenarios.run(main, autostart: false, () => {
+    write_file("s.csv", shifts)
+    write_file("v.csv", volunteers)
+    scene()
+  })
+}
+
+test "it prints the fairest roster" with scenarios {
+  stdout = """
+    This is the fairest roster.
+
+    Shift          When                                          Needs  Volunteers
+    Kitchen        Sat 2027-03-06 08:00 to 12:00                 1-2    Ann; Cy
+    Deliveries     Sat 2027-03-06 13:00 to 17:00                 1      Bo
+    Night shelter  Sat 2027-03-06 22:00 to Sun 2027-03-07 06:00  1      Ann
+    Front desk     Sun 2027-03-07 09:00 to 13:00                 2-3    Bo; Cy; Dee
+
+    Volunteer  Satisfaction  Hours  Shifts
+    Cy                    3   8:00  Kitchen; Front desk
+    Ann                   4  12:00  Kitchen; Night shelter
+    Dee                   4   4:00  Front desk
+    Bo                    7   8:00  Deliveries; Front desk
+
+    """
+  with_example(() => {
+    expect run_command("s.csv v.csv --rest 8h") == CommandResult { stdout }
+  })
+}
+
+test "it names the shifts that can't be staffed" with scenarios {
+  stdout = """
+    No roster exists. These 4 shifts can't be staffed together.
+    Drop any one, and the rest of them can be.
+
+    Shift          When                                          Needs  Qualified and available
+    Kitchen        Sat 2027-03-06 08:00 to 12:00                 1      Ann; Cy
+    Deliveries     Sat 2027-03-06 13:00 to 17:00                 1      Bo; Cy
+    Night shelter  Sat 2027-03-06 22:00 to Sun 2027-03-07 06:00  1      Ann; Bo
+    Front desk     Sun 2027-03-07 09:00 to 13:00                 2      Ann; Bo; Cy; Dee
+
+    """
+  with_example(() => {
+    expect run_command("s.csv v.csv --rest 24h") == CommandResult { exit_code: 1, stdout }
+  })
+}
+
+test "a shift that nobody can work is named alone, and a name can't garble the terminal"
+    with scenarios {
+  with_example(() => {
+    write_file("s.csv", concat([shifts, "Boat\u{1b}[2J,2027-03-08 09:00,10:00,sailing,1,1"]))
+    stdout = """
+      No roster exists. This shift can't be staffed, even on its own.
+
+      Shift     When                           Needs  Qualified and available
+      Boat\u{fffd}[2J  Mon 2027-03-08 09:00 to 10:00  1      -
+
+      """
+    expect run_command("s.csv v.csv --rest 8h") == CommandResult { exit_code: 1, stdout }
+  })
+}
+
+test "out of time, it claims neither answer" with scenarios {
+  with_example(() => {
+    stdout = "Time ran out before a roster was found. There may or may not be one.\n"
+    expect run_command("s.csv v.csv --rest {each("8h", "24h")} --time-limit 0s")
+      == CommandResult { exit_code: 4, stdout }
+
+    // With no minimums, the empty roster is known before any search.
+    write_file("s.csv", "name,start,end,skills,min,max\nx,2027-03-06 09:00,10:00,,0,1")
+    write_file("v.csv", "name,skills,available,max_shifts,max_hours,preferences\nAnn,,always,,,x=1")
+    cut_short = run_command("s.csv v.csv --rest 0s --time-limit 0s")
+    expect cut_short.exit_code == 3
+    expect cut_short.stdout.lines()[0]
+      == "Time ran out. This roster keeps every rule, but there may be a fairer one."
+    expect cut_short.stdout.contains("Ann") and not cut_short.stdout.contains("fairest")
+  })
+}
+
+test "the night that the clocks go forward has an hour less of rest" with scenarios {
+  with_example(() => {
+    write_file(
+      "s.csv",
+      "name,start,end,skills,min,max\na,2027-03-27 20:00,23:00,,1,1\nb,2027-03-28 07:00,09:00,,1,1",
+    )
+    write_file("v.csv", "name,skills,available,max_shifts,max_hours,preferences\nAnn,,always,,,")
+    expect run_command("s.csv v.csv --rest 8h --zone UTC").exit_code == 0
+    expect run_command("s.csv v.csv --rest 8h --zone Europe/London").exit_code == 1
+  })
+}
+
+test "bad input exits with 2, and says where the mistake is" with scenarios {
+  with_example(() => {
+    for (arguments, message) in [
+      ("x.csv v.csv --rest 8h", "x.csv: no such file or folder"),
+      ("v.csv s.csv --rest 8h", "v.csv: line 1: there's no column called start"),
+      ("s.csv v.csv", "--rest is needed (see --help)"),
+      (
+        "s.csv v.csv --rest=-1h",
+        "--rest has to be a length of time, such as 250ms, 30s or 1h30m (see --help)",
+      ),
+      ("s.csv v.csv --rest 8h --zone Mars", "--zone: there's no time zone called Mars"),
+    ] {
+      expect run_command(arguments)
+        == CommandResult { exit_code: 2, stderr: "fair-shifts: {message}\n" }
+    }
+  })
+}
+
+test "a reader that goes away ends the tool with 141" with scenarios {
+  with_example(() => {
+    process = start_command("s.csv v.csv --rest 8h")
+    process.close_output()
+    expect process.wait_for_exit(1m) == 141
+  })
+}

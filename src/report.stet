@@ -1,0 +1,96 @@
+// Words an outcome for the coordinator.
+import unicode
+import zone { Zone }
+import ./allocation { Outcome }
+import ./problem { Problem, Roster }
+import ./rules
+import ./times
+
+pub fn render(asked: Problem, outcome: Outcome, local: Zone) -> Text {
+  match outcome {
+    :fairest(roster) => "This is the fairest roster.\n\n{roster_tables(asked, roster, local)}"
+    :impossible(conflict) => explain(asked, conflict.shifts, local)
+    :out_of_time(some(roster)) => {
+      "Time ran out. This roster keeps every rule, but there may be a fairer one.\n\n"
+        + roster_tables(asked, roster, local)
+    }
+    :out_of_time(none) => "Time ran out before a roster was found. There may or may not be one.\n"
+  }
+}
+
+fn roster_tables(asked: Problem, roster: Roster, local: Zone) -> Text {
+  "{shift_table(asked, roster, local)}\n{volunteer_table(asked, roster)}"
+}
+
+fn in_time_order(asked: Problem, shifts: [Size]) -> List<Size> {
+  shifts.sorted_by(shift => asked.shifts[shift].time.start)
+}
+
+fn shift_table(asked: Problem, roster: Roster, local: Zone) -> Text {
+  var crews = List.filled(asked.shifts.size, List<Str>())
+  for person, schedule in roster {
+    for shift in schedule { crews[shift].push(asked.volunteers[person].name) }
+  }
+
+  var rows: List<List<Text>> = [["Shift", "When", "Needs", "Volunteers"]]
+  for index in in_time_order(asked, asked.all_shifts()) {
+    shift = asked.shifts[index]
+    (least, most) = (shift.min_people, shift.max_people)
+    needs = if least == most { "{least}" } else { "{least}-{most}" }
+    rows.push([shift.name, times.format_span(shift.time, local), needs, listed(crews[index])])
+  }
+
+  unicode.format_table(rows, [])
+}
+
+// The least satisfied come first.
+fn volunteer_table(asked: Problem, roster: Roster) -> Text {
+  var rows = List<(Int, List<Text>)>()
+  for person, volunteer in asked.volunteers {
+    satisfaction = volunteer.satisfaction(roster[person])
+    var worked = 0s, names = List<Str>()
+    for shift in in_time_order(asked, roster[person]) {
+      worked += asked.shifts[shift].time.length()
+      names.push(asked.shifts[shift].name)
+    }
+
+    rows.push(
+      (satisfaction, [volunteer.name, "{satisfaction}", times.format_length(worked), listed(names)])
+    )
+  }
+
+  rows.sort_by(row => row.0)
+  header: List<List<Text>> = [["Volunteer", "Satisfaction", "Hours", "Shifts"]]
+  unicode.format_table(header + rows.map(row => row.1), [:left, :right, :right])
+}
+
+fn explain(asked: Problem, shifts: [Size], local: Zone) -> Text {
+  var rows: List<List<Text>> = [["Shift", "When", "Needs", "Qualified and available"]]
+  for index in in_time_order(asked, shifts) {
+    shift = asked.shifts[index]
+    able = asked.volunteers.filter_map(volunteer => if rules.can_work(volunteer, shift) {
+      volunteer.name[..]
+    } else {
+      none
+    })
+
+    rows.push([
+      shift.name,
+      times.format_span(shift.time, local),
+      "{shift.min_people}",
+      listed(able),
+    ])
+  }
+
+  reason = if shifts.size == 1 {
+    "This shift can't be staffed, even on its own."
+  } else {
+    "These {shifts.size} shifts can't be staffed together.\nDrop any one, and the rest of them can be."
+  }
+
+  "No roster exists. {reason}\n\n{unicode.format_table(rows, [])}"
+}
+
+fn listed(names: [Str]) -> Text {
+  if names.is_empty() { "-" } else { names.join("; ") }
+}
