@@ -1,0 +1,34 @@
+import ./conflict
+import ./effort { Timer }
+import ./problem { Volunteer }
+import ./rules
+import ./samples { FakeTimer, problem_of, shift, small_problem, volunteer }
+
+with Timer = FakeTimer {}
+
+test "trading keeps every rule, and never makes a plan less fair" (seed: u32) {
+  var rng = random.new(seed), meter = Meter()
+  asked = small_problem(edit rng)
+  model = Model(asked)
+  :staffed(start) = conflict.staff_all(model, edit meter) else return
+  var trader = Trader(model), best = copy start
+  for _ in 0..20 {
+    before = models.ranking(best)
+    trader.improve(edit best, 2000, edit meter)
+    expect rules.is_valid(asked, models.to_roster(best), asked.all_shifts())
+    expect models.ranking(best) >= before
+  }
+}
+
+test "it finds a trade among three people, where no two would swap" {
+  people = [[1, 2, 0], [0, 1, 2], [2, 0, 1]].map(scores => Volunteer {
+    ..volunteer(scores),
+    max_shifts: 1,
+  })
+
+  model = Model(problem_of([shift(0, 1), shift(1, 2), shift(2, 3)], people))
+  var best = List.filled_by(3, person => List.filled(1, model.people[person].choices[person]))
+  var trader = Trader(model), meter = Meter()
+  trader.improve(edit best, 100_000, edit meter)
+  expect models.to_roster(best) == [[1], [2], [0]]
+}
