@@ -90,6 +90,7 @@ pub fn Relaxation.step(edit self, edit meter: Meter) -> Verdict {
   progress = @simplex.improve(20 + @terms.size, edit meter)
   if progress == :feasible { return :has_solution }
 
+  if @simplex.prune() is some(kept) { @offers = kept.map(column => @offers[column]) }
   scaled = to_integers(@simplex.prices) else return :stuck
   prices = @prices_from(scaled)
   var least_paid = 0, has_added = false

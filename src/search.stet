@@ -1,5 +1,6 @@
 // Decides exactly whether some plan meets the needs and a set of quotas, by branch and price. Each
 // branch splits the plans in two, and is only given up once its relaxation has been refuted.
+import math
 import ./effort { Meter }
 import ./model as models { Choice, Model, Plan, Quota }
 import ./pricing { Terms }
@@ -10,9 +11,10 @@ pub type Answer = found(Plan) | impossible | undecided
 // Something that's either true or false of one person.
 type Question = takes(Choice) | reaches(Int)
 
-data Split { person: Int, question: Question, try_first: Bool }
+data Split { person: Int, question: Question }
 
-data Branch { split: Split, is_second_try: Bool, terms_before: Terms }
+// The branch in which the question is true comes first.
+data Branch { split: Split, is_true: Bool, terms_before: Terms }
 
 pub type Search {
   model: read Model,
@@ -57,7 +59,7 @@ pub fn Search.run(edit self, work: Int, edit meter: Meter) -> Answer {
     }
 
     if split is some(chosen) {
-      @descend(chosen, is_second_try: false)
+      @descend(chosen, is_true: true)
     } else if not @backtrack() {
       return :impossible
     }
@@ -75,10 +77,9 @@ fn rounded(shares: [List<Share>]) -> Plan? {
   plan
 }
 
-fn Search.descend(edit self, split: Split, is_second_try: Bool) {
+fn Search.descend(edit self, split: Split, is_true: Bool) {
   var terms = copy @relaxation.terms[split.person]
-  @path.push(Branch { split, is_second_try, terms_before: terms })
-  is_true = split.try_first != is_second_try
+  @path.push(Branch { split, is_true, terms_before: terms })
   match split.question {
     :takes(choice) => if is_true {
       terms.forced.push(choice)
@@ -96,8 +97,8 @@ fn Search.descend(edit self, split: Split, is_second_try: Bool) {
 fn Search.backtrack(edit self) -> Bool {
   while @path.pop() is some(branch) {
     @relaxation.set_terms(branch.split.person, branch.terms_before)
-    if not branch.is_second_try {
-      @descend(branch.split, is_second_try: true)
+    if branch.is_true {
+      @descend(branch.split, is_true: false)
       return true
     }
   }
@@ -119,42 +120,31 @@ fn holds_for(share: Share, question: Question) -> Bool {
   }
 }
 
-// Splits on something that the fractional solution leaves in doubt.
+// Splits on whatever the fractional solution comes closest to saying, without being sure of it.
 fn Search.advised_split(self, shares: [List<Share>]) -> Split? {
-  var best: Split? = none, best_merit = 0.0
+  var best: Split? = none, best_weight = 0.0
   for person, own in shares {
     if own.size < 2 { continue }
-    for share in own {
-      for question in share.offer.taken.map(choice => Question.takes(choice))
-          + [Question.reaches(share.offer.tier)] {
-        if own.all(each => holds_for(each, question))
-            or not is_open(@relaxation.terms[person], question) {
-          continue
-        }
-
-        var weight = 0.0
-        for each in own {
-          if holds_for(each, question) { weight += each.weight }
-        }
-
-        merit = if question is :reaches(_) { 2.0 + min(weight, 1.0 - weight) } else { weight }
-        if merit > best_merit {
-          (best, best_merit) =
-            (Split { person, question, try_first: weight >= 0.5 or question is :takes(_) }, merit)
-        }
-      }
+    for question in own.flat_map(share => questions_about(share)) {
+      in_favor =
+        own.filter_map(share => if holds_for(share, question) { share.weight } else { none })
+      if in_favor.size == own.size or not is_open(@relaxation.terms[person], question) { continue }
+      weight = math.sum(in_favor)
+      if weight > best_weight { (best, best_weight) = (Split { person, question }, weight) }
     }
   }
 
   best
 }
 
+fn questions_about(share: Share) -> List<Question> {
+  share.offer.taken.map(choice => Question.takes(choice)) + [Question.reaches(share.offer.tier)]
+}
+
 fn Search.any_split(self) -> Split? {
   for person, terms in @relaxation.terms {
     for choice in @model.people[person].choices {
-      if is_open(terms, :takes(choice)) {
-        return Split { person, question: :takes(choice), try_first: false }
-      }
+      if is_open(terms, :takes(choice)) { return Split { person, question: :takes(choice) } }
     }
   }
 

@@ -71,6 +71,27 @@ pub fn Simplex.add_column(edit self, take rows: List<u32>) { @columns.push(Colum
 // A column that's off has to have a weight of 0.
 pub fn Simplex.switch(edit self, column: Int, is_on: Bool) { @columns[column].is_on = is_on }
 
+// Once there are many columns, drops the least promising, since every pivot looks at them all.
+// Returns the old numbers of those that are left, or none if it dropped nothing.
+pub fn Simplex.prune(edit self) -> List<Int>? {
+  room = 100 + 2 * @bounds.size
+  if @columns.size < 2 * room { return none }
+  var kept = List.filled_by(@columns.size, column => column)
+  costs =
+    kept.map(index => (not @columns[index].is_basic, not @columns[index].is_on, @price_of(index)))
+  kept.sort_by(index => costs[index])
+  kept.truncate(room)
+
+  var numbers = List.filled(@columns.size, 0)
+  for number, index in kept { numbers[index] = number }
+  for edit basic in @basis {
+    if basic.variable is :weight(index) { basic.variable = :weight(numbers[index]) }
+  }
+
+  @columns = kept.map(index => @columns[index])
+  kept
+}
+
 // The columns that have some weight.
 pub fn Simplex.weights(self) -> List<(Int, F64)> {
   @basis.filter_map(basic => {

@@ -54,3 +54,14 @@ test "it ends with weights that fit, or with prices which show that none do" (se
     }
   }
 }
+
+test "pruning keeps the solution, and says which columns are left" {
+  var simplex = Simplex([exactly(1.0), exactly(1.0)]), meter = Meter()
+  for _ in 0..300 { simplex.add_column([0]) }
+  simplex.add_column([1])
+  expect simplex.improve(100, edit meter) == :feasible
+  before = simplex.weights()
+  kept = simplex.prune() else panic("there are far more columns than rows")
+  expect simplex.weights().map(((column, weight)) => (kept[column], weight)) == before
+  expect simplex.prune() is none
+}
