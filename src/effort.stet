@@ -8,12 +8,16 @@ pub port Timer {
 pub type OutOfTime {}
 
 // A unit of work is roughly one pass of an inner loop.
-pub type Meter { pub readonly spent: Int = 0 }
+pub type Meter { pub readonly spent: Int = 0, next_check: Int = 0 }
+
+const work_between_checks = 2000
 
 pub fn Meter.new() -> Meter { Meter {} }
 
 pub fn Meter.spend(edit self, work: Int) {
   @spent += work
+  if @spent < @next_check { return }
+  @next_check = @spent + work_between_checks
   if Timer.is_up() { fail OutOfTime {} }
 }
 
