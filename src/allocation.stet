@@ -31,18 +31,18 @@ pub fn allocate(asked: Problem) -> Outcome {
     :staffed(plan) => {
       var best = copy plan
       leximin.make_fairest(model, edit best, edit meter) catch OutOfTime(_) {
-        return :out_of_time(checked_roster(asked, best))
+        return :out_of_time(checked_roster(asked, model, best))
       }
 
-      :fairest(checked_roster(asked, best))
+      :fairest(checked_roster(asked, model, best))
     }
   }
 }
 
-fn checked_roster(asked: Problem, plan: Plan) -> Roster {
+fn checked_roster(asked: Problem, model: Model, plan: Plan) -> Roster {
   claim rules.staffs(asked, result, asked.all_shifts())
 
-  roster = models.to_roster(plan)
+  roster = models.to_roster(model.without_needless_work(plan))
   if not rules.is_valid(asked, roster, asked.all_shifts()) { panic("the search broke a rule") }
   roster
 }

@@ -69,3 +69,16 @@ test "wherever time runs out, it says so, and more time never gives a less fair 
     checks += 1 + rng.below(checks + 1)
   }
 }
+
+test "nobody is put on a shift that they don't like and that doesn't need them" (seed: u32) {
+  var rng = random.new(seed)
+  var asked = small_problem(edit rng)
+  for edit each in asked.shifts { each.max_people += 2 }
+  :fairest(roster) = allocate(asked) else return
+  for person, schedule in roster {
+    for index in schedule {
+      expect asked.volunteers[person].score(index) > 0
+        or roster.count(other => other.has(index)) == asked.shifts[index].min_people
+    }
+  }
+}

@@ -121,11 +121,7 @@ pub fn quotas_for(floors: [Int]) -> List<Quota> {
 
 // Whether a plan that suits each person also meets the needs and the quotas.
 pub fn Model.is_met_by(self, plan: Plan, quotas: [Quota]) -> Bool {
-  var counts = List.filled(@needs.size, 0)
-  for taken in plan {
-    for choice in taken { counts[choice.shift] += 1 }
-  }
-
+  counts = @headcounts(plan)
   satisfactions = ranking(plan)
   (every shift in 0..counts.size { @needs[shift].min <= counts[shift] <= @needs[shift].max })
     and quotas.all(
@@ -150,4 +146,30 @@ pub fn Model.only(self, shifts: [Size]) -> Model {
 pub fn Model.turn_length(self) -> Int {
   size = @needs.size + @people.size
   2000 + 10 * size * size + 50 * @people.sum(person => person.choices.size)
+}
+
+// Takes people off shifts that don't need them and that they don't like. Nobody is worse off for
+// it.
+pub fn Model.without_needless_work(self, plan: Plan) -> Plan {
+  var counts = @headcounts(plan), trimmed = @empty_plan()
+  for person, taken in plan {
+    for choice in taken {
+      if choice.score <= 0 and counts[choice.shift] > @needs[choice.shift].min {
+        counts[choice.shift] -= 1
+      } else {
+        trimmed[person].push(choice)
+      }
+    }
+  }
+
+  trimmed
+}
+
+fn Model.headcounts(self, plan: Plan) -> List<Int> {
+  var counts = List.filled(@needs.size, 0)
+  for taken in plan {
+    for choice in taken { counts[choice.shift] += 1 }
+  }
+
+  counts
 }
