@@ -15,7 +15,9 @@ pub fn allocate(asked: Problem) -> Outcome {
   claim if result is :fairest(roster) { rules.staffs(asked, roster, asked.all_shifts()) }
   claim if result is :out_of_time(some(roster)) { rules.staffs(asked, roster, asked.all_shifts()) }
   claim if result is :impossible(found) { conflict.dropping_any_one_helps(asked, found) }
-  tested claim (result is :out_of_time(_)) == (Timer.is_up returned true)
+
+  // Once time is up, it claims nothing. Each search that takes a Meter has a claim that backs this.
+  claim (result is :out_of_time(_)) == (Timer.is_up returned true)
 
   model = Model(asked)
   var meter = Meter()

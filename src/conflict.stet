@@ -1,6 +1,6 @@
 // Finds a first plan, or else a set of shifts that can't be staffed together, and none of which can
 // be left out of the set.
-import ./effort { Meter }
+import ./effort { Meter, Timer }
 import ./model as models { Model, Plan }
 import ./problem { Problem, Roster }
 import ./rules
@@ -12,6 +12,8 @@ pub data Conflict { shifts: List<Size>, without: List<Roster> }
 pub type Staffing = staffed(Plan) | blocked(Conflict)
 
 pub fn staff_all(model: Model, edit meter: Meter) -> Staffing {
+  claim fails == (Timer.is_up returned true)
+
   var shifts = List.filled_by(model.needs.size, shift => Size(shift)), staffer = Staffer(model)
   shifts.retain(shift => model.needs[shift].min > 0)
   if staffer.try_quickly(shifts, edit meter) is some(plan) { return :staffed(plan) }
@@ -32,6 +34,8 @@ pub fn staff_all(model: Model, edit meter: Meter) -> Staffing {
 // Drops suspects from the end for as long as the rest still can't be staffed. It tries larger
 // batches while that keeps working.
 fn narrow(edit staffer: Staffer, take suspects: List<Size>, edit meter: Meter) -> Conflict {
+  claim fails == (Timer.is_up returned true)
+
   var needed = List<(Size, Roster)>(), batch = 1
   while suspects.last() is some(shift) {
     kept = max(suspects.size - batch, 0)

@@ -15,6 +15,8 @@ const work_between_checks = 2000
 pub fn Meter.new() -> Meter { Meter {} }
 
 pub fn Meter.spend(edit self, work: Int) {
+  claim fails == (Timer.is_up returned true)
+
   @spent += work
   if @spent < @next_check { return }
   @next_check = @spent + work_between_checks

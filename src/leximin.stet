@@ -1,11 +1,13 @@
 // Makes a plan the fairest, one level of satisfaction at a time, from the lowest up.
-import ./effort { Meter }
+import ./effort { Meter, Timer }
 import ./model as models { Model, Plan }
 import ./search { Search }
 import ./trading { Trader }
 
 // `best` has to meet the needs. It only gets fairer, so it's still of use if time runs out.
 pub fn make_fairest(model: Model, edit best: Plan, edit meter: Meter) {
+  claim fails == (Timer.is_up returned true)
+
   var trader = Trader(model)
   trader.improve(edit best, 4 * model.turn_length(), edit meter)
 
@@ -36,6 +38,8 @@ fn lift(
   edit best: Plan,
   edit meter: Meter,
 ) -> Bool {
+  claim fails == (Timer.is_up returned true)
+
   turn = model.turn_length()
   var search = Search(model, models.quotas_for(floors), best)
   loop {

@@ -1,6 +1,6 @@
 // Finds one person's cheapest schedule, when each shift has a price and so does being dissatisfied.
 // The answer has to be exact, since the search relies on it to rule rosters out.
-import ./effort { Meter }
+import ./effort { Meter, Timer }
 import ./model { Choice, Person }
 
 // A person's tier is the number of `levels` that their satisfaction reaches. The levels rise, and
@@ -56,6 +56,8 @@ pub fn cheapest(
   ceiling: Int,
   edit meter: Meter,
 ) -> Offer? {
+  claim fails == (Timer.is_up returned true)
+
   forced = terms.forced
   if not person.can_take_all(forced) { return none }
   choices = person.choices.filter(choice => {
@@ -71,6 +73,9 @@ pub fn cheapest(
 
   // Satisfaction past this point is worth nothing, whatever shifts follow.
   plenty = (prices.levels.last() else Int.min_value()) - choices.sum(choice => min(choice.score, 0))
+
+  // A partial schedule arrives at the first choice that could follow it, and then joins the
+  // frontier.
   var arrivals = List.filled(choices.size + 1, List<Partial>())
   arrivals[0].push(Partial {
     shifts: forced.size,
@@ -86,13 +91,7 @@ pub fn cheapest(
   }
 
   for at, choice in choices {
-    for arrival in arrivals[at] {
-      meter.spend(2 * frontier.size)
-      if frontier.any(kept => beats(person, kept, arrival, plenty)) { continue }
-      frontier.retain(kept => not beats(person, arrival, kept, plenty))
-      frontier.push(arrival)
-    }
-
+    admit(person, arrivals[at], edit frontier, plenty, edit meter)
     frontier.retain(partial => {
       outlook = outlooks[at * width + person.most_shifts - partial.shifts]
       total_price(partial, outlook, terms, prices) is some(price) and price < to_beat
@@ -135,6 +134,24 @@ pub fn cheapest(
 fn total_price(partial: Partial, outlook: Outlook, terms: Terms, prices: Prices) -> Int? {
   tier = try terms.credit(prices.levels, partial.satisfaction + outlook.score)
   partial.price + outlook.price + prices.tiers[tier]
+}
+
+// Adds the arrivals to the frontier, and leaves it with no schedule that another one beats.
+fn admit(
+  person: Person,
+  arrivals: [Partial],
+  edit frontier: List<Partial>,
+  plenty: Int,
+  edit meter: Meter,
+) {
+  claim fails == (Timer.is_up returned true)
+
+  for arrival in arrivals {
+    meter.spend(2 * frontier.size)
+    if frontier.any(kept => beats(person, kept, arrival, plenty)) { continue }
+    frontier.retain(kept => not beats(person, arrival, kept, plenty))
+    frontier.push(arrival)
+  }
 }
 
 // Whatever could follow `b` could follow `a`, and would cost no more.

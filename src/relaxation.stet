@@ -2,7 +2,7 @@
 // even that has no solution, the simplex method finds prices that show it, and they're checked here
 // in exact arithmetic.
 import random
-import ./effort { Meter }
+import ./effort { Meter, Timer }
 import ./model as models { Model, Plan, Quota, satisfaction }
 import ./pricing { Offer, Prices, Terms }
 import ./simplex { Bounds, Simplex }
@@ -87,6 +87,8 @@ pub fn Relaxation.shares(self) -> List<List<Share>> {
 
 // Does a round of pivots, and then asks each person for a better schedule.
 pub fn Relaxation.step(edit self, edit meter: Meter) -> Verdict {
+  claim fails == (Timer.is_up returned true)
+
   progress = @simplex.improve(20 + @terms.size, edit meter)
   if progress == :feasible { return :has_solution }
 

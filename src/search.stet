@@ -1,7 +1,7 @@
 // Decides exactly whether some plan meets the needs and a set of quotas, by branch and price. Each
 // branch splits the plans in two, and is only given up once its relaxation has been refuted.
 import math
-import ./effort { Meter }
+import ./effort { Meter, Timer }
 import ./model as models { Choice, Model, Plan, Quota }
 import ./pricing { Terms }
 import ./relaxation { Relaxation, Share }
@@ -38,6 +38,8 @@ pub fn Search.new(
 
 // Searches for about this much work. After `:undecided`, it can be called again to carry on.
 pub fn Search.run(edit self, work: Int, edit meter: Meter) -> Answer {
+  claim fails == (Timer.is_up returned true)
+
   stop_at = meter.spent + work
   while meter.spent < stop_at {
     meter.spend(@model.people.size + @model.needs.size + 1)

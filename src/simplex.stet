@@ -5,7 +5,7 @@
 //
 // It works in floats, so its results are only advice. The search checks them in integers.
 import random
-import ./effort { Meter }
+import ./effort { Meter, Timer }
 
 pub data Bounds { low: F64, high: F64 }
 
@@ -113,6 +113,8 @@ pub fn Simplex.start_with(edit self, column: Int, row: Int) {
 }
 
 pub fn Simplex.improve(edit self, max_pivots: Int, edit meter: Meter) -> Progress {
+  claim fails == (Timer.is_up returned true)
+
   for _ in 0..max_pivots {
     if @pivots_since_rebuild > 1000 + 10 * @bounds.size { @rebuild(edit meter) }
     @update_prices(edit meter)
@@ -125,6 +127,8 @@ pub fn Simplex.improve(edit self, max_pivots: Int, edit meter: Meter) -> Progres
 }
 
 fn Simplex.update_prices(edit self, edit meter: Meter) {
+  claim fails == (Timer.is_up returned true)
+
   var too_low = List<Int>(), too_high = List<Int>()
   @shortfall = 0.0
   for position, edit basic in @basis {
@@ -156,6 +160,8 @@ pub fn Simplex.price_of(self, column: Int) -> F64 {
 
 // The variable that lowers the shortfall fastest, and whether it should rise (1) or fall (-1).
 fn Simplex.best_entering(self, edit meter: Meter) -> (Variable, F64)? {
+  claim fails == (Timer.is_up returned true)
+
   var best: (Variable, F64)? = none, best_gain = price_tolerance
   for row, price in @prices {
     total = @pinned[row] else continue
@@ -190,6 +196,8 @@ fn Simplex.direction_of(self, variable: Variable) -> List<F64> {
 
 // Moves a variable until some basic one meets a bound, and swaps the two.
 fn Simplex.enter(edit self, entering: Variable, sign: F64, edit meter: Meter) {
+  claim fails == (Timer.is_up returned true)
+
   direction = @direction_of(entering)
   var step = F64.infinity(), leaving: (Int, F64)? = none
   if entering is :total(row) { step = @bounds[row].high - @bounds[row].low }
@@ -272,6 +280,8 @@ fn Simplex.pivot(
 
 // Works out the inverse and the values afresh, to shed rounding errors.
 fn Simplex.rebuild(edit self, edit meter: Meter) {
+  claim fails == (Timer.is_up returned true)
+
   wanted = @basis.map(basic => basic.variable)
   pinned = copy @pinned
   @clear_basis()

@@ -2,7 +2,7 @@
 // is quick to find plans, takes turns with the exact search, which can rule them out.
 import random
 import ./draft { Candidate, Draft }
-import ./effort { Meter }
+import ./effort { Meter, Timer }
 import ./model as models { Choice, Model, Plan }
 import ./search { Search }
 
@@ -21,6 +21,8 @@ pub fn Staffer.new(model: read Model) -> Staffer {
 
 // Returns none only if no plan exists.
 pub fn Staffer.staff(edit self, required: [Size], edit meter: Meter) -> Plan? {
+  claim fails == (Timer.is_up returned true)
+
   if @try_quickly(required, edit meter) is some(plan) { return plan }
 
   reduced = @model.only(required)
@@ -41,6 +43,8 @@ pub fn Staffer.staff(edit self, required: [Size], edit meter: Meter) -> Plan? {
 
 // Uses only the local search, so none shows nothing.
 pub fn Staffer.try_quickly(edit self, required: [Size], edit meter: Meter) -> Plan? {
+  claim fails == (Timer.is_up returned true)
+
   @minimums = List.filled(@model.needs.size, 0)
   for shift in required { @minimums[shift] = @model.needs[shift].min }
   if @repair(@model.turn_length(), edit meter) { @draft.plan } else { none }
@@ -49,6 +53,8 @@ pub fn Staffer.try_quickly(edit self, required: [Size], edit meter: Meter) -> Pl
 // Keeps moving someone to a short shift. It prefers to take people from shifts that have been less
 // trouble, so the gap moves on until it reaches someone with time to spare.
 fn Staffer.repair(edit self, work: Int, edit meter: Meter) -> Bool {
+  claim fails == (Timer.is_up returned true)
+
   stop_at = meter.spent + work
   var short = List<Size>(), dropped = List<Choice>()
   for shift, minimum in @minimums {
