@@ -1,14 +1,13 @@
 import random
 import ./brute_force
-import ./fairness
 import ./problem { Volunteer }
-import ./samples { FakeTimer, problem_of, shift, small_problem, volunteer }
+import ./samples { FakeTimer, problem_of, ranking_of, shift, small_problem, volunteer }
 
 with Timer = FakeTimer {}
 
 fn fairest_ranking(asked: Problem) -> List<Int>? {
   match allocate(asked) {
-    :fairest(roster) => fairness.ranking(asked, roster)
+    :fairest(roster) => ranking_of(asked, roster)
     :impossible(_) => none
     :out_of_time(_) => panic("there was no time limit")
   }
@@ -63,7 +62,7 @@ test "wherever time runs out, it says so, and more time never gives a less fair 
     }
 
     :out_of_time(roster) = outcome else panic("it didn't say that time ran out")
-    ranking = roster.map(found => fairness.ranking(asked, found))
+    ranking = roster.map(found => ranking_of(asked, found))
     if earlier is some(before) { expect ranking is some(now) and now >= before }
     earlier = ranking
     checks += 1 + rng.below(checks + 1)
@@ -81,4 +80,20 @@ test "nobody is put on a shift that they don't like and that doesn't need them" 
         or roster.count(other => other.has(index)) == asked.shifts[index].min_people
     }
   }
+}
+
+// These are too large to try every roster. Reordering sends the searches another way, so one that
+// wrongly gave up would be unlikely to give the same answer twice.
+test "the order of the volunteers doesn't change how fair the roster is" (seed: u32) {
+  var rng = random.new(seed)
+  shifts =
+    List.filled_by(14, i => shift(2 * i, 2 * i + 1 + rng.below(5), 1, Size(1 + rng.below(2))))
+  tastes = shifts.map(_ => rng.below(40))
+  people = List.filled_by(8, _ => Volunteer {
+    ..volunteer(tastes.map(taste => taste + rng.below(20) - 10)),
+    max_time: 1h * (6 + rng.below(8)),
+  })
+
+  expect fairest_ranking(problem_of(shifts, people, 2h))
+    == fairest_ranking(problem_of(shifts, people.reversed(), 2h))
 }

@@ -70,3 +70,26 @@ pub fn can_staff(problem: Problem, shifts: [Size]) -> Bool { rankings(problem, s
 pub fn fairest(problem: Problem) -> List<Int>? {
   rankings(problem, List.filled_by(problem.shifts.size, shift => Size(shift))).keys().max()
 }
+
+// The same, for shifts that each take exactly one person. It's quick enough for more shifts.
+pub fn fairest_division(problem: Problem) -> List<Int>? {
+  people = problem.volunteers
+  var best: List<Int>? = none
+  for code in 0..people.size.pow(problem.shifts.size) {
+    var chosen = List.filled(people.size, List<Size>())
+    var sums = List.filled(people.size, 0)
+    var rest = code
+    for shift in 0..problem.shifts.size {
+      person = rest % people.size
+      rest /= people.size
+      chosen[person].push(Size(shift))
+      sums[person] += Int(people[person].scores.get(shift) else 0)
+    }
+
+    sums.sort()
+    if best is some(so_far) and sums <= so_far { continue }
+    if every i in 0..people.size { may_work(problem, people[i], chosen[i]) } { best = sums }
+  }
+
+  best
+}

@@ -47,3 +47,14 @@ test "the check refuses a set with a shift to spare, a wrong roster or no shifts
   expect not is_minimal(asked, Conflict { shifts: [0, 1], without: [[[1]], [[1]]] })
   expect not is_minimal(asked, Conflict { shifts: [], without: [] })
 }
+
+test "it staffs shifts that have to be packed exactly into everyone's hours" (seed: u32) {
+  var rng = random.new(seed), meter = Meter()
+  lengths = List
+    .filled_by(8, _ => (50 + rng.below(50), 50 + rng.below(50)))
+    .flat_map(((a, b)) => [a, b, 250 - a - b])
+  shifts = List.filled_by(lengths.size, i => shift(200 * i, 200 * i + lengths[i]))
+  asked = problem_of(shifts, List.filled(8, Volunteer { ..volunteer(), max_time: 250h }))
+  expect staff_all(Model(asked), edit meter) is :staffed(plan)
+    and rules.is_valid(asked, models.to_roster(plan), asked.all_shifts())
+}

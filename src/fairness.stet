@@ -1,12 +1,4 @@
-// Lexicographic max-min fairness.
-import ./problem { Problem, Schedule }
-
-// Everyone's satisfaction, from the least satisfied person to the most.
-pub fn ranking(problem: Problem, roster: [Schedule]) -> List<Int> {
-  require roster.size == problem.volunteers.size
-
-  List.filled_by(roster.size, i => problem.volunteers[i].satisfaction(roster[i])).sorted()
-}
+// Lexicographic max-min fairness. A ranking is everyone's satisfaction, from the least to the most.
 
 spec fn first_gain_is_at(a: [Int], b: [Int], place: Int) -> Bool {
   0 <= place < a.size

@@ -1,7 +1,7 @@
 // Builds problems for the tests.
 import random
 import ./effort
-import ./problem { Problem, Score, Shift, Span, Volunteer }
+import ./problem { Problem, Schedule, Score, Shift, Span, Volunteer }
 
 pub fn hours(start: Int, end: Int) -> Span {
   Span { start: Moment.epoch() + 1h * start, end: Moment.epoch() + 1h * end }
@@ -27,6 +27,10 @@ pub fn volunteer(scores: [Int] = []) -> Volunteer {
 
 pub fn problem_of(shifts: [Shift], volunteers: [Volunteer], rest: Duration = 0s) -> Problem {
   Problem { shifts, volunteers, rest }
+}
+
+pub fn ranking_of(asked: Problem, roster: [Schedule]) -> List<Int> {
+  List.filled_by(roster.size, i => asked.volunteers[i].satisfaction(roster[i])).sorted()
 }
 
 // A problem that's small enough to try every roster, and in which every rule often matters.

@@ -1,10 +1,9 @@
 import random
 import ./brute_force
 import ./effort { Timer }
-import ./fairness
 import ./problem { Problem }
 import ./rules
-import ./samples { FakeTimer, problem_of, shift, small_problem, volunteer }
+import ./samples { FakeTimer, problem_of, ranking_of, shift, small_problem, volunteer }
 
 with Timer = FakeTimer {}
 
@@ -22,7 +21,7 @@ fn check_floors(asked: Problem, floors: [Int], max_rounds: Int) {
   if answer is :found(plan) {
     roster = models.to_roster(plan)
     expect rules.is_valid(asked, roster, asked.all_shifts())
-    ranking = fairness.ranking(asked, roster)
+    ranking = ranking_of(asked, roster)
     expect every i in 0..floors.size { ranking[i] >= floors[i] }
   }
 }
@@ -52,4 +51,24 @@ test "it sees at once that 20 people can't cover 21 shifts at the same time" {
   model = Model(problem_of(List.filled(21, shift(0, 1)), List.filled(20, volunteer())))
   var search = Search(model, [], model.empty_plan()), meter = Meter()
   expect search.run(10_000_000, edit meter) == :impossible
+}
+
+// Dividing shifts among people with much the same tastes is where a relaxation promises too much,
+// so that the search has to go back on its choices.
+test "it reaches the fairest division, and can't pass it in any place" (seed: u32) {
+  var rng = random.new(seed)
+  shifts = List.filled_by(7, i => shift(3 * i, 3 * i + 1 + rng.below(4)))
+  tastes = shifts.map(_ => rng.below(30))
+  asked =
+    problem_of(shifts, List.filled_by(3, _ => volunteer(tastes.map(taste => taste + rng.below(9)))))
+  fairest = brute_force.fairest_division(asked) else panic("at most two shifts overlap")
+  model = Model(asked)
+  for place in 0..3 {
+    for extra in 0..2 {
+      floors = fairest[..place] + [fairest[place] + extra]
+      var search = Search(model, models.quotas_for(floors), model.empty_plan()), meter = Meter()
+      answer = search.run(1 << 40, edit meter)
+      expect if extra == 0 { answer is :found(_) } else { answer == :impossible }
+    }
+  }
 }
