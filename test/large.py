@@ -1,0 +1,117 @@
+#!/usr/bin/env python3
+"""Runs the built program on rosters of a real size, and checks what it prints against the input."""
+import os
+import random
+import re
+import subprocess
+import time
+from collections import namedtuple
+from datetime import datetime, timedelta
+
+Shift = namedtuple("Shift", "start end skill least most")
+Person = namedtuple("Person", "skills days max_shifts max_hours scores")
+FIRST_DAY = datetime(2027, 3, 1)
+REST = timedelta(hours=10)
+
+
+def generate(people_count, shift_count, load):
+    """The shifts' minimums come to about `load` times what the people can work."""
+    rng = random.Random(1)
+    days = [FIRST_DAY + timedelta(days=day) for day in range(15)]
+    average = 3 * people_count * load / shift_count
+    shifts = {}
+    for i in range(shift_count):
+        start = rng.choice(days[:-1]) + timedelta(hours=rng.choice([6, 9, 13, 18, 22]))
+        end = start + timedelta(hours=rng.choice([2, 4, 6]))
+        least = int(average + rng.random())
+        skill = rng.choice(["", "", "van", "cook"])
+        shifts[f"s{i}"] = Shift(start, end, skill, least, least + rng.randrange(3))
+
+    people = {}
+    for i in range(people_count):
+        people[f"p{i}"] = Person(
+            skills=[skill for skill in ["van", "cook"] if rng.random() < 0.6],
+            days={day.date() for day in rng.sample(days, 12)},
+            max_shifts=3,
+            max_hours=rng.choice([12, 18]),
+            scores={name: rng.randint(-1, 5) for name in rng.sample(sorted(shifts), 15)},
+        )
+
+    return shifts, people
+
+
+def run(shifts, people, time_limit):
+    with open("shifts.csv", "w") as file:
+        print("name,start,end,skills,min,max", file=file)
+        for name, shift in shifts.items():
+            print(name, *shift, sep=",", file=file)
+
+    with open("people.csv", "w") as file:
+        print("name,skills,available,max_shifts,max_hours,preferences", file=file)
+        for name, person in people.items():
+            days = ";".join(map(str, sorted(person.days)))
+            scores = ";".join(f"{shift}={score}" for shift, score in person.scores.items())
+            skills = ";".join(person.skills)
+            print(name, skills, days, person.max_shifts, person.max_hours, scores, sep=",", file=file)
+
+    options = ["--rest", "10h", "--zone", "UTC", "--time-limit", time_limit]
+    command = [os.environ["PROGRAM"], "shifts.csv", "people.csv", *options]
+    result = subprocess.run(command, capture_output=True, text=True)
+    assert result.stderr == "", result.stderr
+    return result.returncode, result.stdout
+
+
+def rows_for(names, report):
+    rows = (re.split(r"  +", line) for line in report.splitlines())
+    return {row[0]: row for row in rows if row[0] in names}
+
+
+def check_roster(shifts, people, report):
+    schedules = {name: [] for name in people}
+    shift_rows = rows_for(shifts, report)
+    for name, shift in shifts.items():
+        crew = re.findall(r"p\d+", shift_rows[name][3])
+        assert shift.least <= len(set(crew)) == len(crew) <= shift.most, name
+        for member in crew:
+            schedules[member].append(name)
+
+    person_rows = rows_for(people, report)
+    for name, person in people.items():
+        assert sorted(re.findall(r"s\d+", person_rows[name][3])) == sorted(schedules[name]), name
+        assert int(person_rows[name][1]) == sum(person.scores.get(s, 0) for s in schedules[name]), name
+        worked = sorted(shifts[shift] for shift in schedules[name])
+        assert len(worked) <= person.max_shifts, name
+        assert sum((s.end - s.start).seconds for s in worked) <= 3600 * person.max_hours, name
+        assert all(b.start - a.end >= REST for a, b in zip(worked, worked[1:])), name
+        for shift in worked:
+            assert shift.skill in ["", *person.skills], name
+            assert {shift.start.date(), (shift.end - timedelta(minutes=1)).date()} <= person.days, name
+
+
+# It settles the fairest roster for 100 people, and gives the same one every time.
+shifts, people = generate(100, 80, load=0.6)
+code, report = run(shifts, people, "5m")
+assert code == 0, report[:100]
+check_roster(shifts, people, report)
+assert run(shifts, people, "5m") == (code, report)
+
+# With too few people, the shifts that it names are impossible alone, and possible without any one.
+shifts, people = generate(40, 50, load=1.1)
+people = {name: person._replace(scores={}) for name, person in people.items()}
+code, report = run(shifts, people, "5m")
+assert code == 1, report[:100]
+named = {name: shifts[name] for name in rows_for(shifts, report)}
+assert run(named, people, "5m")[0] == 1
+for dropped in named:
+    others = {name: shift for name, shift in named.items() if name != dropped}
+    code, report = run(others, people, "5m")
+    assert code == 0, dropped
+    check_roster(others, people, report)
+
+# With far too many to settle, it stops on time with a roster that keeps the rules.
+shifts, people = generate(2000, 1000, load=0.6)
+started = time.monotonic()
+code, report = run(shifts, people, "5s")
+assert code == 3 and report.startswith("Time ran out."), report[:100]
+assert time.monotonic() - started < 30
+check_roster(shifts, people, report)

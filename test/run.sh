@@ -1,0 +1,32 @@
+#!/bin/sh
+# Tests what a simulated machine can't show: the computer's own time zone, and a full disk.
+set -eu
+
+expect_exit() {
+  expected_code=$1
+  shift
+  code=0
+  "$@" 2> err || code=$?
+  if [ "$code" != "$expected_code" ]; then
+    echo "$*: expected exit code $expected_code, but got $code: $(cat err)" >&2
+    exit 1
+  fi
+}
+
+# In Britain the clocks go forward between these shifts, which leaves 7 hours of rest.
+cat > shifts.csv <<END
+name,start,end,skills,min,max
+Evening,2027-03-27 20:00,23:00,,1,1
+Morning,2027-03-28 07:00,09:00,,1,1
+END
+cat > people.csv <<END
+name,skills,available,max_shifts,max_hours,preferences
+Ann,,always,,,
+END
+
+expect_exit 0 env TZ=UTC "$PROGRAM" shifts.csv people.csv --rest 8h > out
+expect_exit 1 env TZ=GMT0BST,M3.5.0/1,M10.5.0 "$PROGRAM" shifts.csv people.csv --rest 8h > out
+expect_exit 2 env TZ=Nowhere "$PROGRAM" shifts.csv people.csv --rest 8h > out
+if [ -w /dev/full ]; then
+  expect_exit 5 "$PROGRAM" shifts.csv people.csv --rest 8h --zone UTC > /dev/full
+fi
