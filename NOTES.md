@@ -20,3 +20,18 @@
    any one of them were dropped.
 6. A search that runs out of time says so, and claims neither that its roster is the fairest nor
    that none exists.
+
+## Other rules that a user would notice
+- A search that finishes gives the same answer for the same files and options, on every run.
+- More time never gives a less fair roster.
+- In the fairest roster, a shift has more than its minimum only if everyone on it scored it above 0.
+  Other ties are broken arbitrarily.
+- A negative score is a dislike and not a refusal. To rule a shift out, use `available`.
+- The named shifts are one such set, and not always the smallest. There may be other conflicts too.
+- Rest and hours are real elapsed time, across a change of the clocks. A time that the change skips
+  is refused, and so is one that it repeats, unless it has an offset such as `+01:00`.
+- Times are whole minutes, `max_hours` has at most two decimal places, and scores fit in 32 bits.
+- A period that ends with a date includes that whole day, and periods that touch count as one.
+- A blank `available` is refused, since it could mean always or never. So is a score for an unknown
+  shift, or a second score for the same one. Blank rows are skipped.
+- The time limit starts once the files have been read.

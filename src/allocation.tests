@@ -46,9 +46,7 @@ test "there may be no shifts, or no volunteers" {
   expect fairest_ranking(problem_of([shift(0, 1)], [])) is none
 }
 
-test "wherever time runs out, it says so, and more time never gives a less fair roster" (
-  seed: u32,
-) {
+fn check_every_stop(seed: u32) {
   var rng = random.new(seed)
   asked = small_problem(edit rng)
   in_full = allocate(asked)
@@ -67,6 +65,16 @@ test "wherever time runs out, it says so, and more time never gives a less fair 
     earlier = ranking
     checks += 1 + rng.below(checks + 1)
   }
+}
+
+test "wherever time runs out, it says so, and more time never gives a less fair roster" (
+  seed: u32,
+) {
+  check_every_stop(seed)
+}
+
+test "breaking ties doesn't make an earlier stop fairer than a later one" {
+  check_every_stop(1518177)
 }
 
 test "nobody is put on a shift that they don't like and that doesn't need them" (seed: u32) {

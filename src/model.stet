@@ -148,13 +148,13 @@ pub fn Model.turn_length(self) -> Int {
   2000 + 10 * size * size + 50 * @people.sum(person => person.choices.size)
 }
 
-// Takes people off shifts that don't need them and that they don't like. Nobody is worse off for
-// it.
+// Takes people off shifts that don't need them and that they scored 0. This only breaks ties, since
+// a gain that the search didn't know of could make an earlier stop fairer than a later one.
 pub fn Model.without_needless_work(self, plan: Plan) -> Plan {
   var counts = @headcounts(plan), trimmed = @empty_plan()
   for person, taken in plan {
     for choice in taken {
-      if choice.score <= 0 and counts[choice.shift] > @needs[choice.shift].min {
+      if choice.score == 0 and counts[choice.shift] > @needs[choice.shift].min {
         counts[choice.shift] -= 1
       } else {
         trimmed[person].push(choice)

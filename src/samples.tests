@@ -63,7 +63,7 @@ pub fn small_problem(edit rng: random.Rng) -> Problem {
 }
 
 // Time is up once it has been asked about `checks_left` times, or never if that's none.
-pub type FakeTimer { pub checks_left: Int? = none }
+pub shared type FakeTimer { pub checks_left: Int? = none }
 
 pub FakeTimer is effort.Timer {
   fn is_up(edit self) -> Bool {
