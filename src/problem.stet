@@ -30,7 +30,11 @@ pub type Schedule = List<Size>
 // A schedule for each volunteer, in the volunteers' order.
 pub type Roster = List<Schedule>
 
-pub fn Span.length(self) -> Duration { @end - @start }
+pub fn Span.length(self) -> Duration {
+  claim result.micros() == @end.micros() - @start.micros()
+
+  @end - @start
+}
 
 // A shift that the volunteer didn't score counts as 0.
 pub fn Volunteer.score(self, shift: Int) -> Score { @scores.get(shift) else 0 }
@@ -39,4 +43,8 @@ pub fn Volunteer.satisfaction(self, schedule: [Size]) -> Int {
   schedule.sum(shift => Int(@score(shift)))
 }
 
-pub fn Problem.all_shifts(self) -> List<Size> { List.filled_by(@shifts.size, shift => Size(shift)) }
+pub fn Problem.all_shifts(self) -> List<Size> {
+  claim result.size == @shifts.size, every i in 0..result.size { result[i] == i }
+
+  List.filled_by(@shifts.size, shift => Size(shift))
+}
