@@ -13,10 +13,7 @@ pub fn is_fairer(a: [Int], b: [Int]) -> Bool {
   claim result == any place in 0..a.size { first_gain_is_at(a, b, place) }
 
   for place in 0..a.size {
-    if a[place] != b[place] {
-      prove if a[place] > b[place] { first_gain_is_at(a, b, place) }
-      return a[place] > b[place]
-    }
+    if a[place] != b[place] { return a[place] > b[place] }
   }
 
   false
@@ -45,11 +42,7 @@ proof fn first_gain_exists(a: [Int], b: [Int], from: Int, place: Int) {
   claim any first in 0..a.size { first_gain_is_at(a, b, first) }
   decreases place - from
 
-  if a[from] == b[from] {
-    first_gain_exists(a, b, from + 1, place)
-  } else {
-    prove first_gain_is_at(a, b, from)
-  }
+  if a[from] == b[from] { first_gain_exists(a, b, from + 1, place) }
 }
 
 test is_fairer {

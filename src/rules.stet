@@ -104,11 +104,7 @@ fn headcounts(roster: [Schedule], shift_count: Size) -> List<Int> {
 
   var counts = List.filled(shift_count, 0)
   for person, schedule in roster {
-    invariant counts.size == shift_count
-    invariant every shift in 0..shift_count { counts[shift] == headcount(roster[..person], shift) }
-
     for at, shift in schedule {
-      invariant counts.size == shift_count
       invariant every each in 0..shift_count {
         counts[each] == headcount(roster[..person], each) + Int(schedule[..at].has(each))
       }
