@@ -118,17 +118,33 @@ fn Row.skills(self) -> List<Text> { @items("skills").map(skill => unicode.name_k
 
 // A blank could mean either always or never, so it's refused.
 fn Row.availability(self, local: Zone) -> List<Span>? {
+  claim if succeeds {
+    (result is none) == (unicode.name_key(@cell("available")) == "always")
+  }
+
+  claim if succeeds and result is some(spans) {
+    if unicode.name_key(@cell("available")) == "never" {
+      spans.is_empty()
+    } else {
+      spans == times.merged(@periods(local))
+    }
+  }
+
   word = unicode.name_key(@cell("available"))
   if word == "always" { return none }
   if word == "never" { return List<Span>() }
-  periods = @items("available")
+  periods = @periods(local)
   if periods.is_empty() {
     fail @error("available", "should be always, never or a list of periods")
   }
 
-  times.merged(periods.map(period => {
+  times.merged(periods)
+}
+
+fn Row.periods(self, local: Zone) -> List<Span> {
+  @items("available").map(period => {
     times.parse_period(period, local) catch e { fail @item_error("available", period, e.message) }
-  }))
+  })
 }
 
 fn Row.max_time(self) -> Duration? {

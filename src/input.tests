@@ -58,6 +58,12 @@ test "volunteers are read, with their periods joined" {
   expect away == Volunteer { ..free, name: "Cy", available: [], max_shifts: 0, max_time: 0s }
 }
 
+test "a gap of one minute is kept, whatever the order of the periods" {
+  periods = "1970-01-01 12:01..13:00; 1970-01-01 10:00..11:00; 1970-01-01 09:00..12:00"
+  expect volunteers("Ann,,{periods},,,")[0].available
+    == [hours(9, 12), Span { ..hours(12, 13), start: Moment.epoch() + 12h + 1m }]
+}
+
 test "a mistake in the shifts is refused, with its line" {
   expect shift_error("") == "1: there's no column called name"
   expect shift_error("name,start,end,skill,min,max") == "1: there's no column called skills"

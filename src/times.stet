@@ -63,10 +63,31 @@ fn end_of_day(day: time.Date, local: Zone) -> Moment {
   }
 }
 
+pub spec fn covers(spans: [Span], moment: Moment) -> Bool {
+  any each in spans { each.start <= moment < each.end }
+}
+
+spec fn has_gaps_between(spans: [Span]) -> Bool {
+  every j in 0..spans.size {
+    every i in 0..j { spans[i].end < spans[j].start }
+  }
+}
+
 // Joins spans that touch or overlap, so that a shift can run from one into the next.
 pub fn merged(spans: [Span]) -> List<Span> {
+  claim every moment: Moment { covers(result, moment) == covers(spans, moment) }
+  claim has_gaps_between(result)
+
   var joined = List<Span>()
-  for next in spans.sorted_by(each => each.start) {
+  in_order = spans.sorted_by(each => each.start)
+  for at, next in in_order {
+    invariant has_gaps_between(joined)
+    invariant every each in joined {
+      every later in in_order[at..] { each.start <= later.start }
+    }
+
+    invariant every moment: Moment { covers(joined, moment) == covers(in_order[..at], moment) }
+
     if joined.last() is some(last) and next.start <= last.end {
       joined[joined.size - 1] = Span { start: last.start, end: max(last.end, next.end) }
     } else {
@@ -75,6 +96,24 @@ pub fn merged(spans: [Span]) -> List<Span> {
   }
 
   joined
+}
+
+// The rule on availability looks for one span that holds the whole shift. After merging, there's
+// one exactly when the periods that were given leave out no moment of it.
+pub proof fn nobody_is_available_in_a_gap(periods: [Span], shift: Span) {
+  claim (any each in merged(periods) { each.start <= shift.start and shift.end <= each.end })
+    == every moment: Moment {
+      if shift.start <= moment < shift.end { covers(periods, moment) }
+    }
+
+  joined = merged(periods)
+  if joined.first_where(each => each.start <= shift.start < each.end) is some(first) {
+    prove not covers(joined, first.end)
+    prove not covers(periods, first.end)
+  } else {
+    prove not covers(joined, shift.start)
+    prove not covers(periods, shift.start)
+  }
 }
 
 pub fn format_span(shown: Span, local: Zone) -> Text {
