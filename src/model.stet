@@ -1,13 +1,9 @@
 // A problem as the searches see it. Skills and availability are already applied, and times are in
 // microseconds.
-import ./problem { Problem, Volunteer }
+part person, proofs/model
+
+import ./problem { Problem, Shift, Volunteer }
 import ./rules
-
-// A shift that a person could take. They're free again at `free_at`, after their rest.
-pub data Choice { shift: Size, score: Int, start: Int, free_at: Int, length: Int }
-
-// The choices are in order of their starts. A limit is none if the person could never pass it.
-pub data Person { choices: List<Choice>, max_shifts: Size?, max_time: Int?, most_shifts: Size }
 
 pub data Need { min: Size, max: Size }
 
@@ -15,23 +11,6 @@ pub data Model { needs: List<Need>, people: List<Person> }
 
 // The choices that each person takes. Unlike a finished roster, it may break rules.
 pub type Plan = List<List<Choice>>
-
-pub fn Choice.clashes_with(self, other: Choice) -> Bool {
-  @start < other.free_at and other.start < @free_at
-}
-
-pub fn Person.is_within_limits(self, shifts: Int, time: Int) -> Bool {
-  shifts <= (@max_shifts else shifts) and time <= (@max_time else time)
-}
-
-pub fn Person.can_take(self, taken: [Choice], choice: Choice) -> Bool {
-  @is_within_limits(taken.size + 1, taken.sum(each => each.length) + choice.length)
-    and not taken.any(each => each.clashes_with(choice))
-}
-
-pub fn Person.can_take_all(self, taken: [Choice]) -> Bool {
-  every i in 0..taken.size { @can_take(taken[..i], taken[i]) }
-}
 
 pub fn satisfaction(taken: [Choice]) -> Int { taken.sum(choice => choice.score) }
 
@@ -41,7 +20,62 @@ pub fn to_roster(plan: Plan) -> problem.Roster {
   plan.map(taken => taken.sorted_by(choice => choice.start).map(choice => choice.shift))
 }
 
+spec fn choice_for(asked: Problem, volunteer: Volunteer, shift: Size) -> Choice {
+  require shift < asked.shifts.size
+
+  time = asked.shifts[shift].time
+  Choice {
+    shift,
+    score: volunteer.scores.get(shift) else 0,
+    start: time.start.micros(),
+    free_at: time.end.micros() + asked.rest.micros(),
+    length: time.end.micros() - time.start.micros(),
+  }
+}
+
+// A shift with a maximum of 0 is closed to everyone.
+spec fn are_open(asked: Problem, schedule: [Size]) -> Bool {
+  every shift in schedule {
+    shift < asked.shifts.size and asked.shifts[shift].max_people > 0
+  }
+}
+
+spec fn choices_for(asked: Problem, volunteer: Volunteer, schedule: [Size]) -> [Choice] {
+  require are_open(asked, schedule)
+  claim result.size == schedule.size
+  claim every i in 0..schedule.size { result[i] == choice_for(asked, volunteer, schedule[i]) }
+
+  schedule.map(shift => choice_for(asked, volunteer, shift))
+}
+
+// The person may take exactly the schedules that the rules allow the volunteer.
+spec fn Person.stands_for(self, asked: Problem, volunteer: Volunteer) -> Bool {
+  opaque
+  every schedule: List<Size> {
+    if are_open(asked, schedule) {
+      @allows(choices_for(asked, volunteer, schedule)) == rules.suits(asked, volunteer, schedule)
+    }
+  }
+}
+
+// Every headcount that the volunteers could make meets the need exactly when it suits the shift.
+spec fn Need.stands_for(self, shift: Shift, volunteer_count: Int) -> Bool {
+  every count in 0..volunteer_count + 1 {
+    (count >= @min) == (count >= shift.min_people)
+      and (count <= @max) == (count <= shift.max_people)
+  }
+}
+
+pub spec fn Model.stands_for(self, asked: Problem) -> Bool {
+  @needs.size == asked.shifts.size
+    and @people.size == asked.volunteers.size
+    and every i in 0..@needs.size { @needs[i].stands_for(asked.shifts[i], @people.size) }
+    and every i in 0..@people.size { @people[i].stands_for(asked, asked.volunteers[i]) }
+}
+
 pub fn Model.new(asked: Problem) -> Model {
+  claim result.stands_for(asked)
+
   // No shift can hold more people than there are, which keeps the searches' sums small.
   most = asked.volunteers.size
   Model {
@@ -54,51 +88,72 @@ pub fn Model.new(asked: Problem) -> Model {
 }
 
 fn person_for(asked: Problem, volunteer: Volunteer) -> Person {
+  claim result.stands_for(asked, volunteer)
+
+  max_time = volunteer.max_time.map(limit => limit.micros())
+  person = Person(menu_for(asked, volunteer), volunteer.max_shifts, max_time)
+  prove every schedule: List<Size> {
+    if are_open(asked, schedule) {
+      person.allows(choices_for(asked, volunteer, schedule))
+        == rules.suits(asked, volunteer, schedule)
+    }
+  } by {
+    taken = AnySchedule { taken: choices_for(asked, volunteer, schedule) }.taken
+    prove person.allows(taken) == fits(taken, person.choices, volunteer.max_shifts, max_time)
+    fitting_is_suiting(asked, volunteer, person.choices, max_time, schedule)
+  }
+
+  person
+}
+
+// The volunteer could work this shift, if it were their only one.
+spec fn is_on_offer(asked: Problem, volunteer: Volunteer, shift: Size) -> Bool {
+  are_open(asked, [shift])
+    and rules.is_qualified(volunteer, asked.shifts[shift])
+    and rules.is_available(volunteer, asked.shifts[shift])
+    and is_at_most(1, volunteer.max_shifts)
+    and if volunteer.max_time is some(limit) {
+      choice_for(asked, volunteer, shift).length <= limit.micros()
+    }
+}
+
+spec fn offers_up_to(choices: [Choice], asked: Problem, volunteer: Volunteer, end: Int) -> Bool {
+  every choice in choices {
+    choice.shift < end
+      and is_on_offer(asked, volunteer, choice.shift)
+      and choice == choice_for(asked, volunteer, choice.shift)
+  }
+    and every shift in 0..min(end, asked.shifts.size) {
+      if is_on_offer(asked, volunteer, Size(shift)) {
+        choices.has(choice_for(asked, volunteer, Size(shift)))
+      }
+    }
+}
+
+fn menu_for(asked: Problem, volunteer: Volunteer) -> List<Choice> {
+  claim is_menu(result), offers_up_to(result, asked, volunteer, asked.shifts.size)
+
   var choices = List<Choice>()
   for index, shift in asked.shifts {
+    invariant offers_up_to(choices, asked, volunteer, index)
+    invariant every j in 0..choices.size {
+      every i in 0..j { choices[i].shift != choices[j].shift }
+    }
+
+    length = shift.time.length()
     if shift.max_people == 0 or not rules.can_work(volunteer, shift) { continue }
+    if volunteer.max_shifts == 0 or length > (volunteer.max_time else length) { continue }
     choices.push(Choice {
       shift: index,
       score: volunteer.score(index),
       start: shift.time.start.micros(),
       free_at: shift.time.end.micros() + asked.rest.micros(),
-      length: shift.time.length().micros(),
+      length: length.micros(),
     })
   }
 
-  max_time = volunteer.max_time.map(limit => limit.micros())
-  choices.retain(
-    choice => volunteer.max_shifts != 0 and choice.length <= (max_time else choice.length)
-  )
   choices.sort_by(choice => choice.start)
-
-  // Only the limits that can be reached are kept, since each one slows the search.
-  longest = choices.map(choice => choice.length).max() else 1
-  shortest = choices.map(choice => choice.length).min() else 1
-  unlimited = most_without_clashes(choices)
-  allowed = min(unlimited, volunteer.max_shifts else unlimited)
-  Person {
-    choices,
-    max_shifts: if allowed < unlimited { allowed } else { none },
-    max_time: if max_time is some(limit) and limit / longest < allowed { limit } else { none },
-    most_shifts: if max_time is some(limit) {
-      Size(min(allowed, limit / shortest))
-    } else {
-      allowed
-    },
-  }
-}
-
-fn most_without_clashes(choices: [Choice]) -> Size {
-  var count: Size = 0, free_at = Int.min_value()
-  for choice in choices.sorted_by(each => each.free_at) {
-    if choice.start >= free_at {
-      count += 1
-      free_at = choice.free_at
-    }
-  }
-
-  count
+  choices
 }
 
 pub fn Model.empty_plan(self) -> Plan { List.filled(@people.size, List<Choice>()) }
@@ -133,12 +188,7 @@ pub fn Model.is_met_by(self, plan: Plan, quotas: [Quota]) -> Bool {
 pub fn Model.only(self, shifts: [Size]) -> Model {
   var needs = List.filled(@needs.size, Need { min: 0, max: 0 })
   for shift in shifts { needs[shift] = @needs[shift] }
-  people = @people.map(person => Person {
-    ..person,
-    choices: person.choices.filter(choice => needs[choice.shift].max > 0),
-  })
-
-  Model { needs, people }
+  Model { needs, people: @people.map(person => person.only(needs)) }
 }
 
 // How much work one search does before another has a turn. It grows with the square of the model's

@@ -2,11 +2,11 @@
 // decide. Each spec function states a rule in full, and the check below it is proved to match.
 import ./problem { Problem, Roster, Schedule, Shift, Span, Volunteer }
 
-spec fn is_qualified(volunteer: Volunteer, shift: Shift) -> Bool {
+pub spec fn is_qualified(volunteer: Volunteer, shift: Shift) -> Bool {
   every skill in shift.skills { volunteer.skills.has(skill) }
 }
 
-spec fn is_available(volunteer: Volunteer, shift: Shift) -> Bool {
+pub spec fn is_available(volunteer: Volunteer, shift: Shift) -> Bool {
   spans = volunteer.available else return true
   any span in spans {
     span.start <= shift.time.start and shift.time.end <= span.end
@@ -26,7 +26,7 @@ spec fn has_rest_between(a: Span, b: Span, rest: Duration) -> Bool {
     or a.start.micros() - b.end.micros() >= rest.micros()
 }
 
-spec fn suits(problem: Problem, volunteer: Volunteer, schedule: [Size]) -> Bool {
+pub spec fn suits(problem: Problem, volunteer: Volunteer, schedule: [Size]) -> Bool {
   every shift in schedule {
     shift < problem.shifts.size
       and is_qualified(volunteer, problem.shifts[shift])
@@ -68,7 +68,7 @@ fn is_suitable(problem: Problem, volunteer: Volunteer, schedule: [Size]) -> Bool
   schedule.sum(shift => shifts[shift].time.length().micros()) <= limit.micros()
 }
 
-spec fn headcount(roster: [Schedule], shift: Int) -> Int {
+pub spec fn headcount(roster: [Schedule], shift: Int) -> Int {
   roster.count(schedule => schedule.has(shift))
 }
 

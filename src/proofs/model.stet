@@ -1,0 +1,98 @@
+part of model
+
+pub proof fn most_shifts_is_enough(person: Person, taken: [Choice]) {
+  require person.allows(taken)
+  claim taken.size <= person.most_shifts
+
+  unfold no_schedule_is_longer(
+    person.choices, person.max_shifts, person.max_time, person.most_shifts,
+  )
+  prove AnySchedule { taken }.taken.size <= person.most_shifts
+}
+
+spec fn starts_before(taken: [Choice], time: Int) -> Int {
+  taken.count(choice => choice.start < time)
+}
+
+// Choices that all run until `to` would clash, so at most one of them is taken.
+proof fn one_more_starts(taken: [Choice], from: Int, to: Int) {
+  require are_apart(taken), every choice in taken { choice.start < from or choice.free_at >= to }
+  claim starts_before(taken, to) <= starts_before(taken, from) + 1
+
+  if taken.last() is some(last) {
+    earlier = taken[..taken.size - 1]
+    one_more_starts(earlier, from, to)
+    if from <= last.start < to {
+      prove every choice in earlier {
+        if choice.start < to { choice.start < from }
+      }
+
+      prove starts_before(earlier, to) <= starts_before(earlier, from)
+    }
+  }
+}
+
+proof fn time_limit_bounds_size(choices: [Choice], shortest: Int, longest: Int, limit: Int) {
+  require shortest > 0, longest > 0, limit >= 0
+  require every choice in choices { shortest <= choice.length <= longest }
+  claim every each: AnySchedule {
+    if is_part_of(each.taken, choices) {
+      (if total_time(each.taken) <= limit { each.taken.size <= limit / shortest })
+        and if each.taken.size <= limit / longest { total_time(each.taken) <= limit }
+    }
+  } by {
+    sum_bounds(each.taken, choice => choice.length, shortest, longest)
+  }
+}
+
+proof fn is_longest(choices: [Choice], max_shifts: Size?, max_time: Int?, most: Int) {
+  require every each: AnySchedule {
+    if fits(each.taken, choices, max_shifts, max_time) { each.taken.size <= most }
+  }
+
+  claim no_schedule_is_longer(choices, max_shifts, max_time, most)
+}
+
+proof fn fewer_choices_are_no_longer(person: Person, choices: [Choice]) {
+  require is_part_of(choices, person.choices)
+  claim no_schedule_is_longer(choices, person.max_shifts, person.max_time, person.most_shifts)
+
+  prove every each: AnySchedule {
+    if fits(each.taken, choices, person.max_shifts, person.max_time) {
+      each.taken.size <= person.most_shifts
+    }
+  } by {
+    most_shifts_is_enough(person, each.taken)
+  }
+}
+
+proof fn fitting_is_suiting(
+  asked: Problem,
+  volunteer: Volunteer,
+  choices: [Choice],
+  max_time: Int?,
+  schedule: [Size],
+) {
+  require are_open(asked, schedule), offers_up_to(choices, asked, volunteer, asked.shifts.size)
+  require max_time == volunteer.max_time.map(limit => limit.micros())
+  claim fits(choices_for(asked, volunteer, schedule), choices, volunteer.max_shifts, max_time)
+    == rules.suits(asked, volunteer, schedule)
+
+  taken = choices_for(asked, volunteer, schedule)
+  prove total_time(taken) == schedule.sum(shift => asked.shifts[shift].time.length().micros())
+  prove every choice in taken { choice.length <= total_time(taken) }
+  if rules.suits(asked, volunteer, schedule) {
+    prove every i in 0..schedule.size {
+      is_on_offer(asked, volunteer, schedule[i]) and choices.has(taken[i])
+    }
+
+    prove are_apart(taken)
+    prove fits(taken, choices, volunteer.max_shifts, max_time)
+  } else {
+    if is_part_of(taken, choices) {
+      prove every i in 0..schedule.size {
+        choices.has(taken[i]) and is_on_offer(asked, volunteer, schedule[i])
+      }
+    }
+  }
+}
