@@ -77,13 +77,38 @@ pub fn Person.is_within_limits(self, shifts: Int, time: Int) -> Bool {
   shifts <= (@max_shifts else shifts) and time <= (@max_time else time)
 }
 
+pub spec fn Person.has_room_for(self, shifts: Int, time: Int) -> Bool {
+  is_at_most(shifts, @max_shifts) and is_at_most(time, @max_time)
+}
+
+pub spec fn Person.could_add(self, taken: [Choice], choice: Choice) -> Bool {
+  @has_room_for(taken.size + 1, total_time(taken) + choice.length)
+    and every each in taken { each.free_at <= choice.start or choice.free_at <= each.start }
+}
+
 pub fn Person.can_take(self, taken: [Choice], choice: Choice) -> Bool {
+  claim result == @could_add(taken, choice)
+
   @is_within_limits(taken.size + 1, taken.sum(each => each.length) + choice.length)
     and not taken.any(each => each.clashes_with(choice))
 }
 
 pub fn Person.can_take_all(self, taken: [Choice]) -> Bool {
-  every i in 0..taken.size { @can_take(taken[..i], taken[i]) }
+  claim result
+    == (taken.is_empty() or (are_apart(taken) and @has_room_for(taken.size, total_time(taken))))
+
+  for i, choice in taken {
+    invariant i == 0 or (are_apart(taken[..i]) and @has_room_for(i, total_time(taken[..i])))
+
+    prove total_time(taken[..i]) + choice.length <= total_time(taken) by {
+      prove total_time(taken) == total_time(taken[..i]) + choice.length + total_time(taken[i + 1..])
+      prove total_time(taken[i + 1..]) >= 0
+    }
+
+    if not @can_take(taken[..i], choice) { return false }
+  }
+
+  true
 }
 
 // Keeps only the limits that can be reached, since each one slows the search.

@@ -48,10 +48,12 @@ fn check_one_person(edit rng: random.Rng) {
 
   var meter = Meter()
   found = cheapest(person, terms, prices, ceiling, edit meter)
-  expect found.map(offer => prices.of(offer)) == allowed.values().min()
-  if found is some(offer) {
+  expect found.least == (allowed.values().min() else ceiling)
+  expect (found.offer is none) == allowed.is_empty()
+  if found.offer is some(offer) {
+    expect offer.taken.sum(choice => prices.shifts[choice.shift]) + tiers[offer.tier] == found.least
     expect terms.allow(offer)
-    expect allowed.get(offer.taken.map(choice => choice.shift).sorted()) == prices.of(offer)
+    expect allowed.get(offer.taken.map(choice => choice.shift).sorted()) == found.least
   }
 }
 

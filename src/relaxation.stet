@@ -99,9 +99,9 @@ pub fn Relaxation.step(edit self, edit meter: Meter) -> Verdict {
   for index, person in @model.people {
     // A schedule that costs less than this would help. The margin covers the rounding of prices.
     ceiling = -scaled[index] - 256 - 2 * (person.most_shifts + @quotas.size)
-    offer = pricing.cheapest(person, @terms[index], prices, ceiling, edit meter)
-    least_paid += offer.map(found => prices.of(found)) else ceiling
-    if offer is some(found) {
+    quote = pricing.cheapest(person, @terms[index], prices, ceiling, edit meter)
+    least_paid += quote.least
+    if quote.offer is some(found) {
       @add(index, found)
       has_added = true
     }

@@ -96,3 +96,47 @@ proof fn fitting_is_suiting(
     }
   }
 }
+
+// A schedule has no choice twice, so a sum over part of it just leaves some terms out.
+pub proof fn sum_of_part(part: [Choice], whole: [Choice], f: fn(Choice) -> Int) {
+  require are_apart(part), are_apart(whole), is_part_of(part, whole)
+  claim part.sum(f) == whole.sum(choice => if part.has(choice) { f(choice) } else { 0 })
+
+  if part.last() is some(last) and whole.find(last) is some(at) {
+    earlier = part[..part.size - 1]
+    sum_of_part(earlier, whole, f)
+    prove not earlier.has(last)
+    prove every i, choice in whole { i == at or choice != last }
+    sum_differs_at(
+      whole,
+      at,
+      choice => if part.has(choice) { f(choice) } else { 0 },
+      choice => if earlier.has(choice) { f(choice) } else { 0 },
+    )
+  }
+}
+
+pub proof fn any_two_are_apart(taken: [Choice]) {
+  require are_apart(taken)
+  claim every a in taken {
+    every b in taken { a == b or a.free_at <= b.start or b.free_at <= a.start }
+  }
+}
+
+pub proof fn part_is_allowed(person: Person, part: [Choice], whole: [Choice]) {
+  require person.allows(whole), are_apart(part), is_part_of(part, whole)
+  claim person.allows(part)
+
+  sum_of_part(part, whole, _ => 1)
+  sum_of_part(part, whole, choice => choice.length)
+  prove part.size <= whole.size
+  prove total_time(part) <= total_time(whole)
+}
+
+pub proof fn one_more_is_apart(part: [Choice], choice: Choice, whole: [Choice]) {
+  require are_apart(part), are_apart(whole), is_part_of(part, whole)
+  require whole.has(choice), not part.has(choice)
+  claim are_apart(part + [choice]), is_part_of(part + [choice], whole)
+
+  any_two_are_apart(whole)
+}
