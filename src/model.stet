@@ -12,6 +12,36 @@ pub data Model { needs: List<Need>, people: List<Person> }
 // The choices that each person takes. Unlike a finished roster, it may break rules.
 pub type Plan = List<List<Choice>>
 
+pub spec data AnyPlan { plan: List<List<Choice>> }
+
+pub spec fn headcount(plan: [List<Choice>], shift: Int) -> Int {
+  plan.sum(taken => taken.count(choice => choice.shift == shift))
+}
+
+pub spec fn count_below(plan: [List<Choice>], level: Int) -> Int {
+  plan.count(taken => total_score(taken) < level)
+}
+
+pub spec fn Model.suits_everyone(self, plan: [List<Choice>]) -> Bool {
+  plan.size == @people.size and every i in 0..plan.size {
+    @people[i].allows(plan[i]) and every choice in plan[i] { choice.shift < @needs.size }
+  }
+}
+
+pub spec fn Model.has_its_needs_met(self, plan: [List<Choice>]) -> Bool {
+  every shift in 0..@needs.size {
+    @needs[shift].min <= headcount(plan, shift) <= @needs[shift].max
+  }
+}
+
+pub spec fn meets_quotas(plan: [List<Choice>], quotas: [Quota]) -> Bool {
+  every quota in quotas { count_below(plan, quota.level) <= quota.max_below }
+}
+
+pub spec fn Model.is_solved_by(self, plan: [List<Choice>], quotas: [Quota]) -> Bool {
+  @suits_everyone(plan) and @has_its_needs_met(plan) and meets_quotas(plan, quotas)
+}
+
 pub fn satisfaction(taken: [Choice]) -> Int { taken.sum(choice => choice.score) }
 
 pub fn ranking(plan: Plan) -> List<Int> { plan.map(taken => satisfaction(taken)).sorted() }

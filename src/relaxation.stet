@@ -1,21 +1,24 @@
 // The fractional version of a search, in which each person works a weighted mix of schedules. If
 // even that has no solution, the simplex method finds prices that show it, and they're checked here
 // in exact arithmetic.
+part proofs/relaxation
+
 import random
 import ./effort { Meter, Timer }
-import ./model as models { Model, Plan, Quota, satisfaction }
+import ./model as models { AnyPlan, Choice, Model, Plan, Quota, satisfaction }
 import ./pricing { Offer, Prices, Terms }
 import ./simplex { Bounds, Simplex }
 
 // The rows are the people, then the quotas, and then the shifts that take anyone.
 pub type Relaxation {
-  model: read Model,
-  quotas: List<Quota>,
+  pub readonly model: read Model,
+  pub readonly quotas: List<Quota>,
   shift_rows: List<u32?>,
   simplex: Simplex,
   offers: List<(Int, Offer)> = [],  // The person and the offer for each column.
   pub readonly terms: List<Terms>,
 }
+  claim @terms.size == @model.people.size, @shift_rows.size == @model.needs.size
 
 // `stuck` means that rounding errors have left it unable to tell.
 pub type Verdict = has_solution | refuted | stuck | unfinished
@@ -25,8 +28,28 @@ pub data Share { offer: Offer, weight: F64 }
 // The largest price, once they're scaled to integers.
 const price_scale = F64(1 << 30)
 
+pub spec fn levels_of(quotas: [Quota]) -> [Int] { quotas.map(quota => quota.level) }
+
+pub spec fn keeps_terms(plan: [List<Choice>], terms: [Terms], levels: [Int]) -> Bool {
+  terms.size == plan.size and every i in 0..plan.size { terms[i].are_kept_by(levels, plan[i]) }
+}
+
+// No solution keeps these terms.
+pub spec fn is_dead_end(model: Model, quotas: [Quota], terms: [Terms]) -> Bool {
+  every each: AnyPlan {
+    not (model.is_solved_by(each.plan, quotas) and keeps_terms(each.plan, terms, levels_of(quotas)))
+  }
+}
+
 // `start` has to suit each person, but may miss the needs and the quotas.
 pub fn Relaxation.new(model: read Model, quotas: [Quota], start: Plan) -> Relaxation {
+  claim identical(result.model, model), result.quotas == quotas
+  claim every each: AnyPlan {
+    if model.is_solved_by(each.plan, quotas) {
+      keeps_terms(each.plan, result.terms, levels_of(quotas))
+    }
+  }
+
   var rng = random.new(0)
   var bounds = List.filled(model.people.size, Bounds { low: 1.0, high: 1.0 })
   for quota in quotas { bounds.push(simplex.loosened(-1, quota.max_below, edit rng)) }
@@ -46,6 +69,7 @@ pub fn Relaxation.new(model: read Model, quotas: [Quota], start: Plan) -> Relaxa
     terms: List.filled(model.people.size, open),
   }
 
+  proof first_terms_lose_nothing(model, quotas, relaxation.terms)
   for person, taken in start {
     relaxation.add(person, Offer { taken, tier: pricing.tier_of(levels, satisfaction(taken)) })
     relaxation.simplex.start_with(column: person, row: person)
@@ -67,6 +91,8 @@ fn Relaxation.add(edit self, person: Int, take offer: Offer) {
 }
 
 pub fn Relaxation.set_terms(edit self, person: Int, take terms: Terms) {
+  claim 0 <= person < @terms.size and @terms == (old @terms).with_item_at(person, terms)
+
   for column, (owner, offer) in @offers {
     if owner == person { @simplex.switch(column, terms.allow(offer)) }
   }
@@ -88,6 +114,8 @@ pub fn Relaxation.shares(self) -> List<List<Share>> {
 // Does a round of pivots, and then asks each person for a better schedule.
 pub fn Relaxation.step(edit self, edit meter: Meter) -> Verdict {
   claim fails == (Timer.is_up returned true)
+  claim @terms == old @terms, @quotas == old @quotas, identical(@model, old @model)
+  claim if succeeds and result == :refuted { is_dead_end(@model, @quotas, @terms) }
 
   progress = @simplex.improve(20 + @terms.size, edit meter)
   if progress == :feasible { return :has_solution }
@@ -97,9 +125,12 @@ pub fn Relaxation.step(edit self, edit meter: Meter) -> Verdict {
   prices = @prices_from(scaled)
   var least_paid = 0, has_added = false
   for index, person in @model.people {
+    invariant pay_at_least(@model, @terms, prices, index, least_paid)
+
     // A schedule that costs less than this would help. The margin covers the rounding of prices.
     ceiling = -scaled[index] - 256 - 2 * (person.most_shifts + @quotas.size)
     quote = pricing.cheapest(person, @terms[index], prices, ceiling, edit meter)
+    proof one_more_pays(@model, @terms, prices, index, least_paid, quote.least)
     least_paid += quote.least
     if quote.offer is some(found) {
       @add(index, found)
@@ -113,6 +144,8 @@ pub fn Relaxation.step(edit self, edit meter: Meter) -> Verdict {
 
 // Someone pays the price of each quota whose level they're below.
 fn Relaxation.prices_from(self, scaled: [Int]) -> Prices {
+  claim are_prices_for(result, @model, @quotas)
+
   var tiers = List.filled(@quotas.size + 1, 0)
   for quota in reverse 0..@quotas.size {
     tiers[quota] = tiers[quota + 1] + max(scaled[@terms.size + quota], 0)
@@ -125,18 +158,40 @@ fn Relaxation.prices_from(self, scaled: [Int]) -> Prices {
   }
 }
 
+spec fn paid(plan: [List<Choice>], prices: Prices) -> Int {
+  plan.sum(taken => prices.of_schedule(taken))
+}
+
+spec fn are_prices_for(prices: Prices, model: Model, quotas: [Quota]) -> Bool {
+  prices.shifts.size == model.needs.size
+    and prices.levels == levels_of(quotas)
+    and prices.tiers.get(quotas.size) == 0
+}
+
 // The most that the people could pay between them, in a plan that meets the needs and the quotas.
 // If their cheapest schedules come to more, there's no such plan. That holds for any prices at all.
 fn most_collected(model: Model, quotas: [Quota], prices: Prices) -> Int {
+  proved require are_prices_for(prices, model, quotas)
+  claim every each: AnyPlan {
+    if model.is_solved_by(each.plan, quotas) { paid(each.plan, prices) <= result }
+  }
+
   var total = 0
   for shift, need in model.needs {
+    invariant collects_at_most(model, quotas, prices, shift, 0, total)
+
+    proof one_more_shift(model, quotas, prices, shift, total)
     total += max(prices.shifts[shift] * need.min, prices.shifts[shift] * need.max)
   }
 
   for tier, quota in quotas {
+    invariant collects_at_most(model, quotas, prices, model.needs.size, tier, total)
+
+    proof one_more_quota(model, quotas, prices, tier, total)
     total += (prices.tiers[tier] - prices.tiers[tier + 1]) * quota.max_below
   }
 
+  proof all_is_counted(model, quotas, prices, total)
   total
 }
 

@@ -110,7 +110,7 @@ spec fn Walk.goal(self) -> Int {
   if @person.allows(@terms.forced) { @least(0, @totals_of(@terms.forced)) } else { @ceiling }
 }
 
-proof fn reached_levels_come_first(levels: [Int], satisfaction: Int) {
+pub proof fn reached_levels_come_first(levels: [Int], satisfaction: Int) {
   require levels.is_sorted()
   claim every i in 0..levels.size {
     (levels[i] <= satisfaction) == (i < levels_reached(levels, satisfaction))

@@ -1,0 +1,181 @@
+// Why prices can refute a branch. What a plan pays can be added up by people, which gives at least
+// their cheapest schedules, or by shifts and quotas, which gives at most `most_collected`.
+part of relaxation
+
+proof fn first_terms_lose_nothing(model: Model, quotas: [Quota], terms: [Terms]) {
+  require terms.size == model.people.size,
+    every own in terms {
+      own.forced.is_empty()
+        and own.banned.is_empty()
+        and own.max_tier == quotas.size
+        and own.min_tier == quotas.count(quota => quota.max_below == 0)
+    }
+
+  claim every each: AnyPlan {
+    if model.is_solved_by(each.plan, quotas) { keeps_terms(each.plan, terms, levels_of(quotas)) }
+  } by {
+    prove every taken in each.plan {
+      pricing.levels_reached(levels_of(quotas), models.total_score(taken))
+        >= quotas.count(quota => quota.max_below == 0)
+    } by {
+      prove every quota in quotas {
+        if quota.max_below == 0 { quota.level <= models.total_score(taken) }
+      }
+    }
+  }
+}
+
+// The first `count` people pay at least this much between them.
+spec fn pay_at_least(model: Model, terms: [Terms], prices: Prices, count: Int, least: Int) -> Bool {
+  0 <= count <= model.people.size and every each: AnyPlan {
+    if model.suits_everyone(each.plan) and keeps_terms(each.plan, terms, prices.levels) {
+      paid(each.plan[..count], prices) >= least
+    }
+  }
+}
+
+proof fn one_more_pays(
+  model: Model,
+  terms: [Terms],
+  prices: Prices,
+  index: Int,
+  so_far: Int,
+  least: Int,
+) {
+  require terms.size == model.people.size, 0 <= index < terms.size
+  require pay_at_least(model, terms, prices, index, so_far)
+  require pricing.nothing_is_cheaper(model.people[index], terms[index], prices, least)
+  claim pay_at_least(model, terms, prices, index + 1, so_far + least)
+
+  prove every each: AnyPlan {
+    if model.suits_everyone(each.plan) and keeps_terms(each.plan, terms, prices.levels) {
+      paid(each.plan[..index + 1], prices) >= so_far + least
+    }
+  } by {
+    prove prices.of_schedule(models.AnySchedule { taken: each.plan[index] }.taken) >= least
+  }
+}
+
+// What someone pays for the shifts before `end`.
+spec fn for_shifts(taken: [Choice], prices: Prices, end: Int) -> Int {
+  taken.sum(choice => if choice.shift < end { prices.of_shift(choice.shift) } else { 0 })
+}
+
+// What they pay for the quotas before `end`.
+spec fn for_quotas(taken: [Choice], prices: Prices, end: Int) -> Int {
+  tier = pricing.levels_reached(prices.levels, models.total_score(taken))
+  if tier < end <= prices.levels.size { prices.tiers[tier] - prices.tiers[end] } else { 0 }
+}
+
+spec fn collected(plan: [List<Choice>], prices: Prices, shifts: Int, quotas: Int) -> Int {
+  plan.sum(taken => for_shifts(taken, prices, shifts) + for_quotas(taken, prices, quotas))
+}
+
+spec fn collects_at_most(
+  model: Model,
+  quotas: [Quota],
+  prices: Prices,
+  shifts: Int,
+  tiers: Int,
+  most: Int,
+) -> Bool {
+  every each: AnyPlan {
+    if model.is_solved_by(each.plan, quotas) { collected(each.plan, prices, shifts, tiers) <= most }
+  }
+}
+
+proof fn shift_adds_its_price(taken: [Choice], prices: Prices, shift: Int) {
+  claim for_shifts(taken, prices, shift + 1)
+    == for_shifts(taken, prices, shift)
+      + prices.of_shift(shift) * taken.count(choice => choice.shift == shift)
+
+  if taken.size > 0 { shift_adds_its_price(taken[..taken.size - 1], prices, shift) }
+}
+
+proof fn shift_collects_from_its_crew(plan: [List<Choice>], prices: Prices, shift: Int) {
+  claim collected(plan, prices, shift + 1, 0)
+    == collected(plan, prices, shift, 0) + prices.of_shift(shift) * models.headcount(plan, shift)
+
+  if plan.last() is some(taken) {
+    shift_collects_from_its_crew(plan[..plan.size - 1], prices, shift)
+    shift_adds_its_price(taken, prices, shift)
+  }
+}
+
+proof fn quota_collects_from_those_below(
+  plan: [List<Choice>],
+  prices: Prices,
+  shifts: Int,
+  tier: Int,
+) {
+  require 0 <= tier < prices.levels.size
+  claim collected(plan, prices, shifts, tier + 1)
+    == collected(plan, prices, shifts, tier)
+      + (prices.tiers[tier] - prices.tiers[tier + 1]) * models.count_below(
+        plan,
+        prices.levels[tier],
+      )
+
+  if plan.last() is some(taken) {
+    quota_collects_from_those_below(plan[..plan.size - 1], prices, shifts, tier)
+    pricing.reached_levels_come_first(prices.levels, models.total_score(taken))
+  }
+}
+
+proof fn one_more_shift(model: Model, quotas: [Quota], prices: Prices, shift: Int, most: Int) {
+  require are_prices_for(prices, model, quotas), 0 <= shift < model.needs.size
+  require collects_at_most(model, quotas, prices, shift, 0, most)
+
+  spec need = model.needs[shift]
+  spec more = max(prices.shifts[shift] * need.min, prices.shifts[shift] * need.max)
+  claim collects_at_most(model, quotas, prices, shift + 1, 0, most + more)
+
+  prove every each: AnyPlan {
+    if model.is_solved_by(each.plan, quotas) {
+      collected(each.plan, prices, shift + 1, 0) <= most + more
+    }
+  } by {
+    shift_collects_from_its_crew(each.plan, prices, shift)
+    prove prices.shifts[shift] * models.headcount(each.plan, shift) <= more
+  }
+}
+
+proof fn one_more_quota(model: Model, quotas: [Quota], prices: Prices, tier: Int, most: Int) {
+  require are_prices_for(prices, model, quotas), 0 <= tier < quotas.size
+  require collects_at_most(model, quotas, prices, model.needs.size, tier, most)
+
+  spec price = prices.tiers[tier] - prices.tiers[tier + 1]
+  claim collects_at_most(
+    model,
+    quotas,
+    prices,
+    model.needs.size,
+    tier + 1,
+    most + price * quotas[tier].max_below,
+  )
+
+  prove price >= 0
+  prove every each: AnyPlan {
+    if model.is_solved_by(each.plan, quotas) {
+      collected(each.plan, prices, model.needs.size, tier + 1)
+        <= most + price * quotas[tier].max_below
+    }
+  } by {
+    quota_collects_from_those_below(each.plan, prices, model.needs.size, tier)
+    prove models.count_below(each.plan, prices.levels[tier]) <= quotas[tier].max_below
+  }
+}
+
+proof fn all_is_counted(model: Model, quotas: [Quota], prices: Prices, most: Int) {
+  require are_prices_for(prices, model, quotas)
+  require collects_at_most(model, quotas, prices, model.needs.size, quotas.size, most)
+  claim every each: AnyPlan {
+    if model.is_solved_by(each.plan, quotas) { paid(each.plan, prices) <= most }
+  } by {
+    prove every taken in each.plan {
+      for_shifts(taken, prices, model.needs.size) == prices.of_shifts(taken)
+    }
+
+    prove paid(each.plan, prices) == collected(each.plan, prices, model.needs.size, quotas.size)
+  }
+}
