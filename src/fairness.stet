@@ -1,5 +1,37 @@
 // Lexicographic max-min fairness. A ranking is everyone's satisfaction, from the least to the most.
 
+pub spec fn is_ascending(values: [Int]) -> Bool {
+  every j in 0..values.size {
+    every i in 0..j { values[i] <= values[j] }
+  }
+}
+
+pub spec fn ranked(satisfactions: [Int]) -> [Int] {
+  claim is_ascending(result),
+    is_permutation(result, satisfactions),
+    result.size == satisfactions.size
+
+  last = satisfactions.last() else return []
+  others = ranked(satisfactions[..satisfactions.size - 1])
+  those_below_come_first(others, last)
+  place = others.count(each => each < last)
+  prove others == others[..place] + others[place..]
+  others[..place] + [last] + others[place..]
+}
+
+pub proof fn those_below_come_first(values: [Int], level: Int) {
+  require is_ascending(values)
+  claim every i in 0..values.size {
+    (values[i] < level) == (i < values.count(each => each < level))
+  }
+}
+
+pub fn rank(satisfactions: [Int]) -> List<Int> {
+  claim result == ranked(satisfactions)
+
+  satisfactions.sorted()
+}
+
 spec fn first_gain_is_at(a: [Int], b: [Int], place: Int) -> Bool {
   0 <= place < a.size
     and place < b.size

@@ -2,6 +2,7 @@
 // microseconds.
 part person, proofs/model
 
+import ./fairness
 import ./problem { Problem, Shift, Volunteer }
 import ./rules
 
@@ -42,9 +43,29 @@ pub spec fn Model.is_solved_by(self, plan: [List<Choice>], quotas: [Quota]) -> B
   @suits_everyone(plan) and @has_its_needs_met(plan) and meets_quotas(plan, quotas)
 }
 
-pub fn satisfaction(taken: [Choice]) -> Int { taken.sum(choice => choice.score) }
+pub spec fn Model.has_no_solution(self, quotas: [Quota]) -> Bool {
+  every each: AnyPlan { not @is_solved_by(each.plan, quotas) }
+}
 
-pub fn ranking(plan: Plan) -> List<Int> { plan.map(taken => satisfaction(taken)).sorted() }
+pub spec fn ranking_of(plan: [List<Choice>]) -> [Int] {
+  claim result.size == plan.size, fairness.is_ascending(result)
+
+  fairness.ranked(plan.map(taken => total_score(taken)))
+}
+
+pub fn satisfaction(taken: [Choice]) -> Int {
+  claim result == total_score(taken)
+
+  taken.sum(choice => choice.score)
+}
+
+pub fn ranking(plan: Plan) -> List<Int> {
+  claim result == ranking_of(plan)
+
+  satisfactions = plan.map(taken => satisfaction(taken))
+  prove satisfactions == plan.map(taken => total_score(taken))
+  fairness.rank(satisfactions)
+}
 
 pub fn to_roster(plan: Plan) -> problem.Roster {
   plan.map(taken => taken.sorted_by(choice => choice.start).map(choice => choice.shift))
@@ -206,12 +227,26 @@ pub fn quotas_for(floors: [Int]) -> List<Quota> {
 
 // Whether a plan that suits each person also meets the needs and the quotas.
 pub fn Model.is_met_by(self, plan: Plan, quotas: [Quota]) -> Bool {
+  claim result == (@has_its_needs_met(plan) and meets_quotas(plan, quotas))
+
   counts = @headcounts(plan)
   satisfactions = ranking(plan)
+  prove every quota in quotas {
+    satisfactions.count(each => each < quota.level) == count_below(plan, quota.level)
+  } by {
+    ranking_counts_those_below(plan, quota.level)
+  }
+
   (every shift in 0..counts.size { @needs[shift].min <= counts[shift] <= @needs[shift].max })
-    and quotas.all(
-      quota => satisfactions.partition_point(each => each < quota.level) <= quota.max_below
-    )
+    and quotas.all(quota => how_many_below(satisfactions, quota.level) <= quota.max_below)
+}
+
+fn how_many_below(satisfactions: [Int], level: Int) -> Int {
+  proved require fairness.is_ascending(satisfactions)
+  claim result == satisfactions.count(each => each < level)
+
+  proof fairness.those_below_come_first(satisfactions, level)
+  satisfactions.partition_point(each => each < level)
 }
 
 // The same people, with all but these shifts closed.
@@ -246,9 +281,21 @@ pub fn Model.without_needless_work(self, plan: Plan) -> Plan {
 }
 
 fn Model.headcounts(self, plan: Plan) -> List<Int> {
+  claim result.size == @needs.size
+  claim every shift in 0..@needs.size { result[shift] == headcount(plan, shift) }
+
   var counts = List.filled(@needs.size, 0)
-  for taken in plan {
-    for choice in taken { counts[choice.shift] += 1 }
+  for person, taken in plan {
+    invariant every shift in 0..@needs.size { counts[shift] == headcount(plan[..person], shift) }
+
+    for at, choice in taken {
+      invariant every shift in 0..@needs.size {
+        counts[shift]
+          == headcount(plan[..person], shift) + taken[..at].count(each => each.shift == shift)
+      }
+
+      counts[choice.shift] += 1
+    }
   }
 
   counts

@@ -1,10 +1,12 @@
 // Decides exactly whether some plan meets the needs and a set of quotas, by branch and price. Each
 // branch splits the plans in two, and is only given up once its relaxation has been refuted.
+part proofs/search
+
 import math
 import ./effort { Meter, Timer }
-import ./model as models { Choice, Model, Plan, Quota }
+import ./model as models { AnyPlan, Choice, Model, Plan, Quota }
 import ./pricing { Terms }
-import ./relaxation { Relaxation, Share }
+import ./relaxation { Relaxation, Share, is_dead_end, keeps_terms, levels_of }
 
 pub type Answer = found(Plan) | impossible | undecided
 
@@ -17,13 +19,16 @@ data Split { person: Int, question: Question }
 data Branch { split: Split, is_true: Bool, terms_before: Terms }
 
 pub type Search {
-  model: read Model,
-  quotas: List<Quota>,
+  pub readonly model: read Model,
+  pub readonly quotas: List<Quota>,
   relaxation: Relaxation,
   path: List<Branch> = [],
   rounds_here: Int = 0,
   max_rounds: Int,
 }
+  claim identical(@relaxation.model, @model), @relaxation.quotas == @quotas
+  // Every solution is in the branch that's being searched, or in one that's still to come.
+  claim has_missed_nothing(@model, @quotas, @relaxation.terms, @path)
 
 // A relaxation that takes more than `max_rounds` may be going in circles, so the search then
 // branches without its advice.
@@ -33,12 +38,16 @@ pub fn Search.new(
   start: Plan,
   max_rounds: Int = 10_000,
 ) -> Search {
+  claim identical(result.model, model), result.quotas == quotas
+
   Search { model, quotas, relaxation: Relaxation(model, quotas, start), max_rounds }
 }
 
 // Searches for about this much work. After `:undecided`, it can be called again to carry on.
 pub fn Search.run(edit self, work: Int, edit meter: Meter) -> Answer {
   claim fails == (Timer.is_up returned true)
+  claim identical(@model, old @model), @quotas == old @quotas
+  claim if succeeds and result == :impossible { @model.has_no_solution(@quotas) }
 
   stop_at = meter.spent + work
   while meter.spent < stop_at {
@@ -80,9 +89,35 @@ fn rounded(shares: [List<Share>]) -> Plan? {
 }
 
 fn Search.descend(edit self, split: Split, is_true: Bool) {
-  var terms = copy @relaxation.terms[split.person]
-  @path.push(Branch { split, is_true, terms_before: terms })
-  match split.question {
+  // Advice comes from code that isn't proved, and a split on anything else could lose plans.
+  require not is_true or @is_a_real_split(split)
+  proved require is_true or only_denials_are_left(@model, @quotas, @relaxation.terms, @path, split)
+
+  spec (terms_before, path_before) = (@relaxation.terms, @path)
+  terms = narrowed(@relaxation.terms[split.person], split.question, is_true)
+  @path.push(Branch { split, is_true, terms_before: @relaxation.terms[split.person] })
+  @relaxation.set_terms(split.person, terms)
+  @rounds_here = 0
+  proof descending_misses_nothing(
+    @model,
+    @quotas,
+    terms_before,
+    path_before,
+    @path[@path.size - 1],
+    @relaxation.terms[split.person],
+  )
+}
+
+fn Search.is_a_real_split(self, split: Split) -> Bool {
+  :takes(choice) = split.question else return true
+  @model.people[split.person].choices.has(choice)
+    and not @relaxation.terms[split.person].forced.has(choice)
+}
+
+fn narrowed(take terms: Terms, question: Question, is_true: Bool) -> Terms {
+  claim is_narrowed(result, terms, question, is_true)
+
+  match question {
     :takes(choice) => if is_true {
       terms.forced.push(choice)
     } else {
@@ -91,13 +126,21 @@ fn Search.descend(edit self, split: Split, is_true: Bool) {
     :reaches(tier) => if is_true { terms.min_tier = tier } else { terms.max_tier = tier - 1 }
   }
 
-  @relaxation.set_terms(split.person, terms)
-  @rounds_here = 0
+  terms
 }
 
 // Moves to the next branch that hasn't been tried, if there is one.
 fn Search.backtrack(edit self) -> Bool {
-  while @path.pop() is some(branch) {
+  proved require is_dead_end(@model, @quotas, @relaxation.terms)
+  claim result or @model.has_no_solution(@quotas)
+
+  proof dead_end_leaves_the_rest(@model, @quotas, @relaxation.terms, @path)
+  while not @path.is_empty() {
+    invariant identical(@relaxation.model, @model), @relaxation.quotas == @quotas
+    invariant all_are_to_come(@model, @quotas, @relaxation.terms, @path)
+
+    proof going_back_misses_nothing(@model, @quotas, @relaxation.terms, @path)
+    branch = @path.remove(@path.size - 1)
     @relaxation.set_terms(branch.split.person, branch.terms_before)
     if branch.is_true {
       @descend(branch.split, is_true: false)
@@ -105,6 +148,7 @@ fn Search.backtrack(edit self) -> Bool {
     }
   }
 
+  proof nothing_is_to_come(@model, @quotas, @relaxation.terms)
   false
 }
 
@@ -144,6 +188,8 @@ fn questions_about(share: Share) -> List<Question> {
 }
 
 fn Search.any_split(self) -> Split? {
+  claim if result is none { is_all_decided(@model, @relaxation.terms) }
+
   for person, terms in @relaxation.terms {
     for choice in @model.people[person].choices {
       if is_open(terms, :takes(choice)) { return Split { person, question: :takes(choice) } }
@@ -155,7 +201,11 @@ fn Search.any_split(self) -> Split? {
 
 // Once every choice is decided, the branch holds just one plan. Returns it if it's a solution.
 fn Search.decided_plan(self) -> Plan? {
+  proved require is_all_decided(@model, @relaxation.terms)
+  claim if result is none { is_dead_end(@model, @quotas, @relaxation.terms) }
+
   plan = @relaxation.terms.map(terms => copy terms.forced)
+  proof only_the_forced_plan_is_left(@model, @quotas, @relaxation.terms, plan)
   suits_everyone = every i in 0..plan.size { @model.people[i].can_take_all(plan[i]) }
   if suits_everyone and @model.is_met_by(plan, @quotas) { plan } else { none }
 }

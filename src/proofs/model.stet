@@ -140,3 +140,10 @@ pub proof fn one_more_is_apart(part: [Choice], choice: Choice, whole: [Choice]) 
 
   any_two_are_apart(whole)
 }
+
+pub proof fn ranking_counts_those_below(plan: [List<Choice>], level: Int) {
+  claim ranking_of(plan).count(each => each < level) == count_below(plan, level)
+
+  prove ranking_of(plan).count(each => each < level)
+    == plan.map(taken => total_score(taken)).count(each => each < level)
+}

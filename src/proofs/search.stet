@@ -1,0 +1,282 @@
+// Why the search misses no solution: a split puts each one on one side or the other, and a branch
+// is only left once it's known to hold none.
+part of search
+
+// The schedule is on the side of a split where the question is false.
+spec fn denies(taken: [Choice], question: Question, levels: [Int]) -> Bool {
+  match question {
+    :takes(choice) => every each in taken { each.shift != choice.shift }
+    :reaches(tier) => pricing.levels_reached(levels, models.total_score(taken)) < tier
+  }
+}
+
+spec fn is_denial(plan: [List<Choice>], terms: [Terms], split: Split, levels: [Int]) -> Bool {
+  0 <= split.person < plan.size
+    and keeps_terms(plan, terms, levels)
+    and denies(plan[split.person], split.question, levels)
+}
+
+// The plan is in a branch that backtracking will come to.
+spec fn is_to_come(plan: [List<Choice>], terms: [Terms], path: [Branch], levels: [Int]) -> Bool {
+  decreases path.size
+
+  branch = path.last() else return false
+  if not (0 <= branch.split.person < terms.size) { return false }
+  before = terms.with_item_at(branch.split.person, branch.terms_before)
+  (branch.is_true and is_denial(plan, before, branch.split, levels))
+    or is_to_come(plan, before, path[..path.size - 1], levels)
+}
+
+spec fn has_missed_nothing(model: Model, quotas: [Quota], terms: [Terms], path: [Branch]) -> Bool {
+  opaque
+  every each: AnyPlan {
+    if model.is_solved_by(each.plan, quotas) {
+      keeps_terms(each.plan, terms, levels_of(quotas))
+        or is_to_come(each.plan, terms, path, levels_of(quotas))
+    }
+  }
+}
+
+spec fn only_denials_are_left(
+  model: Model,
+  quotas: [Quota],
+  terms: [Terms],
+  path: [Branch],
+  split: Split,
+) -> Bool {
+  opaque
+  every each: AnyPlan {
+    if model.is_solved_by(each.plan, quotas) {
+      is_denial(each.plan, terms, split, levels_of(quotas))
+        or is_to_come(each.plan, terms, path, levels_of(quotas))
+    }
+  }
+}
+
+spec fn all_are_to_come(model: Model, quotas: [Quota], terms: [Terms], path: [Branch]) -> Bool {
+  opaque
+  every each: AnyPlan {
+    if model.is_solved_by(each.plan, quotas) {
+      is_to_come(each.plan, terms, path, levels_of(quotas))
+    }
+  }
+}
+
+spec fn is_narrowed(now: Terms, before: Terms, question: Question, is_true: Bool) -> Bool {
+  match question {
+    :takes(choice) => now.min_tier == before.min_tier
+      and now.max_tier == before.max_tier
+      and now.forced == (if is_true { before.forced + [choice] } else { before.forced })
+      and now.banned == (if is_true { before.banned } else { before.banned + [choice.shift] })
+    :reaches(tier) => now.forced == before.forced
+      and now.banned == before.banned
+      and now.min_tier == (if is_true { tier } else { before.min_tier })
+      and now.max_tier == (if is_true { before.max_tier } else { tier - 1 })
+  }
+}
+
+proof fn schedule_is_on_one_side(
+  person: models.Person,
+  taken: [Choice],
+  before: Terms,
+  now: Terms,
+  question: Question,
+  is_true: Bool,
+  levels: [Int],
+) {
+  require person.allows(taken),
+    before.are_kept_by(levels, taken),
+    is_narrowed(now, before, question, is_true)
+  require is_true != denies(taken, question, levels)
+  require if is_true and question is :takes(choice) {
+    person.choices.has(choice) and not before.forced.has(choice)
+  }
+
+  claim now.are_kept_by(levels, taken)
+
+  if is_true and question is :takes(choice) {
+    prove every each in person.choices {
+      if each.shift == choice.shift { each == choice }
+    }
+
+    models.one_more_is_apart(before.forced, choice, taken)
+  }
+}
+
+proof fn descending_misses_nothing(
+  model: Model,
+  quotas: [Quota],
+  terms: [Terms],
+  path: [Branch],
+  branch: Branch,
+  now: Terms,
+) {
+  spec person = branch.split.person
+  spec question = branch.split.question
+
+  require terms.size == model.people.size,
+    0 <= person < terms.size,
+    branch.terms_before == terms[person]
+  require is_narrowed(now, terms[person], question, branch.is_true)
+  require if branch.is_true {
+    has_missed_nothing(model, quotas, terms, path)
+      and if question is :takes(choice) {
+        model.people[person].choices.has(choice) and not terms[person].forced.has(choice)
+      }
+  } else {
+    only_denials_are_left(model, quotas, terms, path, branch.split)
+  }
+
+  claim has_missed_nothing(model, quotas, terms.with_item_at(person, now), path + [branch])
+
+  levels = levels_of(quotas)
+  later = terms.with_item_at(person, now)
+  prove later.with_item_at(person, branch.terms_before) == terms
+  unfold has_missed_nothing(model, quotas, terms, path)
+  unfold only_denials_are_left(model, quotas, terms, path, branch.split)
+  prove every each: AnyPlan {
+    if model.is_solved_by(each.plan, quotas) {
+      keeps_terms(each.plan, later, levels) or is_to_come(each.plan, later, path + [branch], levels)
+    }
+  } by {
+    prove is_to_come(each.plan, later, path + [branch], levels)
+      == ((branch.is_true and is_denial(each.plan, terms, branch.split, levels))
+        or is_to_come(each.plan, terms, path, levels))
+    if keeps_terms(each.plan, terms, levels)
+        and branch.is_true != denies(each.plan[person], question, levels) {
+      schedule_is_on_one_side(
+        model.people[person],
+        each.plan[person],
+        terms[person],
+        now,
+        question,
+        branch.is_true,
+        levels,
+      )
+      prove keeps_terms(each.plan, later, levels)
+    }
+  }
+}
+
+proof fn dead_end_leaves_the_rest(model: Model, quotas: [Quota], terms: [Terms], path: [Branch]) {
+  require has_missed_nothing(model, quotas, terms, path), is_dead_end(model, quotas, terms)
+  claim all_are_to_come(model, quotas, terms, path)
+
+  unfold has_missed_nothing(model, quotas, terms, path)
+  unfold all_are_to_come(model, quotas, terms, path)
+}
+
+proof fn going_back_misses_nothing(model: Model, quotas: [Quota], terms: [Terms], path: [Branch]) {
+  require all_are_to_come(model, quotas, terms, path), path.size > 0
+
+  spec branch = path[path.size - 1]
+  spec rest = path[..path.size - 1]
+  spec before = terms.with_item_at(branch.split.person, branch.terms_before)
+  claim if 0 <= branch.split.person < terms.size {
+    has_missed_nothing(model, quotas, before, rest)
+      and if branch.is_true {
+        only_denials_are_left(model, quotas, before, rest, branch.split)
+      } else {
+        all_are_to_come(model, quotas, before, rest)
+      }
+  }
+
+  if 0 <= branch.split.person < terms.size {
+    unfold all_are_to_come(model, quotas, terms, path)
+    unfold all_are_to_come(model, quotas, before, rest)
+    unfold has_missed_nothing(model, quotas, before, rest)
+    unfold only_denials_are_left(model, quotas, before, rest, branch.split)
+  }
+}
+
+proof fn nothing_is_to_come(model: Model, quotas: [Quota], terms: [Terms]) {
+  require all_are_to_come(model, quotas, terms, [])
+  claim model.has_no_solution(quotas), has_missed_nothing(model, quotas, terms, [])
+
+  unfold all_are_to_come(model, quotas, terms, [])
+  unfold has_missed_nothing(model, quotas, terms, [])
+}
+
+spec fn is_all_decided(model: Model, terms: [Terms]) -> Bool {
+  terms.size == model.people.size and every i in 0..terms.size {
+    every choice in model.people[i].choices {
+      terms[i].forced.has(choice) or terms[i].banned.has(choice.shift)
+    }
+  }
+}
+
+// A solution that keeps these terms is the forced plan in another order, so that's a solution too.
+proof fn only_the_forced_plan_is_left(
+  model: Model,
+  quotas: [Quota],
+  terms: [Terms],
+  forced: [List<Choice>],
+) {
+  require is_all_decided(model, terms), forced == terms.map(own => own.forced)
+  claim model.is_solved_by(forced, quotas) or is_dead_end(model, quotas, terms)
+
+  prove every each: AnyPlan {
+    if model.is_solved_by(each.plan, quotas) and keeps_terms(each.plan, terms, levels_of(quotas)) {
+      model.is_solved_by(forced, quotas)
+    }
+  } by {
+    prove every i in 0..forced.size {
+      models.are_apart(forced[i])
+        and models.is_part_of(forced[i], each.plan[i])
+        and models.is_part_of(each.plan[i], forced[i])
+    }
+
+    order_does_not_matter(model, quotas, forced, each.plan)
+  }
+}
+
+spec fn has_same_choices(a: [List<Choice>], b: [List<Choice>]) -> Bool {
+  a.size == b.size and every i in 0..a.size {
+    models.are_apart(a[i])
+      and models.are_apart(b[i])
+      and models.is_part_of(a[i], b[i])
+      and models.is_part_of(b[i], a[i])
+  }
+}
+
+proof fn order_does_not_matter(
+  model: Model,
+  quotas: [Quota],
+  a: [List<Choice>],
+  b: [List<Choice>],
+) {
+  require has_same_choices(a, b), model.is_solved_by(b, quotas)
+  claim model.is_solved_by(a, quotas)
+
+  prove every i in 0..a.size { model.people[i].allows(a[i]) } by {
+    models.part_is_allowed(model.people[i], a[i], b[i])
+  }
+
+  prove every shift in 0..model.needs.size {
+    models.headcount(a, shift) == models.headcount(b, shift)
+  } by {
+    counts_agree(a, b, shift, 0)
+  }
+
+  prove every quota in quotas {
+    models.count_below(a, quota.level) == models.count_below(b, quota.level)
+  } by {
+    counts_agree(a, b, 0, quota.level)
+  }
+}
+
+proof fn counts_agree(a: [List<Choice>], b: [List<Choice>], shift: Int, level: Int) {
+  require has_same_choices(a, b)
+  claim models.headcount(a, shift) == models.headcount(b, shift)
+  claim models.count_below(a, level) == models.count_below(b, level)
+
+  if a.size > 0 {
+    last = a.size - 1
+    counts_agree(a[..last], b[..last], shift, level)
+    models.sum_of_part(a[last], b[last], choice => choice.score)
+    models.sum_of_part(a[last], b[last], choice => Int(choice.shift == shift))
+    prove models.total_score(a[last]) == models.total_score(b[last])
+    prove a[last].count(choice => choice.shift == shift)
+      == b[last].count(choice => choice.shift == shift)
+  }
+}
