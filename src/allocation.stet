@@ -14,7 +14,18 @@ pub type Outcome =
 pub fn allocate(asked: Problem) -> Outcome {
   claim if result is :fairest(roster) { rules.staffs(asked, roster, asked.all_shifts()) }
   claim if result is :out_of_time(some(roster)) { rules.staffs(asked, roster, asked.all_shifts()) }
-  claim if result is :impossible(found) { conflict.dropping_any_one_helps(asked, found) }
+  claim if result is :impossible(found) {
+    conflict.names_real_shifts_once(asked, found) and conflict.dropping_any_one_helps(asked, found)
+  }
+
+  // No roster staffs the named shifts, so none staffs them all.
+  claim if result is :impossible(found) {
+    every roster: Roster { not rules.staffs(asked, roster, found.shifts) }
+  }
+
+  claim if result is :impossible(_) {
+    every roster: Roster { not rules.staffs(asked, roster, asked.all_shifts()) }
+  }
 
   // Once time is up, it claims nothing. Each search that takes a Meter has a claim that backs this.
   claim (result is :out_of_time(_)) == (Timer.is_up returned true)
@@ -28,6 +39,8 @@ pub fn allocate(asked: Problem) -> Outcome {
         panic("the search named a shift that isn't at fault")
       }
 
+      proof models.no_plan_means_no_roster(model, asked, found.shifts)
+      proof rules.no_roster_staffs_more(asked, found.shifts, asked.all_shifts())
       :impossible(found)
     }
     :staffed(plan) => {

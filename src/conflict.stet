@@ -13,6 +13,7 @@ pub type Staffing = staffed(Plan) | blocked(Conflict)
 
 pub fn staff_all(model: Model, edit meter: Meter) -> Staffing {
   claim fails == (Timer.is_up returned true)
+  claim if succeeds and result is :blocked(found) { model.cannot_staff(found.shifts) }
 
   var shifts = List.filled_by(model.needs.size, shift => Size(shift)), staffer = Staffer(model)
   shifts.retain(shift => model.needs[shift].min > 0)
@@ -34,15 +35,23 @@ pub fn staff_all(model: Model, edit meter: Meter) -> Staffing {
 // Drops suspects from the end for as long as the rest still can't be staffed. It tries larger
 // batches while that keeps working.
 fn narrow(edit staffer: Staffer, take suspects: List<Size>, edit meter: Meter) -> Conflict {
+  spec model = old staffer.model
+  proved require model.cannot_staff(suspects)
   claim fails == (Timer.is_up returned true)
+  claim if succeeds { model.cannot_staff(result.shifts) }
 
   var needed = List<(Size, Roster)>(), batch = 1
   while suspects.last() is some(shift) {
+    invariant identical(staffer.model, model)
+    invariant model.cannot_staff(needed.map(each => each.0) + suspects)
+
+    spec blamed = needed.map(each => each.0) + suspects
     kept = max(suspects.size - batch, 0)
     if staffer.staff(needed.map(each => each.0) + suspects[..kept], edit meter) is some(plan) {
       if kept == suspects.size - 1 {
         needed.push((shift, models.to_roster(plan)))
         suspects.truncate(kept)
+        proof models.more_shifts_are_no_easier(model, blamed, needed.map(each => each.0) + suspects)
       }
 
       batch = 1
@@ -52,8 +61,17 @@ fn narrow(edit staffer: Staffer, take suspects: List<Size>, edit meter: Meter) -
     }
   }
 
+  spec unsorted = needed.map(each => each.0) + suspects
   needed.sort_by(each => each.0)
+  proof models.more_shifts_are_no_easier(model, unsorted, needed.map(each => each.0))
   Conflict { shifts: needed.map(each => each.0), without: needed.map(each => each.1) }
+}
+
+pub spec fn names_real_shifts_once(asked: Problem, conflict: Conflict) -> Bool {
+  shifts = conflict.shifts
+  every j in 0..shifts.size {
+    shifts[j] < asked.shifts.size and every i in 0..j { shifts[i] != shifts[j] }
+  }
 }
 
 pub spec fn dropping_any_one_helps(asked: Problem, conflict: Conflict) -> Bool {
@@ -64,11 +82,13 @@ pub spec fn dropping_any_one_helps(asked: Problem, conflict: Conflict) -> Bool {
 }
 
 pub fn is_minimal(asked: Problem, conflict: Conflict) -> Bool {
-  claim result == dropping_any_one_helps(asked, conflict)
+  claim result
+    == (names_real_shifts_once(asked, conflict) and dropping_any_one_helps(asked, conflict))
 
   shifts = conflict.shifts
   if shifts.is_empty() or conflict.without.size != shifts.size { return false }
   for i, dropped in shifts {
+    if dropped >= asked.shifts.size or shifts[..i].has(dropped) { return false }
     if not rules.is_valid(asked, conflict.without[i], shifts.filter(shift => shift != dropped)) {
       return false
     }

@@ -48,6 +48,13 @@ test "the check refuses a set with a shift to spare, a wrong roster or no shifts
   expect not is_minimal(asked, Conflict { shifts: [], without: [] })
 }
 
+test "the check refuses a shift that doesn't exist, or that's named twice" {
+  asked = problem_of([shift(0, 2)], [])
+  expect is_minimal(asked, Conflict { shifts: [0], without: [[]] })
+  expect not is_minimal(asked, Conflict { shifts: [1], without: [[]] })
+  expect not is_minimal(asked, Conflict { shifts: [0, 0], without: [[], []] })
+}
+
 test "it staffs shifts that have to be packed exactly into everyone's hours" (seed: u32) {
   var rng = random.new(seed), meter = Meter()
   lengths = List

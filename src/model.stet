@@ -47,6 +47,20 @@ pub spec fn Model.has_no_solution(self, quotas: [Quota]) -> Bool {
   every each: AnyPlan { not @is_solved_by(each.plan, quotas) }
 }
 
+// As in the rules, only the `required` shifts need their minimum.
+pub spec fn Model.is_staffed_by(self, plan: [List<Choice>], required: [Size]) -> Bool {
+  @suits_everyone(plan)
+    and (every shift in 0..@needs.size { headcount(plan, shift) <= @needs[shift].max })
+    and every shift in required {
+      shift < @needs.size and headcount(plan, shift) >= @needs[shift].min
+    }
+}
+
+pub spec fn Model.cannot_staff(self, required: [Size]) -> Bool {
+  opaque
+  every each: AnyPlan { not @is_staffed_by(each.plan, required) }
+}
+
 pub spec fn ranking_of(plan: [List<Choice>]) -> [Int] {
   claim result.size == plan.size, fairness.is_ascending(result)
 
@@ -251,9 +265,18 @@ fn how_many_below(satisfactions: [Int], level: Int) -> Int {
 
 // The same people, with all but these shifts closed.
 pub fn Model.only(self, shifts: [Size]) -> Model {
+  claim if result.has_no_solution([]) { @cannot_staff(shifts) }
+
   var needs = List.filled(@needs.size, Need { min: 0, max: 0 })
-  for shift in shifts { needs[shift] = @needs[shift] }
-  Model { needs, people: @people.map(person => person.only(needs)) }
+  for at, shift in shifts {
+    invariant are_needs_of_only(needs, @needs, shifts[..at])
+
+    needs[shift] = @needs[shift]
+  }
+
+  reduced = Model { needs, people: @people.map(person => person.only(needs)) }
+  proof closing_the_others_loses_nothing(self, reduced, shifts)
+  reduced
 }
 
 // How much work one search does before another has a turn. It grows with the square of the model's

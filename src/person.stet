@@ -185,6 +185,8 @@ fn most_without_clashes(choices: [Choice]) -> Size {
 }
 
 fn Person.only(self, needs: [Need]) -> Person {
+  claim result.is_all_that_is_open_to(self, needs)
+
   choices = @choices.filter(choice => needs[choice.shift].max > 0)
   proof fewer_choices_are_no_longer(self, choices)
   Person { ..self, choices }

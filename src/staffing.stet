@@ -8,7 +8,7 @@ import ./search { Search }
 
 // It starts each set of shifts from its last plan, which usually needs only a few changes.
 pub type Staffer {
-  model: read Model,
+  pub readonly model: read Model,
   draft: Draft,
   minimums: List<Int> = [],
   pub readonly trouble: List<Int>,  // How often each shift has needed someone.
@@ -16,12 +16,15 @@ pub type Staffer {
 }
 
 pub fn Staffer.new(model: read Model) -> Staffer {
+  claim identical(result.model, model)
+
   Staffer { model, draft: Draft(model), trouble: List.filled(model.needs.size, 1) }
 }
 
-// Returns none only if no plan exists.
 pub fn Staffer.staff(edit self, required: [Size], edit meter: Meter) -> Plan? {
   claim fails == (Timer.is_up returned true)
+  claim identical(@model, old @model)
+  claim if succeeds and result is none { @model.cannot_staff(required) }
 
   if @try_quickly(required, edit meter) is some(plan) { return plan }
 

@@ -147,3 +147,172 @@ pub proof fn ranking_counts_those_below(plan: [List<Choice>], level: Int) {
   prove ranking_of(plan).count(each => each < level)
     == plan.map(taken => total_score(taken)).count(each => each < level)
 }
+
+spec fn are_needs_of_only(needs: [Need], all: [Need], shifts: [Size]) -> Bool {
+  needs.size == all.size and every shift in 0..all.size {
+    needs[shift]
+      == if shifts.any(each => each == shift) { all[shift] } else { Need { min: 0, max: 0 } }
+  }
+}
+
+spec fn is_open(needs: [Need], choice: Choice) -> Bool {
+  needs.get(choice.shift) is some(need) and need.max > 0
+}
+
+spec fn Person.is_all_that_is_open_to(self, person: Person, needs: [Need]) -> Bool {
+  @max_shifts == person.max_shifts
+    and @max_time == person.max_time
+    and every choice in person.choices {
+      if is_open(needs, choice) { @choices.has(choice) }
+    }
+}
+
+spec fn open_part(plan: [List<Choice>], needs: [Need]) -> [List<Choice>] {
+  plan.map(taken => taken.filter(choice => is_open(needs, choice)))
+}
+
+proof fn open_part_keeps_its_crews(plan: [List<Choice>], needs: [Need], shift: Int) {
+  require 0 <= shift < needs.size
+  claim headcount(open_part(plan, needs), shift)
+    == if needs[shift].max > 0 { headcount(plan, shift) } else { 0 }
+
+  if plan.last() is some(taken) {
+    open_part_keeps_its_crews(plan[..plan.size - 1], needs, shift)
+    prove taken.filter(choice => is_open(needs, choice)).count(choice => choice.shift == shift)
+      == if needs[shift].max > 0 { taken.count(choice => choice.shift == shift) } else { 0 }
+  }
+}
+
+proof fn closing_the_others_loses_nothing(model: Model, reduced: Model, shifts: [Size]) {
+  require are_needs_of_only(reduced.needs, model.needs, shifts),
+    reduced.people.size == model.people.size
+  require every i in 0..model.people.size {
+    reduced.people[i].is_all_that_is_open_to(model.people[i], reduced.needs)
+  }
+
+  claim if reduced.has_no_solution([]) { model.cannot_staff(shifts) }
+
+  prove every each: AnyPlan {
+    if model.is_staffed_by(each.plan, shifts) { not reduced.has_no_solution([]) }
+  } by {
+    part = AnyPlan { plan: open_part(each.plan, reduced.needs) }.plan
+    prove every i in 0..part.size { reduced.people[i].allows(part[i]) } by {
+      prove are_apart(part[i])
+      part_is_allowed(model.people[i], part[i], each.plan[i])
+    }
+
+    prove reduced.suits_everyone(part)
+    prove every shift in 0..reduced.needs.size {
+      reduced.needs[shift].min <= headcount(part, shift) <= reduced.needs[shift].max
+    } by {
+      open_part_keeps_its_crews(each.plan, reduced.needs, shift)
+    }
+
+    prove reduced.is_solved_by(part, [])
+  }
+}
+
+pub proof fn more_shifts_are_no_easier(model: Model, fewer: [Size], more: [Size]) {
+  require model.cannot_staff(fewer), every shift in fewer { more.has(shift) }
+  claim model.cannot_staff(more)
+
+  unfold model.cannot_staff(fewer)
+  unfold model.cannot_staff(more)
+}
+
+pub spec fn plan_for(asked: Problem, roster: [problem.Schedule]) -> [List<Choice>] {
+  claim result.size == roster.size
+
+  range_list(0, roster.size).map(i => {
+    if i < asked.volunteers.size and are_open(asked, roster[i]) {
+      choices_for(asked, asked.volunteers[i], roster[i])
+    } else {
+      []
+    }
+  })
+}
+
+proof fn shift_is_counted_once(taken: [Choice], schedule: [Size], shift: Size) {
+  require taken.size == schedule.size, every i in 0..taken.size { taken[i].shift == schedule[i] }
+  require every j in 0..schedule.size {
+    every i in 0..j { schedule[i] != schedule[j] }
+  }
+
+  claim taken.count(choice => choice.shift == shift) == Int(schedule.has(shift))
+
+  if taken.size > 0 {
+    shift_is_counted_once(taken[..taken.size - 1], schedule[..taken.size - 1], shift)
+  }
+}
+
+proof fn headcounts_agree(plan: [List<Choice>], roster: [problem.Schedule], shift: Size) {
+  require plan.size == roster.size
+  require every i in 0..plan.size {
+    plan[i].count(choice => choice.shift == shift) == Int(roster[i].has(shift))
+  }
+
+  claim headcount(plan, shift) == rules.headcount(roster, shift)
+
+  if plan.size > 0 {
+    headcounts_agree(plan[..plan.size - 1], roster[..plan.size - 1], shift)
+  }
+}
+
+proof fn schedule_has_its_choices(model: Model, asked: Problem, roster: problem.Roster, i: Int) {
+  require model.stands_for(asked), rules.staffs(asked, roster, []), 0 <= i < roster.size
+  claim are_open(asked, roster[i])
+    and plan_for(asked, roster)[i] == choices_for(asked, asked.volunteers[i], roster[i])
+  claim model.people[i].allows(plan_for(asked, roster)[i])
+  claim every j in 0..roster[i].size {
+    every k in 0..j { roster[i][k] != roster[i][j] }
+  }
+
+  prove rules.suits(asked, asked.volunteers[i], roster[i])
+  prove every shift in roster[i] { rules.headcount(roster, shift) > 0 }
+
+  unfold model.people[i].stands_for(asked, asked.volunteers[i])
+}
+
+// The model loses no roster.
+pub proof fn every_roster_has_a_plan(
+  model: Model,
+  asked: Problem,
+  roster: problem.Roster,
+  required: [Size],
+) {
+  require model.stands_for(asked), rules.staffs(asked, roster, required)
+  claim model.is_staffed_by(plan_for(asked, roster), required)
+
+  plan = plan_for(asked, roster)
+  prove every i in 0..plan.size {
+    model.people[i].allows(plan[i]) and every choice in plan[i] { choice.shift < model.needs.size }
+  } by {
+    schedule_has_its_choices(model, asked, roster, i)
+  }
+
+  prove every shift in 0..model.needs.size {
+    headcount(plan, shift) == rules.headcount(roster, shift)
+  } by {
+    prove every i in 0..plan.size {
+      plan[i].count(choice => choice.shift == shift) == Int(roster[i].has(Size(shift)))
+    } by {
+      schedule_has_its_choices(model, asked, roster, i)
+      shift_is_counted_once(plan[i], roster[i], Size(shift))
+    }
+
+    headcounts_agree(plan, roster, Size(shift))
+  }
+
+  prove every shift in 0..model.needs.size {
+    0 <= rules.headcount(roster, shift) <= model.people.size
+  }
+}
+
+pub proof fn no_plan_means_no_roster(model: Model, asked: Problem, required: [Size]) {
+  require model.stands_for(asked), model.cannot_staff(required)
+  claim every roster: problem.Roster { not rules.staffs(asked, roster, required) } by {
+    every_roster_has_a_plan(model, asked, roster, required)
+    unfold model.cannot_staff(required)
+    prove model.is_staffed_by(AnyPlan { plan: plan_for(asked, roster) }.plan, required)
+  }
+}
