@@ -1,6 +1,7 @@
 // Runs the searches, and checks what they found before anyone sees it.
 import ./conflict { Conflict }
 import ./effort { Meter, OutOfTime, Timer }
+import ./fairness
 import ./leximin
 import ./model as models { Model, Plan }
 import ./problem { Problem, Roster }
@@ -16,6 +17,15 @@ pub fn allocate(asked: Problem) -> Outcome {
   claim if result is :out_of_time(some(roster)) { rules.staffs(asked, roster, asked.all_shifts()) }
   claim if result is :impossible(found) {
     conflict.names_real_shifts_once(asked, found) and conflict.dropping_any_one_helps(asked, found)
+  }
+
+  // No roster is fairer than the one that's called the fairest.
+  claim if result is :fairest(roster) {
+    every other: Roster {
+      if rules.staffs(asked, other, asked.all_shifts()) {
+        not fairness.outranks(rules.ranking_of(asked, other), rules.ranking_of(asked, roster))
+      }
+    }
   }
 
   // No roster staffs the named shifts, so none staffs them all.
@@ -49,6 +59,12 @@ pub fn allocate(asked: Problem) -> Outcome {
         return :out_of_time(checked_roster(asked, model, best))
       }
 
+      proof models.no_fairer_plan_means_no_fairer_roster(
+        model,
+        asked,
+        asked.all_shifts(),
+        models.ranking_of(best),
+      )
       :fairest(checked_roster(asked, model, best))
     }
   }
@@ -56,8 +72,13 @@ pub fn allocate(asked: Problem) -> Outcome {
 
 fn checked_roster(asked: Problem, model: Model, plan: Plan) -> Roster {
   claim rules.staffs(asked, result, asked.all_shifts())
+  claim rules.ranking_of(asked, result) == models.ranking_of(plan)
 
   roster = models.to_roster(model.without_needless_work(plan))
   if not rules.is_valid(asked, roster, asked.all_shifts()) { panic("the search broke a rule") }
+  if rules.ranking(asked, roster) != models.ranking(plan) {
+    panic("the roster isn't as fair as the search thought")
+  }
+
   roster
 }

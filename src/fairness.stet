@@ -32,17 +32,24 @@ pub fn rank(satisfactions: [Int]) -> List<Int> {
   satisfactions.sorted()
 }
 
-spec fn first_gain_is_at(a: [Int], b: [Int], place: Int) -> Bool {
+pub spec fn first_gain_is_at(a: [Int], b: [Int], place: Int) -> Bool {
   0 <= place < a.size
     and place < b.size
     and a[place] > b[place]
     and every i in 0..place { a[i] == b[i] }
 }
 
+// Ranking `a` is fairer than `b`, going by just their first `places`.
+pub spec fn gains_within(a: [Int], b: [Int], places: Int) -> Bool {
+  any place in 0..places { first_gain_is_at(a, b, place) }
+}
+
+pub spec fn outranks(a: [Int], b: [Int]) -> Bool { gains_within(a, b, a.size) }
+
 // Compares two rankings. The first place at which they differ decides.
 pub fn is_fairer(a: [Int], b: [Int]) -> Bool {
   require a.size == b.size
-  claim result == any place in 0..a.size { first_gain_is_at(a, b, place) }
+  claim result == outranks(a, b)
 
   for place in 0..a.size {
     if a[place] != b[place] { return a[place] > b[place] }
@@ -75,6 +82,23 @@ proof fn first_gain_exists(a: [Int], b: [Int], from: Int, place: Int) {
   decreases place - from
 
   if a[from] == b[from] { first_gain_exists(a, b, from + 1, place) }
+}
+
+// Whatever gains on a ranking also gains on one that's no fairer than it.
+pub proof fn gains_on_the_worse_too(a: [Int], better: [Int], worse: [Int], places: Int) {
+  require better.size == worse.size, not outranks(worse, better)
+  claim if gains_within(a, better, places) { gains_within(a, worse, places) }
+
+  if range_list(0, places).first_where(place => first_gain_is_at(a, better, place)) is some(place) {
+    if range_list(0, place + 1).find_where(i => better[i] != worse[i]) is some(first) {
+      prove every i in 0..first { better[i] == worse[i] }
+      prove not first_gain_is_at(worse, better, first)
+      prove first_gain_is_at(a, worse, first)
+    } else {
+      prove every i in 0..place + 1 { better[i] == worse[i] }
+      prove first_gain_is_at(a, worse, place)
+    }
+  }
 }
 
 test is_fairer {

@@ -1,19 +1,37 @@
 // Makes a plan the fairest, one level of satisfaction at a time, from the lowest up.
+part proofs/leximin
+
 import ./effort { Meter, Timer }
-import ./model as models { Model, Plan }
+import ./fairness { gains_within, outranks }
+import ./model as models { AnyPlan, Choice, Model, Plan, ranking_of, reaches }
 import ./search { Search }
 import ./trading { Trader }
 
+spec fn is_as_fair(now: [List<Choice>], before: [List<Choice>]) -> Bool {
+  now.size == before.size and not outranks(ranking_of(before), ranking_of(now))
+}
+
+spec fn no_plan_reaches(model: Model, floors: [Int]) -> Bool {
+  every each: AnyPlan {
+    if model.is_solved_by(each.plan, []) { not reaches(ranking_of(each.plan), floors) }
+  }
+}
+
 // `best` has to meet the needs. It only gets fairer, so it's still of use if time runs out.
 pub fn make_fairest(model: Model, edit best: Plan, edit meter: Meter) {
+  require best.size == model.people.size
   claim fails == (Timer.is_up returned true)
+  claim if succeeds { model.has_none_fairer(ranking_of(best), best.size) }
 
   var trader = Trader(model)
-  trader.improve(edit best, 4 * model.turn_length(), edit meter)
+  trade(edit trader, edit best, 4 * model.turn_length(), edit meter)
 
   var settled = 0  // No plan is fairer in these first places of the ranking.
   var stride = 1   // How many people to try to lift at once.
   while settled < best.size {
+    invariant best.size == model.people.size, 0 <= settled <= best.size, stride >= 1
+    invariant model.has_none_fairer(ranking_of(best), settled)
+
     ranking = models.ranking(best)
     level = ranking[settled]
     tied_until = ranking.partition_point(each => each <= level)
@@ -23,14 +41,19 @@ pub fn make_fairest(model: Model, edit best: Plan, edit meter: Meter) {
       stride = 2 * lifted
     } else {
       // A plan that was fairer in any of the tied places would have lifted at least one person.
-      if lifted == 1 { settled = tied_until }
+      if lifted == 1 {
+        proof tied_places_are_settled(model, ranking, settled, tied_until, floors)
+        settled = tied_until
+      }
+
       stride = 1
     }
+
+    proof places_stay_settled(model, ranking_of(best), ranking, settled)
   }
 }
 
-// Makes `best` fairer than it was in a place that `floors` covers. Returns false only if no plan
-// reaches the floors.
+// Makes `best` fairer than it was in a place that `floors` covers, or else returns false.
 fn lift(
   model: Model,
   floors: [Int],
@@ -38,18 +61,48 @@ fn lift(
   edit best: Plan,
   edit meter: Meter,
 ) -> Bool {
+  proved require floors.size <= model.people.size
   claim fails == (Timer.is_up returned true)
+  claim if succeeds { is_as_fair(best, old best) }
+  claim if succeeds and not result { no_plan_reaches(model, floors) }
 
   turn = model.turn_length()
   var search = Search(model, models.quotas_for(floors), best)
   loop {
+    invariant identical(search.model, model), models.stand_for_floors(search.quotas, floors)
+    invariant is_as_fair(best, old best)
+
+    spec at_start = best
     match search.run(4 * turn, edit meter) {
-      :found(plan) => best = plan
+      :found(plan) => {
+        before = models.ranking(best)
+        best = plan
+        check_no_less_fair(best, before)
+      }
       :impossible => return false
       :undecided => {}
     }
 
-    trader.improve(edit best, turn, edit meter)
+    proof as_fair_is_transitive(best, at_start, old best)
+    spec searched = best
+    trade(edit trader, edit best, turn, edit meter)
+    proof as_fair_is_transitive(best, searched, old best)
     if models.ranking(best)[..floors.size] >= floors { return true }
   }
+}
+
+fn trade(edit trader: Trader, edit best: Plan, patience: Int, edit meter: Meter) {
+  claim fails == (Timer.is_up returned true)
+  claim if succeeds { is_as_fair(best, old best) }
+
+  before = models.ranking(best)
+  trader.improve(edit best, patience, edit meter)
+  check_no_less_fair(best, before)
+}
+
+// The searches' plans aren't proved to be fairer, and one that wasn't would undo a settled place.
+fn check_no_less_fair(plan: Plan, before: [Int]) {
+  claim plan.size == before.size, not outranks(before, ranking_of(plan))
+
+  if fairness.is_fairer(before, models.ranking(plan)) { panic("the search made a plan less fair") }
 }

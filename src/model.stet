@@ -67,6 +67,15 @@ pub spec fn ranking_of(plan: [List<Choice>]) -> [Int] {
   fairness.ranked(plan.map(taken => total_score(taken)))
 }
 
+// No plan is fairer than `best` in the first `places` of its ranking.
+pub spec fn Model.has_none_fairer(self, best: [Int], places: Int) -> Bool {
+  every each: AnyPlan {
+    if @is_solved_by(each.plan, []) {
+      not fairness.gains_within(ranking_of(each.plan), best, places)
+    }
+  }
+}
+
 pub fn satisfaction(taken: [Choice]) -> Int {
   claim result == total_score(taken)
 
@@ -226,13 +235,30 @@ pub fn Model.empty_plan(self) -> Plan { List.filled(@people.size, List<Choice>()
 // At most `max_below` people may have a satisfaction below `level`.
 pub data Quota { level: Int, max_below: Int }
 
+pub spec fn reaches(satisfactions: [Int], floors: [Int]) -> Bool {
+  floors.size <= satisfactions.size and every i in 0..floors.size { satisfactions[i] >= floors[i] }
+}
+
+pub spec fn stand_for_floors(quotas: [Quota], floors: [Int]) -> Bool {
+  every each: AnyPlan {
+    if each.plan.size >= floors.size {
+      meets_quotas(each.plan, quotas) == reaches(ranking_of(each.plan), floors)
+    }
+  }
+}
+
 // The quotas that say that the least satisfied person gets at least `floors[0]`, the next at least
 // `floors[1]`, and so on, and that the rest get at least the last floor.
 pub fn quotas_for(floors: [Int]) -> List<Quota> {
   require floors.is_sorted()
+  claim stand_for_floors(result, floors)
 
   var quotas = List<Quota>()
   for place, level in floors {
+    invariant stand_for_floors(quotas, floors[..place])
+
+    proof one_more_floor(quotas, floors[..place], level)
+    prove floors[..place + 1] == floors[..place] + [level]
     if place == 0 or level > floors[place - 1] { quotas.push(Quota { level, max_below: place }) }
   }
 

@@ -1,5 +1,6 @@
 // The rules that every roster has to keep. The searches only propose rosters, and these checks
 // decide. Each spec function states a rule in full, and the check below it is proved to match.
+import ./fairness
 import ./problem { Problem, Roster, Schedule, Shift, Span, Volunteer }
 
 pub spec fn is_qualified(volunteer: Volunteer, shift: Shift) -> Bool {
@@ -114,6 +115,34 @@ fn headcounts(roster: [Schedule], shift_count: Size) -> List<Int> {
   }
 
   counts
+}
+
+pub spec fn satisfaction_of(volunteer: Volunteer, schedule: [Size]) -> Int {
+  schedule.sum(shift => Int(volunteer.scores.get(shift) else 0))
+}
+
+pub spec fn satisfactions_of(problem: Problem, roster: [Schedule]) -> [Int] {
+  range_list(0, min(roster.size, problem.volunteers.size))
+    .map(i => satisfaction_of(problem.volunteers[i], roster[i]))
+}
+
+pub spec fn ranking_of(problem: Problem, roster: [Schedule]) -> [Int] {
+  fairness.ranked(satisfactions_of(problem, roster))
+}
+
+pub fn ranking(problem: Problem, roster: [Schedule]) -> List<Int> {
+  require roster.size == problem.volunteers.size
+  claim result == ranking_of(problem, roster)
+
+  var satisfactions = List<Int>()
+  for i, volunteer in problem.volunteers {
+    invariant satisfactions == satisfactions_of(problem, roster)[..i]
+
+    satisfactions.push(volunteer.satisfaction(roster[i]))
+  }
+
+  prove satisfactions == satisfactions_of(problem, roster)
+  fairness.rank(satisfactions)
 }
 
 // The harm that the rest rule is there to prevent, even when no rest is asked for.

@@ -316,3 +316,69 @@ pub proof fn no_plan_means_no_roster(model: Model, asked: Problem, required: [Si
     prove model.is_staffed_by(AnyPlan { plan: plan_for(asked, roster) }.plan, required)
   }
 }
+
+proof fn one_more_floor(quotas: [Quota], floors: [Int], level: Int) {
+  require stand_for_floors(quotas, floors), floors.size <= 1 << 56
+
+  spec more = quotas + [Quota { level, max_below: floors.size }]
+  claim stand_for_floors(more, floors + [level])
+  claim if floors.last() == level { stand_for_floors(quotas, floors + [level]) }
+
+  prove every each: AnyPlan {
+    if each.plan.size > floors.size {
+      (count_below(each.plan, level) <= floors.size)
+        == (ranking_of(each.plan)[floors.size] >= level)
+    }
+  } by {
+    ranking_counts_those_below(each.plan, level)
+    fairness.those_below_come_first(ranking_of(each.plan), level)
+  }
+
+  prove every each: AnyPlan {
+    meets_quotas(each.plan, more)
+      == (meets_quotas(each.plan, quotas) and count_below(each.plan, level) <= floors.size)
+  }
+
+  prove every each: AnyPlan {
+    if each.plan.size > floors.size {
+      reaches(ranking_of(each.plan), floors + [level])
+        == (reaches(ranking_of(each.plan), floors) and ranking_of(each.plan)[floors.size] >= level)
+    }
+  }
+}
+
+pub proof fn plan_ranks_as_its_roster(model: Model, asked: Problem, roster: problem.Roster) {
+  require model.stands_for(asked), rules.staffs(asked, roster, [])
+  claim ranking_of(plan_for(asked, roster)) == rules.ranking_of(asked, roster)
+
+  plan = plan_for(asked, roster)
+  prove every i in 0..roster.size {
+    total_score(plan[i]) == rules.satisfaction_of(asked.volunteers[i], roster[i])
+  } by {
+    schedule_has_its_choices(model, asked, roster, i)
+  }
+
+  prove plan.map(taken => total_score(taken)) == rules.satisfactions_of(asked, roster)
+}
+
+pub proof fn no_fairer_plan_means_no_fairer_roster(
+  model: Model,
+  asked: Problem,
+  all: [Size],
+  best: [Int],
+) {
+  require model.stands_for(asked), model.has_none_fairer(best, best.size)
+  require all.size == asked.shifts.size, every i in 0..all.size { all[i] == i }
+  claim every other: problem.Roster {
+    if rules.staffs(asked, other, all) {
+      not fairness.outranks(rules.ranking_of(asked, other), best)
+    }
+  } by {
+    every_roster_has_a_plan(model, asked, other, all)
+    plan_ranks_as_its_roster(model, asked, other)
+    plan = AnyPlan { plan: plan_for(asked, other) }.plan
+    prove every shift in 0..all.size { headcount(plan, all[shift]) >= model.needs[shift].min }
+    prove model.is_solved_by(plan, [])
+    prove not fairness.gains_within(ranking_of(plan), best, best.size)
+  }
+}
