@@ -50,6 +50,8 @@ fn parse_file<T: Owned>(file: cli.File, parse: fn(Str) -> T fails InputError) ->
 }
 
 fn load(options: Options) -> (Problem, Zone) {
+  claim if succeeds { result.0.rest == options.rest }
+
   local = find_zone(options.zone)
   shifts = parse_file(options.shifts, text => input.parse_shifts(text, local))
   volunteers = parse_file(options.volunteers, text => input.parse_volunteers(text, shifts, local))
@@ -57,6 +59,22 @@ fn load(options: Options) -> (Problem, Zone) {
 }
 
 fn main() -> u8 {
+  // The search gets the problem that was read, and the report and the exit code get its outcome.
+  claim before allocation.allocate(given) {
+    last load returned loaded and identical(loaded.0, given)
+  }
+
+  claim before report.render(given, shown, _) {
+    last allocation.allocate(solved) returned found
+      and identical(solved, given)
+      and identical(found, shown)
+  }
+
+  claim every allocation.allocate(_) returned found {
+    result == lost_output_code
+      or ((result == 0) == (found is :fairest(_)) and (result == 1) == (found is :impossible(_)))
+  }
+
   options = cli.read<Options>("fair-shifts") catch e { return cli.report(e) }
   (asked, local) = load(options) catch e {
     return io.report(bad_input_code, "fair-shifts: {system.unquoted_line(e.message)}")

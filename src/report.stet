@@ -7,6 +7,10 @@ import ./rules
 import ./times
 
 pub fn render(asked: Problem, outcome: Outcome, local: Zone) -> Text {
+  claim result.starts_with("This is the fairest roster.") == (outcome is :fairest(_))
+  claim result.starts_with("No roster exists.") == (outcome is :impossible(_))
+  claim result.starts_with("Time ran out") == (outcome is :out_of_time(_))
+
   match outcome {
     :fairest(roster) => "This is the fairest roster.\n\n{roster_tables(asked, roster, local)}"
     :impossible(conflict) => explain(asked, conflict.shifts, local)
@@ -23,21 +27,43 @@ fn roster_tables(asked: Problem, roster: Roster, local: Zone) -> Text {
 }
 
 fn in_time_order(asked: Problem, shifts: [Size]) -> List<Size> {
+  claim is_permutation(result, shifts)
+
   shifts.sorted_by(shift => asked.shifts[shift].time.start)
 }
 
-fn shift_table(asked: Problem, roster: Roster, local: Zone) -> Text {
-  var crews = List.filled(asked.shifts.size, List<Str>())
-  for person, schedule in roster {
-    for shift in schedule { crews[shift].push(asked.volunteers[person].name) }
+// Who is on each shift, by their indexes.
+fn crews_of(asked: Problem, roster: Roster) -> List<List<Int>> {
+  claim result.size == asked.shifts.size
+  claim every shift in 0..result.size {
+    result[shift] == range_list(0, roster.size).filter(person => roster[person].has(Size(shift)))
   }
 
+  var crews = List.filled(asked.shifts.size, List<Int>())
+  for person, schedule in roster {
+    for at, shift in schedule {
+      invariant every each in 0..crews.size {
+        crews[each]
+          == range_list(0, person).filter(other => roster[other].has(Size(each)))
+            + if schedule[..at].has(Size(each)) { [person] } else { [] }
+      }
+
+      if not schedule[..at].has(shift) { crews[shift].push(person) }
+    }
+  }
+
+  crews
+}
+
+fn shift_table(asked: Problem, roster: Roster, local: Zone) -> Text {
+  crews = crews_of(asked, roster)
   var rows: List<List<Text>> = [["Shift", "When", "Needs", "Volunteers"]]
   for index in in_time_order(asked, asked.all_shifts()) {
     shift = asked.shifts[index]
     (least, most) = (shift.min_people, shift.max_people)
     needs = if least == most { "{least}" } else { "{least}-{most}" }
-    rows.push([shift.name, times.format_span(shift.time, local), needs, listed(crews[index])])
+    crew = crews[index].map(person => asked.volunteers[person].name[..])
+    rows.push([shift.name, times.format_span(shift.time, local), needs, listed(crew)])
   }
 
   unicode.format_table(rows, [])
