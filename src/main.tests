@@ -1,5 +1,10 @@
 // These tests run the real main on a simulated machine.
+import random
 import server/scenarios { CommandResult, run_command, start_command, write_file }
+import ./brute_force
+import ./paperwork
+import ./problem
+import ./samples { small_problem }
 
 const shifts: [u8] = embed "../example/shifts.csv"
 const volunteers: [u8] = embed "../example/volunteers.csv"
@@ -118,5 +123,68 @@ test "a reader that goes away ends the tool with 141" with scenarios {
     process = start_command("s.csv v.csv --rest 8h")
     process.close_output()
     expect process.wait_for_exit(1m) == 141
+  })
+}
+
+fn check_printed_roster(asked: Problem, printed: Str, fairest: [Int]) {
+  [headline, shift_table, volunteer_table] =
+    printed.split_text("\n\n").list() else panic("{printed}")
+  expect headline == "This is the fairest roster."
+  var roster = List.filled(asked.volunteers.size, List<Size>())
+  crews = paperwork.rows_of(shift_table)
+  expect crews.map(row => paperwork.index_of(row[0])).sorted() == asked.all_shifts()
+  for row in crews {
+    (index, crew) = (paperwork.index_of(row[0]), paperwork.indexes_in(row[3]))
+    expect asked.shifts[index].min_people <= crew.size <= asked.shifts[index].max_people
+    for person in crew { roster[person].push(index) }
+  }
+
+  workloads = paperwork.rows_of(volunteer_table)
+  expect workloads.map(row => row[1]) == fairest.map(satisfaction => "{satisfaction}")
+  expect Set.of(workloads.map(row => row[0])).size == asked.volunteers.size
+  for row in workloads {
+    person = paperwork.index_of(row[0])
+    (volunteer, schedule) = (asked.volunteers[person], roster[person].sorted())
+    expect brute_force.schedules(asked, volunteer, asked.all_shifts()).has(schedule)
+    expect row[1] == "{schedule.sum(index => Int(volunteer.scores.get(index) else 0))}"
+    expect row[2] == "{schedule.sum(index => asked.shifts[index].time.length() / 1h)}:00"
+    expect paperwork.indexes_in(row[3]).sorted() == schedule
+  }
+}
+
+fn check_printed_conflict(asked: Problem, printed: Str) {
+  [headline, table] = printed.split_text("\n\n").list() else panic("{printed}")
+  expect headline.starts_with("No roster exists.")
+  rows = paperwork.rows_of(table)
+  named = rows.map(row => paperwork.index_of(row[0]))
+  expect not brute_force.can_staff(asked, named)
+  for at, dropped in named {
+    expect brute_force.can_staff(asked, named.filter(each => each != dropped))
+    expect rows[at][2] == "{asked.shifts[dropped].min_people}"
+    for person, volunteer in asked.volunteers {
+      tireless = problem.Volunteer { ..volunteer, max_shifts: none, max_time: none }
+      expect paperwork.indexes_in(rows[at][3]).has(person)
+        == brute_force.schedules(asked, tireless, [dropped]).has([dropped])
+    }
+  }
+}
+
+test "from the files to the report, small cases agree with trying every roster" (seed: u32)
+    with scenarios {
+  var rng = random.new(seed)
+  with_example(() => {
+    for _ in 0..3 {
+      asked = small_problem(edit rng)
+      write_file("s.csv", paperwork.shifts_file(asked))
+      write_file("v.csv", paperwork.volunteers_file(asked, edit rng))
+      run = run_command("s.csv v.csv --rest {asked.rest} --zone UTC")
+      if brute_force.fairest(asked) is some(fairest) {
+        expect run.exit_code == 0
+        check_printed_roster(asked, run.stdout, fairest)
+      } else {
+        expect run.exit_code == 1
+        check_printed_conflict(asked, run.stdout)
+      }
+    }
   })
 }
