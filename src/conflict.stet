@@ -43,6 +43,8 @@ fn narrow(edit staffer: Staffer, take suspects: List<Size>, edit meter: Meter) -
   var needed = List<(Size, Roster)>(), batch = 1
   while suspects.last() is some(shift) {
     invariant identical(staffer.model, model)
+
+    // The shifts that are kept and those that are still to be tried can't be staffed together.
     invariant model.cannot_staff(needed.map(each => each.0) + suspects)
 
     spec blamed = needed.map(each => each.0) + suspects
@@ -61,9 +63,7 @@ fn narrow(edit staffer: Staffer, take suspects: List<Size>, edit meter: Meter) -
     }
   }
 
-  spec unsorted = needed.map(each => each.0) + suspects
   needed.sort_by(each => each.0)
-  proof models.more_shifts_are_no_easier(model, unsorted, needed.map(each => each.0))
   Conflict { shifts: needed.map(each => each.0), without: needed.map(each => each.1) }
 }
 

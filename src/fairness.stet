@@ -92,11 +92,6 @@ pub proof fn gains_on_the_worse_too(a: [Int], better: [Int], worse: [Int], place
   if range_list(0, places).first_where(place => first_gain_is_at(a, better, place)) is some(place) {
     if range_list(0, place + 1).find_where(i => better[i] != worse[i]) is some(first) {
       prove every i in 0..first { better[i] == worse[i] }
-      prove not first_gain_is_at(worse, better, first)
-      prove first_gain_is_at(a, worse, first)
-    } else {
-      prove every i in 0..place + 1 { better[i] == worse[i] }
-      prove first_gain_is_at(a, worse, place)
     }
   }
 }

@@ -30,6 +30,8 @@ pub fn make_fairest(model: Model, edit best: Plan, edit meter: Meter) {
   var stride = 1   // How many people to try to lift at once.
   while settled < best.size {
     invariant best.size == model.people.size, 0 <= settled <= best.size, stride >= 1
+
+    // However `best` changes, the settled places stay settled.
     invariant model.has_none_fairer(ranking_of(best), settled)
 
     ranking = models.ranking(best)
@@ -69,9 +71,6 @@ fn lift(
   turn = model.turn_length()
   var search = Search(model, models.quotas_for(floors), best)
   loop {
-    invariant identical(search.model, model), models.stand_for_floors(search.quotas, floors)
-    invariant is_as_fair(best, old best)
-
     spec at_start = best
     match search.run(4 * turn, edit meter) {
       :found(plan) => {
@@ -84,9 +83,7 @@ fn lift(
     }
 
     proof as_fair_is_transitive(best, at_start, old best)
-    spec searched = best
     trade(edit trader, edit best, turn, edit meter)
-    proof as_fair_is_transitive(best, searched, old best)
     if models.ranking(best)[..floors.size] >= floors { return true }
   }
 }

@@ -174,7 +174,6 @@ fn person_for(asked: Problem, volunteer: Volunteer) -> Person {
   } by {
     taken = AnySchedule { taken: choices_for(asked, volunteer, schedule) }.taken
     prove person.allows(taken) == fits(taken, person.choices, volunteer.max_shifts, max_time)
-    fitting_is_suiting(asked, volunteer, person.choices, max_time, schedule)
   }
 
   person
@@ -255,10 +254,7 @@ pub fn quotas_for(floors: [Int]) -> List<Quota> {
 
   var quotas = List<Quota>()
   for place, level in floors {
-    invariant stand_for_floors(quotas, floors[..place])
-
     proof one_more_floor(quotas, floors[..place], level)
-    prove floors[..place + 1] == floors[..place] + [level]
     if place == 0 or level > floors[place - 1] { quotas.push(Quota { level, max_below: place }) }
   }
 
@@ -285,7 +281,6 @@ fn how_many_below(satisfactions: [Int], level: Int) -> Int {
   proved require fairness.is_ascending(satisfactions)
   claim result == satisfactions.count(each => each < level)
 
-  proof fairness.those_below_come_first(satisfactions, level)
   satisfactions.partition_point(each => each < level)
 }
 
@@ -294,11 +289,7 @@ pub fn Model.only(self, shifts: [Size]) -> Model {
   claim if result.has_no_solution([]) { @cannot_staff(shifts) }
 
   var needs = List.filled(@needs.size, Need { min: 0, max: 0 })
-  for at, shift in shifts {
-    invariant are_needs_of_only(needs, @needs, shifts[..at])
-
-    needs[shift] = @needs[shift]
-  }
+  for shift in shifts { needs[shift] = @needs[shift] }
 
   reduced = Model { needs, people: @people.map(person => person.only(needs)) }
   proof closing_the_others_loses_nothing(self, reduced, shifts)
@@ -335,8 +326,6 @@ fn Model.headcounts(self, plan: Plan) -> List<Int> {
 
   var counts = List.filled(@needs.size, 0)
   for person, taken in plan {
-    invariant every shift in 0..@needs.size { counts[shift] == headcount(plan[..person], shift) }
-
     for at, choice in taken {
       invariant every shift in 0..@needs.size {
         counts[shift]

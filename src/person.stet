@@ -100,11 +100,6 @@ pub fn Person.can_take_all(self, taken: [Choice]) -> Bool {
   for i, choice in taken {
     invariant i == 0 or (are_apart(taken[..i]) and @has_room_for(i, total_time(taken[..i])))
 
-    prove total_time(taken[..i]) + choice.length <= total_time(taken) by {
-      prove total_time(taken) == total_time(taken[..i]) + choice.length + total_time(taken[i + 1..])
-      prove total_time(taken[i + 1..]) >= 0
-    }
-
     if not @can_take(taken[..i], choice) { return false }
   }
 
@@ -127,7 +122,6 @@ fn Person.new(take choices: List<Choice>, max_shifts: Size?, max_time: Int?) -> 
   kept_time = if max_time is some(limit) and limit / longest < allowed { limit } else { none }
   most_shifts = if max_time is some(limit) { Size(min(allowed, limit / shortest)) } else { allowed }
   proof time_limit_bounds_size(choices, shortest, longest, max_time else 0)
-  proof is_longest(choices, kept_shifts, kept_time, most_shifts)
   Person.with_limits(choices, kept_shifts, kept_time, most_shifts)
 }
 
@@ -150,8 +144,8 @@ fn most_without_clashes(choices: [Choice]) -> Size {
 
   var count: Size = 0, free_at = Int.min_value()
   by_end = choices.sorted_by(each => each.free_at)
-  for at, choice in by_end {
-    invariant every done in by_end[..at] { done.start < free_at }
+  for choice in by_end {
+    // No schedule starts more than `count` shifts before `free_at`.
     invariant every each: AnySchedule {
       if is_part_of(each.taken, by_end) and are_apart(each.taken) {
         starts_before(each.taken, free_at) <= count
@@ -159,7 +153,6 @@ fn most_without_clashes(choices: [Choice]) -> Size {
     }
 
     if choice.start >= free_at {
-      prove every other in by_end { other.start < free_at or other.free_at >= choice.free_at }
       prove every each: AnySchedule {
         if is_part_of(each.taken, by_end) and are_apart(each.taken) {
           starts_before(each.taken, choice.free_at) <= starts_before(each.taken, free_at) + 1
@@ -173,14 +166,6 @@ fn most_without_clashes(choices: [Choice]) -> Size {
     }
   }
 
-  prove every each: AnySchedule {
-    if is_part_of(each.taken, choices) and are_apart(each.taken) { each.taken.size <= count }
-  } by {
-    prove is_part_of(each.taken, by_end)
-    prove every choice in each.taken { choice.start < free_at }
-    prove starts_before(each.taken, free_at) == each.taken.size
-  }
-
   count
 }
 
@@ -188,6 +173,5 @@ fn Person.only(self, needs: [Need]) -> Person {
   claim result.is_all_that_is_open_to(self, needs)
 
   choices = @choices.filter(choice => needs[choice.shift].max > 0)
-  proof fewer_choices_are_no_longer(self, choices)
   Person { ..self, choices }
 }

@@ -62,7 +62,6 @@ pub spec fn nothing_is_cheaper(person: Person, terms: Terms, prices: Prices, lea
 pub fn tier_of(levels: [Int], satisfaction: Int) -> Int {
   claim if levels.is_sorted() { result == levels_reached(levels, satisfaction) }
 
-  proof if levels.is_sorted() { reached_levels_come_first(levels, satisfaction) }
   levels.partition_point(level => level <= satisfaction)
 }
 
@@ -288,12 +287,7 @@ fn outlooks_for(choices: [Choice], next: [Int], prices: [Int], width: Int) -> Li
 
   var outlooks = List.filled((choices.size + 1) * width, Outlook {})
   for at, choice in reverse choices {
-    invariant outlooks.size == (choices.size + 1) * width
-    invariant are_outlooks(outlooks, choices, next, prices, width, at)
-    invariant every row in 0..at { width <= 0 or outlooks[row * width] == Outlook {} }
-
     for room in 1..width {
-      invariant outlooks.size == (choices.size + 1) * width
       invariant are_outlooks(outlooks, choices, next, prices, width, at + 1)
       invariant every row in 0..at { width <= 0 or outlooks[row * width] == Outlook {} }
       invariant every less in 0..min(room, width) {

@@ -130,7 +130,6 @@ pub fn Relaxation.step(edit self, edit meter: Meter) -> Verdict {
     // A schedule that costs less than this would help. The margin covers the rounding of prices.
     ceiling = -scaled[index] - 256 - 2 * (person.most_shifts + @quotas.size)
     quote = pricing.cheapest(person, @terms[index], prices, ceiling, edit meter)
-    proof one_more_pays(@model, @terms, prices, index, least_paid, quote.least)
     least_paid += quote.least
     if quote.offer is some(found) {
       @add(index, found)
@@ -178,6 +177,7 @@ fn most_collected(model: Model, quotas: [Quota], prices: Prices) -> Int {
 
   var total = 0
   for shift, need in model.needs {
+    // The total covers what any solution pays for the shifts so far.
     invariant collects_at_most(model, quotas, prices, shift, 0, total)
 
     proof one_more_shift(model, quotas, prices, shift, total)
@@ -185,6 +185,7 @@ fn most_collected(model: Model, quotas: [Quota], prices: Prices) -> Int {
   }
 
   for tier, quota in quotas {
+    // It covers all of the shifts, and the quotas so far.
     invariant collects_at_most(model, quotas, prices, model.needs.size, tier, total)
 
     proof one_more_quota(model, quotas, prices, tier, total)

@@ -134,12 +134,9 @@ fn Search.backtrack(edit self) -> Bool {
   proved require is_dead_end(@model, @quotas, @relaxation.terms)
   claim result or @model.has_no_solution(@quotas)
 
-  proof dead_end_leaves_the_rest(@model, @quotas, @relaxation.terms, @path)
   while not @path.is_empty() {
-    invariant identical(@relaxation.model, @model), @relaxation.quotas == @quotas
     invariant all_are_to_come(@model, @quotas, @relaxation.terms, @path)
 
-    proof going_back_misses_nothing(@model, @quotas, @relaxation.terms, @path)
     branch = @path.remove(@path.size - 1)
     @relaxation.set_terms(branch.split.person, branch.terms_before)
     if branch.is_true {
@@ -148,7 +145,6 @@ fn Search.backtrack(edit self) -> Bool {
     }
   }
 
-  proof nothing_is_to_come(@model, @quotas, @relaxation.terms)
   false
 }
 

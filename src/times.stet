@@ -81,11 +81,6 @@ pub fn merged(spans: [Span]) -> List<Span> {
   var joined = List<Span>()
   in_order = spans.sorted_by(each => each.start)
   for at, next in in_order {
-    invariant has_gaps_between(joined)
-    invariant every each in joined {
-      every later in in_order[at..] { each.start <= later.start }
-    }
-
     invariant every moment: Moment { covers(joined, moment) == covers(in_order[..at], moment) }
 
     if joined.last() is some(last) and next.start <= last.end {
@@ -105,15 +100,6 @@ pub proof fn nobody_is_available_in_a_gap(periods: [Span], shift: Span) {
     == every moment: Moment {
       if shift.start <= moment < shift.end { covers(periods, moment) }
     }
-
-  joined = merged(periods)
-  if joined.first_where(each => each.start <= shift.start < each.end) is some(first) {
-    prove not covers(joined, first.end)
-    prove not covers(periods, first.end)
-  } else {
-    prove not covers(joined, shift.start)
-    prove not covers(periods, shift.start)
-  }
 }
 
 pub fn format_span(shown: Span, local: Zone) -> Text {

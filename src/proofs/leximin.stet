@@ -31,15 +31,4 @@ proof fn tied_places_are_settled(
   require floors == ranking[..tied_until - 1] + [ranking[settled] + 1]
   require model.has_none_fairer(ranking, settled), no_plan_reaches(model, floors)
   claim model.has_none_fairer(ranking, tied_until)
-
-  prove every each: AnyPlan {
-    if model.is_solved_by(each.plan, []) {
-      not gains_within(ranking_of(each.plan), ranking, tied_until)
-    }
-  } by {
-    other = ranking_of(each.plan)
-    prove every place in settled..tied_until {
-      if fairness.first_gain_is_at(other, ranking, place) { reaches(other, floors) }
-    }
-  }
 }

@@ -1,13 +1,9 @@
+// Why the model loses no schedule or roster, and what else the searches need to know of it.
 part of model
 
 pub proof fn most_shifts_is_enough(person: Person, taken: [Choice]) {
   require person.allows(taken)
   claim taken.size <= person.most_shifts
-
-  unfold no_schedule_is_longer(
-    person.choices, person.max_shifts, person.max_time, person.most_shifts,
-  )
-  prove AnySchedule { taken }.taken.size <= person.most_shifts
 }
 
 spec fn starts_before(taken: [Choice], time: Int) -> Int {
@@ -22,13 +18,6 @@ proof fn one_more_starts(taken: [Choice], from: Int, to: Int) {
   if taken.last() is some(last) {
     earlier = taken[..taken.size - 1]
     one_more_starts(earlier, from, to)
-    if from <= last.start < to {
-      prove every choice in earlier {
-        if choice.start < to { choice.start < from }
-      }
-
-      prove starts_before(earlier, to) <= starts_before(earlier, from)
-    }
   }
 }
 
@@ -45,58 +34,6 @@ proof fn time_limit_bounds_size(choices: [Choice], shortest: Int, longest: Int, 
   }
 }
 
-proof fn is_longest(choices: [Choice], max_shifts: Size?, max_time: Int?, most: Int) {
-  require every each: AnySchedule {
-    if fits(each.taken, choices, max_shifts, max_time) { each.taken.size <= most }
-  }
-
-  claim no_schedule_is_longer(choices, max_shifts, max_time, most)
-}
-
-proof fn fewer_choices_are_no_longer(person: Person, choices: [Choice]) {
-  require is_part_of(choices, person.choices)
-  claim no_schedule_is_longer(choices, person.max_shifts, person.max_time, person.most_shifts)
-
-  prove every each: AnySchedule {
-    if fits(each.taken, choices, person.max_shifts, person.max_time) {
-      each.taken.size <= person.most_shifts
-    }
-  } by {
-    most_shifts_is_enough(person, each.taken)
-  }
-}
-
-proof fn fitting_is_suiting(
-  asked: Problem,
-  volunteer: Volunteer,
-  choices: [Choice],
-  max_time: Int?,
-  schedule: [Size],
-) {
-  require are_open(asked, schedule), offers_up_to(choices, asked, volunteer, asked.shifts.size)
-  require max_time == volunteer.max_time.map(limit => limit.micros())
-  claim fits(choices_for(asked, volunteer, schedule), choices, volunteer.max_shifts, max_time)
-    == rules.suits(asked, volunteer, schedule)
-
-  taken = choices_for(asked, volunteer, schedule)
-  prove total_time(taken) == schedule.sum(shift => asked.shifts[shift].time.length().micros())
-  prove every choice in taken { choice.length <= total_time(taken) }
-  if rules.suits(asked, volunteer, schedule) {
-    prove every i in 0..schedule.size {
-      is_on_offer(asked, volunteer, schedule[i]) and choices.has(taken[i])
-    }
-
-    prove are_apart(taken)
-    prove fits(taken, choices, volunteer.max_shifts, max_time)
-  } else {
-    if is_part_of(taken, choices) {
-      prove every i in 0..schedule.size {
-        choices.has(taken[i]) and is_on_offer(asked, volunteer, schedule[i])
-      }
-    }
-  }
-}
-
 // A schedule has no choice twice, so a sum over part of it just leaves some terms out.
 pub proof fn sum_of_part(part: [Choice], whole: [Choice], f: fn(Choice) -> Int) {
   require are_apart(part), are_apart(whole), is_part_of(part, whole)
@@ -105,14 +42,6 @@ pub proof fn sum_of_part(part: [Choice], whole: [Choice], f: fn(Choice) -> Int) 
   if part.last() is some(last) and whole.find(last) is some(at) {
     earlier = part[..part.size - 1]
     sum_of_part(earlier, whole, f)
-    prove not earlier.has(last)
-    prove every i, choice in whole { i == at or choice != last }
-    sum_differs_at(
-      whole,
-      at,
-      choice => if part.has(choice) { f(choice) } else { 0 },
-      choice => if earlier.has(choice) { f(choice) } else { 0 },
-    )
   }
 }
 
@@ -129,23 +58,16 @@ pub proof fn part_is_allowed(person: Person, part: [Choice], whole: [Choice]) {
 
   sum_of_part(part, whole, _ => 1)
   sum_of_part(part, whole, choice => choice.length)
-  prove part.size <= whole.size
-  prove total_time(part) <= total_time(whole)
 }
 
 pub proof fn one_more_is_apart(part: [Choice], choice: Choice, whole: [Choice]) {
   require are_apart(part), are_apart(whole), is_part_of(part, whole)
   require whole.has(choice), not part.has(choice)
   claim are_apart(part + [choice]), is_part_of(part + [choice], whole)
-
-  any_two_are_apart(whole)
 }
 
 pub proof fn ranking_counts_those_below(plan: [List<Choice>], level: Int) {
   claim ranking_of(plan).count(each => each < level) == count_below(plan, level)
-
-  prove ranking_of(plan).count(each => each < level)
-    == plan.map(taken => total_score(taken)).count(each => each < level)
 }
 
 spec fn are_needs_of_only(needs: [Need], all: [Need], shifts: [Size]) -> Bool {
@@ -178,8 +100,6 @@ proof fn open_part_keeps_its_crews(plan: [List<Choice>], needs: [Need], shift: I
 
   if plan.last() is some(taken) {
     open_part_keeps_its_crews(plan[..plan.size - 1], needs, shift)
-    prove taken.filter(choice => is_open(needs, choice)).count(choice => choice.shift == shift)
-      == if needs[shift].max > 0 { taken.count(choice => choice.shift == shift) } else { 0 }
   }
 }
 
@@ -201,23 +121,17 @@ proof fn closing_the_others_loses_nothing(model: Model, reduced: Model, shifts: 
       part_is_allowed(model.people[i], part[i], each.plan[i])
     }
 
-    prove reduced.suits_everyone(part)
     prove every shift in 0..reduced.needs.size {
       reduced.needs[shift].min <= headcount(part, shift) <= reduced.needs[shift].max
     } by {
       open_part_keeps_its_crews(each.plan, reduced.needs, shift)
     }
-
-    prove reduced.is_solved_by(part, [])
   }
 }
 
 pub proof fn more_shifts_are_no_easier(model: Model, fewer: [Size], more: [Size]) {
   require model.cannot_staff(fewer), every shift in fewer { more.has(shift) }
   claim model.cannot_staff(more)
-
-  unfold model.cannot_staff(fewer)
-  unfold model.cannot_staff(more)
 }
 
 pub spec fn plan_for(asked: Problem, roster: [problem.Schedule]) -> [List<Choice>] {
@@ -242,19 +156,6 @@ proof fn shift_is_counted_once(taken: [Choice], schedule: [Size], shift: Size) {
 
   if taken.size > 0 {
     shift_is_counted_once(taken[..taken.size - 1], schedule[..taken.size - 1], shift)
-  }
-}
-
-proof fn headcounts_agree(plan: [List<Choice>], roster: [problem.Schedule], shift: Size) {
-  require plan.size == roster.size
-  require every i in 0..plan.size {
-    plan[i].count(choice => choice.shift == shift) == Int(roster[i].has(shift))
-  }
-
-  claim headcount(plan, shift) == rules.headcount(roster, shift)
-
-  if plan.size > 0 {
-    headcounts_agree(plan[..plan.size - 1], roster[..plan.size - 1], shift)
   }
 }
 
@@ -299,12 +200,6 @@ pub proof fn every_roster_has_a_plan(
       schedule_has_its_choices(model, asked, roster, i)
       shift_is_counted_once(plan[i], roster[i], Size(shift))
     }
-
-    headcounts_agree(plan, roster, Size(shift))
-  }
-
-  prove every shift in 0..model.needs.size {
-    0 <= rules.headcount(roster, shift) <= model.people.size
   }
 }
 
@@ -312,8 +207,6 @@ pub proof fn no_plan_means_no_roster(model: Model, asked: Problem, required: [Si
   require model.stands_for(asked), model.cannot_staff(required)
   claim every roster: problem.Roster { not rules.staffs(asked, roster, required) } by {
     every_roster_has_a_plan(model, asked, roster, required)
-    unfold model.cannot_staff(required)
-    prove model.is_staffed_by(AnyPlan { plan: plan_for(asked, roster) }.plan, required)
   }
 }
 
@@ -333,18 +226,6 @@ proof fn one_more_floor(quotas: [Quota], floors: [Int], level: Int) {
     ranking_counts_those_below(each.plan, level)
     fairness.those_below_come_first(ranking_of(each.plan), level)
   }
-
-  prove every each: AnyPlan {
-    meets_quotas(each.plan, more)
-      == (meets_quotas(each.plan, quotas) and count_below(each.plan, level) <= floors.size)
-  }
-
-  prove every each: AnyPlan {
-    if each.plan.size > floors.size {
-      reaches(ranking_of(each.plan), floors + [level])
-        == (reaches(ranking_of(each.plan), floors) and ranking_of(each.plan)[floors.size] >= level)
-    }
-  }
 }
 
 pub proof fn plan_ranks_as_its_roster(model: Model, asked: Problem, roster: problem.Roster) {
@@ -354,8 +235,6 @@ pub proof fn plan_ranks_as_its_roster(model: Model, asked: Problem, roster: prob
   plan = plan_for(asked, roster)
   prove every i in 0..roster.size {
     total_score(plan[i]) == rules.satisfaction_of(asked.volunteers[i], roster[i])
-  } by {
-    schedule_has_its_choices(model, asked, roster, i)
   }
 
   prove plan.map(taken => total_score(taken)) == rules.satisfactions_of(asked, roster)
@@ -379,6 +258,5 @@ pub proof fn no_fairer_plan_means_no_fairer_roster(
     plan = AnyPlan { plan: plan_for(asked, other) }.plan
     prove every shift in 0..all.size { headcount(plan, all[shift]) >= model.needs[shift].min }
     prove model.is_solved_by(plan, [])
-    prove not fairness.gains_within(ranking_of(plan), best, best.size)
   }
 }

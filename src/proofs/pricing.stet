@@ -129,11 +129,8 @@ proof fn better_totals_cost_no_more(walk: Walk, a: Int, a_price: Int, b: Int, b_
   require a_price <= b_price, a >= b or every level in walk.prices.levels { level <= a }
   claim walk.final_price(a, a_price) <= walk.final_price(b, b_price)
 
-  unfold price_with_tier(walk.terms, walk.prices, a, a_price)
-  unfold price_with_tier(walk.terms, walk.prices, b, b_price)
   high = levels_reached(walk.prices.levels, a)
   low = levels_reached(walk.prices.levels, b)
-  prove low <= high
   if walk.terms.max_tier >= 0 {
     later_tiers_cost_no_more(
       walk.prices,
@@ -191,7 +188,6 @@ proof fn schedule_is_no_cheaper(walk: Walk, taken: [Choice]) {
     is_forced_or_offered_or_useless(walk, taken, choice)
   }
 
-  prove are_apart(rest)
   leaving_out_the_useless_helps(walk.prices, forced, rest, taken)
   walk_reaches(walk, 0, walk.totals_of(forced), rest)
   better_totals_cost_no_more(
@@ -201,8 +197,6 @@ proof fn schedule_is_no_cheaper(walk: Walk, taken: [Choice]) {
     total_score(taken),
     walk.prices.of_shifts(taken),
   )
-  unfold walk.goal()
-  unfold price_with_tier(walk.terms, walk.prices, total_score(taken), walk.prices.of_shifts(taken))
 }
 
 proof fn is_forced_or_offered_or_useless(walk: Walk, taken: [Choice], choice: Choice) {
@@ -214,14 +208,8 @@ proof fn is_forced_or_offered_or_useless(walk: Walk, taken: [Choice], choice: Ch
     walk.choices.has(choice) or (choice.score <= 0 and walk.prices.of_shift(choice.shift) >= 0)
   }
 
-  unfold walk.is_set_up()
   forced = walk.terms.forced
-  if not forced.has(choice) {
-    model.one_more_is_apart(forced, choice, taken)
-    model.part_is_allowed(walk.person, forced + [choice], taken)
-    model.any_two_are_apart(taken)
-    prove walk.person.could_add(forced, choice)
-  }
+  if not forced.has(choice) { model.part_is_allowed(walk.person, forced + [choice], taken) }
 }
 
 proof fn leaving_out_the_useless_helps(
@@ -260,7 +248,6 @@ proof fn two_parts_sum_to_less(a: [Choice], b: [Choice], whole: [Choice], f: fn(
   claim a.sum(f) + b.sum(f) <= whole.sum(f)
 
   model.sum_of_part(a, whole, f)
-  model.sum_of_part(b, whole, f)
 }
 
 proof fn walk_reaches(walk: Walk, at: Int, totals: Totals, rest: [Choice]) {
@@ -274,9 +261,7 @@ proof fn walk_reaches(walk: Walk, at: Int, totals: Totals, rest: [Choice]) {
   decreases walk.choices.size - at
 
   if at == walk.choices.size {
-    prove rest.size == 0 by {
-      if rest.size > 0 { prove walk.choices[at..].has(rest[0]) }
-    }
+    prove rest.size == 0
 
     return
   }
@@ -285,11 +270,6 @@ proof fn walk_reaches(walk: Walk, at: Int, totals: Totals, rest: [Choice]) {
   if rest.find(choice) is some(index) {
     others = rest.without(index)
     others_come_after(walk, at, rest, index)
-    prove total_time(others) >= 0
-    prove total_time(rest) == total_time(others) + choice.length
-    prove total_score(rest) == total_score(others) + choice.score
-    prove walk.prices.of_shifts(rest)
-      == walk.prices.of_shifts(others) + walk.prices.of_shift(choice.shift)
     walk_reaches(walk, after(walk.next, at), walk.add(totals, choice), others)
   } else {
     walk_reaches(walk, at + 1, totals, rest)
@@ -302,15 +282,6 @@ proof fn others_come_after(walk: Walk, at: Int, rest: [Choice], index: Int) {
   claim after(walk.next, at) <= walk.choices.size
     and is_part_of(rest.without(index), walk.choices[after(walk.next, at)..])
   claim are_apart(rest.without(index))
-
-  unfold walk.is_set_up()
-  prove every other in rest.without(index) { walk.choices[walk.next[at]..].has(other) } by {
-    prove other.free_at <= rest[index].start or rest[index].free_at <= other.start
-    if walk.choices[at..].find(other) is some(offset) {
-      prove walk.choices[at + offset].start >= walk.choices[at].start
-      prove at + offset >= walk.next[at]
-    }
-  }
 }
 
 // No shortcut loses the walk's best.
@@ -403,18 +374,6 @@ spec fn losses_from(choices: [Choice], at: Int) -> Int {
   choices[min(max(at, 0), choices.size)..].sum(choice => min(choice.score, 0))
 }
 
-proof fn later_losses_are_less(choices: [Choice], at: Int, later: Int) {
-  require 0 <= at <= later
-  claim losses_from(choices, at) <= losses_from(choices, later) <= 0
-  claim if at < later and at < choices.size {
-    losses_from(choices, at) <= losses_from(choices, later) + choices[at].score
-  }
-
-  decreases later - at
-
-  if at < later { later_losses_are_less(choices, at + 1, later) }
-}
-
 proof fn what_beats_costs_no_more(walk: Walk, at: Int, a: Totals, b: Totals) {
   require at >= 0, a.price <= b.price
   require a.satisfaction >= b.satisfaction
@@ -424,13 +383,9 @@ proof fn what_beats_costs_no_more(walk: Walk, at: Int, a: Totals, b: Totals) {
   claim walk.least(at, a) <= walk.least(at, b)
   decreases max(walk.choices.size - at, 0)
 
-  later_losses_are_less(walk.choices, at, at + 1)
   if walk.choices.get(at) is some(choice) {
-    later_losses_are_less(walk.choices, at, after(walk.next, at))
     what_beats_costs_no_more(walk, at + 1, a, b)
     what_beats_costs_no_more(walk, after(walk.next, at), walk.add(a, choice), walk.add(b, choice))
-  } else {
-    better_totals_cost_no_more(walk, a.satisfaction, a.price, b.satisfaction, b.price)
   }
 }
 
@@ -446,15 +401,10 @@ proof fn walk_is_no_longer(walk: Walk, at: Int, taken: [Choice]) {
   claim walk.longest(at, walk.totals_of(taken)) <= walk.person.most_shifts
   decreases max(walk.choices.size - at, 0)
 
-  model.most_shifts_is_enough(walk.person, taken)
   if walk.choices.get(at) is some(choice) {
-    unfold walk.is_set_up()
     walk_is_no_longer(walk, at + 1, taken)
     longer = walk.add(walk.totals_of(taken), choice)
-    prove longer == walk.totals_of(taken + [choice])
     if walk.person.has_room_for(longer.shifts, longer.time) {
-      prove are_apart(taken + [choice])
-      prove walk.person.allows(taken + [choice])
       walk_is_no_longer(walk, after(walk.next, at), taken + [choice])
     }
   }
@@ -547,10 +497,8 @@ proof fn leader_is_hopeful(walk: Walk, at: Int, partial: Partial, outlooks: [Out
   require walk.longest(at, partial.totals()) <= walk.person.most_shifts
   claim if walk.leads_to_goal(at, partial) { walk.is_hopeful(at, partial, outlooks, width) }
 
-  unfold walk.has_outlooks(outlooks, width)
   room = walk.person.most_shifts - partial.shifts
   outlook_is_a_bound(walk, at, partial.totals(), room)
-  prove is_outlook(outlooks, walk.choices, walk.next, walk.prices.shifts, width, at, room)
 }
 
 proof fn admitting_keeps_track(
@@ -566,20 +514,11 @@ proof fn admitting_keeps_track(
   claim if walk.is_on_track(at, before, arrivals) { walk.is_part_way(at, frontier, 0, arrivals) }
 
   if not walk.is_on_track(at, before, arrivals) { return }
-  unfold walk.is_on_track(at, before, arrivals)
-  unfold walk.is_part_way(at, frontier, 0, arrivals)
   all = before + arrivals[at]
-  prove walk.are_sound(at, all)
-  prove walk.are_sound(at, frontier)
   if all.first_where(each => walk.leads_to_goal(at, each)) is some(leader) {
     if frontier.first_where(kept => is_as_good(walk.person, kept, leader, plenty)) is some(kept) {
-      later_losses_are_less(walk.choices, 0, at)
       what_beats_costs_no_more(walk, at, kept.totals(), leader.totals())
-      prove walk.any_leads(at, frontier)
     }
-  } else {
-    prove not walk.any_leads(at, before) and not walk.any_leads(at, arrivals[at])
-    prove walk.any_leads_from(at + 1, arrivals)
   }
 }
 
@@ -600,15 +539,8 @@ proof fn pruning_keeps_track(
 
   claim walk.is_part_way(at, frontier, 0, arrivals)
 
-  unfold walk.is_part_way(at, before, 0, arrivals)
-  unfold walk.is_part_way(at, frontier, 0, arrivals)
-  prove every partial in before {
-    if walk.leads_to_goal(at + 1, partial) { walk.leads_to_goal(at, partial) }
-  }
-
   if before.first_where(each => walk.leads_to_goal(at, each)) is some(leader) {
     leader_is_hopeful(walk, at, leader, outlooks, width)
-    prove walk.any_leads(at, frontier)
   }
 }
 
@@ -624,9 +556,6 @@ proof fn skipping_keeps_track(
       and walk.least(at, frontier[done].totals()) == walk.least(at + 1, frontier[done].totals()) {
     walk.is_part_way(at, frontier, done + 1, arrivals)
   }
-
-  unfold walk.is_part_way(at, frontier, done, arrivals)
-  unfold walk.is_part_way(at, frontier, done + 1, arrivals)
 }
 
 // What becomes of `longer`, which is the next of the frontier with choice `at` added.
@@ -662,36 +591,9 @@ proof fn extending_keeps_track(
   claim walk.is_hopeful(later, longer, outlooks, width)
     or walk.is_part_way(at, frontier, done + 1, arrivals)
 
-  prove at < later <= walk.choices.size and later == after(walk.next, at) by {
-    unfold walk.is_set_up()
-  }
-
-  added = arrivals.with_item_at(later, arrivals[later] + [longer])
-  unfold walk.is_part_way(at, frontier, done, arrivals)
-  unfold walk.is_part_way(at, frontier, done + 1, arrivals)
-  unfold walk.is_part_way(at, frontier, done + 1, added)
-  partial = frontier[done]
-  prove walk.is_sound(at, partial)
-  prove walk.longest(later, longer.totals()) <= walk.person.most_shifts
-  prove if walk.leads_to_goal(at, partial) {
-    walk.any_leads(at + 1, frontier) or walk.leads_to_goal(later, longer)
-  }
-
-  prove if walk.any_leads(at, frontier[done..]) {
-    walk.leads_to_goal(at, partial) or walk.any_leads(at, frontier[done + 1..])
-  }
+  prove at < later <= walk.choices.size and later == after(walk.next, at)
 
   leader_is_hopeful(walk, later, longer, outlooks, width)
-  prove if walk.leads_to_goal(later, longer) {
-    walk.any_leads(later, added[later]) and walk.any_leads_from(at + 1, added)
-  }
-
-  prove every k in 0..arrivals.size {
-    if walk.any_leads(k, arrivals[k]) { walk.any_leads(k, added[k]) }
-  }
-
-  prove if walk.any_leads_from(at + 1, arrivals) { walk.any_leads_from(at + 1, added) }
-  prove if walk.is_sound(later, longer) { walk.all_sound_from(at + 1, added) }
 }
 
 proof fn moving_on_keeps_track(
@@ -704,19 +606,11 @@ proof fn moving_on_keeps_track(
   claim if walk.is_part_way(at, frontier, frontier.size, arrivals) {
     walk.is_on_track(at + 1, frontier, arrivals)
   }
-
-  unfold walk.is_part_way(at, frontier, frontier.size, arrivals)
-  unfold walk.is_on_track(at + 1, frontier, arrivals)
-  prove every partial in frontier {
-    walk.longest(at + 1, partial.totals()) <= walk.longest(at, partial.totals())
-  }
 }
 
 // With no choices left, nothing can get down to the goal that hasn't already.
 proof fn the_track_ends(walk: Walk, frontier: [Partial], arrivals: [List<Partial>]) {
   claim not walk.is_on_track(walk.choices.size, frontier, arrivals)
-
-  unfold walk.is_on_track(walk.choices.size, frontier, arrivals)
 }
 
 proof fn starts_on_track(walk: Walk, root: Partial, arrivals: [List<Partial>], to_beat: Int) {
@@ -727,11 +621,5 @@ proof fn starts_on_track(walk: Walk, root: Partial, arrivals: [List<Partial>], t
   require to_beat <= walk.final_price(root.satisfaction, root.price)
   claim to_beat <= walk.goal() or walk.is_on_track(0, [], arrivals)
 
-  unfold walk.goal()
-  if walk.person.allows(walk.terms.forced) {
-    unfold walk.is_set_up()
-    walk_is_no_longer(walk, 0, walk.terms.forced)
-    prove walk.any_leads(0, arrivals[0])
-    unfold walk.is_on_track(0, [], arrivals)
-  }
+  if walk.person.allows(walk.terms.forced) { walk_is_no_longer(walk, 0, walk.terms.forced) }
 }

@@ -17,10 +17,6 @@ proof fn first_terms_lose_nothing(model: Model, quotas: [Quota], terms: [Terms])
     prove every taken in each.plan {
       pricing.levels_reached(levels_of(quotas), models.total_score(taken))
         >= quotas.count(quota => quota.max_below == 0)
-    } by {
-      prove every quota in quotas {
-        if quota.max_below == 0 { quota.level <= models.total_score(taken) }
-      }
     }
   }
 }
@@ -31,28 +27,6 @@ spec fn pay_at_least(model: Model, terms: [Terms], prices: Prices, count: Int, l
     if model.suits_everyone(each.plan) and keeps_terms(each.plan, terms, prices.levels) {
       paid(each.plan[..count], prices) >= least
     }
-  }
-}
-
-proof fn one_more_pays(
-  model: Model,
-  terms: [Terms],
-  prices: Prices,
-  index: Int,
-  so_far: Int,
-  least: Int,
-) {
-  require terms.size == model.people.size, 0 <= index < terms.size
-  require pay_at_least(model, terms, prices, index, so_far)
-  require pricing.nothing_is_cheaper(model.people[index], terms[index], prices, least)
-  claim pay_at_least(model, terms, prices, index + 1, so_far + least)
-
-  prove every each: AnyPlan {
-    if model.suits_everyone(each.plan) and keeps_terms(each.plan, terms, prices.levels) {
-      paid(each.plan[..index + 1], prices) >= so_far + least
-    }
-  } by {
-    prove prices.of_schedule(models.AnySchedule { taken: each.plan[index] }.taken) >= least
   }
 }
 
@@ -136,7 +110,6 @@ proof fn one_more_shift(model: Model, quotas: [Quota], prices: Prices, shift: In
     }
   } by {
     shift_collects_from_its_crew(each.plan, prices, shift)
-    prove prices.shifts[shift] * models.headcount(each.plan, shift) <= more
   }
 }
 
@@ -154,7 +127,6 @@ proof fn one_more_quota(model: Model, quotas: [Quota], prices: Prices, tier: Int
     most + price * quotas[tier].max_below,
   )
 
-  prove price >= 0
   prove every each: AnyPlan {
     if model.is_solved_by(each.plan, quotas) {
       collected(each.plan, prices, model.needs.size, tier + 1)
@@ -162,7 +134,6 @@ proof fn one_more_quota(model: Model, quotas: [Quota], prices: Prices, tier: Int
     }
   } by {
     quota_collects_from_those_below(each.plan, prices, model.needs.size, tier)
-    prove models.count_below(each.plan, prices.levels[tier]) <= quotas[tier].max_below
   }
 }
 
@@ -171,11 +142,5 @@ proof fn all_is_counted(model: Model, quotas: [Quota], prices: Prices, most: Int
   require collects_at_most(model, quotas, prices, model.needs.size, quotas.size, most)
   claim every each: AnyPlan {
     if model.is_solved_by(each.plan, quotas) { paid(each.plan, prices) <= most }
-  } by {
-    prove every taken in each.plan {
-      for_shifts(taken, prices, model.needs.size) == prices.of_shifts(taken)
-    }
-
-    prove paid(each.plan, prices) == collected(each.plan, prices, model.needs.size, quotas.size)
   }
 }

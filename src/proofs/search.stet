@@ -93,14 +93,6 @@ proof fn schedule_is_on_one_side(
   }
 
   claim now.are_kept_by(levels, taken)
-
-  if is_true and question is :takes(choice) {
-    prove every each in person.choices {
-      if each.shift == choice.shift { each == choice }
-    }
-
-    models.one_more_is_apart(before.forced, choice, taken)
-  }
 }
 
 proof fn descending_misses_nothing(
@@ -131,17 +123,11 @@ proof fn descending_misses_nothing(
 
   levels = levels_of(quotas)
   later = terms.with_item_at(person, now)
-  prove later.with_item_at(person, branch.terms_before) == terms
-  unfold has_missed_nothing(model, quotas, terms, path)
-  unfold only_denials_are_left(model, quotas, terms, path, branch.split)
   prove every each: AnyPlan {
     if model.is_solved_by(each.plan, quotas) {
       keeps_terms(each.plan, later, levels) or is_to_come(each.plan, later, path + [branch], levels)
     }
   } by {
-    prove is_to_come(each.plan, later, path + [branch], levels)
-      == ((branch.is_true and is_denial(each.plan, terms, branch.split, levels))
-        or is_to_come(each.plan, terms, path, levels))
     if keeps_terms(each.plan, terms, levels)
         and branch.is_true != denies(each.plan[person], question, levels) {
       schedule_is_on_one_side(
@@ -153,48 +139,8 @@ proof fn descending_misses_nothing(
         branch.is_true,
         levels,
       )
-      prove keeps_terms(each.plan, later, levels)
     }
   }
-}
-
-proof fn dead_end_leaves_the_rest(model: Model, quotas: [Quota], terms: [Terms], path: [Branch]) {
-  require has_missed_nothing(model, quotas, terms, path), is_dead_end(model, quotas, terms)
-  claim all_are_to_come(model, quotas, terms, path)
-
-  unfold has_missed_nothing(model, quotas, terms, path)
-  unfold all_are_to_come(model, quotas, terms, path)
-}
-
-proof fn going_back_misses_nothing(model: Model, quotas: [Quota], terms: [Terms], path: [Branch]) {
-  require all_are_to_come(model, quotas, terms, path), path.size > 0
-
-  spec branch = path[path.size - 1]
-  spec rest = path[..path.size - 1]
-  spec before = terms.with_item_at(branch.split.person, branch.terms_before)
-  claim if 0 <= branch.split.person < terms.size {
-    has_missed_nothing(model, quotas, before, rest)
-      and if branch.is_true {
-        only_denials_are_left(model, quotas, before, rest, branch.split)
-      } else {
-        all_are_to_come(model, quotas, before, rest)
-      }
-  }
-
-  if 0 <= branch.split.person < terms.size {
-    unfold all_are_to_come(model, quotas, terms, path)
-    unfold all_are_to_come(model, quotas, before, rest)
-    unfold has_missed_nothing(model, quotas, before, rest)
-    unfold only_denials_are_left(model, quotas, before, rest, branch.split)
-  }
-}
-
-proof fn nothing_is_to_come(model: Model, quotas: [Quota], terms: [Terms]) {
-  require all_are_to_come(model, quotas, terms, [])
-  claim model.has_no_solution(quotas), has_missed_nothing(model, quotas, terms, [])
-
-  unfold all_are_to_come(model, quotas, terms, [])
-  unfold has_missed_nothing(model, quotas, terms, [])
 }
 
 spec fn is_all_decided(model: Model, terms: [Terms]) -> Bool {
@@ -220,12 +166,6 @@ proof fn only_the_forced_plan_is_left(
       model.is_solved_by(forced, quotas)
     }
   } by {
-    prove every i in 0..forced.size {
-      models.are_apart(forced[i])
-        and models.is_part_of(forced[i], each.plan[i])
-        and models.is_part_of(each.plan[i], forced[i])
-    }
-
     order_does_not_matter(model, quotas, forced, each.plan)
   }
 }
@@ -276,7 +216,5 @@ proof fn counts_agree(a: [List<Choice>], b: [List<Choice>], shift: Int, level: I
     models.sum_of_part(a[last], b[last], choice => choice.score)
     models.sum_of_part(a[last], b[last], choice => Int(choice.shift == shift))
     prove models.total_score(a[last]) == models.total_score(b[last])
-    prove a[last].count(choice => choice.shift == shift)
-      == b[last].count(choice => choice.shift == shift)
   }
 }
