@@ -80,21 +80,41 @@ of time.
 
 ## What's proved, and what's tested
 
-**Checked on every run,** by checks that are proved to match the rules in src/rules.stet, and that
-no answer can skip:
-- Every shift has between its minimum and its maximum of people, all qualified and available.
-- Everyone gets their rest, is within their limits, and is never in two places at once.
-- When shifts are named as impossible, dropping any one leaves a set that can be staffed. The program
-  holds a roster for each.
+The proofs start from the shifts, volunteers and rest that were read, and go by the rules in
+src/rules.stet and the definition of fairness in src/fairness.stet. They're about runs that give an
+answer. The main claims are on `allocate` in src/allocation.stet, and the lemmas are in src/proofs/.
 
-**Proved:**
+**Proved, for inputs of any size:**
+- When a roster is called the fairest, no roster that keeps the rules is fairer. No gain for others
+  makes up for a loss to the least satisfied person.
+- When shifts are named as impossible, no roster staffs them together, and so none staffs every shift.
 - If the timer tells the search that time is up, the outcome is "time ran out", and never "fairest"
   or "no roster exists".
-- The comparison that the local search uses follows the definition of fairness above. No gain for
-  others makes up for a loss to the least satisfied person.
+- Joining someone's periods makes them available for a shift exactly when the periods that were read
+  leave out no moment of it.
+- The report's opening words match the outcome, and so do exit codes 0 and 1. The crew that the report
+  works out for a shift is the people whom the roster puts on it.
+
+The first two rest on proofs that the searches' model allows each person just the schedules that the
+rules do, and that the exact search never rules out a roster wrongly, whatever its floating-point
+arithmetic advises.
+
+**Checked on every run,** by checks that are themselves proved, and that no answer can skip. If one
+failed, the program would stop with exit code 101 and print no answer.
+- Every shift has between its minimum and its maximum of people, all qualified and available.
+- Everyone gets their rest, is within their limits, and is never in two places at once.
+- When shifts are named as impossible, each is a real shift that's named once, and dropping any one
+  leaves a set that can be staffed. The program holds a roster for each.
+- The proof of "fairest" leans on two checks: no finished turn of a search left the roster less fair,
+  and the roster has the satisfactions that the search thought, going by the volunteers' own scores.
+  It and the proof of "impossible" also lean on checks that each split and each set of prices that
+  the exact search is advised to use is well formed.
 
 **Only tested:**
-- That a roster called the fairest really is, and that named shifts really can't be staffed together.
-  Generated small cases are compared with trying every roster. The exact search takes advice from
-  floating-point arithmetic, but only rules rosters out in whole numbers.
-- Reading the files, time zones, the printed report and the exit codes.
+- That the search finishes, and that those checks never fail. Generated small cases are compared with
+  trying every roster, and test/large.py runs larger ones.
+- Reading the files, including dates, time zones and scores, and turning the answer into the printed
+  tables. Generated small cases go from CSV to the printed report, which is read back and compared
+  with trying every roster.
+- That the timer keeps to `--time-limit`, that more time never gives a less fair roster, that a
+  finished search always gives the same answer, how ties are broken, and exit codes 2 to 5.

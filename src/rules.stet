@@ -117,6 +117,7 @@ fn headcounts(roster: [Schedule], shift_count: Size) -> List<Int> {
   counts
 }
 
+// A shift that the volunteer didn't score counts as 0.
 pub spec fn satisfaction_of(volunteer: Volunteer, schedule: [Size]) -> Int {
   schedule.sum(shift => Int(volunteer.scores.get(shift) else 0))
 }

@@ -70,6 +70,7 @@ pub fn Search.run(edit self, work: Int, edit meter: Meter) -> Answer {
     }
 
     if split is some(chosen) {
+      // allow(slow-guard): It reads one person's choices, and each round reads everyone's.
       @descend(chosen, is_true: true)
     } else if not @backtrack() {
       return :impossible
