@@ -161,6 +161,7 @@ proof fn shift_is_counted_once(taken: [Choice], schedule: [Size], shift: Size) {
 
 proof fn schedule_has_its_choices(model: Model, asked: Problem, roster: problem.Roster, i: Int) {
   require model.stands_for(asked), rules.staffs(asked, roster, []), 0 <= i < roster.size
+  require roster[i].size <= 1 << 48  // As every list that code can hold does.
   claim are_open(asked, roster[i])
     and plan_for(asked, roster)[i] == choices_for(asked, asked.volunteers[i], roster[i])
   claim model.people[i].allows(plan_for(asked, roster)[i])
@@ -171,7 +172,19 @@ proof fn schedule_has_its_choices(model: Model, asked: Problem, roster: problem.
   prove rules.suits(asked, asked.volunteers[i], roster[i])
   prove every shift in roster[i] { rules.headcount(roster, shift) > 0 }
 
-  unfold model.people[i].stands_for(asked, asked.volunteers[i])
+  // Without this, the search takes ten seconds.
+  suitable_is_allowed(model.people[i], asked, asked.volunteers[i], roster[i])
+}
+
+proof fn suitable_is_allowed(
+  person: Person,
+  asked: Problem,
+  volunteer: Volunteer,
+  schedule: problem.Schedule,
+) {
+  require person.stands_for(asked, volunteer), are_open(asked, schedule)
+  require rules.suits(asked, volunteer, schedule), schedule.size <= 1 << 48
+  claim person.allows(choices_for(asked, volunteer, schedule))
 }
 
 // The model loses no roster.
@@ -182,6 +195,7 @@ pub proof fn every_roster_has_a_plan(
   required: [Size],
 ) {
   require model.stands_for(asked), rules.staffs(asked, roster, required)
+  require every schedule in roster { schedule.size <= 1 << 48 }
   claim model.is_staffed_by(plan_for(asked, roster), required)
 
   plan = plan_for(asked, roster)
