@@ -42,8 +42,6 @@ fn narrow(edit staffer: Staffer, take suspects: List<Size>, edit meter: Meter) -
 
   var needed = List<(Size, Roster)>(), batch = 1
   while suspects.last() is some(shift) {
-    invariant identical(staffer.model, model)
-
     // The shifts that are kept and those that are still to be tried can't be staffed together.
     invariant model.cannot_staff(needed.map(each => each.0) + suspects)
 

@@ -88,12 +88,6 @@ proof fn first_gain_exists(a: [Int], b: [Int], from: Int, place: Int) {
 pub proof fn gains_on_the_worse_too(a: [Int], better: [Int], worse: [Int], places: Int) {
   require better.size == worse.size, not outranks(worse, better)
   claim if gains_within(a, better, places) { gains_within(a, worse, places) }
-
-  if range_list(0, places).first_where(place => first_gain_is_at(a, better, place)) is some(place) {
-    if range_list(0, place + 1).find_where(i => better[i] != worse[i]) is some(first) {
-      prove every i in 0..first { better[i] == worse[i] }
-    }
-  }
 }
 
 test is_fairer {

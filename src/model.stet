@@ -325,15 +325,8 @@ fn Model.headcounts(self, plan: Plan) -> List<Int> {
   claim every shift in 0..@needs.size { result[shift] == headcount(plan, shift) }
 
   var counts = List.filled(@needs.size, 0)
-  for person, taken in plan {
-    for at, choice in taken {
-      invariant every shift in 0..@needs.size {
-        counts[shift]
-          == headcount(plan[..person], shift) + taken[..at].count(each => each.shift == shift)
-      }
-
-      counts[choice.shift] += 1
-    }
+  for taken in plan {
+    for choice in taken { counts[choice.shift] += 1 }
   }
 
   counts

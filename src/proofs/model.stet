@@ -169,9 +169,6 @@ proof fn schedule_has_its_choices(model: Model, asked: Problem, roster: problem.
     every k in 0..j { roster[i][k] != roster[i][j] }
   }
 
-  prove rules.suits(asked, asked.volunteers[i], roster[i])
-  prove every shift in roster[i] { rules.headcount(roster, shift) > 0 }
-
   // Without this, the search takes ten seconds.
   suitable_is_allowed(model.people[i], asked, asked.volunteers[i], roster[i])
 }
@@ -201,8 +198,6 @@ pub proof fn every_roster_has_a_plan(
   plan = plan_for(asked, roster)
   prove every i in 0..plan.size {
     model.people[i].allows(plan[i]) and every choice in plan[i] { choice.shift < model.needs.size }
-  } by {
-    schedule_has_its_choices(model, asked, roster, i)
   }
 
   prove every shift in 0..model.needs.size {

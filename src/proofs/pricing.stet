@@ -117,27 +117,9 @@ pub proof fn reached_levels_come_first(levels: [Int], satisfaction: Int) {
   }
 }
 
-proof fn later_tiers_cost_no_more(prices: Prices, low: Int, high: Int) {
-  require 0 <= low <= high < prices.tiers.size
-  claim prices.tiers[high] <= prices.tiers[low]
-  decreases high - low
-
-  if low < high { later_tiers_cost_no_more(prices, low, high - 1) }
-}
-
 proof fn better_totals_cost_no_more(walk: Walk, a: Int, a_price: Int, b: Int, b_price: Int) {
   require a_price <= b_price, a >= b or every level in walk.prices.levels { level <= a }
   claim walk.final_price(a, a_price) <= walk.final_price(b, b_price)
-
-  high = levels_reached(walk.prices.levels, a)
-  low = levels_reached(walk.prices.levels, b)
-  if walk.terms.max_tier >= 0 {
-    later_tiers_cost_no_more(
-      walk.prices,
-      min(low, walk.terms.max_tier),
-      min(high, walk.terms.max_tier),
-    )
-  }
 }
 
 // No schedule is cheaper than the walk's best.
@@ -260,28 +242,15 @@ proof fn walk_reaches(walk: Walk, at: Int, totals: Totals, rest: [Choice]) {
   )
   decreases walk.choices.size - at
 
-  if at == walk.choices.size {
-    prove rest.size == 0
-
-    return
-  }
+  if at == walk.choices.size { return }
 
   choice = walk.choices[at]
   if rest.find(choice) is some(index) {
     others = rest.without(index)
-    others_come_after(walk, at, rest, index)
     walk_reaches(walk, after(walk.next, at), walk.add(totals, choice), others)
   } else {
     walk_reaches(walk, at + 1, totals, rest)
   }
-}
-
-proof fn others_come_after(walk: Walk, at: Int, rest: [Choice], index: Int) {
-  require walk.is_set_up(), 0 <= at < walk.choices.size, 0 <= index < rest.size
-  require are_apart(rest), is_part_of(rest, walk.choices[at..]), rest[index] == walk.choices[at]
-  claim after(walk.next, at) <= walk.choices.size
-    and is_part_of(rest.without(index), walk.choices[after(walk.next, at)..])
-  claim are_apart(rest.without(index))
 }
 
 // No shortcut loses the walk's best.
