@@ -188,3 +188,20 @@ test "from the files to the report, small cases agree with trying every roster" 
     }
   })
 }
+
+test "a range that's written with a dash doesn't make someone available all evening"
+    with scenarios {
+  with_example(() => {
+    write_file("s.csv", "name,start,end,skills,min,max\nSupper,2027-03-06 19:00,20:00,,1,1")
+    write_file(
+      "v.csv",
+      "name,skills,available,max_shifts,max_hours,preferences\nAnn,,2027-03-06 09:00..12:00-14:00,,,",
+    )
+
+    run = run_command("s.csv v.csv --rest 8h --zone Europe/London")
+    expect run.exit_code == 2
+    expect run.stderr.contains(
+      `v.csv: line 2: available: "2027-03-06 09:00..12:00-14:00" has a dash`
+    )
+  })
+}
