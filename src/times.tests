@@ -1,8 +1,25 @@
+import random
 import tzdata
 import ./samples { hours }
 
 fn london() -> Zone {
   tzdata.load("Europe/London") else panic("that zone is built in")
+}
+
+// These are on both sides of UTC, and their clocks change by different amounts.
+fn any_zone(edit rng: random.Rng) -> Zone {
+  names = ["UTC", "Europe/London", "America/New_York", "America/St_Johns", "Australia/Lord_Howe"]
+  tzdata.load(names[rng.below(names.size)]) else panic("those zones are built in")
+}
+
+// A quarter of an hour in 2027, which is often close to a change of the clocks.
+fn any_moment(local: Zone, edit rng: random.Rng) -> Moment {
+  moment = Moment.from_seconds(1_798_761_600) + 24h * rng.below(300)
+  (local.next_change(moment) else moment) + 15m * (rng.below(25) - 12) * [1, 1, 97][rng.below(3)]
+}
+
+fn any_offset(edit rng: random.Rng) -> zone.Offset {
+  zone.Offset { seconds: zone.OffsetSeconds(1800 * (rng.below(53) - 24)), name: "" }
 }
 
 fn length_of(period: Str) -> Duration { parse_period(period, london()).length() }
@@ -32,6 +49,29 @@ test "mistakes are refused" {
     each("2027-03-06", "09:00", "2027-03-06 09:00:30"),
     london(),
   ) fails :not_a_time
+}
+
+test "a range of times is never mistaken for some other time" (seed: u32) {
+  var rng = random.new(seed)
+  local = any_zone(edit rng)
+  (first, second) = (any_moment(local, edit rng), any_moment(local, edit rng))
+  for from in ["%F %R", "%FT%R", "%F %H"] {
+    for to in ["-%R", " -%R", " - %R", "-%H", "-%H%M", "\u{2013}%R", "/%R", " to %R", " %R"] {
+      read = parse_moment(local.format(from, first) + local.format(to, second), local) catch _ {
+        continue
+      }
+
+      expect local.format(from, read) == local.format(from, first)
+    }
+  }
+}
+
+test "a time is read with its zone's own offset, or in full with any offset" (seed: u32) {
+  var rng = random.new(seed)
+  local = any_zone(edit rng)
+  moment = any_moment(local, edit rng)
+  expect parse_moment(local.format("%F %R%:z", moment), local) == moment
+  expect parse_moment(any_offset(edit rng).format("%FT%T%:z", moment), local) == moment
 }
 
 test "merging covers the same hours, in spans that don't touch" (periods: List<(u8, u8)>) {
