@@ -7,6 +7,7 @@ import ./problem { Span }
 pub table TimeError | message: Str {
   not_a_time        | "should be a date and time such as 2027-03-06 09:00"
   not_a_period      | "should be a date, or a period such as 2027-03-06 09:00..17:00"
+  dashed            | "has a dash that could be a range or another zone's offset, so give just one time"
   skipped           | "has a time that doesn't exist, since the clocks go forward then"
   repeated          | "has a time that happens twice, so add its offset, as in 2027-10-31 01:30+01:00"
   ends_too_soon     | "has to end after it starts"
@@ -16,11 +17,23 @@ pub fn parse_moment(text: Str, local: Zone) -> Moment {
   parsed = zone.parse_iso8601(text) else fail TimeError.not_a_time
   clock = parsed.local_time().time
   if not text.has(':') or clock.second != 0 or clock.ms != 0 { fail TimeError.not_a_time }
-  match parsed.moment_in(local) {
-    :unique(moment) => moment
+  moment = match parsed.moment_in(local) {
+    :unique(only) => only
     :ambiguous(_, _) => fail TimeError.repeated
     :skipped(_, _) => fail TimeError.skipped
   }
+
+  if looks_like_a_range(text) and local.to_local(moment) != parsed.local_time() {
+    fail TimeError.dashed
+  }
+
+  moment
+}
+
+// In ISO 8601, 09:00-17:00 is one time, 17 hours behind UTC. Programs that mean that write seconds.
+fn looks_like_a_range(text: Str) -> Bool {
+  (before, some(_)) = text.cut_last('-') else return false
+  before.size > "2027-03-06".size and before.count(":") < 2
 }
 
 // An end that's only a time of day is on the day of the start.
