@@ -64,6 +64,20 @@ test "a gap of one minute is kept, whatever the order of the periods" {
     == [hours(9, 12), Span { ..hours(12, 13), start: Moment.epoch() + 12h + 1m }]
 }
 
+test "an end with no date is on the day that's written in the start" {
+  [late] = parse_shifts(
+    shift_header + "a,1970-01-01T22:00:00-05:00,23:00:00-05:00,,1,1",
+    Zone.new_utc(),
+  ) else panic("there's one row")
+  expect late.time == hours(27, 28)
+  expect volunteers("Ann,,1970-01-02 01:00+05:00..03:00+05:00,,,")[0].available == [hours(20, 22)]
+}
+
+test "an end with no date or offset is refused after a start from another zone" {
+  expect shift_error(shift_header + "a,2027-03-06 09:00+05:00,17:00,,1,1")
+    == `2: end: "17:00" needs an offset at its end, since the start has another zone's`
+}
+
 test "a mistake in the shifts is refused, with its line" {
   expect shift_error("") == "1: there's no column called name"
   expect shift_error("name,start,end,skill,min,max") == "1: there's no column called skills"
