@@ -74,6 +74,26 @@ test "a time is read with its zone's own offset, or in full with any offset" (se
   expect parse_moment(any_offset(edit rng).format("%FT%T%:z", moment), local) == moment
 }
 
+test "leaving out the end's date doesn't change a period, on anyone's clock" (seed: u32) {
+  var rng = random.new(seed)
+  local = any_zone(edit rng)
+  start = any_moment(local, edit rng)
+  end = start + 15m * (1 + rng.below(48))
+  for clock in [local.offset_at(start), any_offset(edit rng)] {
+    if clock.format("%F", start) != clock.format("%F", end) { continue }
+    from = clock.format("%FT%T%:z", start)
+    expect parse_period("{from}..{clock.format("%T%:z", end)}", local) == Span { start, end }
+
+    // With no offset either, the end is on the zone's clock, and so the start has to be too.
+    if clock.seconds != local.offset_at(start).seconds {
+      expect parse_period("{from}..{clock.format("%R", end)}", local) fails _
+    } else if local.offset_at(end - 1h) == local.offset_at(end + 1h)
+        and local.format("%F", start) == local.format("%F", end) {
+      expect parse_period("{from}..{local.format("%R", end)}", local) == Span { start, end }
+    }
+  }
+}
+
 test "merging covers the same hours, in spans that don't touch" (periods: List<(u8, u8)>) {
   spans = periods.map(((start, length)) => hours(start % 30, start % 30 + 1 + length % 4))
   joined = merged(spans)
