@@ -32,6 +32,8 @@
   is refused, and so is one that it repeats, unless it has an offset such as `+01:00`.
 - A time may have an offset from UTC. One that looks like a range, as `09:00-17:00` does, is refused
   unless it's the zone's own offset. With seconds, as in `09:00:00-05:00`, any offset is accepted.
+- An end with no date is on the date that's written in the start. If the start has another zone's
+  offset, that end needs an offset too, since it could be on either clock.
 - Times are whole minutes, `max_hours` has at most two decimal places, and scores fit in 32 bits.
 - A period that ends with a date includes that whole day, and periods that touch count as one.
 - A blank `available` is refused, since it could mean always or never. So is a score for an unknown

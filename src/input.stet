@@ -83,7 +83,7 @@ fn shift_from(row: Row, local: Zone) -> Shift {
     fail row.error("start", e.message)
   }
 
-  time = times.span(start, times.parse_end(row.cell("end"), start, local)) catch e {
+  time = times.span(start, times.parse_end(row.cell("end"), row.cell("start"), local)) catch e {
     fail row.error("end", if e == :ends_too_soon { "isn't after the start" } else { e.message })
   }
 

@@ -1,13 +1,14 @@
 // Reads and writes times as they're shown on the wall. They become instants in the roster's time
 // zone, so that rest and hours are right across a change of the clocks.
 import time
-import zone { Zone }
+import zone { ParsedTime, Zone }
 import ./problem { Span }
 
 pub table TimeError | message: Str {
   not_a_time        | "should be a date and time such as 2027-03-06 09:00"
   not_a_period      | "should be a date, or a period such as 2027-03-06 09:00..17:00"
   dashed            | "has a dash that could be a range or another zone's offset, so give just one time"
+  needs_offset      | "needs an offset at its end, since the start has another zone's"
   skipped           | "has a time that doesn't exist, since the clocks go forward then"
   repeated          | "has a time that happens twice, so add its offset, as in 2027-10-31 01:30+01:00"
   ends_too_soon     | "has to end after it starts"
@@ -17,17 +18,18 @@ pub fn parse_moment(text: Str, local: Zone) -> Moment {
   parsed = zone.parse_iso8601(text) else fail TimeError.not_a_time
   clock = parsed.local_time().time
   if not text.has(':') or clock.second != 0 or clock.ms != 0 { fail TimeError.not_a_time }
-  moment = match parsed.moment_in(local) {
-    :unique(only) => only
+  if looks_like_a_range(text) and is_from_another_zone(parsed, local) { fail TimeError.dashed }
+  match parsed.moment_in(local) {
+    :unique(moment) => moment
     :ambiguous(_, _) => fail TimeError.repeated
     :skipped(_, _) => fail TimeError.skipped
   }
+}
 
-  if looks_like_a_range(text) and local.to_local(moment) != parsed.local_time() {
-    fail TimeError.dashed
-  }
-
-  moment
+fn is_from_another_zone(parsed: ParsedTime, local: Zone) -> Bool {
+  parsed.offset is some(offset)
+    and parsed.moment_in(local) is :unique(moment)
+    and offset != local.offset_at(moment).seconds
 }
 
 // In ISO 8601, 09:00-17:00 is one time, 17 hours behind UTC. Programs that mean that write seconds.
@@ -36,10 +38,17 @@ fn looks_like_a_range(text: Str) -> Bool {
   before.size > "2027-03-06".size and before.count(":") < 2
 }
 
-// An end that's only a time of day is on the day of the start.
-pub fn parse_end(text: Str, start: Moment, local: Zone) -> Moment {
+// An end that's only a time of day is on the date that's written in `start`, which may not be the
+// start's date in the zone.
+pub fn parse_end(text: Str, start: Str, local: Zone) -> Moment {
   has_date = text.get(2) != ':'
-  parse_moment(if has_date { text } else { "{local.to_local(start).date} {text}" }, local)
+  if has_date { return parse_moment(text, local) }
+
+  from = zone.parse_iso8601(start) else panic("the start is read first")
+  in_full = "{from.local_time().date} {text}"
+  end = zone.parse_iso8601(in_full) else fail TimeError.not_a_time
+  if end.offset is none and is_from_another_zone(from, local) { fail TimeError.needs_offset }
+  parse_moment(in_full, local)
 }
 
 pub fn span(start: Moment, end: Moment) -> Span {
@@ -61,7 +70,7 @@ pub fn parse_period(text: Str, local: Zone) -> Span {
   end = if time.Date.parse(to) is some(day) {
     end_of_day(day, local)
   } else {
-    parse_end(to, start, local)
+    parse_end(to, from, local)
   }
 
   span(start, end)
