@@ -51,6 +51,13 @@ test "mistakes are refused" {
   ) fails :not_a_time
 }
 
+test "a time that's off the minute is refused, by however little" {
+  zeros = "0".repeat(each(0..9))
+  expect parse_moment("2027-03-06 09:00:00.{zeros}5", london()) fails :not_a_time
+  expect parse_moment("2027-03-06 09:00:00.{zeros}0", london())
+    == parse_moment("2027-03-06 09:00", london())
+}
+
 test "a range of times is never mistaken for some other time" (seed: u32) {
   var rng = random.new(seed)
   local = any_zone(edit rng)
