@@ -17,7 +17,8 @@ pub table TimeError | message: Str {
 pub fn parse_moment(text: Str, local: Zone) -> Moment {
   parsed = zone.parse_iso8601(text) else fail TimeError.not_a_time
   clock = parsed.local_time().time
-  if not text.has(':') or clock.second != 0 or clock.ms != 0 { fail TimeError.not_a_time }
+  is_on_the_minute = clock.second == 0 and clock.ms == 0 and parsed.extra_nanos == 0
+  if not text.has(':') or not is_on_the_minute { fail TimeError.not_a_time }
   if looks_like_a_range(text) and is_from_another_zone(parsed, local) { fail TimeError.dashed }
   match parsed.moment_in(local) {
     :unique(moment) => moment
