@@ -205,3 +205,12 @@ test "a range that's written with a dash doesn't make someone available all even
     )
   })
 }
+
+test "a shift in the hour that happens twice says which one it's in" with scenarios {
+  with_example(() => {
+    write_file("s.csv", "name,start,end,skills,min,max\nx,2027-10-31 01:30+01:00,01:15+00:00,,1,1")
+    write_file("v.csv", "name,skills,available,max_shifts,max_hours,preferences\nAnn,,always,,,")
+    expect run_command("s.csv v.csv --rest 8h --zone Europe/London").stdout.lines()[3]
+      == "x      Sun 2027-10-31 01:30+01:00 to 01:15+00:00  1      Ann"
+  })
+}
