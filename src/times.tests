@@ -121,3 +121,12 @@ test "times are shown in the zone" {
   expect shown == ["Sat 2027-07-03 09:00 to 12:00", "Sat 2027-07-03 23:00 to Sun 2027-07-04 06:00"]
   expect format_length(25h + 5m) == "25:05"
 }
+
+test "a shift's printed times can only mean that shift" (seed: u32) {
+  var rng = random.new(seed)
+  local = any_zone(edit rng)
+  start = any_moment(local, edit rng)
+  shift = Span { start, end: start + 15m * (1 + rng.below([8, 200][rng.below(2)])) }
+  words = format_span(shift, local).words().filter(word => not word[0].is_letter() or word == "to")
+  expect parse_period(words.join(" ").replace("to", ".."), local) == shift
+}
