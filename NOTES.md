@@ -29,7 +29,8 @@
 - A negative score is a dislike and not a refusal. To rule a shift out, use `available`.
 - The named shifts are one such set, and not always the smallest. There may be other conflicts too.
 - Rest and hours are real elapsed time, across a change of the clocks. A time that the change skips
-  is refused, and so is one that it repeats, unless it has an offset such as `+01:00`.
+  is refused, and so is one that it repeats, unless it has an offset such as `+01:00`. The report
+  shows a repeated time with its offset too.
 - A time may have an offset from UTC. One that looks like a range, as `09:00-17:00` does, is refused
   unless it's the zone's own offset. With seconds, as in `09:00:00-05:00`, any offset is accepted.
 - An end with no date is on the date that's written in the start. If the start has another zone's

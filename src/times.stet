@@ -127,8 +127,14 @@ pub proof fn nobody_is_available_in_a_gap(periods: [Span], shift: Span) {
 
 pub fn format_span(shown: Span, local: Zone) -> Text {
   is_one_day = local.to_local(shown.start).date == local.to_local(shown.end).date
-  end = local.format(if is_one_day { "%H:%M" } else { "%a %Y-%m-%d %H:%M" }, shown.end)
-  "{local.format("%a %Y-%m-%d %H:%M", shown.start)} to {end}"
+  end = format_moment(if is_one_day { "%H:%M" } else { "%a %Y-%m-%d %H:%M" }, shown.end, local)
+  "{format_moment("%a %Y-%m-%d %H:%M", shown.start, local)} to {end}"
+}
+
+// A time that happens twice gets its offset, as it has to in the files.
+fn format_moment(pattern: Str, moment: Moment, local: Zone) -> Text {
+  happens_twice = local.to_moment(local.to_local(moment)) is :ambiguous(_, _)
+  local.format(if happens_twice { "{pattern}%:z" } else { pattern }, moment)
 }
 
 pub fn format_length(length: Duration) -> Text {
