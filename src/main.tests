@@ -214,3 +214,17 @@ test "a shift in the hour that happens twice says which one it's in" with scenar
       == "x      Sun 2027-10-31 01:30+01:00 to 01:15+00:00  1      Ann"
   })
 }
+
+test "one name can't be mistaken for two people, or for nobody" with scenarios {
+  with_example(() => {
+    write_file("s.csv", "name,start,end,skills,min,max\nx,2027-03-06 09:00,10:00,,1,2")
+    for name in ["Ann; Bo", "-"] {
+      write_file(
+        "v.csv",
+        "name,skills,available,max_shifts,max_hours,preferences\n{name},,always,,,",
+      )
+      expect run_command("s.csv v.csv --rest 8h").stdout.lines()[3]
+        == "x      Sat 2027-03-06 09:00 to 10:00  1-2    \"{name}\""
+    }
+  })
+}
