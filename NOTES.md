@@ -39,4 +39,6 @@
 - A period that ends with a date includes that whole day, and periods that touch count as one.
 - A blank `available` is refused, since it could mean always or never. So is a score for an unknown
   shift, or a second score for the same one. Blank rows are skipped.
+- In the report's lists, a name is put in quotes if it has a semicolon, starts with a quote or is just
+  `-`. So `"Ann; Bo"` is one volunteer.
 - The time limit starts once the files have been read.

@@ -118,5 +118,11 @@ fn explain(asked: Problem, shifts: [Size], local: Zone) -> Text {
 }
 
 fn listed(names: [Str]) -> Text {
-  if names.is_empty() { "-" } else { names.join("; ") }
+  if names.is_empty() { "-" } else { names.map(name => list_item(name)).join("; ") }
+}
+
+// Quotes a name, as CSV does, if it could be taken for several names or for none.
+fn list_item(name: Str) -> Text {
+  is_plain = not name.has(';') and name != "-" and not name.starts_with("\"")
+  if is_plain { name } else { "\"{name.replace(`"`, `""`)}\"" }
 }
