@@ -40,6 +40,16 @@ test "shifts are read as a spreadsheet saves them" {
   ]
 }
 
+test "columns that aren't used may share a heading" {
+  expect shift_error("name,start,end,notes,skills,min,max,Notes\na,2027-03-06 09:00,10:00,x,,1,1,y")
+    == "accepted"
+}
+
+test "blank rows are skipped, even above the header or with too few cells" {
+  expect shift_error(each(",,,,,\n" + shift_header, shift_header + " \n", shift_header + ",,"))
+    == "accepted"
+}
+
 test "volunteers are read, with their periods joined" {
   expect volunteers(`Ann,VAN,1970-01-02; 1970-01-01 09:00..24:00,2,7.25,"CAFÉ = 5; a=b, late=-2"`)
     == [
