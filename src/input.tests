@@ -1,4 +1,6 @@
-import ./samples { hours }
+import random
+import ./paperwork
+import ./samples { hours, small_problem }
 
 const shift_header = "name,start,end,skills,min,max\n"
 const volunteer_header = "name,skills,available,max_shifts,max_hours,preferences\n"
@@ -48,6 +50,32 @@ test "columns that aren't used may share a heading" {
 test "blank rows are skipped, even above the header or with too few cells" {
   expect shift_error(each(",,,,,\n" + shift_header, shift_header + " \n", shift_header + ",,"))
     == "accepted"
+}
+
+// Adds columns that aren't used, shuffles the columns, and puts blank rows anywhere.
+fn cluttered(file: Str, edit rng: random.Rng) -> Text {
+  extras: List<Text> = List.filled_by(rng.below(4), _ => ["", "notes", " Notes"][rng.below(3)])
+  rows = file.lines().map(line => line.split(',').map(cell => "{cell}") + extras)
+  var order = List.filled_by(rows[0].size, column => column), lines = List<Text>()
+  rng.shuffle(edit order)
+  for row in rows { lines.push(order.map(column => row[column][..]).join(",")) }
+  for _ in 0..rng.below(4) {
+    blank = List.filled(1 + rng.below(12), ["", " ", "\t", `""`][rng.below(4)]).join(",")
+    lines.insert(rng.below(lines.size + 1), blank)
+  }
+
+  lines.join(["\n", "\r\n"][rng.below(2)])
+}
+
+test "blank rows, other columns and the columns' order make no difference" (seed: u32) {
+  var rng = random.new(seed)
+  (asked, utc) = (small_problem(edit rng), Zone.new_utc())
+  shifts_file = paperwork.shifts_file(asked)
+  volunteers_file = paperwork.volunteers_file(asked, edit rng)
+  shifts = parse_shifts(shifts_file, utc)
+  expect parse_shifts(cluttered(shifts_file, edit rng), utc) == shifts
+  expect parse_volunteers(cluttered(volunteers_file, edit rng), shifts, utc)
+    == parse_volunteers(volunteers_file, shifts, utc)
 }
 
 test "volunteers are read, with their periods joined" {
