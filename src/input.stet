@@ -51,26 +51,42 @@ fn read_rows(text: Str, columns: [Str]) -> List<Row> {
   rows
 }
 
+// The library's named reader would refuse a short blank row, and unused columns that share a name.
 fn split_rows(text: Str, columns: [Str]) -> List<Row> {
-  var reader = csv.named_reader(text, ','), rows = List<Row>()
-  reader.rename_columns(name => unicode.name_key(name))
-  for column in columns {
-    if not reader.names.any(name => name == column) {
-      fail InputError { line: reader.line, message: "there's no column called {column}" }
+  var reader = csv.reader(text, ','), rows = List<Row>()
+  header = next_filled_row(edit reader) else List<Text>()
+  positions = columns.map(column => position_of(column, header, reader.line))
+  while next_filled_row(edit reader) is some(row) {
+    if row.size != header.size {
+      fail csv.ParseError { line: reader.line, kind: :wrong_cell_count }
     }
-  }
 
-  while reader.next() {
-    if reader.row.all(cell => unicode.trim(cell) == "") { continue }
     var cells = Map<Text, Text>()
-    for column in columns {
-      cells[column] = unicode.trim(reader.get(column) else panic("the header has it"))
-    }
-
+    for i, column in columns { cells[column] = row[positions[i]] }
     rows.push(Row { line: reader.line, cells })
   }
 
   rows
+}
+
+// The trimmed cells of the next row that isn't blank.
+fn next_filled_row(edit reader: csv.Reader) -> List<Text>? {
+  while reader.next() {
+    cells = reader.row.map(cell => "{unicode.trim(cell)}")
+    if cells.any(cell => cell != "") { return cells }
+  }
+
+  none
+}
+
+fn position_of(column: Str, header: [Text], line: Int) -> Int {
+  names = header.map(name => unicode.name_key(name))
+  if names.count(name => name == column) > 1 {
+    fail InputError { line, message: "two columns are called {column}" }
+  }
+
+  names.find_where(name => name == column)
+    else fail InputError { line, message: "there's no column called {column}" }
 }
 
 fn shift_from(row: Row, local: Zone) -> Shift {

@@ -119,7 +119,9 @@ test "an end with no date or offset is refused after a start from another zone" 
 test "a mistake in the shifts is refused, with its line" {
   expect shift_error("") == "1: there's no column called name"
   expect shift_error("name,start,end,skill,min,max") == "1: there's no column called skills"
+  expect shift_error(",,\nname,start,end,skills,min,max, Min") == "2: two columns are called min"
   for (rows, message) in [
+    ("a,2027-03-06 09:00,10:00,,1,1,", "2: a row has a different number of cells than the header"),
     ("a,2027-03-06 09:00,10:00,,1", "2: a row has a different number of cells than the header"),
     (" ,2027-03-06 09:00,10:00,,1,1", "2: the name is blank"),
     ("a,2027-03-06 09:00,10:00,,1,1\n\nA,,,,,", `4: name: "A" is already on line 2`),
