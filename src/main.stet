@@ -70,10 +70,17 @@ fn main() -> u8 {
       and identical(found, shown)
   }
 
+  // The codes are written out as README.md gives them, so that a wrong constant can't pass.
   claim every allocation.allocate(_) returned found {
-    result == lost_output_code
-      or ((result == 0) == (found is :fairest(_)) and (result == 1) == (found is :impossible(_)))
+    result == 5
+      or ((result == 0) == (found is :fairest(_))
+        and (result == 1) == (found is :impossible(_))
+        and (result == 3) == (found is :out_of_time(some(_)))
+        and (result == 4) == (found is :out_of_time(none)))
   }
+
+  // A mistake in a file is never taken for an answer.
+  claim if load failed { result == 2 }
 
   options = cli.read<Options>("fair-shifts") catch e { return cli.report(e) }
   (asked, local) = load(options) catch e {
