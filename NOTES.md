@@ -8,6 +8,10 @@
 - **What if time runs out after the search knows that no roster exists, but before it has narrowed
   down the shifts?** The spec says that a search which runs out of time doesn't claim that none
   exists, so we don't claim it even then.
+- **Should a skill that no shift needs get a warning?** We accept any skill, and only semicolons
+  separate them. So a misspelled skill, or `van, cook` with a comma or a line break, silently leaves
+  that volunteer unqualified, which can change the roster or make it impossible. Refusing such skills
+  would also refuse a standing list of volunteers in a week that doesn't need all of their skills.
 
 ## Rules that must always hold
 1. Every shift in a roster has at least its minimum of people, and at most its maximum.

@@ -43,6 +43,7 @@ With `--rest 24h` there's no roster, and it names the shifts at fault.
 | 3 | Time ran out. It printed a roster that keeps every rule, but there may be a fairer one. |
 | 4 | Time ran out with no roster. There may or may not be one. |
 | 5 | The output couldn't be written. |
+| 141 | Whatever was reading the output stopped early, as `head` does. |
 
 ## The files
 
@@ -76,7 +77,7 @@ no fairer one exists. On generated rosters, with scores from 0 to 5 and a few sh
 - 3,000 and 2,000 ran out of a minute with a valid roster, and used 730 MB.
 
 Finely graded scores are slower, and so are long schedules: 12 people sharing 100 shifts may run out
-of time.
+of time. So may naming the shifts at fault, if that's a hundred or more for one person.
 
 ## What's proved, and what's tested
 
@@ -92,8 +93,9 @@ answer. The main claims are on `allocate` in src/allocation.stet, and the lemmas
   or "no roster exists".
 - Joining someone's periods makes them available for a shift exactly when the periods that were read
   leave out no moment of it.
-- The report's opening words match the outcome, and so do exit codes 0 and 1. The crew that the report
-  works out for a shift is the people whom the roster puts on it.
+- The report's opening words match the outcome. So do exit codes 0, 1, 3 and 4, and a file that's
+  refused gives 2. The crew that the report works out for a shift is the people whom the roster puts
+  on it.
 
 The first two rest on proofs that the searches' model allows each person just the schedules that the
 rules do, and that the exact search never rules out a roster wrongly, whatever its floating-point
@@ -115,6 +117,7 @@ failed, the program would stop with exit code 101 and print no answer.
   trying every roster, and test/large.py runs larger ones.
 - Reading the files, including dates, time zones and scores, and turning the answer into the printed
   tables. Generated small cases go from CSV to the printed report, which is read back and compared
-  with trying every roster.
+  with trying every roster. Generated times, around changes of the clocks, are written and read back.
 - That the timer keeps to `--time-limit`, that more time never gives a less fair roster, that a
-  finished search always gives the same answer, how ties are broken, and exit codes 2 to 5.
+  finished search always gives the same answer, how ties are broken, and the exit codes for a wrong
+  option and for lost output.
