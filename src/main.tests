@@ -228,3 +228,41 @@ test "one name can't be mistaken for two people, or for nobody" with scenarios {
     }
   })
 }
+
+const deliveries_and_kitchen = """
+  name,start,end,skills,min,max
+  Deliveries,2027-03-06 09:00,13:00,van,1,1
+  Kitchen,2027-03-07 09:00,13:00,cook,1,1
+  """
+
+fn write_files(shifts_file: Str, volunteer_rows: Str) {
+  write_file("shifts.csv", shifts_file)
+  write_file(
+    "volunteers.csv",
+    "name,skills,available,max_shifts,max_hours,preferences\n{volunteer_rows}",
+  )
+}
+
+fn run_on(shifts_file: Str, volunteer_rows: Str) -> CommandResult {
+  write_files(shifts_file, volunteer_rows)
+  run_command("shifts.csv volunteers.csv --rest 8h --zone UTC")
+}
+
+fn refusal(message: Str) -> CommandResult {
+  CommandResult { exit_code: 2, stderr: "fair-shifts: {message}\n" }
+}
+
+test "skills that are separated by a comma or a line break are refused" with scenarios {
+  complaint = "has a comma or a line break, but skills are separated by semicolons"
+  with_example(() => {
+    expect run_on(
+      deliveries_and_kitchen,
+      "Ann,\"van, cook\",always,,,Deliveries=5\nBo,van; cook,always,,,Kitchen=3\n",
+    ) == refusal("volunteers.csv: line 2: skills: \"van, cook\" {complaint}")
+
+    expect run_on(
+      "name,start,end,skills,min,max\nFood van,2027-03-06 09:00,13:00,\"van\ncook\",1,1\n",
+      "Ann,van; cook,always,,,\n",
+    ) == refusal("shifts.csv: line 2: skills: \"van\\ncook\" {complaint}")
+  })
+}
