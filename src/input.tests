@@ -148,3 +148,24 @@ test volunteer_error {
   "Ann,,always,,,café=1;Café=1"    => `2: preferences: "Café=1" scores a shift a second time`
   "Ann,,always,,,café=2147483648"  => `2: preferences: "café=2147483648" should have a whole number from -2147483648 to 2147483647`
 }
+
+// What each file makes of this cell of skills, or none if it's refused.
+fn skills_read_from(cell: Str) -> (List<Text>?, List<Text>?) {
+  shifts_file = "{shift_header}a,2027-03-06 09:00,10:00,\"{cell}\",1,1"
+  needed: List<Text>? = { parse_shifts(shifts_file, Zone.new_utc())[0].skills } catch _ { none }
+  offered: List<Text>? = { volunteers("Ann,\"{cell}\",always,,,")[0].skills } catch _ { none }
+  (needed, offered)
+}
+
+test "two skills are read as two or refused, however they're separated" {
+  breaks = ["\n", "\r", "\r\n", "\u{b}", "\u{c}", "\u{85}", "\u{2028}", "\u{2029}"]
+  for first in breaks[..] + [";", ","] {
+    for second in breaks[..] + [";", ",", " ", "\t", ""] {
+      for gap in [first + second, second + first, first + second + first] {
+        is_clear = gap.has(';') and not gap.has(',')
+        expected: List<Text>? = if is_clear { ["first aid", "van"] } else { none }
+        expect skills_read_from("first aid{gap}van") == (expected, expected)
+      }
+    }
+  }
+}
