@@ -8,8 +8,7 @@
 - **What if time runs out after the search knows that no roster exists, but before it has narrowed
   down the shifts?** The spec says that a search which runs out of time doesn't claim that none
   exists, so we don't claim it even then.
-- **Should a skill that no shift needs get a warning?** We accept any skill, and only semicolons
-  separate them. So a misspelled skill, or `van, cook` with a comma or a line break, silently leaves
+- **Should a skill that no shift needs get a warning?** A misspelled skill silently leaves
   that volunteer unqualified, which can change the roster or make it impossible. Refusing such skills
   would also refuse a standing list of volunteers in a week that doesn't need all of their skills.
 
@@ -43,6 +42,8 @@
 - A period that ends with a date includes that whole day, and periods that touch count as one.
 - A blank `available` is refused, since it could mean always or never. So is a score for an unknown
   shift, or a second score for the same one. Blank rows are skipped.
+- A line break beside a semicolon is just white space. Inside a skill, any of Unicode's is refused:
+  LF, CR, vertical tab, form feed, U+0085, U+2028 and U+2029.
 - In the report's lists, a name is put in quotes if it has a semicolon, starts with a quote or is just
   `-`. So `"Ann; Bo"` is one volunteer.
 - The time limit starts once the files have been read.

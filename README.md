@@ -48,7 +48,8 @@ With `--rest 24h` there's no roster, and it names the shifts at fault.
 ## The files
 
 Both are UTF-8 CSV with a header row. Every column below has to be there, in any order, and others
-are ignored. Lists are separated by semicolons. Case doesn't matter in names and skills.
+are ignored. Lists are separated by semicolons. Case doesn't matter in names and skills. A skill with
+a comma or a line break inside it is refused, since it may be two.
 
 | Shifts | |
 |-|-|

@@ -130,7 +130,23 @@ fn Row.count(self, column: Str) -> Size {
     else fail @error(column, if number < 0 { "can't be negative" } else { "is too large" })
 }
 
-fn Row.skills(self) -> List<Text> { @items("skills").map(skill => unicode.name_key(skill)) }
+fn Row.skills(self) -> List<Text> {
+  @items("skills").map(skill => {
+    if skill.chars.any(char => char == ',' or is_line_break(char)) {
+      fail @item_error(
+        "skills",
+        skill,
+        "has a comma or a line break, but skills are separated by semicolons",
+      )
+    }
+
+    unicode.name_key(skill)
+  })
+}
+
+fn is_line_break(char: Char) -> Bool {
+  char is '\n' | '\u{b}' | '\u{c}' | '\r' | '\u{85}' | '\u{2028}' | '\u{2029}'
+}
 
 // A blank could mean either always or never, so it's refused.
 fn Row.availability(self, local: Zone) -> List<Span>? {

@@ -263,6 +263,6 @@ test "skills that are separated by a comma or a line break are refused" with sce
     expect run_on(
       "name,start,end,skills,min,max\nFood van,2027-03-06 09:00,13:00,\"van\ncook\",1,1\n",
       "Ann,van; cook,always,,,\n",
-    ) == refusal("shifts.csv: line 2: skills: \"van\\ncook\" {complaint}")
+    ) == refusal("shifts.csv: line 2: skills: \"van\\x0acook\" {complaint}")
   })
 }
