@@ -266,3 +266,36 @@ test "skills that are separated by a comma or a line break are refused" with sce
     ) == refusal("shifts.csv: line 2: skills: \"van\\x0acook\" {complaint}")
   })
 }
+
+test "an invisible mark doesn't make a second Ann, or a name" with scenarios {
+  with_example(() => {
+    expect run_on(
+      deliveries_and_kitchen,
+      "Ann,van; cook,always,,,\nAnn \u{200e},van; cook,always,,,\n",
+    ) == refusal(`volunteers.csv: line 3: name: "Ann" is already on line 2`)
+
+    expect run_on(deliveries_and_kitchen, "\u{200e},van; cook,always,,,\n")
+      == refusal("volunteers.csv: line 2: the name is blank")
+  })
+}
+
+test "invisible marks don't cost anyone a skill, a day or a score" with scenarios {
+  ann =
+    "\u{202a}Ann\u{202c},van\u{200e}; cook,\u{200e}2027-\u{200e}03-\u{200e}06,,,Deliv\u{ad}eries=5"
+  stdout = """
+    This is the fairest roster.
+
+    Shift       When                           Needs  Volunteers
+    Deliveries  Sat 2027-03-06 09:00 to 13:00  1      Ann
+    Kitchen     Sun 2027-03-07 09:00 to 13:00  1      Bo
+
+    Volunteer  Satisfaction  Hours  Shifts
+    Bo                    3   4:00  Kitchen
+    Ann                   5   4:00  Deliveries
+
+    """
+  with_example(() => {
+    expect run_on(deliveries_and_kitchen, "{ann}\nBo,van; co\u{200b}ok,always,,,Kitchen=3\n")
+      == CommandResult { stdout }
+  })
+}
