@@ -169,3 +169,52 @@ test "two skills are read as two or refused, however they're separated" {
     }
   }
 }
+
+// The owner's list, written out apart from the code's.
+const marks = "\u{ad}\u{61c}\u{200b}\u{200e}\u{200f}\u{202a}\u{202b}\u{202c}\u{202d}\u{202e}"
+  + "\u{2060}\u{2066}\u{2067}\u{2068}\u{2069}\u{feff}"
+
+fn with_marks(file: Str, edit rng: random.Rng) -> Text {
+  choices = marks.char_list()
+  var marked = ""
+  for char in file.chars {
+    while rng.chance(0.2) { marked.push_char(choices[rng.below(choices.size)]) }
+    marked.push_char(char)
+  }
+
+  marked
+}
+
+test "invisible marks make no difference, wherever they are" (seed: u32) {
+  var rng = random.new(seed)
+  (asked, utc) = (small_problem(edit rng), Zone.new_utc())
+  shifts_file = cluttered(paperwork.shifts_file(asked), edit rng)
+  volunteers_file = cluttered(paperwork.volunteers_file(asked, edit rng), edit rng)
+  shifts = parse_shifts(shifts_file, utc)
+  expect parse_shifts(with_marks(shifts_file, edit rng), utc) == shifts
+  expect parse_volunteers(with_marks(volunteers_file, edit rng), shifts, utc)
+    == parse_volunteers(volunteers_file, shifts, utc)
+
+  // These have quotes, spaces to trim and mistakes.
+  expect parse_shifts(with_marks(two_shifts, edit rng), utc) == parse_shifts(two_shifts, utc)
+  for rows in ["Zoe\u{308},,always,,,\n Zoë ,,never,,,", " ,van,always,,,", "Ann,\"a\nb\",,,,"] {
+    expect volunteer_error(rows) != "accepted"
+    expect volunteer_error(with_marks(rows, edit rng)) == volunteer_error(rows)
+  }
+}
+
+test "of all the characters, a name loses just the marks" {
+  var written = "", kept = ""
+  for code in 0..0x11_0000 {
+    char = Char.of(u32(code)) else continue
+    written.push_char(char)
+    if not marks.chars.any(mark => mark == char) { kept.push_char(char) }
+  }
+
+  is_as_expected = volunteers("\"{written.replace(`"`, `""`)}\",,always,,,")[0].name == kept
+  expect is_as_expected  // A comparison here would print megabytes.
+}
+
+test "names that differ by a joiner are different names" {
+  expect volunteers("ab,,always,,,\na\u{200c}b,,always,,,\na\u{200d}b,,always,,,").size == 3
+}
