@@ -23,6 +23,8 @@
    any one of them were dropped.
 6. A search that runs out of time says so, and claims neither that its roster is the fairest nor
    that none exists.
+7. Adding any of the invisible marks that README.md lists to a cell never changes what's read, even
+   just outside the cell's quotes.
 
 ## Other rules that a user would notice
 - A search that finishes gives the same answer for the same files and options, on every run.

@@ -51,6 +51,11 @@ Both are UTF-8 CSV with a header row. Every column below has to be there, in any
 are ignored. Lists are separated by semicolons. Case doesn't matter in names and skills. A skill with
 a comma or a line break inside it is refused, since it may be two.
 
+These invisible marks, which come with pasted text, are dropped from every cell and heading: U+00AD,
+U+061C, U+200B, U+200E, U+200F, U+202A to U+202E, U+2060, U+2066 to U+2069 and U+FEFF. All other
+characters stay, including the joiners U+200C and U+200D. So other look-alikes, such as a Latin and a
+Cyrillic A, count as different.
+
 | Shifts | |
 |-|-|
 | `name` | A unique name, with no semicolon. |

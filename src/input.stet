@@ -33,7 +33,7 @@ pub fn parse_volunteers(text: Str, shifts: [Shift], local: Zone) -> List<Volunte
 
 // Every column has to be there, so that a misspelled heading can't silently lift a limit.
 fn read_rows(text: Str, columns: [Str]) -> List<Row> {
-  rows = split_rows(text, columns) catch csv.ParseError(e) {
+  rows = split_rows(without_marks(text), columns) catch csv.ParseError(e) {
     fail InputError { line: e.line, message: "{e.kind.message()}" }
   }
 
@@ -49,6 +49,23 @@ fn read_rows(text: Str, columns: [Str]) -> List<Row> {
   }
 
   rows
+}
+
+// This comes before the text is split into cells, so that a mark beside a cell's quotes goes too.
+fn without_marks(text: Str) -> Text {
+  var kept = ""
+  for char in text.chars {
+    if not is_invisible_mark(char) { kept.push_char(char) }
+  }
+
+  kept
+}
+
+// The joiners U+200C and U+200D aren't here, since some scripts need them.
+fn is_invisible_mark(char: Char) -> Bool {
+  char is '\u{ad}' | '\u{200b}' | '\u{2060}' | '\u{feff}'  // These say where a line may break.
+    or char is '\u{61c}' | '\u{200e}' | '\u{200f}'  // The rest set the text's direction.
+    or char is '\u{202a}'..='\u{202e}' | '\u{2066}'..='\u{2069}'
 }
 
 // The library's named reader would refuse a short blank row, and unused columns that share a name.
