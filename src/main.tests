@@ -299,3 +299,44 @@ test "invisible marks don't cost anyone a skill, a day or a score" with scenario
       == CommandResult { stdout }
   })
 }
+
+test "a misspelled skill gets a warning, and the roster is still printed" with scenarios {
+  stdout = """
+    This is the fairest roster.
+
+    Shift       When                           Needs  Volunteers
+    Deliveries  Sat 2027-03-06 09:00 to 13:00  1      Bo
+    Kitchen     Sun 2027-03-07 09:00 to 13:00  1      Bo
+
+    Volunteer  Satisfaction  Hours  Shifts
+    Ann                   0   0:00  -
+    Bo                    3   8:00  Deliveries; Kitchen
+
+    """
+  stderr = "fair-shifts: volunteers.csv: line 2: warning: no shift needs the skill \"cok\"\n"
+  with_example(() => {
+    expect run_on(
+      deliveries_and_kitchen,
+      "Ann,van; cok,always,,,Kitchen=5\nBo,\"Van;\nCook\",always,,,Deliveries=3\n",
+    ) == CommandResult { stdout, stderr }
+  })
+}
+
+test "a skill that nobody has gets a warning too, and the shifts' come first" with scenarios {
+  stdout = """
+    No roster exists. This shift can't be staffed, even on its own.
+
+    Shift    When                           Needs  Qualified and available
+    Kitchen  Sun 2027-03-07 09:00 to 13:00  1      -
+
+    """
+  stderr = """
+    fair-shifts: shifts.csv: line 3: warning: no volunteer has the skill "cook"
+    fair-shifts: volunteers.csv: line 2: warning: no shift needs the skill "cok"
+
+    """
+  with_example(() => {
+    expect run_on(deliveries_and_kitchen, "Ann,van; cok,always,,,Kitchen=5\n")
+      == CommandResult { exit_code: 1, stdout, stderr }
+  })
+}
