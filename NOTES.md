@@ -8,9 +8,6 @@
 - **What if time runs out after the search knows that no roster exists, but before it has narrowed
   down the shifts?** The spec says that a search which runs out of time doesn't claim that none
   exists, so we don't claim it even then.
-- **Should a skill that no shift needs get a warning?** A misspelled skill silently leaves
-  that volunteer unqualified, which can change the roster or make it impossible. Refusing such skills
-  would also refuse a standing list of volunteers in a week that doesn't need all of their skills.
 
 ## Rules that must always hold
 1. Every shift in a roster has at least its minimum of people, and at most its maximum.
@@ -25,6 +22,9 @@
    that none exists.
 7. Adding any of the invisible marks that README.md lists to a cell never changes what's read, even
    just outside the cell's quotes.
+8. A skill that's in only one of the two files is always reported, and one that's in both never is.
+   Only the two skills columns count, and not availability or headcounts.
+9. A warning never changes the answer or the exit code, even if it can't be written.
 
 ## Other rules that a user would notice
 - A search that finishes gives the same answer for the same files and options, on every run.
@@ -46,6 +46,10 @@
   shift, or a second score for the same one. Blank rows are skipped.
 - A line break beside a semicolon is just white space. Inside a skill, any of Unicode's is refused:
   LF, CR, vertical tab, form feed, U+0085, U+2028 and U+2029.
+- A skill gets one warning, however often it appears and in whatever case, with the line and spelling
+  of its first appearance. The shifts' warnings come first, and each file's are in the order written.
+  A run that's refused prints only its error.
+- If a row takes several lines, a warning or an error gives the line that the row starts on.
 - In the report's lists, a name is put in quotes if it has a semicolon, starts with a quote or is just
   `-`. So `"Ann; Bo"` is one volunteer.
-- The time limit starts once the files have been read.
+- The time limit starts once the files have been read and any warnings printed.

@@ -73,6 +73,15 @@ Cyrillic A, count as different.
 
 Scores are compared between people, so ask everyone to use the same scale.
 
+A skill that's in only one of the two files may be misspelled, so it gets a warning on standard error
+before the search starts:
+
+    fair-shifts: shifts.csv: line 3: warning: no volunteer has the skill "cook"
+    fair-shifts: volunteers.csv: line 2: warning: no shift needs the skill "cok"
+
+It may also be a skill that this week doesn't need, so the answer and the exit code stay the same. A
+slip that spells another skill in use goes unnoticed.
+
 ## How large a roster it can settle
 
 A local search finds a good roster quickly, and an exact search (branch and price) improves it until

@@ -3,25 +3,30 @@ import csv
 import unicode
 import zone { Zone }
 import ./problem { Score, Shift, Span, Volunteer }
+import ./skills { Mention }
 import ./times { TimeError }
 
 pub data InputError { line: Int, message: Text }
+
+// A file's shifts or volunteers, and its skills column as it was written.
+pub data Sheet<T> { entries: List<T>, skills: List<Mention> }
 
 // A row's cells, by column.
 type Row { line: Int, cells: Map<Text, Text> }
 
 type Hours = Decimal(2)
 
-pub fn parse_shifts(text: Str, local: Zone) -> List<Shift> {
+pub fn parse_shifts(text: Str, local: Zone) -> Sheet<Shift> {
   rows = read_rows(text, ["name", "start", "end", "skills", "min", "max"])
-  rows.map(row => shift_from(row, local))
+  shifts = rows.map(row => shift_from(row, local))
+  Sheet { entries: shifts, skills: rows.flat_map(row => row.mentions()) }
 }
 
-pub fn parse_volunteers(text: Str, shifts: [Shift], local: Zone) -> List<Volunteer> {
+pub fn parse_volunteers(text: Str, shifts: [Shift], local: Zone) -> Sheet<Volunteer> {
   var shift_indexes = Map<Text, Int>()
   for index, shift in shifts { shift_indexes[unicode.name_key(shift.name)] = index }
   rows = read_rows(text, ["name", "skills", "available", "max_shifts", "max_hours", "preferences"])
-  rows.map(row => Volunteer {
+  volunteers = rows.map(row => Volunteer {
     name: row.cell("name"),
     skills: row.skills(),
     available: row.availability(local),
@@ -29,6 +34,8 @@ pub fn parse_volunteers(text: Str, shifts: [Shift], local: Zone) -> List<Volunte
     max_time: row.max_time(),
     scores: row.scores(shift_indexes),
   })
+
+  Sheet { entries: volunteers, skills: rows.flat_map(row => row.mentions()) }
 }
 
 // Every column has to be there, so that a misspelled heading can't silently lift a limit.
@@ -147,7 +154,9 @@ fn Row.count(self, column: Str) -> Size {
     else fail @error(column, if number < 0 { "can't be negative" } else { "is too large" })
 }
 
-fn Row.skills(self) -> List<Text> {
+fn Row.skills(self) -> List<Text> { @mentions().map(mention => mention.key) }
+
+fn Row.mentions(self) -> List<Mention> {
   @items("skills").map(skill => {
     if skill.chars.any(char => char == ',' or is_line_break(char)) {
       fail @item_error(
@@ -157,7 +166,7 @@ fn Row.skills(self) -> List<Text> {
       )
     }
 
-    unicode.name_key(skill)
+    Mention { key: unicode.name_key(skill), spelling: skill, line: @line }
   })
 }
 

@@ -14,9 +14,9 @@ const two_shifts = """
 fn volunteers(rows: Str) -> List<Volunteer> {
   parse_volunteers(
     volunteer_header + rows,
-    parse_shifts(two_shifts, Zone.new_utc()),
+    parse_shifts(two_shifts, Zone.new_utc()).entries,
     Zone.new_utc(),
-  )
+  ).entries
 }
 
 fn shift_error(text: Str) -> Text {
@@ -30,7 +30,7 @@ fn volunteer_error(rows: Str) -> Text {
 }
 
 test "shifts are read as a spreadsheet saves them" {
-  expect parse_shifts(two_shifts, Zone.new_utc()) == [
+  expect parse_shifts(two_shifts, Zone.new_utc()).entries == [
     Shift {
       name: "Café",
       time: hours(9, 12),
@@ -72,10 +72,10 @@ test "blank rows, other columns and the columns' order make no difference" (seed
   (asked, utc) = (small_problem(edit rng), Zone.new_utc())
   shifts_file = paperwork.shifts_file(asked)
   volunteers_file = paperwork.volunteers_file(asked, edit rng)
-  shifts = parse_shifts(shifts_file, utc)
-  expect parse_shifts(cluttered(shifts_file, edit rng), utc) == shifts
-  expect parse_volunteers(cluttered(volunteers_file, edit rng), shifts, utc)
-    == parse_volunteers(volunteers_file, shifts, utc)
+  shifts = parse_shifts(shifts_file, utc).entries
+  expect parse_shifts(cluttered(shifts_file, edit rng), utc).entries == shifts
+  expect parse_volunteers(cluttered(volunteers_file, edit rng), shifts, utc).entries
+    == parse_volunteers(volunteers_file, shifts, utc).entries
 }
 
 test "volunteers are read, with their periods joined" {
@@ -106,7 +106,7 @@ test "an end with no date is on the day that's written in the start" {
   [late] = parse_shifts(
     shift_header + "a,1970-01-01T22:00:00-05:00,23:00:00-05:00,,1,1",
     Zone.new_utc(),
-  ) else panic("there's one row")
+  ).entries else panic("there's one row")
   expect late.time == hours(27, 28)
   expect volunteers("Ann,,1970-01-02 01:00+05:00..03:00+05:00,,,")[0].available == [hours(20, 22)]
 }
@@ -152,7 +152,12 @@ test volunteer_error {
 // What each file makes of this cell of skills, or none if it's refused.
 fn skills_read_from(cell: Str) -> (List<Text>?, List<Text>?) {
   shifts_file = "{shift_header}a,2027-03-06 09:00,10:00,\"{cell}\",1,1"
-  needed: List<Text>? = { parse_shifts(shifts_file, Zone.new_utc())[0].skills } catch _ { none }
+  needed: List<Text>? = {
+    parse_shifts(shifts_file, Zone.new_utc()).entries[0].skills
+  } catch _ {
+    none
+  }
+
   offered: List<Text>? = { volunteers("Ann,\"{cell}\",always,,,")[0].skills } catch _ { none }
   (needed, offered)
 }
@@ -192,8 +197,8 @@ test "invisible marks make no difference, wherever they are" (seed: u32) {
   volunteers_file = cluttered(paperwork.volunteers_file(asked, edit rng), edit rng)
   shifts = parse_shifts(shifts_file, utc)
   expect parse_shifts(with_marks(shifts_file, edit rng), utc) == shifts
-  expect parse_volunteers(with_marks(volunteers_file, edit rng), shifts, utc)
-    == parse_volunteers(volunteers_file, shifts, utc)
+  expect parse_volunteers(with_marks(volunteers_file, edit rng), shifts.entries, utc)
+    == parse_volunteers(volunteers_file, shifts.entries, utc)
 
   // These have quotes, spaces to trim and mistakes.
   expect parse_shifts(with_marks(two_shifts, edit rng), utc) == parse_shifts(two_shifts, utc)

@@ -9,6 +9,7 @@ import ./effort { Deadline, Timer }
 import ./input { InputError }
 import ./problem { Problem }
 import ./report
+import ./skills { Mention }
 
 // Assigns volunteers to shifts as fairly as possible, or names shifts that can't all be staffed.
 data Options {
@@ -49,13 +50,30 @@ fn parse_file<T: Owned>(file: cli.File, parse: fn(Str) -> T fails InputError) ->
   }
 }
 
-fn load(options: Options) -> (Problem, Zone) {
+fn warnings_about(file: cli.File, complaint: Str, mentions: [Mention]) -> List<Text> {
+  mentions.map(mention => {
+    "{file.text()}: line {mention.line}: warning: {complaint} the skill \"{mention.spelling}\""
+  })
+}
+
+// The texts are warnings.
+fn load(options: Options) -> (Problem, Zone, List<Text>) {
   claim if succeeds { result.0.rest == options.rest }
 
   local = find_zone(options.zone)
   shifts = parse_file(options.shifts, text => input.parse_shifts(text, local))
-  volunteers = parse_file(options.volunteers, text => input.parse_volunteers(text, shifts, local))
-  (Problem { shifts, volunteers, rest: options.rest }, local)
+  volunteers =
+    parse_file(options.volunteers, text => input.parse_volunteers(text, shifts.entries, local))
+  lacking = skills.unmatched(shifts.skills, volunteers.skills)
+  unneeded = skills.unmatched(volunteers.skills, shifts.skills)
+  warnings = warnings_about(options.shifts, "no volunteer has", lacking)
+    + warnings_about(options.volunteers, "no shift needs", unneeded)
+  asked = Problem { shifts: shifts.entries, volunteers: volunteers.entries, rest: options.rest }
+  (asked, local, warnings)
+}
+
+fn warn(warnings: [Text]) {
+  for warning in warnings { Log.line("fair-shifts: {system.unquoted_line(warning)}") }
 }
 
 fn main() -> u8 {
@@ -82,11 +100,17 @@ fn main() -> u8 {
   // A mistake in a file is never taken for an answer.
   claim if load failed { result == 2 }
 
+  // The warnings don't wait for the search, and a run that's refused has none.
+  claim before allocation.allocate(_) { last load returned loaded and warn(loaded.2) returned _ }
+
+  claim if load failed { warn never called }
+
   options = cli.read<Options>("fair-shifts") catch e { return cli.report(e) }
-  (asked, local) = load(options) catch e {
+  (asked, local, warnings) = load(options) catch e {
     return io.report(bad_input_code, "fair-shifts: {system.unquoted_line(e.message)}")
   }
 
+  warn(warnings)
   outcome = with Timer = Deadline.after(options.time_limit) { allocation.allocate(asked) }
   io.with_stdout(add => add(report.render(asked, outcome, local))) catch e {
     return io.report(lost_output_code, "fair-shifts: the output is incomplete: {e}")

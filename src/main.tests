@@ -67,7 +67,8 @@ test "a shift that nobody can work is named alone, and a name can't garble the t
       Boat\u{fffd}[2J  Mon 2027-03-08 09:00 to 10:00  1      -
 
       """
-    expect run_command("s.csv v.csv --rest 8h") == CommandResult { exit_code: 1, stdout }
+    stderr = "fair-shifts: s.csv: line 6: warning: no volunteer has the skill \"sailing\"\n"
+    expect run_command("s.csv v.csv --rest 8h") == CommandResult { exit_code: 1, stdout, stderr }
   })
 }
 

@@ -1,5 +1,6 @@
 #!/bin/sh
-# Tests what a simulated machine can't show: the computer's own time zone, and a full disk.
+# Tests what a simulated machine can't show: the computer's own time zone, a full disk and lost
+# warnings.
 set -eu
 
 expect_exit() {
@@ -30,3 +31,22 @@ expect_exit 2 env TZ=Nowhere "$PROGRAM" shifts.csv people.csv --rest 8h > out
 if [ -w /dev/full ]; then
   expect_exit 5 "$PROGRAM" shifts.csv people.csv --rest 8h --zone UTC > /dev/full
 fi
+
+# A warning that can't be written changes neither the answer nor the exit code.
+echo "Bo,cok,always,,," >> people.csv
+run() { "$PROGRAM" shifts.csv people.csv --rest 8h --zone UTC; }
+expect_exit 0 run > expected
+grep -q 'warning: no shift needs the skill "cok"' err
+
+run > out 2>&-
+cmp expected out
+if [ -w /dev/full ]; then
+  run > out 2> /dev/full
+  cmp expected out
+fi
+
+# This leaves 4 as a pipe whose reader has gone.
+mkfifo pipe
+exec 3<> pipe 4> pipe 3<&-
+run > out 2>&4
+cmp expected out
