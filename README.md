@@ -106,6 +106,7 @@ answer. The main claims are on `allocate` in src/allocation.stet, and the lemmas
 - When shifts are named as impossible, no roster staffs them together, and so none staffs every shift.
 - If the timer tells the search that time is up, the outcome is "time ran out", and never "fairest"
   or "no roster exists".
+- The timer is set once, for just the time that was read from `--time-limit`.
 - Joining someone's periods makes them available for a shift exactly when the periods that were read
   leave out no moment of it.
 - The report's opening words match the outcome. So do exit codes 0, 1, 3 and 4, and a file that's
@@ -133,6 +134,7 @@ failed, the program would stop with exit code 101 and print no answer.
 - Reading the files, including dates, time zones and scores, and turning the answer into the printed
   tables. Generated small cases go from CSV to the printed report, which is read back and compared
   with trying every roster. Generated times, around changes of the clocks, are written and read back.
-- That the timer keeps to `--time-limit`, that more time never gives a less fair roster, that a
-  finished search always gives the same answer, how ties are broken, and the exit codes for a wrong
-  option and for lost output.
+- That the search stops when the timer's time has passed, and not before. The whole command is timed
+  by a simulated clock.
+- That more time never gives a less fair roster, that a finished search always gives the same answer,
+  how ties are broken, and the exit codes for a wrong option and for lost output.

@@ -100,6 +100,13 @@ fn main() -> u8 {
   // A mistake in a file is never taken for an answer.
   claim if load failed { result == 2 }
 
+  // The search's timer is set once, for just the time that --time-limit gives.
+  claim before Deadline.after(limit) {
+    last cli.read<Options> returned options and limit == options.time_limit
+  }
+
+  claim before allocation.allocate(_) { Deadline.after.calls.size == 1 }
+
   // The warnings don't wait for the search, and a run that's refused has none.
   claim before allocation.allocate(_) { last load returned loaded and warn(loaded.2) returned _ }
 

@@ -1,5 +1,8 @@
 // These tests run the real main on a simulated machine.
+import clock { FakeClock }
 import random
+import sim
+import time
 import server/scenarios { CommandResult, run_command, start_command, write_file }
 import ./brute_force
 import ./paperwork
@@ -403,5 +406,34 @@ test "a run that's refused prints its error and no warning" with scenarios {
   with_example(() => {
     expect run_on(deliveries_and_kitchen, "Ann,cok,always,,,\nBo,,always,-1,,\n")
       == refusal(`volunteers.csv: line 3: max_shifts: "-1" can't be negative`)
+  })
+}
+
+// Runs main by a clock that moves 10 ms each time it's read, and logs how long that took. It leaves
+// out the steps of two readings, its own first one and the one that sets the timer.
+fn main_by_a_stepping_clock() -> u8 {
+  with Clock = FakeClock { step: 10 } {
+    start = Clock.monotonic()
+    code = main()
+    Log.line("took {Clock.monotonic() - start - 20ms}")
+    code
+  }
+}
+
+test "a search that's too long gets just the time that --time-limit gives" with scenarios {
+  sim.set_max_delay(0ms)  // Otherwise, reading each file would take simulated time too.
+  var shifts_file = "name,start,end,skills,min,max\n"
+  first_day = time.parse("2027-03-01T00:00:00Z") else panic("it's a time")
+  for day in 0..121 {
+    shifts_file.add("Day {day + 1},{time.date(first_day + 24h * day)} 09:00,13:00,,1,1\n")
+  }
+
+  stdout = "Time ran out before a roster was found. There may or may not be one.\n"
+  scenarios.run(main_by_a_stepping_clock, autostart: false, () => {
+    write_files(shifts_file, "Ann,,always,120,,\n")
+    for (option, limit) in [("--time-limit 3s", "3s"), ("--time-limit 50ms", "50ms"), ("", "30s")] {
+      expect run_command("shifts.csv volunteers.csv --rest 8h --zone UTC {option}")
+        == CommandResult { exit_code: 4, stdout, stderr: "took {limit}\n" }
+    }
   })
 }
