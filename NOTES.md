@@ -1,25 +1,19 @@
 # Notes
 
 ## Open questions
-- **Does everyone on a shift need all of its skills?** We take "qualified people" to mean yes. A shift
-  that needs one driver and three helpers is written as two shifts at the same time.
-- **Can a workload limit be a minimum?** We take limits to be maximums, of shifts and of hours. With
-  a minimum, a roster could be impossible with no set of shifts to blame.
-- **What if time runs out after the search knows that no roster exists, but before it has narrowed
-  down the shifts?** The spec says that a search which runs out of time doesn't claim that none
-  exists, so we don't claim it even then.
+None.
 
 ## Rules that must always hold
 1. Every shift in a roster has at least its minimum of people, and at most its maximum.
 2. Nobody is given a shift that they lack a skill for or aren't available for, or more work than
-   their limits allow.
+   their limits allow. Everyone on a shift needs all of its skills, and limits are maximums.
 3. Everyone gets the required rest between any two of their shifts.
 4. When a roster is called the fairest, no other is better for the least satisfied person, or as good
    for them and better for the second least, and so on. A higher total never counts against that.
 5. When shifts are named as impossible, they really can't be staffed together, and they could be if
    any one of them were dropped.
 6. A search that runs out of time says so, and claims neither that its roster is the fairest nor
-   that none exists.
+   that none exists. It claims nothing even if it was only narrowing down a conflict.
 7. Adding any of the invisible marks that README.md lists to a cell never changes what's read, even
    just outside the cell's quotes.
 8. A skill that's in only one of the two files is always reported, and one that's in both never is.
