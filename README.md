@@ -112,6 +112,9 @@ answer. The main claims are on `allocate` in src/allocation.stet, and the lemmas
 - The report's opening words match the outcome. So do exit codes 0, 1, 3 and 4, and a file that's
   refused gives 2. The crew that the report works out for a shift is the people whom the roster puts
   on it.
+- Of the skills that were read, each one that's in only one file is picked for a warning, once, and no
+  other is. That's the claim in src/skills.stet. The step that prints warnings comes before the
+  search, and is never reached if a file is refused.
 
 The first two rest on proofs that the searches' model allows each person just the schedules that the
 rules do, and that the exact search never rules out a roster wrongly, whatever its floating-point
@@ -134,6 +137,10 @@ failed, the program would stop with exit code 101 and print no answer.
 - Reading the files, including dates, time zones and scores, and turning the answer into the printed
   tables. Generated small cases go from CSV to the printed report, which is read back and compared
   with trying every roster. Generated times, around changes of the clocks, are written and read back.
+- Refusing a skill with a comma or a line break, and dropping invisible marks. Generated files read the
+  same with marks scattered through them.
+- Gathering each file's skills for the warnings, and the warnings' words, lines and order. Generated
+  files are run through the whole command. test/run.sh tries warnings that can't be written.
 - That the search stops when the timer's time has passed, and not before. The whole command is timed
   by a simulated clock.
 - That more time never gives a less fair roster, that a finished search always gives the same answer,
