@@ -43,7 +43,7 @@ None.
 - A skill gets one warning, however often it appears and in whatever case, with the line and spelling
   of its first appearance. The shifts' warnings come first, and each file's are in the order written.
   A run that's refused prints only its error.
-- If a row takes several lines, a warning or an error gives the line that the row starts on.
+- If a row takes several lines, a message about one of its cells gives the line that the row starts on.
 - In the report's lists, a name is put in quotes if it has a semicolon, starts with a quote or is just
   `-`. So `"Ann; Bo"` is one volunteer.
 - The time limit starts once the files have been read and any warnings printed.

@@ -106,15 +106,15 @@ answer. The main claims are on `allocate` in src/allocation.stet, and the lemmas
 - When shifts are named as impossible, no roster staffs them together, and so none staffs every shift.
 - If the timer tells the search that time is up, the outcome is "time ran out", and never "fairest"
   or "no roster exists".
-- The timer is set once, for just the time that was read from `--time-limit`.
+- The timer is set once, and is given just the time that was read from `--time-limit`.
 - Joining someone's periods makes them available for a shift exactly when the periods that were read
   leave out no moment of it.
 - The report's opening words match the outcome. So do exit codes 0, 1, 3 and 4, and a file that's
   refused gives 2. The crew that the report works out for a shift is the people whom the roster puts
   on it.
-- Of the skills that were read, each one that's in only one file is picked for a warning, once, and no
-  other is. That's the claim in src/skills.stet. The step that prints warnings comes before the
-  search, and is never reached if a file is refused.
+- Comparing one list of skills with another picks each skill that only the first has, once, and no
+  others (src/skills.stet). The step that prints warnings comes before the search, and is never
+  reached if a file is refused.
 
 The first two rest on proofs that the searches' model allows each person just the schedules that the
 rules do, and that the exact search never rules out a roster wrongly, whatever its floating-point
@@ -139,8 +139,9 @@ failed, the program would stop with exit code 101 and print no answer.
   with trying every roster. Generated times, around changes of the clocks, are written and read back.
 - Refusing a skill with a comma or a line break, and dropping invisible marks. Generated files read the
   same with marks scattered through them.
-- Gathering each file's skills for the warnings, and the warnings' words, lines and order. Generated
-  files are run through the whole command. test/run.sh tries warnings that can't be written.
+- Gathering each file's list of skills, comparing the lists both ways, and printing the warnings with
+  the right words, lines and order. Generated files are run through the whole command, and
+  test/run.sh tries warnings that can't be written.
 - That the search stops when the timer's time has passed, and not before. The whole command is timed
   by a simulated clock.
 - That more time never gives a less fair roster, that a finished search always gives the same answer,

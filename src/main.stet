@@ -56,7 +56,7 @@ fn warnings_about(file: cli.File, complaint: Str, mentions: [Mention]) -> List<T
   })
 }
 
-// The texts are warnings.
+// Returns the problem, its time zone and any warnings about the files.
 fn load(options: Options) -> (Problem, Zone, List<Text>) {
   claim if succeeds { result.0.rest == options.rest }
 
