@@ -4,7 +4,7 @@
 None.
 
 ## Rules that must always hold
-1. Every shift in a roster has at least its minimum of people, and at most its maximum.
+1. Every shift in a roster has at most its maximum of people, and without `--gaps`, at least its minimum.
 2. Nobody is given a shift that they lack a skill for or aren't available for, or more work than
    their limits allow. Everyone on a shift needs all of its skills, and limits are maximums.
 3. Everyone gets the required rest between any two of their shifts.
@@ -19,12 +19,26 @@ None.
 8. A skill that's in only one of the two files is always reported, and one that's in both never is.
    Only the two skills columns count, and not availability or headcounts.
 9. A warning never changes the answer or the exit code, even if it can't be written.
+10. With `--gaps`, only minimums give way, and every gap in a printed roster is reported, with the
+    right count. Each person that a shift lacks is a gap, and extra people elsewhere don't offset it.
+11. When a roster is called the best, none beats it. The steps are the fewest gaps on high shifts, the
+    fewest high shifts that need someone and have nobody, the same two for normal and then for low
+    shifts, and last the fairest. Each only settles the ties that the earlier ones leave, so no gap is
+    ever left for the sake of anyone's preferences, or of a lower priority.
+12. It says that not every shift can be staffed only when that's true.
+13. If every minimum can be met, a finished search prints the same with `--gaps` as without.
 
 ## Other rules that a user would notice
 - A search that finishes gives the same answer for the same files and options, on every run.
-- More time never gives a less fair roster.
-- In the fairest roster, a shift has more than its minimum only if everyone on it scored it above 0.
-  Other ties are broken arbitrarily.
+- More time never gives a less fair roster, or with `--gaps` a worse one by rule 11's steps.
+- With `--gaps`, the search starts from a roster with nobody on it, so that's what `--time-limit 0s`
+  prints. If time runs out on a roster with gaps, the exit code is 7, even if only fairness was left
+  to settle.
+- In the fairest or the best roster, a shift has more than its minimum only if everyone on it scored it
+  above 0. Other ties are broken arbitrarily.
+- `Could ask` lifts both of a person's limits, even a limit of 0, and lists people who dislike the
+  shift too, last.
+- With `--gaps`, a priority is checked even on a shift whose minimum is 0.
 - A negative score is a dislike and not a refusal. To rule a shift out, use `available`.
 - The named shifts are one such set, and not always the smallest. There may be other conflicts too.
 - Rest and hours are real elapsed time, across a change of the clocks. A time that the change skips
