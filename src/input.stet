@@ -2,7 +2,7 @@
 import csv
 import unicode
 import zone { Zone }
-import ./problem { Score, Shift, Span, Volunteer }
+import ./problem { Priority, Score, Shift, Span, Volunteer }
 import ./skills { Mention }
 import ./times { TimeError }
 
@@ -16,8 +16,9 @@ type Row { line: Int, cells: Map<Text, Text> }
 
 type Hours = Decimal(2)
 
-pub fn parse_shifts(text: Str, local: Zone) -> Sheet<Shift> {
-  rows = read_rows(text, ["name", "start", "end", "skills", "min", "max"])
+pub fn parse_shifts(text: Str, local: Zone, reads_priority: Bool = false) -> Sheet<Shift> {
+  optional: List<Str> = if reads_priority { ["priority"] } else { [] }
+  rows = read_rows(text, ["name", "start", "end", "skills", "min", "max"], optional)
   shifts = rows.map(row => shift_from(row, local))
   Sheet { entries: shifts, skills: rows.flat_map(row => row.mentions()) }
 }
@@ -38,9 +39,9 @@ pub fn parse_volunteers(text: Str, shifts: [Shift], local: Zone) -> Sheet<Volunt
   Sheet { entries: volunteers, skills: rows.flat_map(row => row.mentions()) }
 }
 
-// Every column has to be there, so that a misspelled heading can't silently lift a limit.
-fn read_rows(text: Str, columns: [Str]) -> List<Row> {
-  rows = split_rows(without_marks(text), columns) catch csv.ParseError(e) {
+// Each of `columns` has to be there, so that a misspelled heading can't silently lift a limit.
+fn read_rows(text: Str, columns: [Str], optional: [Str] = []) -> List<Row> {
+  rows = split_rows(without_marks(text), columns, optional) catch csv.ParseError(e) {
     fail InputError { line: e.line, message: "{e.kind.message()}" }
   }
 
@@ -76,9 +77,11 @@ fn is_invisible_mark(char: Char) -> Bool {
 }
 
 // The library's named reader would refuse a short blank row, and unused columns that share a name.
-fn split_rows(text: Str, columns: [Str]) -> List<Row> {
+fn split_rows(text: Str, required: [Str], optional: [Str]) -> List<Row> {
   var reader = csv.reader(text, ','), rows = List<Row>()
   header = next_filled_row(edit reader) else List<Text>()
+  columns =
+    required + optional.filter(column => header.any(name => unicode.name_key(name) == column))
   positions = columns.map(column => position_of(column, header, reader.line))
   while next_filled_row(edit reader) is some(row) {
     if row.size != header.size {
@@ -129,7 +132,7 @@ fn shift_from(row: Row, local: Zone) -> Shift {
 
   (min_people, max_people) = (row.count("min"), row.count("max"))
   if min_people > max_people { fail row.error("min", "is more than max") }
-  Shift { name, time, skills: row.skills(), min_people, max_people }
+  Shift { name, time, skills: row.skills(), min_people, max_people, priority: row.priority() }
 }
 
 fn Row.cell(self, column: Str) -> Str {
@@ -152,6 +155,12 @@ fn Row.count(self, column: Str) -> Size {
   number = @cell(column).to_int() else fail @error(column, "should be a whole number")
   Size.of(number)
     else fail @error(column, if number < 0 { "can't be negative" } else { "is too large" })
+}
+
+fn Row.priority(self) -> Priority {
+  word = unicode.name_key(@cells.get("priority") else return :normal)
+  if word == "" { return :normal }
+  Priority.from_name(word) else fail @error("priority", "should be high, normal, low or blank")
 }
 
 fn Row.skills(self) -> List<Text> { @mentions().map(mention => mention.key) }

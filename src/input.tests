@@ -223,3 +223,32 @@ test "of all the characters, a name loses just the marks" {
 test "names that differ by a joiner are different names" {
   expect volunteers("ab,,always,,,\na\u{200c}b,,always,,,\na\u{200d}b,,always,,,").size == 3
 }
+
+// Reads a shift for each of these rows of extra cells.
+fn priorities(headings: Str, rows: [Str], reads_priority: Bool = true) -> Text {
+  var text = "name,start,end,skills,min,max,{headings}\n"
+  for index, cells in rows { text.add("s{index},2027-03-06 09:00,10:00,,0,1,{cells}\n") }
+  sheet = parse_shifts(text, Zone.new_utc(), reads_priority) catch e {
+    return "{e.line}: {e.message}"
+  }
+
+  sheet.entries.map(shift => shift.priority.name).join(" ")
+}
+
+test "a priority may be in any case, and a blank or no column means normal" {
+  expect priorities(" Priority", ["high", "HIGH", " Low ", "nor\u{200b}mal", "", " "])
+    == "high high low normal normal normal"
+  expect priorities("priorty", ["high", "urgent"]) == "normal normal"
+}
+
+test "another priority, or a second such column, is refused" {
+  word = each("urgent", "hi", "1", "high; low", "-")
+  expect priorities("priority", ["low", word])
+    == "3: priority: \"{word}\" should be high, normal, low or blank"
+  expect priorities("priority,PRIORITY", ["low,low"]) == "1: two columns are called priority"
+}
+
+test "priorities are ignored unless they're asked for" {
+  expect priorities("priority,priority", ["high,low", "urgent,"], reads_priority: false)
+    == "normal normal"
+}

@@ -2,12 +2,15 @@
 
 pub data Span { start: Moment, end: Moment } where start < end
 
+pub type Priority = high | normal | low
+
 pub data Shift {
   name: Text,
   time: Span,
   skills: List<Text>,  // Everyone on the shift needs all of these.
   min_people: Size,
   max_people: Size,
+  priority: Priority = :normal,
 } where min_people <= max_people
 
 pub type Score = i32
