@@ -34,9 +34,10 @@ pub fn schedules(problem: Problem, volunteer: Volunteer, shifts: [Size]) -> List
   subsets.filter(subset => may_work(problem, volunteer, subset))
 }
 
-// The sorted satisfactions of every roster that there is for just these shifts.
-pub fn rankings(problem: Problem, shifts: [Size]) -> Set<List<Int>> {
-  // The headcounts and satisfactions of each way to schedule the volunteers so far.
+// The headcounts and sorted satisfactions of every roster for just these shifts, even one with
+// gaps.
+pub fn tallies(problem: Problem, shifts: [Size]) -> Set<(List<Int>, List<Int>)> {
+  // Those of each way to schedule the volunteers so far.
   var partial = Set.of([(List.filled(problem.shifts.size, 0), List<Int>())])
   for volunteer in problem.volunteers {
     var extended = Set<(List<Int>, List<Int>)>()
@@ -54,8 +55,13 @@ pub fn rankings(problem: Problem, shifts: [Size]) -> Set<List<Int>> {
     partial = extended
   }
 
+  partial
+}
+
+// The sorted satisfactions of every roster that there is for just these shifts.
+pub fn rankings(problem: Problem, shifts: [Size]) -> Set<List<Int>> {
   var found = Set<List<Int>>()
-  for (counts, satisfactions) in partial {
+  for (counts, satisfactions) in tallies(problem, shifts) {
     if shifts.all(shift => counts[shift] >= problem.shifts[shift].min_people) {
       found.add(satisfactions)
     }

@@ -8,7 +8,11 @@ import ./rules
 
 pub data Need { min: Size, max: Size }
 
-pub data Model { needs: List<Need>, people: List<Person> }
+// Each shift wants so many people, and at most `most` of them may be missing in all.
+pub data Cap { wanted: List<Size>, most: Int }
+
+pub data Model { needs: List<Need>, people: List<Person>, caps: List<Cap> = [] }
+  where every cap in caps { cap.wanted.size == needs.size }
 
 // The choices that each person takes. Unlike a finished roster, it may break rules.
 pub type Plan = List<List<Choice>>
@@ -17,6 +21,10 @@ pub spec data AnyPlan { plan: List<List<Choice>> }
 
 pub spec fn headcount(plan: [List<Choice>], shift: Int) -> Int {
   plan.sum(taken => taken.count(choice => choice.shift == shift))
+}
+
+pub spec fn missing_from(plan: [List<Choice>], wanted: [Size]) -> Int {
+  range_list(0, wanted.size).sum(shift => max(wanted[shift] - headcount(plan, shift), 0))
 }
 
 pub spec fn count_below(plan: [List<Choice>], level: Int) -> Int {
@@ -32,7 +40,7 @@ pub spec fn Model.suits_everyone(self, plan: [List<Choice>]) -> Bool {
 pub spec fn Model.has_its_needs_met(self, plan: [List<Choice>]) -> Bool {
   every shift in 0..@needs.size {
     @needs[shift].min <= headcount(plan, shift) <= @needs[shift].max
-  }
+  } and every cap in @caps { missing_from(plan, cap.wanted) <= cap.most }
 }
 
 pub spec fn meets_quotas(plan: [List<Choice>], quotas: [Quota]) -> Bool {
@@ -261,7 +269,7 @@ pub fn quotas_for(floors: [Int]) -> List<Quota> {
   quotas
 }
 
-// Whether a plan that suits each person also meets the needs and the quotas.
+// Whether a plan that suits each person also meets the needs, the caps and the quotas.
 pub fn Model.is_met_by(self, plan: Plan, quotas: [Quota]) -> Bool {
   claim result == (@has_its_needs_met(plan) and meets_quotas(plan, quotas))
 
@@ -274,7 +282,16 @@ pub fn Model.is_met_by(self, plan: Plan, quotas: [Quota]) -> Bool {
   }
 
   (every shift in 0..counts.size { @needs[shift].min <= counts[shift] <= @needs[shift].max })
+    and @caps.all(cap => missing(counts, cap.wanted) <= cap.most)
     and quotas.all(quota => how_many_below(satisfactions, quota.level) <= quota.max_below)
+}
+
+pub fn missing(counts: [Int], wanted: [Size]) -> Int {
+  require counts.size == wanted.size
+
+  var total = 0
+  for shift, count in counts { total += max(wanted[shift] - count, 0) }
+  total
 }
 
 fn how_many_below(satisfactions: [Int], level: Int) -> Int {
@@ -294,6 +311,11 @@ pub fn Model.only(self, shifts: [Size]) -> Model {
   reduced = Model { needs, people: @people.map(person => person.only(needs)) }
   proof closing_the_others_loses_nothing(self, reduced, shifts)
   reduced
+}
+
+// The same people, with caps in place of the shifts' minimums.
+pub fn Model.capped(self, take caps: List<Cap>) -> Model {
+  Model { needs: @needs.map(need => Need { min: 0, max: need.max }), people: @people, caps }
 }
 
 // How much work one search does before another has a turn. It grows with the square of the model's
@@ -320,7 +342,7 @@ pub fn Model.without_needless_work(self, plan: Plan) -> Plan {
   trimmed
 }
 
-fn Model.headcounts(self, plan: Plan) -> List<Int> {
+pub fn Model.headcounts(self, plan: Plan) -> List<Int> {
   claim result.size == @needs.size
   claim every shift in 0..@needs.size { result[shift] == headcount(plan, shift) }
 

@@ -5,17 +5,18 @@ part proofs/relaxation
 
 import random
 import ./effort { Meter, Timer }
-import ./model as models { AnyPlan, Choice, Model, Plan, Quota, satisfaction }
+import ./model as models { AnyPlan, Cap, Choice, Model, Plan, Quota, satisfaction }
 import ./pricing { Offer, Prices, Terms }
 import ./simplex { Bounds, Simplex }
 
-// The rows are the people, then the quotas, and then the shifts that take anyone.
+// The rows are the people, then the quotas, then the caps, and then those of the shifts that take
+// anyone.
 pub type Relaxation {
   pub readonly model: read Model,
   pub readonly quotas: List<Quota>,
   shift_rows: List<u32?>,
   simplex: Simplex,
-  offers: List<(Int, Offer)> = [],  // The person and the offer for each column.
+  offers: List<(Int, Offer)?> = [],  // The person and the offer for each column that isn't a gap.
   pub readonly terms: List<Terms>,
 }
   claim @terms.size == @model.people.size, @shift_rows.size == @model.needs.size
@@ -53,10 +54,14 @@ pub fn Relaxation.new(model: read Model, quotas: [Quota], start: Plan) -> Relaxa
   var rng = random.new(0)
   var bounds = List.filled(model.people.size, Bounds { low: 1.0, high: 1.0 })
   for quota in quotas { bounds.push(simplex.loosened(-1, quota.max_below, edit rng)) }
-  var shift_rows = List<u32?>()
-  for need in model.needs {
+  first_cap_row = bounds.size
+  for cap in model.caps { bounds.push(simplex.loosened(-1, cap.most, edit rng)) }
+  var shift_rows = List<u32?>(), gaps = List<List<u32>>()
+  for shift, need in model.needs {
     shift_rows.push(if need.max > 0 { u32(bounds.size) } else { none })
-    if need.max > 0 { bounds.push(simplex.loosened(need.min, need.max, edit rng)) }
+    if need.max > 0 {
+      gaps += lay_out_shift(model, shift, first_cap_row, edit bounds, edit rng)
+    }
   }
 
   levels = quotas.map(quota => quota.level)
@@ -75,7 +80,47 @@ pub fn Relaxation.new(model: read Model, quotas: [Quota], start: Plan) -> Relaxa
     relaxation.simplex.start_with(column: person, row: person)
   }
 
+  for rows in gaps {
+    relaxation.simplex.add_column(rows, is_lasting: true)
+    relaxation.offers.push(none)
+  }
+
   relaxation
+}
+
+// Adds a shift's rows, and returns the columns for its gaps. A gap fills a place as a person would,
+// and counts toward each cap that wants that place. The first places are wanted by the most caps,
+// so a column for later ones has a row of its own, which says how many of them there are.
+fn lay_out_shift(
+  model: Model,
+  shift: Int,
+  first_cap_row: Int,
+  edit bounds: List<Bounds>,
+  edit rng: random.Rng,
+) -> List<List<u32>> {
+  need = model.needs[shift]
+  var ends = model.caps.map(cap => cap.wanted[shift]).filter(end => end > need.min).sorted()
+  ends.dedup()
+  shift_row = u32(bounds.size)
+  bounds.push(simplex.loosened(ends.last() else need.min, need.max, edit rng))
+
+  var columns = List<List<u32>>(), start = 0
+  for end in ends {
+    var rows: List<u32> = [shift_row]
+    for index, cap in model.caps {
+      if cap.wanted[shift] >= end { rows.push(u32(first_cap_row + index)) }
+    }
+
+    if start > 0 {
+      rows.push(u32(bounds.size))
+      bounds.push(simplex.loosened(-1, end - start, edit rng))
+    }
+
+    columns.push(rows)
+    start = end
+  }
+
+  columns
 }
 
 fn Relaxation.add(edit self, person: Int, take offer: Offer) {
@@ -93,8 +138,10 @@ fn Relaxation.add(edit self, person: Int, take offer: Offer) {
 pub fn Relaxation.set_terms(edit self, person: Int, take terms: Terms) {
   claim 0 <= person < @terms.size and @terms == (old @terms).with_item_at(person, terms)
 
-  for column, (owner, offer) in @offers {
-    if owner == person { @simplex.switch(column, terms.allow(offer)) }
+  for column, offered in @offers {
+    if offered is some((owner, offer)) and owner == person {
+      @simplex.switch(column, terms.allow(offer))
+    }
   }
 
   @terms[person] = terms
@@ -104,7 +151,7 @@ pub fn Relaxation.set_terms(edit self, person: Int, take terms: Terms) {
 pub fn Relaxation.shares(self) -> List<List<Share>> {
   var shares = List.filled(@terms.size, List<Share>())
   for (column, weight) in @simplex.weights() {
-    (person, offer) = @offers[column]
+    (person, offer) = @offers[column] else continue
     shares[person].push(Share { offer, weight })
   }
 
@@ -137,7 +184,8 @@ pub fn Relaxation.step(edit self, edit meter: Meter) -> Verdict {
     }
   }
 
-  if least_paid > most_collected(@model, @quotas, prices) { return :refuted }
+  fines = List.filled_by(@model.caps.size, cap => max(scaled[@terms.size + @quotas.size + cap], 0))
+  if least_paid > most_collected(@model, @quotas, prices, fines) { return :refuted }
   if has_added or progress == :unfinished { :unfinished } else { :stuck }
 }
 
@@ -167,21 +215,24 @@ spec fn are_prices_for(prices: Prices, model: Model, quotas: [Quota]) -> Bool {
     and prices.tiers.get(quotas.size) == 0
 }
 
-// The most that the people could pay between them, in a plan that meets the needs and the quotas.
-// If their cheapest schedules come to more, there's no such plan. That holds for any prices at all.
-fn most_collected(model: Model, quotas: [Quota], prices: Prices) -> Int {
+// The most that the people could pay between them, in a plan that meets the needs, the caps and the
+// quotas. If their cheapest schedules come to more, there's no such plan. That holds for any prices
+// at all. Each cap has a fine for a missing person. The total starts with all the fines that the
+// caps allow, and each shift gives back its own, so they can't make it too low.
+fn most_collected(model: Model, quotas: [Quota], prices: Prices, fines: [Int]) -> Int {
   proved require are_prices_for(prices, model, quotas)
   claim every each: AnyPlan {
     if model.is_solved_by(each.plan, quotas) { paid(each.plan, prices) <= result }
   }
 
   var total = 0
-  for shift, need in model.needs {
+  for index, cap in model.caps { total += fines[index] * cap.most }
+  for shift in 0..model.needs.size {
     // The total covers what any solution pays for the shifts so far.
     invariant collects_at_most(model, quotas, prices, shift, 0, total)
 
     proof one_more_shift(model, quotas, prices, shift, total)
-    total += max(prices.shifts[shift] * need.min, prices.shifts[shift] * need.max)
+    total += most_from_shift(model, shift, prices.shifts[shift], fines)
   }
 
   for tier, quota in quotas {
@@ -193,6 +244,23 @@ fn most_collected(model: Model, quotas: [Quota], prices: Prices) -> Int {
   }
 
   proof all_is_counted(model, quotas, prices, total)
+  total
+}
+
+// The most that any crew could pay for a shift, less the fines for its missing people.
+fn most_from_shift(model: Model, shift: Int, price: Int, fines: [Int]) -> Int {
+  need = model.needs[shift]
+  var most = price * need.max - fine_for(model.caps, fines, shift, need.max)
+  for count in need.min..need.max {
+    most = max(most, price * count - fine_for(model.caps, fines, shift, count))
+  }
+
+  most
+}
+
+fn fine_for(caps: [Cap], fines: [Int], shift: Int, count: Int) -> Int {
+  var total = 0
+  for index, cap in caps { total += fines[index] * max(cap.wanted[shift] - count, 0) }
   total
 }
 

@@ -1,7 +1,7 @@
 // Builds problems for the tests.
 import random
 import ./effort
-import ./problem { Problem, Schedule, Score, Shift, Span, Volunteer }
+import ./problem { Priority, Problem, Schedule, Score, Shift, Span, Volunteer }
 
 pub fn hours(start: Int, end: Int) -> Span {
   Span { start: Moment.epoch() + 1h * start, end: Moment.epoch() + 1h * end }
@@ -60,6 +60,25 @@ pub fn small_problem(edit rng: random.Rng) -> Problem {
   }
 
   problem_of(shifts, volunteers, 1h * rng.below(4))
+}
+
+// One of those with priorities, and with larger crews, so that it's usually short of people.
+pub fn short_problem(edit rng: random.Rng) -> Problem {
+  var asked = small_problem(edit rng)
+  asked.shifts.truncate(5)
+  for edit person in asked.volunteers { person.scores.retain((index, _) => index < 5) }
+  priorities = Priority.all.filter(_ => rng.chance(0.6))
+  for edit each in asked.shifts {
+    more = [0, 0, 1, 1, 2, 6][rng.below(6)]
+    each = Shift {
+      ..each,
+      min_people: each.min_people + more,
+      max_people: each.max_people + more,
+      priority: rng.choice(priorities) else :normal,
+    }
+  }
+
+  asked
 }
 
 // Time is up once it has been asked about `checks_left` times, or never if that's none.

@@ -1,5 +1,6 @@
-// Decides exactly whether some plan meets the needs and a set of quotas, by branch and price. Each
-// branch splits the plans in two, and is only given up once its relaxation has been refuted.
+// Decides exactly whether some plan meets the needs, the caps and a set of quotas, by branch and
+// price. Each branch splits the plans in two, and is only given up once its relaxation has been
+// refuted.
 part proofs/search
 
 import math

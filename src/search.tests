@@ -3,7 +3,9 @@ import ./brute_force
 import ./effort { Timer }
 import ./problem { Problem }
 import ./rules
-import ./samples { FakeTimer, problem_of, ranking_of, shift, small_problem, volunteer }
+import ./samples {
+  FakeTimer, problem_of, ranking_of, shift, short_problem, small_problem, volunteer,
+}
 
 with Timer = FakeTimer {}
 
@@ -70,5 +72,49 @@ test "it reaches the fairest division, and can't pass it in any place" (seed: u3
       answer = search.run(1 << 40, edit meter)
       expect if extra == 0 { answer is :found(_) } else { answer == :impossible }
     }
+  }
+}
+
+fn count_missing(counts: [Int], wanted: [Size]) -> Int {
+  List.filled_by(counts.size, shift => max(wanted[shift] - counts[shift], 0)).sum()
+}
+
+test "it finds a plan exactly when some roster keeps the caps and reaches the floors" (seed: u32) {
+  var rng = random.new(seed), meter = Meter()
+  asked = short_problem(edit rng)
+  tallies = brute_force.tallies(asked, asked.all_shifts()).keys()
+  (near_counts, near_ranking) = tallies[rng.below(tallies.size)]
+  floors = near_ranking[..rng.below(near_ranking.size + 1)]
+  full = Model(asked)
+  caps = List.filled_by(rng.below(4), _ => {
+    wanted = full.needs.map(need => Size(rng.below(need.min + 1)))
+    models.Cap { wanted, most: max(count_missing(near_counts, wanted) - rng.below(3), 0) }
+  })
+
+  is_possible = tallies.any(((counts, ranking)) => {
+    caps.all(cap => count_missing(counts, cap.wanted) <= cap.most)
+      and every i in 0..floors.size { ranking[i] >= floors[i] }
+  })
+
+  model = full.capped(caps)
+  var search = Search(model, models.quotas_for(floors), model.empty_plan())
+  answer = search.run(1 << 40, edit meter)
+  expect (answer is :found(_)) == is_possible
+  :found(plan) = answer else return
+  expect rules.is_valid(asked, models.to_roster(plan), [])
+  expect caps.all(cap => count_missing(model.headcounts(plan), cap.wanted) <= cap.most)
+}
+
+test "it sees at once that 20 people leave 22 of 42 places, and one of 21 shifts, unfilled" {
+  full = Model(problem_of(List.filled(21, shift(0, 1, 2, 2)), List.filled(20, volunteer())))
+  for (gaps, deserted) in [(21, 21), (22, 0), (22, 1)] {
+    model = full.capped([
+      models.Cap { wanted: List.filled(21, 2), most: gaps },
+      models.Cap { wanted: List.filled(21, 1), most: deserted },
+    ])
+
+    var search = Search(model, [], model.empty_plan()), meter = Meter()
+    answer = search.run(10_000_000, edit meter)
+    expect if (gaps, deserted) == (22, 1) { answer is :found(_) } else { answer == :impossible }
   }
 }

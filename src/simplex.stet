@@ -9,7 +9,7 @@ import ./effort { Meter, Timer }
 
 pub data Bounds { low: F64, high: F64 }
 
-type Column { rows: List<u32>, is_on: Bool = true, is_basic: Bool = false }
+type Column { rows: List<u32>, is_on: Bool = true, is_basic: Bool = false, is_lasting: Bool }
 
 // Each row has a variable for its total.
 type Variable = total(Int) | weight(Int)
@@ -65,8 +65,10 @@ fn Simplex.clear_basis(edit self) {
   }
 }
 
-// Columns are numbered in the order that they're added.
-pub fn Simplex.add_column(edit self, take rows: List<u32>) { @columns.push(Column { rows }) }
+// Columns are numbered in the order that they're added. A lasting one is never pruned.
+pub fn Simplex.add_column(edit self, take rows: List<u32>, is_lasting: Bool = false) {
+  @columns.push(Column { rows, is_lasting })
+}
 
 // A column that's off has to have a weight of 0.
 pub fn Simplex.switch(edit self, column: Int, is_on: Bool) { @columns[column].is_on = is_on }
@@ -77,10 +79,13 @@ pub fn Simplex.prune(edit self) -> List<Int>? {
   room = 100 + 2 * @bounds.size
   if @columns.size < 2 * room { return none }
   var kept = List.filled_by(@columns.size, column => column)
-  costs =
-    kept.map(index => (not @columns[index].is_basic, not @columns[index].is_on, @price_of(index)))
+  costs = kept.map(index => {
+    column = @columns[index]
+    (not (column.is_basic or column.is_lasting), not column.is_on, @price_of(index))
+  })
+
   kept.sort_by(index => costs[index])
-  kept.truncate(room)
+  kept.truncate(max(room, @columns.count(column => column.is_basic or column.is_lasting)))
 
   var numbers = List.filled(@columns.size, 0)
   for number, index in kept { numbers[index] = number }

@@ -65,3 +65,11 @@ test "pruning keeps the solution, and says which columns are left" {
   expect simplex.weights().map(((column, weight)) => (kept[column], weight)) == before
   expect simplex.prune() is none
 }
+
+test "pruning keeps a lasting column, however unpromising" {
+  var simplex = Simplex([exactly(1.0)]), meter = Meter()
+  for _ in 0..300 { simplex.add_column([0]) }
+  simplex.add_column([], is_lasting: true)
+  expect simplex.improve(100, edit meter) == :feasible
+  expect simplex.prune() is some(kept) and kept.has(300)
+}
