@@ -8,6 +8,7 @@ pub type Draft {
   pub readonly candidates: List<List<Candidate>>,  // Who could take each shift.
   pub readonly plan: Plan,
   pub readonly crews: List<List<Candidate>>,  // Who has each shift.
+  pub readonly missing: List<Int>,  // How many people are missing, for each of the model's caps.
 }
 
 pub fn Draft.new(model: read Model) -> Draft {
@@ -18,11 +19,18 @@ pub fn Draft.new(model: read Model) -> Draft {
     }
   }
 
-  Draft { model, candidates, plan: model.empty_plan(), crews: List.filled(model.needs.size, []) }
+  Draft {
+    model,
+    candidates,
+    plan: model.empty_plan(),
+    crews: List.filled(model.needs.size, []),
+    missing: model.caps.map(cap => cap.wanted.sum()),
+  }
 }
 
 pub fn Draft.reset_to(edit self, plan: Plan) {
   for edit crew in @crews { crew.clear() }
+  @missing = @model.caps.map(cap => cap.wanted.sum())
   for person, taken in plan {
     @plan[person].clear()
     for choice in taken { @add(person, choice) }
@@ -34,6 +42,7 @@ pub fn Draft.has(self, person: Int, shift: Size) -> Bool {
 }
 
 pub fn Draft.add(edit self, person: Int, choice: Choice) {
+  @count_next_place(choice.shift, -1)
   @plan[person].push(choice)
   @crews[choice.shift].push(Candidate { person, choice })
 }
@@ -41,6 +50,23 @@ pub fn Draft.add(edit self, person: Int, choice: Choice) {
 pub fn Draft.remove(edit self, person: Int, shift: Size) {
   @plan[person].retain(choice => choice.shift != shift)
   @crews[shift].retain(member => member.person != person)
+  @count_next_place(shift, 1)
+}
+
+fn Draft.count_next_place(edit self, shift: Size, change: Int) {
+  for index, cap in @model.caps {
+    if @crews[shift].size < cap.wanted[shift] { @missing[index] += change }
+  }
+}
+
+// Whether the shift is below its minimum, or counts toward a cap that's been passed.
+pub fn Draft.is_short(self, shift: Size) -> Bool {
+  count = @crews[shift].size
+  for index, cap in @model.caps {
+    if @missing[index] > cap.most and count < cap.wanted[shift] { return true }
+  }
+
+  count < @model.needs[shift].min
 }
 
 // Sets `dropped` to what the person would have to give up to take `wanted`. Where their limits

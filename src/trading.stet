@@ -20,7 +20,7 @@ const longest_chain = 5
 
 pub fn Trader.new(model: read Model) -> Trader { Trader { model, draft: Draft(model) } }
 
-// Trades until `patience` work has passed without a gain. `best` has to meet the needs.
+// Trades until `patience` work has passed without a gain. `best` has to meet the needs and caps.
 pub fn Trader.improve(edit self, edit best: Plan, patience: Int, edit meter: Meter) {
   claim fails == (Timer.is_up returned true)
 
@@ -72,7 +72,7 @@ fn Trader.move(edit self, person: Int) -> Int? {
 
   if @changes.size > 0 and @rng.chance(0.5) {
     gap = @changes[@rng.below(@changes.size)].choice.shift
-    if @is_short(gap) and choices.first_where(choice => choice.shift == gap) is some(choice) {
+    if @draft.is_short(gap) and choices.first_where(choice => choice.shift == gap) is some(choice) {
       wanted = choice
     }
   }
@@ -123,7 +123,7 @@ fn Trader.fill_gaps(edit self, edit meter: Meter) -> Bool {
 
   for at in 0..@changes.size {
     shift = @changes[at].choice.shift
-    if not @is_short(shift) { continue }
+    if not @draft.is_short(shift) { continue }
     meter.spend(10 * @draft.candidates[shift].size)
     var best: Candidate? = none
     for candidate in @draft.candidates[shift] {
@@ -142,8 +142,6 @@ fn Trader.fill_gaps(edit self, edit meter: Meter) -> Bool {
 
   true
 }
-
-fn Trader.is_short(self, shift: Size) -> Bool { @draft.crews[shift].size < @model.needs[shift].min }
 
 // The rankings of the people in the chain, before and after it. The others can't affect which is
 // fairer.

@@ -2,7 +2,7 @@ import ./conflict
 import ./effort { Timer }
 import ./problem { Volunteer }
 import ./rules
-import ./samples { FakeTimer, problem_of, shift, small_problem, volunteer }
+import ./samples { FakeTimer, problem_of, shift, short_problem, small_problem, volunteer }
 
 with Timer = FakeTimer {}
 
@@ -31,4 +31,34 @@ test "it finds a trade among three people, where no two would swap" {
   var trader = Trader(model), meter = Meter()
   trader.improve(edit best, 100_000, edit meter)
   expect models.to_roster(best) == [[1], [2], [0]]
+}
+
+test "trading never passes a cap" (seed: u32) {
+  var rng = random.new(seed), meter = Meter()
+  asked = short_problem(edit rng)
+  full = Model(asked)
+  var best = full.empty_plan()
+  for _ in 0..5 {
+    counts = full.headcounts(best)
+    caps = List.filled_by(1 + rng.below(3), _ => {
+      wanted = full.needs.map(need => Size(rng.below(need.min + 1)))
+      models.Cap { wanted, most: models.missing(counts, wanted) }
+    })
+
+    model = full.capped(caps)
+    before = models.ranking(best)
+    var trader = Trader(model)
+    trader.improve(edit best, 10_000, edit meter)
+    expect rules.is_valid(asked, models.to_roster(best), []) and model.is_met_by(best, [])
+    expect models.ranking(best) >= before
+  }
+}
+
+test "it moves a gap to another shift, but doesn't open one, to be fairer" {
+  var meter = Meter()
+  full_pair = Model(problem_of([shift(0, 2), shift(1, 3)], [volunteer([-2, -1])]))
+  pair = full_pair.capped([models.Cap { wanted: [1, 1], most: 1 }])
+  var moved: Plan = [[pair.people[0].choices[0]]], mover = Trader(pair)
+  mover.improve(edit moved, 100_000, edit meter)
+  expect models.to_roster(moved) == [[1]]
 }
