@@ -2,15 +2,19 @@
 import ./conflict { Conflict }
 import ./effort { Meter, OutOfTime, Timer }
 import ./fairness
+import ./gaps
 import ./leximin
 import ./model as models { Model, Plan }
 import ./problem { Problem, Roster }
 import ./rules
+import ./shortage
 
 pub type Outcome =
   | fairest(Roster)
   | impossible(Conflict)
   | out_of_time(Roster?)  // The fairest roster so far, if there's one.
+  | best_with_gaps(Roster)
+  | out_of_time_with_gaps(Roster)  // The best roster so far.
 
 pub fn allocate(asked: Problem) -> Outcome {
   claim if result is :fairest(roster) { rules.staffs(asked, roster, asked.all_shifts()) }
@@ -37,10 +41,29 @@ pub fn allocate(asked: Problem) -> Outcome {
     every roster: Roster { not rules.staffs(asked, roster, asked.all_shifts()) }
   }
 
+  // Only minimums give way, only when that's allowed, and then there's always a roster.
+  claim if result is :best_with_gaps(roster) | :out_of_time_with_gaps(roster) {
+    asked.allows_gaps
+      and rules.staffs(asked, roster, [])
+      and not rules.staffs(asked, roster, asked.all_shifts())
+  }
+
+  claim if result is :impossible(_) | :out_of_time(none) { not asked.allows_gaps }
+
+  // No roster beats the one that's called the best, and none staffs every shift.
+  claim if result is :best_with_gaps(roster) { gaps.is_unbeaten(asked, roster) }
+  claim if result is :best_with_gaps(_) {
+    every roster: Roster { not rules.staffs(asked, roster, asked.all_shifts()) }
+  }
+
   // Once time is up, it claims nothing. Each search that takes a Meter has a claim that backs this.
-  claim (result is :out_of_time(_)) == (Timer.is_up returned true)
+  claim (result is :out_of_time(_) | :out_of_time_with_gaps(_)) == (Timer.is_up returned true)
 
   model = Model(asked)
+  if asked.allows_gaps { allocate_with_gaps(asked, model) } else { allocate_in_full(asked, model) }
+}
+
+fn allocate_in_full(asked: Problem, model: Model) -> Outcome {
   var meter = Meter()
   staffing = conflict.staff_all(model, edit meter) catch OutOfTime(_) { return :out_of_time(none) }
   match staffing {
@@ -56,7 +79,7 @@ pub fn allocate(asked: Problem) -> Outcome {
     :staffed(plan) => {
       var best = copy plan
       leximin.make_fairest(model, edit best, edit meter) catch OutOfTime(_) {
-        return :out_of_time(checked_roster(asked, model, best))
+        return :out_of_time(checked_roster(asked, model, best, asked.all_shifts()))
       }
 
       proof models.no_fairer_plan_means_no_fairer_roster(
@@ -65,17 +88,58 @@ pub fn allocate(asked: Problem) -> Outcome {
         asked.all_shifts(),
         models.ranking_of(best),
       )
-      :fairest(checked_roster(asked, model, best))
+      :fairest(checked_roster(asked, model, best, asked.all_shifts()))
     }
   }
 }
 
-fn checked_roster(asked: Problem, model: Model, plan: Plan) -> Roster {
-  claim rules.staffs(asked, result, asked.all_shifts())
+fn allocate_with_gaps(asked: Problem, model: Model) -> Outcome {
+  goals = shortage.goals_for(asked, model)
+  var best = model.empty_plan(), meter = Meter()
+  least = shortage.lower_all(model, goals, edit best, edit meter) catch OutOfTime(_) {
+    return cut_short(asked, model, best)
+  }
+
+  if least.all(shortfall => shortfall == 0) { return start_again(asked, model, best) }
+  shortage.make_fairest(model, goals, least, edit best, edit meter) catch OutOfTime(_) {
+    return cut_short(asked, model, best)
+  }
+
+  roster = checked_roster(asked, model, best, [])
+  if shortage.shortfalls(rules.headcounts(roster, asked.shifts.size), goals) != least {
+    panic("the roster doesn't have the gaps that the search thought")
+  }
+
+  :best_with_gaps(roster)
+}
+
+// No gaps are needed, so it searches just as if none were allowed, to break ties the same way. The
+// plan that it has is kept in case time runs out before that search passes it.
+fn start_again(asked: Problem, model: Model, plan: Plan) -> Outcome {
+  kept = checked_roster(asked, model, plan, asked.all_shifts())
+  match allocate_in_full(asked, model) {
+    :fairest(roster) => :fairest(roster)
+    :out_of_time(some(roster))
+        if fairness.is_fairer(rules.ranking(asked, roster), rules.ranking(asked, kept)) => {
+      :out_of_time(roster)
+    }
+    :out_of_time(_) => :out_of_time(kept)
+    else => panic("a roster staffs every shift")
+  }
+}
+
+fn cut_short(asked: Problem, model: Model, plan: Plan) -> Outcome {
+  roster = checked_roster(asked, model, plan, [])
+  is_full = rules.is_valid(asked, roster, asked.all_shifts())
+  if is_full { :out_of_time(roster) } else { :out_of_time_with_gaps(roster) }
+}
+
+fn checked_roster(asked: Problem, model: Model, plan: Plan, required: [Size]) -> Roster {
+  claim rules.staffs(asked, result, required)
   claim rules.ranking_of(asked, result) == models.ranking_of(plan)
 
   roster = models.to_roster(model.without_needless_work(plan))
-  if not rules.is_valid(asked, roster, asked.all_shifts()) { panic("the search broke a rule") }
+  if not rules.is_valid(asked, roster, required) { panic("the search broke a rule") }
   if rules.ranking(asked, roster) != models.ranking(plan) {
     panic("the roster isn't as fair as the search thought")
   }

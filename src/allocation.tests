@@ -1,7 +1,9 @@
 import random
 import ./brute_force
-import ./problem { Volunteer }
-import ./samples { FakeTimer, problem_of, ranking_of, shift, small_problem, volunteer }
+import ./problem { Shift, Volunteer }
+import ./samples {
+  FakeTimer, problem_of, ranking_of, shift, short_problem, small_problem, volunteer,
+}
 
 with Timer = FakeTimer {}
 
@@ -9,7 +11,7 @@ fn fairest_ranking(asked: Problem) -> List<Int>? {
   match allocate(asked) {
     :fairest(roster) => ranking_of(asked, roster)
     :impossible(_) => none
-    :out_of_time(_) => panic("there was no time limit")
+    else => panic("there was no time limit, and no gaps were allowed")
   }
 }
 
@@ -104,4 +106,90 @@ test "the order of the volunteers doesn't change how fair the roster is" (seed: 
 
   expect fairest_ranking(problem_of(shifts, people, 2h))
     == fairest_ranking(problem_of(shifts, people.reversed(), 2h))
+}
+
+fn best_roster(asked: Problem) -> Roster {
+  :fairest(roster) | :best_with_gaps(roster) =
+    allocate(Problem { ..asked, allows_gaps: true }) else panic("there was no time limit")
+  roster
+}
+
+test "with gaps, small cases agree with trying every roster" (seed: u32) {
+  var rng = random.new(seed)
+  for _ in 0..3 {
+    asked = short_problem(edit rng)
+    expect brute_force.merit_of(asked, best_roster(asked)) == brute_force.best_merit(asked)
+  }
+}
+
+test "allowing gaps changes nothing, not even a tie, unless every roster has one" (seed: u32) {
+  var rng = random.new(seed)
+  for _ in 0..3 {
+    asked = small_problem(edit rng)
+    with_gaps = allocate(Problem { ..asked, allows_gaps: true })
+    without = allocate(asked)
+    expect if without is :impossible(_) {
+      with_gaps is :best_with_gaps(_)
+    } else {
+      with_gaps == without
+    }
+  }
+}
+
+test "one high gap outweighs many normal ones, and a high shift with nobody does too" {
+  day = Shift { ..shift(0, 9), priority: :high }
+  hourly = List.filled_by(9, hour => shift(hour, hour + 1))
+  expect best_roster(problem_of([day] + hourly, [volunteer([-9, 9, 9])])) == [[0]]
+
+  pair = Shift { ..shift(0, 1, 2, 2), priority: :high }
+  roster = best_roster(problem_of([pair, day] + hourly, [volunteer(), volunteer([0, 1])]))
+  expect roster.map(schedule => schedule.size) == [9, 1]
+}
+
+test "with gaps, wherever time runs out there's a roster, and more time never gives a worse one" (
+  seed: u32,
+) {
+  var rng = random.new(seed)
+  asked = if rng.chance(0.5) {
+    short_problem(edit rng)
+  } else {
+    Problem { ..small_problem(edit rng), allows_gaps: true }
+  }
+
+  in_full = allocate(asked)
+  var checks = 0, earlier = List<Int>()
+  loop {
+    Timer.checks_left = checks
+    outcome = allocate(asked)
+    :fairest(roster)
+      | :best_with_gaps(roster)
+      | :out_of_time(some(roster))
+      | :out_of_time_with_gaps(roster) = outcome else panic("it gave no roster")
+    merit = brute_force.merit_of(asked, roster)
+    expect merit >= earlier
+    if Timer.checks_left is some(left) and left >= 0 {
+      expect outcome == in_full
+      return
+    }
+
+    is_full = merit[..6].sum() == 0
+    expect if is_full { outcome is :out_of_time(_) } else { outcome is :out_of_time_with_gaps(_) }
+    earlier = merit
+    checks += 1 + rng.below(checks + 1)
+  }
+}
+
+test "with gaps too, nobody is put on a shift that they don't like and that doesn't need them" (
+  seed: u32,
+) {
+  var rng = random.new(seed)
+  var asked = short_problem(edit rng)
+  for edit each in asked.shifts { each.max_people += 2 }
+  roster = best_roster(asked)
+  for person, schedule in roster {
+    for index in schedule {
+      expect asked.volunteers[person].score(index) > 0
+        or roster.count(other => other.has(index)) <= asked.shifts[index].min_people
+    }
+  }
 }

@@ -99,3 +99,36 @@ pub fn fairest_division(problem: Problem) -> List<Int>? {
 
   best
 }
+
+// The ticket's steps for a roster with these headcounts and sorted satisfactions. Greater is
+// better.
+pub fn merit(problem: Problem, counts: [Int], satisfactions: [Int]) -> List<Int> {
+  var steps = List<Int>()
+  for priority in ["high", "normal", "low"] {
+    var gaps = 0, deserted = 0
+    for index, shift in problem.shifts {
+      if shift.priority.name != priority or counts[index] >= shift.min_people { continue }
+      gaps += shift.min_people - counts[index]
+      if counts[index] == 0 { deserted += 1 }
+    }
+
+    steps.extend([-gaps, -deserted])
+  }
+
+  steps + satisfactions
+}
+
+pub fn merit_of(problem: Problem, roster: [List<Size>]) -> List<Int> {
+  counts = List.filled_by(problem.shifts.size, shift => roster.count(own => own.has(Size(shift))))
+  satisfactions = List.filled_by(roster.size, person => {
+    roster[person].sum(shift => Int(problem.volunteers[person].scores.get(shift) else 0))
+  })
+
+  merit(problem, counts, satisfactions.sorted())
+}
+
+pub fn best_merit(problem: Problem) -> List<Int> {
+  all = tallies(problem, List.filled_by(problem.shifts.size, shift => Size(shift)))
+  all.map(((counts, satisfactions)) => merit(problem, counts, satisfactions)).max()
+    else panic("everyone could stay at home")
+}

@@ -28,10 +28,12 @@ const bad_input_code: u8 = 2
 const lost_output_code: u8 = 5
 
 table exit_code(outcome: Outcome) -> u8 {
-  :fairest(_)           => 0
-  :impossible(_)        => 1
-  :out_of_time(some(_)) => 3
-  :out_of_time(none)    => 4
+  :fairest(_)               => 0
+  :impossible(_)            => 1
+  :out_of_time(some(_))     => 3
+  :out_of_time(none)        => 4
+  :best_with_gaps(_)        => 6
+  :out_of_time_with_gaps(_) => 7
 }
 
 fn find_zone(name: Text?) -> Zone {
@@ -94,7 +96,9 @@ fn main() -> u8 {
       or ((result == 0) == (found is :fairest(_))
         and (result == 1) == (found is :impossible(_))
         and (result == 3) == (found is :out_of_time(some(_)))
-        and (result == 4) == (found is :out_of_time(none)))
+        and (result == 4) == (found is :out_of_time(none))
+        and (result == 6) == (found is :best_with_gaps(_))
+        and (result == 7) == (found is :out_of_time_with_gaps(_)))
   }
 
   // A mistake in a file is never taken for an answer.

@@ -2,6 +2,7 @@
 import unicode
 import zone { Zone }
 import ./allocation { Outcome }
+import ./gaps
 import ./problem { Problem, Roster }
 import ./rules
 import ./times
@@ -9,7 +10,9 @@ import ./times
 pub fn render(asked: Problem, outcome: Outcome, local: Zone) -> Text {
   claim result.starts_with("This is the fairest roster.") == (outcome is :fairest(_))
   claim result.starts_with("No roster exists.") == (outcome is :impossible(_))
-  claim result.starts_with("Time ran out") == (outcome is :out_of_time(_))
+  claim result.starts_with("Not every shift can be staffed.") == (outcome is :best_with_gaps(_))
+  claim result.starts_with("Time ran out")
+    == (outcome is :out_of_time(_) | :out_of_time_with_gaps(_))
 
   match outcome {
     :fairest(roster) => "This is the fairest roster.\n\n{roster_tables(asked, roster, local)}"
@@ -19,7 +22,20 @@ pub fn render(asked: Problem, outcome: Outcome, local: Zone) -> Text {
         + roster_tables(asked, roster, local)
     }
     :out_of_time(none) => "Time ran out before a roster was found. There may or may not be one.\n"
+    :best_with_gaps(roster) => {
+      "Not every shift can be staffed. This is the best roster, and it has {gap_count(asked, roster)}.\n\n"
+        + roster_tables(asked, roster, local)
+    }
+    :out_of_time_with_gaps(roster) => {
+      "Time ran out. This roster has {gap_count(asked, roster)}, and there may be a better one.\n\n"
+        + roster_tables(asked, roster, local)
+    }
   }
+}
+
+fn gap_count(asked: Problem, roster: Roster) -> Text {
+  total = gaps.total(asked, roster)
+  if total == 1 { "1 gap" } else { "{total} gaps" }
 }
 
 fn roster_tables(asked: Problem, roster: Roster, local: Zone) -> Text {

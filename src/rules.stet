@@ -99,7 +99,7 @@ pub fn is_valid(problem: Problem, roster: [Schedule], required: [Size]) -> Bool 
   required.all(i => i < counts.size and counts[i] >= problem.shifts[i].min_people)
 }
 
-fn headcounts(roster: [Schedule], shift_count: Size) -> List<Int> {
+pub fn headcounts(roster: [Schedule], shift_count: Size) -> List<Int> {
   claim result.size == shift_count
   claim every shift in 0..shift_count { result[shift] == headcount(roster, shift) }
 

@@ -67,6 +67,7 @@ pub fn short_problem(edit rng: random.Rng) -> Problem {
   var asked = small_problem(edit rng)
   asked.shifts.truncate(5)
   for edit person in asked.volunteers { person.scores.retain((index, _) => index < 5) }
+  asked.allows_gaps = true
   priorities = Priority.all.filter(_ => rng.chance(0.6))
   for edit each in asked.shifts {
     more = [0, 0, 1, 1, 2, 6][rng.below(6)]
