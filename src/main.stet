@@ -16,6 +16,7 @@ data Options {
   shifts: cli.File,  // a CSV file with name, start, end, skills, min and max
   volunteers: cli.File,  // one with name, skills, available, max_shifts, max_hours and preferences
   rest: Duration,  // the least time between one person's shifts, such as 8h or 0s
+  gaps: Bool,  // let shifts fall below their minimums, and go by their priority column
   time_limit: Duration = 30s,  // how long to search
   zone: Text?,  // the files' time zone, such as Europe/London, if not this computer's
 }
@@ -60,17 +61,28 @@ fn warnings_about(file: cli.File, complaint: Str, mentions: [Mention]) -> List<T
 
 // Returns the problem, its time zone and any warnings about the files.
 fn load(options: Options) -> (Problem, Zone, List<Text>) {
-  claim if succeeds { result.0.rest == options.rest }
+  claim if succeeds {
+    result.0.rest == options.rest and result.0.allows_gaps == options.gaps
+  }
 
   local = find_zone(options.zone)
-  shifts = parse_file(options.shifts, text => input.parse_shifts(text, local))
+  shifts = parse_file(
+    options.shifts,
+    text => input.parse_shifts(text, local, reads_priority: options.gaps),
+  )
   volunteers =
     parse_file(options.volunteers, text => input.parse_volunteers(text, shifts.entries, local))
   lacking = skills.unmatched(shifts.skills, volunteers.skills)
   unneeded = skills.unmatched(volunteers.skills, shifts.skills)
   warnings = warnings_about(options.shifts, "no volunteer has", lacking)
     + warnings_about(options.volunteers, "no shift needs", unneeded)
-  asked = Problem { shifts: shifts.entries, volunteers: volunteers.entries, rest: options.rest }
+  asked = Problem {
+    shifts: shifts.entries,
+    volunteers: volunteers.entries,
+    rest: options.rest,
+    allows_gaps: options.gaps,
+  }
+
   (asked, local, warnings)
 }
 

@@ -10,10 +10,11 @@ fn wall_time(moment: Moment) -> Text {
 }
 
 pub fn shifts_file(asked: Problem) -> Text {
-  var text = "name,start,end,skills,min,max\n"
+  var text = "name,start,end,skills,min,max{if asked.allows_gaps { ",priority" } else { "" }}\n"
   for index, shift in asked.shifts {
     text.add("s{index},{wall_time(shift.time.start)},{wall_time(shift.time.end)},")
-    text.add("{shift.skills.join(";")},{shift.min_people},{shift.max_people}\n")
+    text.add("{shift.skills.join(";")},{shift.min_people},{shift.max_people}")
+    text.add(if asked.allows_gaps { ",{shift.priority.name}\n" } else { "\n" })
   }
 
   text

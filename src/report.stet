@@ -24,11 +24,11 @@ pub fn render(asked: Problem, outcome: Outcome, local: Zone) -> Text {
     :out_of_time(none) => "Time ran out before a roster was found. There may or may not be one.\n"
     :best_with_gaps(roster) => {
       "Not every shift can be staffed. This is the best roster, and it has {gap_count(asked, roster)}.\n\n"
-        + roster_tables(asked, roster, local)
+        + tables_with_gaps(asked, roster, local)
     }
     :out_of_time_with_gaps(roster) => {
       "Time ran out. This roster has {gap_count(asked, roster)}, and there may be a better one.\n\n"
-        + roster_tables(asked, roster, local)
+        + tables_with_gaps(asked, roster, local)
     }
   }
 }
@@ -40,6 +40,10 @@ fn gap_count(asked: Problem, roster: Roster) -> Text {
 
 fn roster_tables(asked: Problem, roster: Roster, local: Zone) -> Text {
   "{shift_table(asked, roster, local)}\n{volunteer_table(asked, roster)}"
+}
+
+fn tables_with_gaps(asked: Problem, roster: Roster, local: Zone) -> Text {
+  "{roster_tables(asked, roster, local)}\n{gap_table(asked, roster)}"
 }
 
 fn in_time_order(asked: Problem, shifts: [Size]) -> List<Size> {
@@ -104,6 +108,41 @@ fn volunteer_table(asked: Problem, roster: Roster) -> Text {
   rows.sort_by(row => row.0)
   header: List<List<Text>> = [["Volunteer", "Satisfaction", "Hours", "Shifts"]]
   unicode.format_table(header + rows.map(row => row.1), [:left, :right, :right])
+}
+
+fn gap_table(asked: Problem, roster: Roster) -> Text {
+  var rows: List<List<Text>> = [["Short shift", "Priority", "Gaps", "Could ask"]]
+  for (index, count) in short_shifts(asked, roster) {
+    shift = asked.shifts[index]
+    names = could_ask(asked, roster, index).map(person => asked.volunteers[person].name[..])
+    rows.push([shift.name, shift.priority.name, "{count}", listed(names)])
+  }
+
+  unicode.format_table(rows, [])
+}
+
+// Each shift that has gaps, and how many.
+fn short_shifts(asked: Problem, roster: Roster) -> List<(Size, Int)> {
+  claim every (shift, count) in result {
+    shift < asked.shifts.size and count == gaps.gaps_on(asked, roster, shift) and count > 0
+  }
+
+  claim every shift in 0..asked.shifts.size {
+    if gaps.gaps_on(asked, roster, shift) > 0 { result.any(row => row.0 == shift) }
+  }
+
+  counts = gaps.by_shift(asked, roster)
+  in_time_order(asked, asked.all_shifts())
+    .filter(shift => counts[shift] > 0)
+    .map(shift => (shift, counts[shift]))
+}
+
+// Those who'd like the shift best come first.
+fn could_ask(asked: Problem, roster: Roster, shift: Size) -> List<Int> {
+  List
+    .filled_by(roster.size, person => person)
+    .filter(person => rules.could_join(asked, asked.volunteers[person], roster[person], shift))
+    .sorted_by(person => -Int(asked.volunteers[person].score(shift)))
 }
 
 fn explain(asked: Problem, shifts: [Size], local: Zone) -> Text {

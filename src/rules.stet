@@ -57,16 +57,30 @@ fn is_suitable(problem: Problem, volunteer: Volunteer, schedule: [Size]) -> Bool
   }
 
   for i, shift in schedule {
-    time = shifts[shift].time
-    for other in schedule[..i] {
-      gap = max(time.start - shifts[other].time.end, shifts[other].time.start - time.end)
-      if gap < problem.rest { return false }
-    }
+    if not keeps_rest(problem, schedule[..i], shift) { return false }
   }
 
   if volunteer.max_shifts is some(limit) and schedule.size > limit { return false }
   limit = volunteer.max_time else return true
   schedule.sum(shift => shifts[shift].time.length().micros()) <= limit.micros()
+}
+
+fn keeps_rest(problem: Problem, schedule: [Size], shift: Size) -> Bool {
+  time = problem.shifts[shift].time
+  schedule.all(index => {
+    other = problem.shifts[index].time
+    max(time.start - other.end, other.start - time.end) >= problem.rest
+  })
+}
+
+// Whether the volunteer could add this shift to their schedule, if their own limits were lifted.
+pub fn could_join(problem: Problem, volunteer: Volunteer, schedule: [Size], shift: Size) -> Bool {
+  spec tireless = Volunteer { ..volunteer, max_shifts: none, max_time: none }
+  claim if suits(problem, volunteer, schedule) {
+    result == (not schedule.has(shift) and suits(problem, tireless, schedule + [shift]))
+  }
+
+  can_work(volunteer, problem.shifts[shift]) and keeps_rest(problem, schedule, shift)
 }
 
 pub spec fn headcount(roster: [Schedule], shift: Int) -> Int {
