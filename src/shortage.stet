@@ -1,10 +1,12 @@
 // Makes a plan the best when shifts may have gaps. It lowers each shortfall in turn as far as it
 // will go, and caps it there, so that the later ones and fairness can only settle ties.
 import ./effort { Meter, Timer }
+import ./filling { Filler }
 import ./leximin
 import ./model as models { Cap, Model, Plan }
 import ./problem { Priority, Problem }
 import ./search { Search }
+import ./trading { Trader }
 
 // How many people each shift wants. The people who are missing from that are one of the shortfalls.
 pub type Goal = List<Size>
@@ -38,11 +40,14 @@ fn within(model: Model, goals: [Goal], limits: [Int]) -> Model {
 pub fn lower_all(model: Model, goals: [Goal], edit best: Plan, edit meter: Meter) -> List<Int> {
   claim fails == (Timer.is_up returned true)
 
-  var least = List<Int>()
+  ideal = within(model, goals, List.filled(goals.size, 0))
+  var filler = Filler(ideal), least = List<Int>()
+  improve(model, goals, edit filler, edit best, 4 * model.turn_length(), edit meter)
   while least.size < goals.size {
     step = least.size
     now = shortfalls(model.headcounts(best), goals)[step]
-    if now == 0 or not lower(model, goals, copy least + [now - 1], edit best, edit meter) {
+    if now == 0
+        or not lower(model, goals, copy least + [now - 1], edit filler, edit best, edit meter) {
       least.push(now)
     }
   }
@@ -51,7 +56,14 @@ pub fn lower_all(model: Model, goals: [Goal], edit best: Plan, edit meter: Meter
 }
 
 // Brings the first shortfalls of `best` within the limits, or else returns false.
-fn lower(model: Model, goals: [Goal], limits: [Int], edit best: Plan, edit meter: Meter) -> Bool {
+fn lower(
+  model: Model,
+  goals: [Goal],
+  limits: [Int],
+  edit filler: Filler,
+  edit best: Plan,
+  edit meter: Meter,
+) -> Bool {
   claim fails == (Timer.is_up returned true)
 
   capped = within(model, goals, limits)
@@ -66,7 +78,30 @@ fn lower(model: Model, goals: [Goal], limits: [Int], edit best: Plan, edit meter
       :impossible => return false
       :undecided => {}
     }
+
+    improve(model, goals, edit filler, edit best, turn, edit meter)
+    if shortfalls(model.headcounts(best), goals)[..limits.size] <= limits { return true }
   }
+}
+
+// A turn of the local searches. It trades too, so that the plan is fairly shared even if the gaps
+// are never settled.
+fn improve(
+  model: Model,
+  goals: [Goal],
+  edit filler: Filler,
+  edit best: Plan,
+  patience: Int,
+  edit meter: Meter,
+) {
+  claim fails == (Timer.is_up returned true)
+
+  filler.improve(edit best, edit meter)
+  now = shortfalls(model.headcounts(best), goals)
+  if now.all(shortfall => shortfall == 0) { return }
+  capped = within(model, goals, now)
+  var trader = Trader(capped)
+  trader.improve(edit best, patience, edit meter)
 }
 
 // `best` has to have the `least` shortfalls already.

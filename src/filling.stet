@@ -1,0 +1,104 @@
+// Closes gaps by chains of moves: someone takes a short shift, someone else takes one that they had
+// to give up, and so on. It proves nothing, but it's much quicker to make gains than the exact
+// search.
+import random
+import ./draft { Candidate, Draft }
+import ./effort { Meter, Timer }
+import ./model { Choice, Model, Plan }
+
+// The model's caps say which people are missed, starting with those who matter most. It pays no
+// attention to how many the caps allow.
+pub type Filler {
+  draft: Draft,
+  patience: Int,
+  // Those in the chain that's being tried, and what they had.
+  undo: List<(Int, List<Choice>)> = [],
+  rng: random.Rng = random.new(0),
+}
+
+const longest_chain = 5
+
+pub fn Filler.new(model: read Model) -> Filler {
+  Filler {
+    draft: Draft(model),
+    patience: 2000 + 500 * model.people.sum(person => person.choices.size),
+  }
+}
+
+// Goes on until gains dry up. It drifts between ties, but those may be less fair, so `best` only
+// changes when fewer are missing.
+pub fn Filler.improve(edit self, edit best: Plan, edit meter: Meter) {
+  claim fails == (Timer.is_up returned true)
+
+  @draft.reset_to(best)
+  var stop_at = meter.spent + @patience, moved = Set<Int>()
+  while meter.spent < stop_at and @draft.missing.any(count => count > 0) {
+    meter.spend(20)
+    shift = Size(@rng.below(@draft.crews.size))
+    if @cost_of_place(shift, @draft.crews[shift].size) == 0 { continue }
+    before = copy @draft.missing
+    @try_chain(shift, before, edit meter)
+    for (person, _) in @undo { moved.add(person) }
+    if @draft.missing < before {
+      for person in moved { best[person] = @draft.plan[person] }
+      moved = Set()
+      stop_at = meter.spent + @patience
+    }
+  }
+}
+
+// Keeps a chain that leaves no more people missing than there were `before`.
+fn Filler.try_chain(edit self, first: Size, before: [Int], edit meter: Meter) {
+  claim fails == (Timer.is_up returned true)
+
+  @undo.clear()
+  var shift = first, dropped = List<Choice>()
+  for _ in 0..longest_chain {
+    Candidate { person, choice } = @easiest_to_move(shift, edit meter) else break
+    @undo.push((person, @draft.plan[person]))
+    @draft.find_displaced(person, choice, edit dropped, lost => @cost_of_losing(lost))
+    costliest = dropped.max_by(lost => @cost_of_losing(lost))
+    for lost in dropped { @draft.remove(person, lost.shift) }
+    @draft.add(person, choice)
+    if @draft.missing[..] <= before { return }
+    shift = (costliest else break).shift
+  }
+
+  while @undo.pop() is some((person, taken)) {
+    for choice in copy @draft.plan[person] { @draft.remove(person, choice.shift) }
+    for choice in taken { @draft.add(person, choice) }
+  }
+}
+
+fn Filler.easiest_to_move(edit self, shift: Size, edit meter: Meter) -> Candidate? {
+  claim fails == (Timer.is_up returned true)
+
+  candidates = @draft.candidates[shift]
+  if candidates.is_empty() { return none }
+
+  // Starting at a random place breaks ties.
+  first = @rng.below(candidates.size)
+  var best: Candidate? = none, least = Int.max_value(), dropped = List<Choice>()
+  for i in 0..candidates.size {
+    meter.spend(50)
+    Candidate { person, choice } = candidates[(first + i) % candidates.size]
+    if @draft.has(person, shift) or @undo.any(((moved, _)) => moved == person) { continue }
+    @draft.find_displaced(person, choice, edit dropped, lost => @cost_of_losing(lost))
+    cost = dropped.sum(lost => @cost_of_losing(lost))
+    if cost < least { (best, least) = (Candidate { person, choice }, cost) }
+    if cost == 0 { break }
+  }
+
+  best
+}
+
+fn Filler.cost_of_losing(self, choice: Choice) -> Int {
+  @cost_of_place(choice.shift, @draft.crews[choice.shift].size - 1)
+}
+
+// Roughly how much the caps want a shift's place, counting from 0, to be filled.
+fn Filler.cost_of_place(self, shift: Size, place: Int) -> Int {
+  var cost = 0
+  for cap in @draft.model.caps { cost = 4 * cost + Int(place < cap.wanted[shift]) }
+  cost
+}
