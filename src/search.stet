@@ -165,6 +165,8 @@ fn holds_for(share: Share, question: Question) -> Bool {
 }
 
 // Splits on whatever the fractional solution comes closest to saying, without being sure of it.
+// With caps, gaps can move, so banning a shift seldom rules much out. Then tiers are split on
+// first.
 fn Search.advised_split(self, shares: [List<Share>]) -> Split? {
   var best: Split? = none, best_weight = 0.0
   for person, own in shares {
@@ -173,7 +175,8 @@ fn Search.advised_split(self, shares: [List<Share>]) -> Split? {
       in_favor =
         own.filter_map(share => if holds_for(share, question) { share.weight } else { none })
       if in_favor.size == own.size or not is_open(@relaxation.terms[person], question) { continue }
-      weight = math.sum(in_favor)
+      is_urgent = question is :reaches(_) and not @model.caps.is_empty()
+      weight = math.sum(in_favor) + if is_urgent { 1.0 } else { 0.0 }
       if weight > best_weight { (best, best_weight) = (Split { person, question }, weight) }
     }
   }
