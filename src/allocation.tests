@@ -1,6 +1,6 @@
 import random
 import ./brute_force
-import ./problem { Shift, Volunteer }
+import ./problem { Priority, Shift, Volunteer }
 import ./samples {
   FakeTimer, problem_of, ranking_of, shift, short_problem, small_problem, volunteer,
 }
@@ -192,4 +192,23 @@ test "with gaps too, nobody is put on a shift that they don't like and that does
         or roster.count(other => other.has(index)) <= asked.shifts[index].min_people
     }
   }
+}
+
+// As above. These are short of hours, so the searches have to go back on their choices.
+test "the order of the volunteers doesn't change how good a roster with gaps is" (seed: u32) {
+  var rng = random.new(seed)
+  shifts = List.filled_by(12, i => Shift {
+    ..shift(2 * i, 2 * i + 1 + rng.below(5), Size(1 + rng.below(2)), 2),
+    priority: Priority.all[rng.below(3)],
+  })
+
+  tastes = shifts.map(_ => rng.below(20))
+  people = List.filled_by(6, _ => Volunteer {
+    ..volunteer(tastes.map(taste => taste + rng.below(10) - 5)),
+    max_time: 1h * (4 + rng.below(8)),
+  })
+
+  (asked, reversed) = (problem_of(shifts, people, 2h), problem_of(shifts, people.reversed(), 2h))
+  expect brute_force.merit_of(asked, best_roster(asked))
+    == brute_force.merit_of(reversed, best_roster(reversed))
 }

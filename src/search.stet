@@ -24,6 +24,7 @@ pub type Search {
   pub readonly quotas: List<Quota>,
   relaxation: Relaxation,
   path: List<Branch> = [],
+  pub readonly dead_ends: Int = 0,
   rounds_here: Int = 0,
   max_rounds: Int,
 }
@@ -136,6 +137,7 @@ fn Search.backtrack(edit self) -> Bool {
   proved require is_dead_end(@model, @quotas, @relaxation.terms)
   claim result or @model.has_no_solution(@quotas)
 
+  @dead_ends += 1
   while not @path.is_empty() {
     invariant all_are_to_come(@model, @quotas, @relaxation.terms, @path)
 
