@@ -23,8 +23,15 @@ pub spec fn headcount(plan: [List<Choice>], shift: Int) -> Int {
   plan.sum(taken => taken.count(choice => choice.shift == shift))
 }
 
+// How many people are missing from the shifts before `end`.
+pub spec fn missing_before(plan: [List<Choice>], wanted: [Size], end: Int) -> Int {
+  claim result >= 0
+
+  range_list(0, end).sum(shift => max((wanted.get(shift) else 0) - headcount(plan, shift), 0))
+}
+
 pub spec fn missing_from(plan: [List<Choice>], wanted: [Size]) -> Int {
-  range_list(0, wanted.size).sum(shift => max(wanted[shift] - headcount(plan, shift), 0))
+  missing_before(plan, wanted, wanted.size)
 }
 
 pub spec fn count_below(plan: [List<Choice>], level: Int) -> Int {
@@ -150,6 +157,7 @@ spec fn Need.stands_for(self, shift: Shift, volunteer_count: Int) -> Bool {
 
 pub spec fn Model.stands_for(self, asked: Problem) -> Bool {
   @needs.size == asked.shifts.size
+    and @caps.is_empty()
     and @people.size == asked.volunteers.size
     and every i in 0..@needs.size { @needs[i].stands_for(asked.shifts[i], @people.size) }
     and every i in 0..@people.size { @people[i].stands_for(asked, asked.volunteers[i]) }
@@ -274,6 +282,10 @@ pub fn Model.is_met_by(self, plan: Plan, quotas: [Quota]) -> Bool {
   claim result == (@has_its_needs_met(plan) and meets_quotas(plan, quotas))
 
   counts = @headcounts(plan)
+  prove every cap in @caps {
+    missing_by(counts, cap.wanted) == missing_from(plan, cap.wanted)
+  }
+
   satisfactions = ranking(plan)
   prove every quota in quotas {
     satisfactions.count(each => each < quota.level) == count_below(plan, quota.level)
@@ -286,8 +298,13 @@ pub fn Model.is_met_by(self, plan: Plan, quotas: [Quota]) -> Bool {
     and quotas.all(quota => how_many_below(satisfactions, quota.level) <= quota.max_below)
 }
 
+pub spec fn missing_by(counts: [Int], wanted: [Size]) -> Int {
+  range_list(0, wanted.size).sum(shift => max(wanted[shift] - (counts.get(shift) else 0), 0))
+}
+
 pub fn missing(counts: [Int], wanted: [Size]) -> Int {
   require counts.size == wanted.size
+  claim result == missing_by(counts, wanted)
 
   var total = 0
   for shift, count in counts { total += max(wanted[shift] - count, 0) }

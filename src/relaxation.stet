@@ -5,7 +5,7 @@ part proofs/relaxation
 
 import random
 import ./effort { Meter, Timer }
-import ./model as models { AnyPlan, Cap, Choice, Model, Plan, Quota, satisfaction }
+import ./model as models { AnyPlan, Choice, Model, Plan, Quota, satisfaction }
 import ./pricing { Offer, Prices, Terms }
 import ./simplex { Bounds, Simplex }
 
@@ -217,24 +217,27 @@ spec fn are_prices_for(prices: Prices, model: Model, quotas: [Quota]) -> Bool {
 
 // The most that the people could pay between them, in a plan that meets the needs, the caps and the
 // quotas. If their cheapest schedules come to more, there's no such plan. That holds for any prices
-// at all. Each cap has a fine for a missing person. The total starts with all the fines that the
-// caps allow, and each shift gives back its own, so they can't make it too low.
+// at all. Each cap has a fine for a missing person. The shifts' fines are taken off, and then all
+// that the caps allow is added back, so they can't make the total too low.
 fn most_collected(model: Model, quotas: [Quota], prices: Prices, fines: [Int]) -> Int {
-  proved require are_prices_for(prices, model, quotas)
+  proved require are_prices_for(prices, model, quotas), are_fines_for(fines, model)
   claim every each: AnyPlan {
     if model.is_solved_by(each.plan, quotas) { paid(each.plan, prices) <= result }
   }
 
   var total = 0
-  for index, cap in model.caps { total += fines[index] * cap.most }
+  proof nothing_is_counted_yet(model, quotas, prices, fines)
   for shift in 0..model.needs.size {
-    // The total covers what any solution pays for the shifts so far.
-    invariant collects_at_most(model, quotas, prices, shift, 0, total)
+    // The total covers what any solution pays for the shifts so far, less their fines.
+    invariant nets_at_most(model, quotas, prices, fines, shift, total)
 
-    proof one_more_shift(model, quotas, prices, shift, total)
-    total += most_from_shift(model, shift, prices.shifts[shift], fines)
+    most = most_from_shift(model, shift, prices.shifts[shift], fines)
+    proof one_more_shift(model, quotas, prices, fines, shift, total, most)
+    total += most
   }
 
+  proof fines_are_added_back(model, quotas, prices, fines, total)
+  total += allowed_fines(model, fines)
   for tier, quota in quotas {
     // It covers all of the shifts, and the quotas so far.
     invariant collects_at_most(model, quotas, prices, model.needs.size, tier, total)
@@ -249,18 +252,45 @@ fn most_collected(model: Model, quotas: [Quota], prices: Prices, fines: [Int]) -
 
 // The most that any crew could pay for a shift, less the fines for its missing people.
 fn most_from_shift(model: Model, shift: Int, price: Int, fines: [Int]) -> Int {
+  proved require are_fines_for(fines, model), 0 <= shift < model.needs.size
+  claim crews_net_at_most(model, shift, price, fines, model.needs[shift].max + 1, result)
+
   need = model.needs[shift]
-  var most = price * need.max - fine_for(model.caps, fines, shift, need.max)
-  for count in need.min..need.max {
-    most = max(most, price * count - fine_for(model.caps, fines, shift, count))
+  var most = Int.min_value()
+  for count in need.min..need.max + 1 {
+    invariant crews_net_at_most(model, shift, price, fines, count, most)
+
+    most = max(most, price * count - fine_for(model, fines, shift, count))
   }
 
   most
 }
 
-fn fine_for(caps: [Cap], fines: [Int], shift: Int, count: Int) -> Int {
+fn fine_for(model: Model, fines: [Int], shift: Int, count: Int) -> Int {
+  proved require are_fines_for(fines, model), 0 <= shift < model.needs.size
+  claim result == crew_fine(model, fines, fines.size, shift, count)
+
   var total = 0
-  for index, cap in caps { total += fines[index] * max(cap.wanted[shift] - count, 0) }
+  for index, cap in model.caps {
+    invariant total == crew_fine(model, fines, index, shift, count)
+
+    total += fines[index] * max(cap.wanted[shift] - count, 0)
+  }
+
+  total
+}
+
+fn allowed_fines(model: Model, fines: [Int]) -> Int {
+  proved require are_fines_for(fines, model)
+  claim result == allowance(model, fines, fines.size)
+
+  var total = 0
+  for index, cap in model.caps {
+    invariant total == allowance(model, fines, index)
+
+    total += fines[index] * cap.most
+  }
+
   total
 }
 

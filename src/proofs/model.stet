@@ -105,6 +105,7 @@ proof fn open_part_keeps_its_crews(plan: [List<Choice>], needs: [Need], shift: I
 
 proof fn closing_the_others_loses_nothing(model: Model, reduced: Model, shifts: [Size]) {
   require are_needs_of_only(reduced.needs, model.needs, shifts),
+    reduced.caps.is_empty(),
     reduced.people.size == model.people.size
   require every i in 0..model.people.size {
     reduced.people[i].is_all_that_is_open_to(model.people[i], reduced.needs)

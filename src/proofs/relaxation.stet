@@ -96,20 +96,173 @@ proof fn quota_collects_from_those_below(
   }
 }
 
-proof fn one_more_shift(model: Model, quotas: [Quota], prices: Prices, shift: Int, most: Int) {
-  require are_prices_for(prices, model, quotas), 0 <= shift < model.needs.size
-  require collects_at_most(model, quotas, prices, shift, 0, most)
+spec fn are_fines_for(fines: [Int], model: Model) -> Bool {
+  fines.size == model.caps.size and every fine in fines { fine >= 0 }
+}
 
-  spec need = model.needs[shift]
-  spec more = max(prices.shifts[shift] * need.min, prices.shifts[shift] * need.max)
-  claim collects_at_most(model, quotas, prices, shift + 1, 0, most + more)
+// What the first `caps` fine a shift that has `count` people.
+spec fn crew_fine(model: Model, fines: [Int], caps: Int, shift: Int, count: Int) -> Int {
+  require caps <= fines.size, fines.size == model.caps.size, 0 <= shift < model.needs.size
+  decreases caps
+
+  if caps <= 0 { return 0 }
+  crew_fine(model, fines, caps - 1, shift, count)
+    + fines[caps - 1] * max(model.caps[caps - 1].wanted[shift] - count, 0)
+}
+
+// What they fine a plan for its first `shifts`.
+spec fn fined(plan: [List<Choice>], model: Model, fines: [Int], caps: Int, shifts: Int) -> Int {
+  require caps <= fines.size, fines.size == model.caps.size, 0 <= shifts <= model.needs.size
+  decreases caps
+
+  if caps <= 0 { return 0 }
+  fined(plan, model, fines, caps - 1, shifts)
+    + fines[caps - 1] * models.missing_before(plan, model.caps[caps - 1].wanted, shifts)
+}
+
+// The most that they could fine a plan that keeps them.
+spec fn allowance(model: Model, fines: [Int], caps: Int) -> Int {
+  require caps <= fines.size, fines.size == model.caps.size
+  decreases caps
+
+  if caps <= 0 { return 0 }
+  allowance(model, fines, caps - 1) + fines[caps - 1] * model.caps[caps - 1].most
+}
+
+// This is about the crews that are smaller than `end`.
+spec fn crews_net_at_most(
+  model: Model,
+  shift: Int,
+  price: Int,
+  fines: [Int],
+  end: Int,
+  most: Int,
+) -> Bool {
+  require are_fines_for(fines, model), 0 <= shift < model.needs.size
+
+  every count in model.needs[shift].min..end {
+    price * count - crew_fine(model, fines, fines.size, shift, count) <= most
+  }
+}
+
+spec fn nets_at_most(
+  model: Model,
+  quotas: [Quota],
+  prices: Prices,
+  fines: [Int],
+  shifts: Int,
+  most: Int,
+) -> Bool {
+  are_fines_for(fines, model) and 0 <= shifts <= model.needs.size and every each: AnyPlan {
+    if model.is_solved_by(each.plan, quotas) {
+      collected(each.plan, prices, shifts, 0) - fined(each.plan, model, fines, fines.size, shifts)
+        <= most
+    }
+  }
+}
+
+proof fn nothing_is_fined_yet(plan: [List<Choice>], model: Model, fines: [Int], caps: Int) {
+  require are_fines_for(fines, model), 0 <= caps <= fines.size
+  claim fined(plan, model, fines, caps, 0) == 0
+  decreases caps
+
+  if caps > 0 { nothing_is_fined_yet(plan, model, fines, caps - 1) }
+}
+
+proof fn nothing_is_counted_yet(model: Model, quotas: [Quota], prices: Prices, fines: [Int]) {
+  require are_fines_for(fines, model)
+  claim nets_at_most(model, quotas, prices, fines, 0, 0)
+
+  prove every each: AnyPlan { fined(each.plan, model, fines, fines.size, 0) == 0 } by {
+    nothing_is_fined_yet(each.plan, model, fines, fines.size)
+  }
+}
+
+proof fn shift_adds_its_fine(
+  plan: [List<Choice>],
+  model: Model,
+  fines: [Int],
+  caps: Int,
+  shift: Int,
+) {
+  require are_fines_for(fines, model), 0 <= caps <= fines.size, 0 <= shift < model.needs.size
+  claim fined(plan, model, fines, caps, shift + 1)
+    == fined(plan, model, fines, caps, shift)
+      + crew_fine(model, fines, caps, shift, models.headcount(plan, shift))
+  decreases caps
+
+  if caps > 0 {
+    shift_adds_its_fine(plan, model, fines, caps - 1, shift)
+    wanted = model.caps[caps - 1].wanted
+    prove models.missing_before(plan, wanted, shift + 1)
+      == models.missing_before(plan, wanted, shift)
+        + max(wanted[shift] - models.headcount(plan, shift), 0)
+  }
+}
+
+proof fn one_more_shift(
+  model: Model,
+  quotas: [Quota],
+  prices: Prices,
+  fines: [Int],
+  shift: Int,
+  most: Int,
+  more: Int,
+) {
+  require are_prices_for(prices, model, quotas), 0 <= shift < model.needs.size
+  require nets_at_most(model, quotas, prices, fines, shift, most)
+  require crews_net_at_most(
+    model,
+    shift,
+    prices.shifts[shift],
+    fines,
+    model.needs[shift].max + 1,
+    more,
+  )
+  claim nets_at_most(model, quotas, prices, fines, shift + 1, most + more)
 
   prove every each: AnyPlan {
     if model.is_solved_by(each.plan, quotas) {
-      collected(each.plan, prices, shift + 1, 0) <= most + more
+      collected(each.plan, prices, shift + 1, 0)
+          - fined(each.plan, model, fines, fines.size, shift + 1)
+        <= most + more
     }
   } by {
     shift_collects_from_its_crew(each.plan, prices, shift)
+    shift_adds_its_fine(each.plan, model, fines, fines.size, shift)
+  }
+}
+
+proof fn caps_limit_the_fines(plan: [List<Choice>], model: Model, fines: [Int], caps: Int) {
+  require are_fines_for(fines, model), 0 <= caps <= fines.size, model.has_its_needs_met(plan)
+  claim fined(plan, model, fines, caps, model.needs.size) <= allowance(model, fines, caps)
+  decreases caps
+
+  if caps > 0 {
+    caps_limit_the_fines(plan, model, fines, caps - 1)
+    cap = model.caps[caps - 1]
+    prove models.missing_before(plan, cap.wanted, model.needs.size) <= cap.most
+  }
+}
+
+proof fn fines_are_added_back(
+  model: Model,
+  quotas: [Quota],
+  prices: Prices,
+  fines: [Int],
+  most: Int,
+) {
+  require nets_at_most(model, quotas, prices, fines, model.needs.size, most)
+
+  spec all = most + allowance(model, fines, fines.size)
+  claim collects_at_most(model, quotas, prices, model.needs.size, 0, all)
+
+  prove every each: AnyPlan {
+    if model.is_solved_by(each.plan, quotas) {
+      collected(each.plan, prices, model.needs.size, 0) <= all
+    }
+  } by {
+    caps_limit_the_fines(each.plan, model, fines, fines.size)
   }
 }
 
