@@ -50,8 +50,8 @@ pub fn allocate(asked: Problem) -> Outcome {
 
   claim if result is :impossible(_) | :out_of_time(none) { not asked.allows_gaps }
 
-  // No roster beats the one that's called the best, and none staffs every shift.
-  claim if result is :best_with_gaps(roster) { gaps.is_unbeaten(asked, roster) }
+  // No roster beats the one that's called the fairest or the best. If that has gaps, they all do.
+  claim if result is :fairest(roster) | :best_with_gaps(roster) { gaps.is_unbeaten(asked, roster) }
   claim if result is :best_with_gaps(_) {
     every roster: Roster { not rules.staffs(asked, roster, asked.all_shifts()) }
   }
@@ -64,6 +64,8 @@ pub fn allocate(asked: Problem) -> Outcome {
 }
 
 fn allocate_in_full(asked: Problem, model: Model) -> Outcome {
+  proved require model.stands_for(asked)
+
   var meter = Meter()
   staffing = conflict.staff_all(model, edit meter) catch OutOfTime(_) { return :out_of_time(none) }
   match staffing {
@@ -88,12 +90,16 @@ fn allocate_in_full(asked: Problem, model: Model) -> Outcome {
         asked.all_shifts(),
         models.ranking_of(best),
       )
-      :fairest(checked_roster(asked, model, best, asked.all_shifts()))
+      roster = checked_roster(asked, model, best, asked.all_shifts())
+      proof gaps.the_fairest_without_gaps_is_the_best(asked, roster, asked.all_shifts())
+      :fairest(roster)
     }
   }
 }
 
 fn allocate_with_gaps(asked: Problem, model: Model) -> Outcome {
+  proved require model.stands_for(asked)
+
   goals = shortage.goals_for(asked, model)
   var best = model.empty_plan(), meter = Meter()
   least = shortage.lower_all(model, goals, edit best, edit meter) catch OutOfTime(_) {
@@ -106,16 +112,22 @@ fn allocate_with_gaps(asked: Problem, model: Model) -> Outcome {
   }
 
   roster = checked_roster(asked, model, best, [])
-  if shortage.shortfalls(rules.headcounts(roster, asked.shifts.size), goals) != least {
+  counts = rules.headcounts(roster, asked.shifts.size)
+  if shortage.shortfalls(counts, goals) != least
+      or rules.is_valid(asked, roster, asked.all_shifts()) {
     panic("the roster doesn't have the gaps that the search thought")
   }
 
+  proof shortage.no_better_plan_means_no_better_roster(asked, model, goals, least, roster, counts)
+  proof gaps.a_gap_in_the_best_is_unavoidable(asked, roster, asked.all_shifts())
   :best_with_gaps(roster)
 }
 
 // No gaps are needed, so it searches just as if none were allowed, to break ties the same way. The
 // plan that it has is kept in case time runs out before that search passes it.
 fn start_again(asked: Problem, model: Model, plan: Plan) -> Outcome {
+  proved require model.stands_for(asked)
+
   kept = checked_roster(asked, model, plan, asked.all_shifts())
   match allocate_in_full(asked, model) {
     :fairest(roster) => :fairest(roster)

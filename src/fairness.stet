@@ -75,9 +75,9 @@ pub proof fn a_free_gain_is_fairer(a: [Int], b: [Int], place: Size) {
   first_gain_exists(a, b, 0, place)
 }
 
-proof fn first_gain_exists(a: [Int], b: [Int], from: Int, place: Int) {
+pub proof fn first_gain_exists(a: [Int], b: [Int], from: Int, place: Int) {
   require a.size == b.size, 0 <= from <= place < a.size, a[place] > b[place]
-  require every i in 0..a.size { a[i] >= b[i] }, every i in 0..from { a[i] == b[i] }
+  require every i in 0..place { a[i] >= b[i] }, every i in 0..from { a[i] == b[i] }
   claim any first in 0..a.size { first_gain_is_at(a, b, first) }
   decreases place - from
 

@@ -1,10 +1,15 @@
 // Makes a plan the best when shifts may have gaps. It lowers each shortfall in turn as far as it
 // will go, and caps it there, so that the later ones and fairness can only settle ties.
+part proofs/shortage
+
 import ./effort { Meter, Timer }
+import ./fairness { gains_within, outranks }
 import ./filling { Filler }
+import ./gaps
 import ./leximin
-import ./model as models { Cap, Model, Plan }
-import ./problem { Priority, Problem }
+import ./model as models { AnyPlan, Cap, Choice, Model, Plan, missing_from }
+import ./problem { Priority, Problem, Roster }
+import ./rules
 import ./search { Search }
 import ./trading { Trader }
 
@@ -13,6 +18,8 @@ pub type Goal = List<Size>
 
 // A goal for each shortfall, in their order. A shift that's missing its first person is deserted.
 pub fn goals_for(asked: Problem, model: Model) -> List<Goal> {
+  claim are_goals_for(result, asked, model)
+
   var goals = List<Goal>()
   for priority in Priority.all {
     minimums = List.filled_by(model.needs.size, shift => {
@@ -27,11 +34,19 @@ pub fn goals_for(asked: Problem, model: Model) -> List<Goal> {
 }
 
 pub fn shortfalls(counts: [Int], goals: [Goal]) -> List<Int> {
+  claim result.size == goals.size
+  claim every step in 0..goals.size { result[step] == models.missing_by(counts, goals[step]) }
+
   goals.map(goal => models.missing(counts, goal))
 }
 
 // Caps the first shortfalls at these limits.
 fn within(model: Model, goals: [Goal], limits: [Int]) -> Model {
+  claim result.people.size == model.people.size
+  claim every each: AnyPlan {
+    if is_within(each.plan, model, goals, limits) { result.is_solved_by(each.plan, []) }
+  }
+
   model.capped(List.filled_by(limits.size, step => Cap { wanted: goals[step], most: limits[step] }))
 }
 
@@ -39,15 +54,21 @@ fn within(model: Model, goals: [Goal], limits: [Int]) -> Model {
 // time runs out.
 pub fn lower_all(model: Model, goals: [Goal], edit best: Plan, edit meter: Meter) -> List<Int> {
   claim fails == (Timer.is_up returned true)
+  claim if succeeds {
+    result.size == goals.size and are_least(result, model, goals)
+  }
 
   ideal = within(model, goals, List.filled(goals.size, 0))
   var filler = Filler(ideal), least = List<Int>()
   improve(model, goals, edit filler, edit best, 4 * model.turn_length(), edit meter)
   while least.size < goals.size {
+    invariant are_least(least, model, goals)
+
     step = least.size
     now = shortfalls(model.headcounts(best), goals)[step]
     if now == 0
         or not lower(model, goals, copy least + [now - 1], edit filler, edit best, edit meter) {
+      proof one_more_is_least(least, now, model, goals)
       least.push(now)
     }
   }
@@ -65,6 +86,7 @@ fn lower(
   edit meter: Meter,
 ) -> Bool {
   claim fails == (Timer.is_up returned true)
+  claim if succeeds and not result { no_plan_is_within(model, goals, limits) }
 
   capped = within(model, goals, limits)
   turn = model.turn_length()
@@ -107,6 +129,9 @@ fn improve(
 // `best` has to have the `least` shortfalls already.
 pub fn make_fairest(model: Model, goals: [Goal], least: [Int], edit best: Plan, edit meter: Meter) {
   claim fails == (Timer.is_up returned true)
+  claim if succeeds {
+    none_within_is_fairer(model, goals, least, models.ranking_of(best))
+  }
 
   leximin.make_fairest(within(model, goals, least), edit best, edit meter)
 }

@@ -195,6 +195,9 @@ pub proof fn every_roster_has_a_plan(
   require model.stands_for(asked), rules.staffs(asked, roster, required)
   require every schedule in roster { schedule.size <= 1 << 48 }
   claim model.is_staffed_by(plan_for(asked, roster), required)
+  claim every shift in 0..model.needs.size {
+    headcount(plan_for(asked, roster), shift) == rules.headcount(roster, shift)
+  }
 
   plan = plan_for(asked, roster)
   prove every i in 0..plan.size {
@@ -268,5 +271,16 @@ pub proof fn no_fairer_plan_means_no_fairer_roster(
     plan = AnyPlan { plan: plan_for(asked, other) }.plan
     prove every shift in 0..all.size { headcount(plan, all[shift]) >= model.needs[shift].min }
     prove model.is_solved_by(plan, [])
+  }
+}
+
+pub proof fn minimum_is_kept_or_out_of_reach(model: Model, asked: Problem, shift: Int) {
+  require model.stands_for(asked), 0 <= shift < asked.shifts.size
+
+  spec (kept, given) = (model.needs[shift].min, asked.shifts[shift].min_people)
+  claim kept == given or min(kept, given) > asked.volunteers.size
+
+  prove if min(kept, given) <= asked.volunteers.size {
+    (min(kept, given) >= kept) == (min(kept, given) >= given)
   }
 }
