@@ -139,6 +139,15 @@ fn short_shifts(asked: Problem, roster: Roster) -> List<(Size, Int)> {
 
 // Those who'd like the shift best come first.
 fn could_ask(asked: Problem, roster: Roster, shift: Size) -> List<Int> {
+  spec people = asked.volunteers
+  claim every person in 0..roster.size {
+    result.has(person) == rules.could_join(asked, people[person], roster[person], shift)
+  }
+
+  claim every i in 1..result.size {
+    people[result[i - 1]].score(shift) >= people[result[i]].score(shift)
+  }
+
   List
     .filled_by(roster.size, person => person)
     .filter(person => rules.could_join(asked, asked.volunteers[person], roster[person], shift))
