@@ -8,7 +8,7 @@ import time
 from collections import namedtuple
 from datetime import datetime, timedelta
 
-Shift = namedtuple("Shift", "start end skill least most")
+Shift = namedtuple("Shift", "start end skill least most priority", defaults=[""])
 Person = namedtuple("Person", "skills days max_shifts max_hours scores")
 FIRST_DAY = datetime(2027, 3, 1)
 REST = timedelta(hours=10)
@@ -40,9 +40,9 @@ def generate(people_count, shift_count, load):
     return shifts, people
 
 
-def run(shifts, people, time_limit):
+def run(shifts, people, time_limit, *more_options):
     with open("shifts.csv", "w") as file:
-        print("name,start,end,skills,min,max", file=file)
+        print("name,start,end,skills,min,max,priority", file=file)
         for name, shift in shifts.items():
             print(name, *shift, sep=",", file=file)
 
@@ -54,10 +54,11 @@ def run(shifts, people, time_limit):
             skills = ";".join(person.skills)
             print(name, skills, days, person.max_shifts, person.max_hours, scores, sep=",", file=file)
 
-    options = ["--rest", "10h", "--zone", "UTC", "--time-limit", time_limit]
+    options = ["--rest", "10h", "--zone", "UTC", "--time-limit", time_limit, *more_options]
     command = [os.environ["PROGRAM"], "shifts.csv", "people.csv", *options]
     result = subprocess.run(command, capture_output=True, text=True)
     assert result.stderr == "", result.stderr
+    assert ("Short shift" in result.stdout) == (result.returncode in [6, 7])
     return result.returncode, result.stdout
 
 
@@ -67,15 +68,19 @@ def rows_for(names, report):
 
 
 def check_roster(shifts, people, report):
+    headline, shift_table, person_table, *gap_table = report.split("\n\n")
+    gaps = {name: int(row[2]) for name, row in rows_for(shifts, "".join(gap_table)).items()}
+    assert re.findall(r"(\d+) gap", headline) == ([str(sum(gaps.values()))] if gaps else []), headline
     schedules = {name: [] for name in people}
-    shift_rows = rows_for(shifts, report)
+    shift_rows = rows_for(shifts, shift_table)
     for name, shift in shifts.items():
         crew = re.findall(r"p\d+", shift_rows[name][3])
-        assert shift.least <= len(set(crew)) == len(crew) <= shift.most, name
+        assert len(set(crew)) == len(crew) <= shift.most, name
+        assert gaps.get(name, 0) == max(shift.least - len(crew), 0), name
         for member in crew:
             schedules[member].append(name)
 
-    person_rows = rows_for(people, report)
+    person_rows = rows_for(people, person_table)
     for name, person in people.items():
         assert sorted(re.findall(r"s\d+", person_rows[name][3])) == sorted(schedules[name]), name
         assert int(person_rows[name][1]) == sum(person.scores.get(s, 0) for s in schedules[name]), name
@@ -94,6 +99,7 @@ code, report = run(shifts, people, "5m")
 assert code == 0, report[:100]
 check_roster(shifts, people, report)
 assert run(shifts, people, "5m") == (code, report)
+assert run(shifts, people, "5m", "--gaps") == (code, report)
 
 # With too few people, the shifts that it names are impossible alone, and possible without any one.
 shifts, people = generate(40, 50, load=1.1)
@@ -115,3 +121,24 @@ code, report = run(shifts, people, "5s")
 assert code == 3 and report.startswith("Time ran out."), report[:100]
 assert time.monotonic() - started < 30
 check_roster(shifts, people, report)
+
+# It settles a short-handed month and festival, with and without priorities.
+for people_count, shift_count, load in [(24, 64, 1.15), (66, 60, 1.05)]:
+    shifts, people = generate(people_count, shift_count, load)
+    for priorities in [[""], ["high", "", "normal", "low"]]:
+        for i, name in enumerate(shifts):
+            shifts[name] = shifts[name]._replace(priority=priorities[i % len(priorities)])
+
+        code, report = run(shifts, people, "5m", "--gaps")
+        assert code == 6, report[:100]
+        check_roster(shifts, people, report)
+
+# With far too many to settle, it stops on time, and nearly everyone works all that they can.
+shifts, people = generate(2000, 1000, load=1.1)
+started = time.monotonic()
+code, report = run(shifts, people, "5s", "--gaps")
+assert code == 7 and report.startswith("Time ran out."), report[:100]
+assert time.monotonic() - started < 30
+check_roster(shifts, people, report)
+unavoidable = sum(shift.least for shift in shifts.values()) - 3 * len(people)
+assert int(re.search(r"(\d+) gaps", report)[1]) <= unavoidable + 0.05 * 3 * len(people), report[:100]
