@@ -1,6 +1,7 @@
 # fair-shifts
 
 Assigns volunteers to skilled shifts as fairly as possible, or names shifts that can't all be staffed.
+With `--gaps`, it gives the best roster that it can when there aren't enough people.
 
 A volunteer's satisfaction is the sum of their scores for the shifts that they get. The fairest roster
 makes the least satisfied person as well off as possible, then the second least, and so on, even if
@@ -32,6 +33,7 @@ With `--rest 24h` there's no roster, and it names the shifts at fault.
 | Option | Meaning |
 |-|-|
 | `--rest 8h` | The least time from the end of one of a person's shifts to the start of their next. It's required, and `0s` allows shifts back to back. |
+| `--gaps` | Lets shifts fall below their minimum, as described below. |
 | `--time-limit 2m` | How long to search. The default is 30s. |
 | `--zone Europe/London` | The time zone of the files. The default is the computer's. |
 
@@ -43,7 +45,37 @@ With `--rest 24h` there's no roster, and it names the shifts at fault.
 | 3 | Time ran out. It printed a roster that keeps every rule, but there may be a fairer one. |
 | 4 | Time ran out with no roster. There may or may not be one. |
 | 5 | The output couldn't be written. |
+| 6 | With `--gaps`, not every shift can be staffed. It printed the best roster. |
+| 7 | With `--gaps`, time ran out. It printed a roster with gaps, and there may be a better one. |
 | 141 | Whatever was reading the output stopped early, as `head` does. |
+
+## When you're short of people
+
+With `--gaps`, shifts may fall below their minimum, and every other rule still holds. Each person that
+a shift lacks is a gap, and extra people elsewhere don't offset it. The best roster is chosen by these
+steps, and each only settles the ties that the earlier ones leave.
+1. The fewest gaps on high shifts.
+2. The fewest high shifts that need someone and have nobody.
+3. The same two steps for normal shifts, and then for low ones.
+4. The fairest.
+
+So one high gap outweighs any number of normal ones, and someone gets a shift that they dislike if
+that closes a gap. If every minimum can be met, a finished search prints just what it would without
+the option. There's always a roster, so it never exits with 1 or 4. One with gaps has a third table:
+
+```
+Short shift  Priority  Gaps  Could ask
+Deliveries   high      1     -
+Sorting      normal    1     Bo; Ann; Cy
+```
+
+`Could ask` lists those who could join that shift if their own limits were lifted: they have the
+skills, are available and would keep their rest. The highest score for the shift comes first. Each row
+is judged on its own, so someone who's in two may not be able to do both.
+
+The shifts may have one `priority` column, with `high`, `normal` or `low` in any case. A blank, or no
+column, means normal, so **a misspelled heading leaves every shift normal.** Any other value is
+refused. Without `--gaps`, the column is ignored.
 
 ## The files
 
@@ -94,35 +126,51 @@ no fairer one exists. On generated rosters, with scores from 0 to 5 and a few sh
 Finely graded scores are slower, and so are long schedules: 12 people sharing 100 shifts may run out
 of time. So may naming the shifts at fault, if that's a hundred or more for one person.
 
+With `--gaps`, 340 short-handed rosters were generated, mostly with 5 to 25 gaps, and half with
+priorities. All but 10 were settled within the default 30 seconds, and most within a second or two:
+- 166 of 170 months, with 64 shifts and 96 places for 24 people.
+- 164 of 170 festivals, with 60 shifts and 192 places for 66 people.
+
+The slow ones mostly have shifts of mixed lengths and tight `max_hours`. In those that were looked
+into, the gaps were settled early, and the time went on fairness. 2,000 volunteers and 1,000 shifts ran
+out of 5 seconds, with a valid roster whose gaps were as few as the headcount allowed.
+
 ## What's proved, and what's tested
 
 The proofs start from the shifts, volunteers and rest that were read, and go by the rules in
-src/rules.stet and the definition of fairness in src/fairness.stet. They're about runs that give an
-answer. The main claims are on `allocate` in src/allocation.stet, and the lemmas are in src/proofs/.
+src/rules.stet and the definitions in src/fairness.stet and src/gaps.stet. They're about runs that give
+an answer. The main claims are on `allocate` in src/allocation.stet, and the lemmas are in src/proofs/.
 
 **Proved, for inputs of any size:**
 - When a roster is called the fairest, no roster that keeps the rules is fairer. No gain for others
   makes up for a loss to the least satisfied person.
 - When shifts are named as impossible, no roster staffs them together, and so none staffs every shift.
-- If the timer tells the search that time is up, the outcome is "time ran out", and never "fairest"
-  or "no roster exists".
+- When a roster is called the best or the fairest, no roster beats it by the steps for `--gaps`. So it
+  has no gap that could be closed without opening one of the same priority or a higher one.
+- When it says that not every shift can be staffed, no roster staffs them all.
+- With `--gaps` the outcome always has a roster, and without it, never one with a gap.
+- If the timer tells the search that time is up, the outcome is "time ran out", and never "fairest",
+  "best" or "no roster exists".
 - The timer is set once, and is given just the time that was read from `--time-limit`.
 - Joining someone's periods makes them available for a shift exactly when the periods that were read
   leave out no moment of it.
-- The report's opening words match the outcome. So do exit codes 0, 1, 3 and 4, and a file that's
+- The report's opening words match the outcome. So do exit codes 0, 1, 3, 4, 6 and 7, and a file that's
   refused gives 2. The crew that the report works out for a shift is the people whom the roster puts
   on it.
+- The report works out the right total of gaps, and just the shifts that have any, with the right
+  counts. It picks just the people who could join each, with higher scores first.
 - Comparing one list of skills with another picks each skill that only the first has, once, and no
   others (src/skills.stet). The step that prints warnings comes before the search, and is never
   reached if a file is refused.
 
-The first two rest on proofs that the searches' model allows each person just the schedules that the
+The first four rest on proofs that the searches' model allows each person just the schedules that the
 rules do, and that the exact search never rules out a roster wrongly, whatever its floating-point
 arithmetic advises.
 
 **Checked on every run,** by checks that are themselves proved, and that no answer can skip. If one
 failed, the program would stop with exit code 101 and print no answer.
-- Every shift has between its minimum and its maximum of people, all qualified and available.
+- Every shift has at most its maximum of people, all qualified and available. Some shift is below its
+  minimum exactly when the answer says that there are gaps.
 - Everyone gets their rest, is within their limits, and is never in two places at once.
 - When shifts are named as impossible, each is a real shift that's named once, and dropping any one
   leaves a set that can be staffed. The program holds a roster for each.
@@ -130,12 +178,15 @@ failed, the program would stop with exit code 101 and print no answer.
   and the roster has the satisfactions that the search thought, going by the volunteers' own scores.
   It and the proof of "impossible" also lean on checks that each split and each set of prices that
   the exact search is advised to use is well formed.
+- The proofs of "best" and "not every shift can be staffed" lean on all of those, and on a check that
+  the roster has the gaps and the empty shifts that the search thought.
 
 **Only tested:**
 - That the search finishes, and that those checks never fail. Generated small cases are compared with
   trying every roster, and test/large.py runs larger ones.
-- Reading the files, including dates, time zones and scores, and turning the answer into the printed
-  tables. Generated small cases go from CSV to the printed report, which is read back and compared
+- Reading the files, including dates, time zones, scores and priorities, and turning the answer into
+  the printed tables, with the order of their rows and of ties.
+  Generated small cases go from CSV to the printed report, which is read back and compared
   with trying every roster. Generated times, around changes of the clocks, are written and read back.
 - Refusing a skill with a comma or a line break, and dropping invisible marks. Generated files read the
   same with marks scattered through them.
@@ -144,5 +195,6 @@ failed, the program would stop with exit code 101 and print no answer.
   test/run.sh tries warnings that can't be written.
 - That the search stops when the timer's time has passed, and not before. The whole command is timed
   by a simulated clock.
-- That more time never gives a less fair roster, that a finished search always gives the same answer,
+- That `--gaps` changes nothing in a finished search when every minimum can be met.
+- That more time never gives a worse roster, that a finished search always gives the same answer,
   how ties are broken, and the exit codes for a wrong option and for lost output.
