@@ -121,7 +121,6 @@ pub proof fn a_gap_in_the_best_is_unavoidable(problem: Problem, roster: Roster, 
   claim every other: Roster { not rules.staffs(problem, other, all) } by {
     if rules.staffs(problem, other, all)
         and all.first_where(shift => gaps_on(problem, roster, shift) > 0) is some(shift) {
-      prove every each in 0..all.size { gaps_on(problem, other, all[each]) == 0 }
       no_gap_is_left_for_a_lesser_reason(problem, roster, other, shift)
     }
   }

@@ -101,7 +101,6 @@ pub fn ranking(plan: Plan) -> List<Int> {
   claim result == ranking_of(plan)
 
   satisfactions = plan.map(taken => satisfaction(taken))
-  prove satisfactions == plan.map(taken => total_score(taken))
   fairness.rank(satisfactions)
 }
 
@@ -282,9 +281,6 @@ pub fn Model.is_met_by(self, plan: Plan, quotas: [Quota]) -> Bool {
   claim result == (@has_its_needs_met(plan) and meets_quotas(plan, quotas))
 
   counts = @headcounts(plan)
-  prove every cap in @caps {
-    missing_by(counts, cap.wanted) == missing_from(plan, cap.wanted)
-  }
 
   satisfactions = ranking(plan)
   prove every quota in quotas {

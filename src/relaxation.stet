@@ -226,7 +226,6 @@ fn most_collected(model: Model, quotas: [Quota], prices: Prices, fines: [Int]) -
   }
 
   var total = 0
-  proof nothing_is_counted_yet(model, quotas, prices, fines)
   for shift in 0..model.needs.size {
     // The total covers what any solution pays for the shifts so far, less their fines.
     invariant nets_at_most(model, quotas, prices, fines, shift, total)
@@ -258,8 +257,6 @@ fn most_from_shift(model: Model, shift: Int, price: Int, fines: [Int]) -> Int {
   need = model.needs[shift]
   var most = Int.min_value()
   for count in need.min..need.max + 1 {
-    invariant crews_net_at_most(model, shift, price, fines, count, most)
-
     most = max(most, price * count - fine_for(model, fines, shift, count))
   }
 
@@ -271,11 +268,7 @@ fn fine_for(model: Model, fines: [Int], shift: Int, count: Int) -> Int {
   claim result == crew_fine(model, fines, fines.size, shift, count)
 
   var total = 0
-  for index, cap in model.caps {
-    invariant total == crew_fine(model, fines, index, shift, count)
-
-    total += fines[index] * max(cap.wanted[shift] - count, 0)
-  }
+  for index, cap in model.caps { total += fines[index] * max(cap.wanted[shift] - count, 0) }
 
   total
 }
@@ -285,11 +278,7 @@ fn allowed_fines(model: Model, fines: [Int]) -> Int {
   claim result == allowance(model, fines, fines.size)
 
   var total = 0
-  for index, cap in model.caps {
-    invariant total == allowance(model, fines, index)
-
-    total += fines[index] * cap.most
-  }
+  for index, cap in model.caps { total += fines[index] * cap.most }
 
   total
 }

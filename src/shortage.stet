@@ -62,6 +62,7 @@ pub fn lower_all(model: Model, goals: [Goal], edit best: Plan, edit meter: Meter
   var filler = Filler(ideal), least = List<Int>()
   improve(model, goals, edit filler, edit best, 4 * model.turn_length(), edit meter)
   while least.size < goals.size {
+    // However `best` changes, no plan can do better on the steps that are settled.
     invariant are_least(least, model, goals)
 
     step = least.size

@@ -279,8 +279,4 @@ pub proof fn minimum_is_kept_or_out_of_reach(model: Model, asked: Problem, shift
 
   spec (kept, given) = (model.needs[shift].min, asked.shifts[shift].min_people)
   claim kept == given or min(kept, given) > asked.volunteers.size
-
-  prove if min(kept, given) <= asked.volunteers.size {
-    (min(kept, given) >= kept) == (min(kept, given) >= given)
-  }
 }

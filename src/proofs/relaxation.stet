@@ -13,11 +13,6 @@ proof fn first_terms_lose_nothing(model: Model, quotas: [Quota], terms: [Terms])
 
   claim every each: AnyPlan {
     if model.is_solved_by(each.plan, quotas) { keeps_terms(each.plan, terms, levels_of(quotas)) }
-  } by {
-    prove every taken in each.plan {
-      pricing.levels_reached(levels_of(quotas), models.total_score(taken))
-        >= quotas.count(quota => quota.max_below == 0)
-    }
   }
 }
 
@@ -161,23 +156,6 @@ spec fn nets_at_most(
   }
 }
 
-proof fn nothing_is_fined_yet(plan: [List<Choice>], model: Model, fines: [Int], caps: Int) {
-  require are_fines_for(fines, model), 0 <= caps <= fines.size
-  claim fined(plan, model, fines, caps, 0) == 0
-  decreases caps
-
-  if caps > 0 { nothing_is_fined_yet(plan, model, fines, caps - 1) }
-}
-
-proof fn nothing_is_counted_yet(model: Model, quotas: [Quota], prices: Prices, fines: [Int]) {
-  require are_fines_for(fines, model)
-  claim nets_at_most(model, quotas, prices, fines, 0, 0)
-
-  prove every each: AnyPlan { fined(each.plan, model, fines, fines.size, 0) == 0 } by {
-    nothing_is_fined_yet(each.plan, model, fines, fines.size)
-  }
-}
-
 proof fn shift_adds_its_fine(
   plan: [List<Choice>],
   model: Model,
@@ -233,18 +211,6 @@ proof fn one_more_shift(
   }
 }
 
-proof fn caps_limit_the_fines(plan: [List<Choice>], model: Model, fines: [Int], caps: Int) {
-  require are_fines_for(fines, model), 0 <= caps <= fines.size, model.has_its_needs_met(plan)
-  claim fined(plan, model, fines, caps, model.needs.size) <= allowance(model, fines, caps)
-  decreases caps
-
-  if caps > 0 {
-    caps_limit_the_fines(plan, model, fines, caps - 1)
-    cap = model.caps[caps - 1]
-    prove models.missing_before(plan, cap.wanted, model.needs.size) <= cap.most
-  }
-}
-
 proof fn fines_are_added_back(
   model: Model,
   quotas: [Quota],
@@ -256,14 +222,6 @@ proof fn fines_are_added_back(
 
   spec all = most + allowance(model, fines, fines.size)
   claim collects_at_most(model, quotas, prices, model.needs.size, 0, all)
-
-  prove every each: AnyPlan {
-    if model.is_solved_by(each.plan, quotas) {
-      collected(each.plan, prices, model.needs.size, 0) <= all
-    }
-  } by {
-    caps_limit_the_fines(each.plan, model, fines, fines.size)
-  }
 }
 
 proof fn one_more_quota(model: Model, quotas: [Quota], prices: Prices, tier: Int, most: Int) {

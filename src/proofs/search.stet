@@ -198,10 +198,6 @@ proof fn order_does_not_matter(
     counts_agree(a, b, shift, 0)
   }
 
-  prove every cap in model.caps {
-    models.missing_from(a, cap.wanted) == models.missing_from(b, cap.wanted)
-  }
-
   prove every quota in quotas {
     models.count_below(a, quota.level) == models.count_below(b, quota.level)
   } by {

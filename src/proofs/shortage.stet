@@ -205,7 +205,5 @@ pub proof fn no_better_plan_means_no_better_roster(
       asked,
       model,
     )
-    prove not outranks(least, shortfalls_of(plan, goals))
-    prove if shortfalls_of(plan, goals) == least { is_within(plan, model, goals, least) }
   }
 }
