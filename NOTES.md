@@ -27,6 +27,9 @@ None.
     ever left for the sake of anyone's preferences, or of a lower priority.
 12. It says that not every shift can be staffed only when that's true.
 13. If every minimum can be met, a finished search prints the same with `--gaps` as without.
+14. A finished search gives the same roster with `--csv` as without it.
+15. With `--csv`, standard output holds only the header and the rows, or nothing if there's no roster.
+    Read back as CSV, the rows give just who is on each shift, with every name and time intact.
 
 ## Other rules that a user would notice
 - A search that finishes gives the same answer for the same files and options, on every run.
@@ -61,3 +64,7 @@ None.
 - In the report's lists, a name is put in quotes if it has a semicolon, starts with a quote or is just
   `-`. So `"Ann; Bo"` is one volunteer.
 - The time limit starts once the files have been read and any warnings printed.
+- The rows of `--csv` can't show a gap or that time ran out, so rules 6 and 10 are kept on standard
+  error. With exit code 3, 6 or 7, it gets the report's opening line and any table of short shifts,
+  after the warnings and before the rows are printed. With 0, it gets only the warnings.
+- With `--csv`, if standard error can't be written, the rows and the exit code stay the same.
