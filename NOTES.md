@@ -68,3 +68,5 @@ None.
   error. With exit code 3, 6 or 7, it gets the report's opening line and any table of short shifts,
   after the warnings and before the rows are printed. With 0, it gets only the warnings.
 - With `--csv`, if standard error can't be written, the rows and the exit code stay the same.
+- With `--csv`, a time has seconds if it isn't on the minute in the run's zone. That takes a zone whose
+  offset has seconds, as Liberia's did until 1972.

@@ -131,6 +131,12 @@ pub fn format_span(shown: Span, local: Zone) -> Text {
   "{format_moment("%a %Y-%m-%d %H:%M", shown.start, local)} to {end}"
 }
 
+// A time only has seconds if its zone's offset does, as Liberia's did until 1972.
+pub fn format_with_date(moment: Moment, local: Zone) -> Text {
+  has_seconds = local.to_local(moment).time.second != 0
+  format_moment(if has_seconds { "%Y-%m-%d %H:%M:%S" } else { "%Y-%m-%d %H:%M" }, moment, local)
+}
+
 // A time that happens twice gets its offset, as it has to in the files.
 fn format_moment(pattern: Str, moment: Moment, local: Zone) -> Text {
   happens_twice = local.to_moment(local.to_local(moment)) is :ambiguous(_, _)

@@ -130,3 +130,21 @@ test "a shift's printed times can only mean that shift" (seed: u32) {
   words = format_span(shift, local).words().filter(word => not word[0].is_letter() or word == "to")
   expect parse_period(words.join(" ").replace("to", ".."), local) == shift
 }
+
+test "a time with its date reads back, and has an offset only if it needs one" (seed: u32) {
+  var rng = random.new(seed)
+  local = any_zone(edit rng)
+  moment = any_moment(local, edit rng)
+  (written, on_the_wall) = (format_with_date(moment, local), local.format("%F %R", moment))
+  expect written.starts_with(on_the_wall) and parse_moment(written, local) == moment
+  if written != on_the_wall { expect parse_moment(on_the_wall, local) fails :repeated }
+}
+
+test "a time with its date keeps any seconds that its zone gives it" {
+  liberia = tzdata.load("Africa/Monrovia") else panic("that zone is built in")
+  written = ["1971-03-06 09:00Z", "1971-03-06 09:00"].map(text => {
+    format_with_date(parse_moment(text, liberia), liberia)
+  })
+
+  expect written == ["1971-03-06 08:15:30", "1971-03-06 09:00"]
+}
