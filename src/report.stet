@@ -14,22 +14,39 @@ pub fn render(asked: Problem, outcome: Outcome, local: Zone) -> Text {
   claim result.starts_with("Time ran out")
     == (outcome is :out_of_time(_) | :out_of_time_with_gaps(_))
 
+  opening = opening_of(asked, outcome)
   match outcome {
-    :fairest(roster) => "This is the fairest roster.\n\n{roster_tables(asked, roster, local)}"
-    :impossible(conflict) => explain(asked, conflict.shifts, local)
-    :out_of_time(some(roster)) => {
-      "Time ran out. This roster keeps every rule, but there may be a fairer one.\n\n"
-        + roster_tables(asked, roster, local)
+    :fairest(roster) | :out_of_time(some(roster)) =>
+      "{opening}\n{roster_tables(asked, roster, local)}"
+    :impossible(conflict) => "{opening}\n{conflict_table(asked, conflict.shifts, local)}"
+    :out_of_time(none) => opening
+    :best_with_gaps(roster) | :out_of_time_with_gaps(roster) => {
+      "{opening}\n{tables_with_gaps(asked, roster, local)}"
     }
+  }
+}
+
+fn opening_of(asked: Problem, outcome: Outcome) -> Text {
+  match outcome {
+    :fairest(_) => "This is the fairest roster.\n"
+    :impossible(conflict) => "No roster exists. {explain(conflict.shifts)}\n"
+    :out_of_time(some(_)) =>
+      "Time ran out. This roster keeps every rule, but there may be a fairer one.\n"
     :out_of_time(none) => "Time ran out before a roster was found. There may or may not be one.\n"
     :best_with_gaps(roster) => {
-      "Not every shift can be staffed. This is the best roster, and it has {gap_count(asked, roster)}.\n\n"
-        + tables_with_gaps(asked, roster, local)
+      "Not every shift can be staffed. This is the best roster, and it has {gap_count(asked, roster)}.\n"
     }
     :out_of_time_with_gaps(roster) => {
-      "Time ran out. This roster has {gap_count(asked, roster)}, and there may be a better one.\n\n"
-        + tables_with_gaps(asked, roster, local)
+      "Time ran out. This roster has {gap_count(asked, roster)}, and there may be a better one.\n"
     }
+  }
+}
+
+fn explain(shifts: [Size]) -> Text {
+  if shifts.size == 1 {
+    "This shift can't be staffed, even on its own."
+  } else {
+    "These {shifts.size} shifts can't be staffed together.\nDrop any one, and the rest of them can be."
   }
 }
 
@@ -154,7 +171,7 @@ fn could_ask(asked: Problem, roster: Roster, shift: Size) -> List<Int> {
     .sorted_by(person => -Int(asked.volunteers[person].score(shift)))
 }
 
-fn explain(asked: Problem, shifts: [Size], local: Zone) -> Text {
+fn conflict_table(asked: Problem, shifts: [Size], local: Zone) -> Text {
   var rows: List<List<Text>> = [["Shift", "When", "Needs", "Qualified and available"]]
   for index in in_time_order(asked, shifts) {
     shift = asked.shifts[index]
@@ -172,13 +189,7 @@ fn explain(asked: Problem, shifts: [Size], local: Zone) -> Text {
     ])
   }
 
-  reason = if shifts.size == 1 {
-    "This shift can't be staffed, even on its own."
-  } else {
-    "These {shifts.size} shifts can't be staffed together.\nDrop any one, and the rest of them can be."
-  }
-
-  "No roster exists. {reason}\n\n{unicode.format_table(rows, [])}"
+  unicode.format_table(rows, [])
 }
 
 fn listed(names: [Str]) -> Text {
