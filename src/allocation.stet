@@ -16,6 +16,14 @@ pub type Outcome =
   | best_with_gaps(Roster)
   | out_of_time_with_gaps(Roster)  // The best roster so far.
 
+pub fn Outcome.roster(self) -> read Roster? {
+  match self {
+    :fairest(roster) | :out_of_time(some(roster)) => roster
+    :best_with_gaps(roster) | :out_of_time_with_gaps(roster) => roster
+    :impossible(_) | :out_of_time(none) => none
+  }
+}
+
 pub fn allocate(asked: Problem) -> Outcome {
   claim if result is :fairest(roster) { rules.staffs(asked, roster, asked.all_shifts()) }
   claim if result is :out_of_time(some(roster)) { rules.staffs(asked, roster, asked.all_shifts()) }

@@ -17,6 +17,7 @@ data Options {
   volunteers: cli.File,  // one with name, skills, available, max_shifts, max_hours and preferences
   rest: Duration,  // the least time between one person's shifts, such as 8h or 0s
   gaps: Bool,  // let shifts fall below their minimums, and go by their priority column
+  csv: Bool,  // print the roster as CSV, in place of the report
   time_limit: Duration = 30s,  // how long to search
   zone: Text?,  // the files' time zone, such as Europe/London, if not this computer's
 }
@@ -135,7 +136,16 @@ fn main() -> u8 {
 
   warn(warnings)
   outcome = with Timer = Deadline.after(options.time_limit) { allocation.allocate(asked) }
-  io.with_stdout(add => add(report.render(asked, outcome, local))) catch e {
+  answer = if options.csv {
+    // This comes first, since a reader that stops early ends the program. If it can't be written,
+    // the exit code still says what was found.
+    _ = Stderr.write(report.notice_for_csv(asked, outcome, local))
+    report.render_csv(asked, outcome, local)
+  } else {
+    report.render(asked, outcome, local)
+  }
+
+  io.with_stdout(add => add(answer)) catch e {
     return io.report(lost_output_code, "fair-shifts: the output is incomplete: {e}")
   }
 

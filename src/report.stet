@@ -1,9 +1,10 @@
 // Words an outcome for the coordinator.
+import csv
 import unicode
 import zone { Zone }
 import ./allocation { Outcome }
 import ./gaps
-import ./problem { Problem, Roster }
+import ./problem { Problem, Roster, Shift, Volunteer }
 import ./rules
 import ./times
 
@@ -22,6 +23,24 @@ pub fn render(asked: Problem, outcome: Outcome, local: Zone) -> Text {
     :out_of_time(none) => opening
     :best_with_gaps(roster) | :out_of_time_with_gaps(roster) => {
       "{opening}\n{tables_with_gaps(asked, roster, local)}"
+    }
+  }
+}
+
+// The roster for a spreadsheet, or nothing if there's no roster.
+pub fn render_csv(asked: Problem, outcome: Outcome, local: Zone) -> Text {
+  roster = outcome.roster() else return ""
+  csv_text(csv_rows(asked, roster, local))
+}
+
+// What the CSV can't say: that there's no roster, that it has gaps or that time ran out.
+pub fn notice_for_csv(asked: Problem, outcome: Outcome, local: Zone) -> Text {
+  match outcome {
+    :fairest(_) => ""
+    :impossible(_) | :out_of_time(none) => render(asked, outcome, local)
+    :out_of_time(some(_)) => opening_of(asked, outcome)
+    :best_with_gaps(roster) | :out_of_time_with_gaps(roster) => {
+      "{opening_of(asked, outcome)}\n{gap_table(asked, roster)}"
     }
   }
 }
@@ -104,6 +123,32 @@ fn shift_table(asked: Problem, roster: Roster, local: Zone) -> Text {
   }
 
   unicode.format_table(rows, [])
+}
+
+fn csv_rows(asked: Problem, roster: Roster, local: Zone) -> List<List<Text>> {
+  header: List<List<Text>> = [["shift", "start", "end", "volunteer"]]
+  header + places(asked, roster)
+    .map(((shift, person)) => csv_row(asked.shifts[shift], asked.volunteers[person], local))
+}
+
+// Each shift with each person who's on it, by their indexes.
+fn places(asked: Problem, roster: Roster) -> List<(Size, Int)> {
+  crews = crews_of(asked, roster)
+  in_time_order(asked, asked.all_shifts())
+    .flat_map(shift => crews[shift].map(person => (shift, person)))
+}
+
+fn csv_row(shift: Shift, volunteer: Volunteer, local: Zone) -> List<Text> {
+  start = times.format_with_date(shift.time.start, local)
+  end = times.format_with_date(shift.time.end, local)
+  [shift.name, start, end, volunteer.name]
+}
+
+// The library's writer for people would alter a name that looks like a formula or a number.
+fn csv_text(rows: [List<Text>]) -> Text {
+  var writer = csv.Writer.for_programs(',', line_ending: :lf)
+  for row in rows { writer.write_row(row) }
+  writer.take_text()
 }
 
 // The least satisfied come first.
