@@ -1,5 +1,6 @@
 // These tests run the real main on a simulated machine.
 import clock { FakeClock }
+import csv
 import random
 import sim
 import time
@@ -936,5 +937,45 @@ test "with --csv, standard error says if time ran out on the roster" with scenar
       header + "x,2027-03-06 09:00,10:00,,1,1",
       people,
     ) == CommandResult { exit_code: 7, stdout: csv_header, stderr: with_gaps }
+  })
+}
+
+// The rows that --csv should have for a report's first table.
+fn rows_for(asked: Problem, shift_table: Str) -> List<List<Text>> {
+  var rows: List<List<Text>> = [["shift", "start", "end", "volunteer"]]
+  for row in paperwork.rows_of(shift_table) {
+    span = asked.shifts[paperwork.index_of(row[0])].time
+    for person in paperwork.indexes_in(row[3]).sorted() {
+      rows.push([
+        row[0],
+        paperwork.wall_time(span.start),
+        paperwork.wall_time(span.end),
+        "p{person}",
+      ])
+    }
+  }
+
+  rows
+}
+
+test "--csv gives the report's roster, gaps, warnings and exit code" (seed: u32) with scenarios {
+  var rng = random.new(seed)
+  with_example(() => {
+    for asked in [small_problem(edit rng), short_problem(edit rng)] {
+      write_file("s.csv", paperwork.shifts_file(asked))
+      write_file("v.csv", paperwork.volunteers_file(asked, edit rng))
+      gaps = if asked.allows_gaps { "--gaps" } else { "" }
+      command = "s.csv v.csv --rest {asked.rest} --zone UTC {gaps}"
+      (run, without) = (run_command("{command} --csv"), run_command(command))
+      expect run.exit_code == without.exit_code
+      if without.exit_code == 1 {
+        expect run.stdout == "" and run.stderr == without.stderr + without.stdout
+      } else {
+        parts = without.stdout.split_text("\n\n").list()
+        notice = if without.exit_code == 6 { "{parts[0]}\n\n{parts[3]}" } else { "" }
+        expect csv.rows(run.stdout, ',') == rows_for(asked, parts[1])
+        expect run.stderr == without.stderr + notice
+      }
+    }
   })
 }

@@ -4,7 +4,7 @@ import random
 import ./problem { Problem, Span }
 
 // The samples are on whole hours, in the first days of 1970.
-fn wall_time(moment: Moment) -> Text {
+pub fn wall_time(moment: Moment) -> Text {
   hour = (moment - Moment.epoch()) / 1h
   "1970-01-0{1 + hour / 24} {(hour % 24).zero_pad(2)}:00"
 }
