@@ -1,5 +1,6 @@
 #!/usr/bin/env python3
 """Runs the built program on rosters of a real size, and checks what it prints against the input."""
+import csv
 import os
 import random
 import re
@@ -40,7 +41,7 @@ def generate(people_count, shift_count, load):
     return shifts, people
 
 
-def run(shifts, people, time_limit, *more_options):
+def run_program(shifts, people, time_limit, *more_options):
     with open("shifts.csv", "w") as file:
         print("name,start,end,skills,min,max,priority", file=file)
         for name, shift in shifts.items():
@@ -56,10 +57,27 @@ def run(shifts, people, time_limit, *more_options):
 
     options = ["--rest", "10h", "--zone", "UTC", "--time-limit", time_limit, *more_options]
     command = [os.environ["PROGRAM"], "shifts.csv", "people.csv", *options]
-    result = subprocess.run(command, capture_output=True, text=True)
+    return subprocess.run(command, capture_output=True, text=True)
+
+
+def run(*arguments):
+    result = run_program(*arguments)
     assert result.stderr == "", result.stderr
     assert ("Short shift" in result.stdout) == (result.returncode in [6, 7])
     return result.returncode, result.stdout
+
+
+def run_csv(shifts, *arguments):
+    """Returns the exit code, each shift's crew and standard error."""
+    result = run_program(shifts, *arguments, "--csv")
+    header, *rows = csv.reader(result.stdout.splitlines(), strict=True)
+    assert header == ["shift", "start", "end", "volunteer"], header
+    crews = {name: [] for name in shifts}
+    for name, start, end, person in rows:
+        assert (start, end) == (f"{shifts[name].start:%F %R}", f"{shifts[name].end:%F %R}"), name
+        crews[name].append(person)
+
+    return result.returncode, crews, result.stderr
 
 
 def rows_for(names, report):
@@ -142,3 +160,20 @@ assert time.monotonic() - started < 30
 check_roster(shifts, people, report)
 unavoidable = sum(shift.least for shift in shifts.values()) - 3 * len(people)
 assert int(re.search(r"(\d+) gaps", report)[1]) <= unavoidable + 0.05 * 3 * len(people), report[:100]
+
+# With --csv, a festival has the report's roster.
+shifts, people = generate(66, 60, load=1.05)
+code, report = run(shifts, people, "5m", "--gaps")
+headline, shift_table, _, gap_table = report.split("\n\n")
+crews = {name: re.findall(r"p\d+", row[3]) for name, row in rows_for(shifts, shift_table).items()}
+assert run_csv(shifts, people, "5m", "--gaps") == (code, crews, f"{headline}\n\n{gap_table}")
+
+# When time runs out, it prints the roster so far, and reports just the gaps that the rows leave.
+for load, options, expected_code in [(0.6, [], 3), (1.1, ["--gaps"], 7)]:
+    shifts, people = generate(2000, 1000, load)
+    code, crews, notice = run_csv(shifts, people, "5s", *options)
+    assert code == expected_code and notice.startswith("Time ran out."), notice[:100]
+    assert any(crews.values())
+    gaps = {name: int(row[2]) for name, row in rows_for(shifts, notice).items()}
+    for name, shift in shifts.items():
+        assert gaps.get(name, 0) == max(shift.least - len(crews[name]), 0), name
