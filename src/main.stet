@@ -103,6 +103,20 @@ fn main() -> u8 {
       and identical(found, shown)
   }
 
+  claim before report.render_csv(given, shown, _) {
+    last allocation.allocate(solved) returned found
+      and identical(solved, given)
+      and identical(found, shown)
+  }
+
+  // There's no CSV until what it leaves out has been sent to standard error.
+  claim before report.render_csv(given, shown, _) {
+    last report.notice_for_csv(about, told, _) returned notice
+      and identical(about, given)
+      and identical(told, shown)
+      and Stderr.write(notice) called
+  }
+
   // The codes are written out as README.md gives them, so that a wrong constant can't pass.
   claim every allocation.allocate(_) returned found {
     result == 5

@@ -1,4 +1,6 @@
 // Words an outcome for the coordinator.
+part proofs/report
+
 import csv
 import unicode
 import zone { Zone }
@@ -9,6 +11,7 @@ import ./rules
 import ./times
 
 pub fn render(asked: Problem, outcome: Outcome, local: Zone) -> Text {
+  claim has_opening_for(result, outcome)
   claim result.starts_with("This is the fairest roster.") == (outcome is :fairest(_))
   claim result.starts_with("No roster exists.") == (outcome is :impossible(_))
   claim result.starts_with("Not every shift can be staffed.") == (outcome is :best_with_gaps(_))
@@ -29,12 +32,22 @@ pub fn render(asked: Problem, outcome: Outcome, local: Zone) -> Text {
 
 // The roster for a spreadsheet, or nothing if there's no roster.
 pub fn render_csv(asked: Problem, outcome: Outcome, local: Zone) -> Text {
+  claim (result == "") == (outcome is :impossible(_) | :out_of_time(none))
+  claim if outcome is :fairest(found)
+      | :out_of_time(some(found))
+      | :best_with_gaps(found)
+      | :out_of_time_with_gaps(found) {
+    csv.rows(result, ',') == csv_rows(asked, found, local)
+  }
+
   roster = outcome.roster() else return ""
   csv_text(csv_rows(asked, roster, local))
 }
 
 // What the CSV can't say: that there's no roster, that it has gaps or that time ran out.
 pub fn notice_for_csv(asked: Problem, outcome: Outcome, local: Zone) -> Text {
+  claim if outcome is :fairest(_) { result == "" } else { has_opening_for(result, outcome) }
+
   match outcome {
     :fairest(_) => ""
     :impossible(_) | :out_of_time(none) => render(asked, outcome, local)
@@ -45,7 +58,18 @@ pub fn notice_for_csv(asked: Problem, outcome: Outcome, local: Zone) -> Text {
   }
 }
 
+spec fn has_opening_for(text: [u8], outcome: Outcome) -> Bool {
+  match outcome {
+    :fairest(_) => text.starts_with("This is the fairest roster.")
+    :impossible(_) => text.starts_with("No roster exists.")
+    :best_with_gaps(_) => text.starts_with("Not every shift can be staffed.")
+    :out_of_time(_) | :out_of_time_with_gaps(_) => text.starts_with("Time ran out")
+  }
+}
+
 fn opening_of(asked: Problem, outcome: Outcome) -> Text {
+  claim has_opening_for(result, outcome)
+
   match outcome {
     :fairest(_) => "This is the fairest roster.\n"
     :impossible(conflict) => "No roster exists. {explain(conflict.shifts)}\n"
@@ -126,6 +150,16 @@ fn shift_table(asked: Problem, roster: Roster, local: Zone) -> Text {
 }
 
 fn csv_rows(asked: Problem, roster: Roster, local: Zone) -> List<List<Text>> {
+  spec filled = places(asked, roster)
+  claim result.size == 1 + filled.size, every row in result { row.size == 4 }
+  claim every i in 0..filled.size {
+    (row, shift) = (result[i + 1], asked.shifts[filled[i].0])
+    row[0] == shift.name
+      and row[1] == times.format_with_date(shift.time.start, local)
+      and row[2] == times.format_with_date(shift.time.end, local)
+      and row[3] == asked.volunteers[filled[i].1].name
+  }
+
   header: List<List<Text>> = [["shift", "start", "end", "volunteer"]]
   header + places(asked, roster)
     .map(((shift, person)) => csv_row(asked.shifts[shift], asked.volunteers[person], local))
@@ -133,9 +167,38 @@ fn csv_rows(asked: Problem, roster: Roster, local: Zone) -> List<List<Text>> {
 
 // Each shift with each person who's on it, by their indexes.
 fn places(asked: Problem, roster: Roster) -> List<(Size, Int)> {
+  claim every (shift, person) in result {
+    shift < asked.shifts.size and 0 <= person < roster.size and roster[person].has(shift)
+  }
+
+  claim every shift in 0..asked.shifts.size {
+    every person in 0..roster.size {
+      if roster[person].has(Size(shift)) { result.count_of((Size(shift), person)) == 1 }
+    }
+  }
+
   crews = crews_of(asked, roster)
-  in_time_order(asked, asked.all_shifts())
-    .flat_map(shift => crews[shift].map(person => (shift, person)))
+  order = in_time_order(asked, asked.all_shifts())
+  prove every shift in 0..crews.size {
+    every person in 0..roster.size {
+      if roster[person].has(Size(shift)) {
+        paired(order, crews).count_of((Size(shift), person)) == 1
+      }
+    }
+  } by {
+    index_is_listed_once(asked.all_shifts(), Size(shift))
+    permutation_count_of(order, asked.all_shifts(), Size(shift))
+    person_is_in_crew_once(roster, roster.size, Size(shift), person)
+    pair_is_listed_as_often_as_its_shift(order, crews, Size(shift), person)
+  }
+
+  proof flat_map_same(
+    order,
+    shift => crews[shift].map(person => (shift, person)),
+    order,
+    shift => with_shift(shift, crews),
+  )
+  order.flat_map(shift => crews[shift].map(person => (shift, person)))
 }
 
 fn csv_row(shift: Shift, volunteer: Volunteer, local: Zone) -> List<Text> {
@@ -146,8 +209,20 @@ fn csv_row(shift: Shift, volunteer: Volunteer, local: Zone) -> List<Text> {
 
 // The library's writer for people would alter a name that looks like a formula or a number.
 fn csv_text(rows: [List<Text>]) -> Text {
+  proved require csv.has_valid_row_sizes(rows)
+  claim csv.rows(result, ',') == rows
+
   var writer = csv.Writer.for_programs(',', line_ending: :lf)
-  for row in rows { writer.write_row(row) }
+  for at, row in rows {
+    invariant not writer.escapes_formulas() and writer.separator_byte() == ','
+    invariant csv.is_written_table(writer.pending_text(), rows[..at], ',', false)
+
+    spec earlier = writer.pending_text()
+    writer.write_row(row)
+    proof csv.written_table_grows(writer.pending_text(), earlier, rows, at, writer)
+  }
+
+  proof csv.written_table_reads_back(writer.pending_text(), rows, ',', false)
   writer.take_text()
 }
 
