@@ -187,17 +187,10 @@ fn places(asked: Problem, roster: Roster) -> List<(Size, Int)> {
     }
   } by {
     index_is_listed_once(asked.all_shifts(), Size(shift))
-    permutation_count_of(order, asked.all_shifts(), Size(shift))
     person_is_in_crew_once(roster, roster.size, Size(shift), person)
     pair_is_listed_as_often_as_its_shift(order, crews, Size(shift), person)
   }
 
-  proof flat_map_same(
-    order,
-    shift => crews[shift].map(person => (shift, person)),
-    order,
-    shift => with_shift(shift, crews),
-  )
   order.flat_map(shift => crews[shift].map(person => (shift, person)))
 }
 
