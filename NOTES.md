@@ -1,7 +1,12 @@
 # Notes
 
 ## Open questions
-None.
+- With `--csv`, should gaps and running out of time still be reported? The ticket puts the CSV in place
+  of the report, but rules 6 and 10 say always, so they go to standard error, as README.md describes.
+- Should times at the calendar's extremes be refused? They aren't, since refusals were to stay as they
+  are. But rule 15 fails for two kinds, which the report misprints too: a time that its offset carries
+  outside the years 0000 to 9999, and a repeated time whose offset has seconds, which are dropped, as
+  in four minutes of 1883 in New York.
 
 ## Rules that must always hold
 1. Every shift in a roster has at most its maximum of people, and without `--gaps`, at least its minimum.
@@ -64,9 +69,7 @@ None.
 - In the report's lists, a name is put in quotes if it has a semicolon, starts with a quote or is just
   `-`. So `"Ann; Bo"` is one volunteer.
 - The time limit starts once the files have been read and any warnings printed.
-- The rows of `--csv` can't show a gap or that time ran out, so rules 6 and 10 are kept on standard
-  error. With exit code 3, 6 or 7, it gets the report's opening line and any table of short shifts,
-  after the warnings and before the rows are printed. With 0, it gets only the warnings.
+- With `--csv`, gaps and running out of time are reported on standard error before any row is printed.
 - With `--csv`, if standard error can't be written, the rows and the exit code stay the same.
 - With `--csv`, a time has seconds if it isn't on the minute in the run's zone. That takes a zone whose
   offset has seconds, as Liberia's did until 1972.

@@ -34,6 +34,7 @@ With `--rest 24h` there's no roster, and it names the shifts at fault.
 |-|-|
 | `--rest 8h` | The least time from the end of one of a person's shifts to the start of their next. It's required, and `0s` allows shifts back to back. |
 | `--gaps` | Lets shifts fall below their minimum, as described below. |
+| `--csv` | Prints the roster as CSV in place of the report, as described below. |
 | `--time-limit 2m` | How long to search. The default is 30s. |
 | `--zone Europe/London` | The time zone of the files. The default is the computer's. |
 
@@ -44,7 +45,7 @@ With `--rest 24h` there's no roster, and it names the shifts at fault.
 | 2 | A file or an option has a mistake. |
 | 3 | Time ran out. It printed a roster that keeps every rule, but there may be a fairer one. |
 | 4 | Time ran out with no roster. There may or may not be one. |
-| 5 | The output couldn't be written. |
+| 5 | Standard output couldn't be written. |
 | 6 | With `--gaps`, not every shift can be staffed. It printed the best roster. |
 | 7 | With `--gaps`, time ran out. It printed a roster with gaps, and there may be a better one. |
 | 141 | Whatever was reading the output stopped early, as `head` does. |
@@ -76,6 +77,34 @@ is judged on its own, so someone who's in two may not be able to do both.
 The shifts may have one `priority` column, with `high`, `normal` or `low` in any case. A blank, or no
 column, means normal, so **a misspelled heading leaves every shift normal.** Any other value is
 refused. Without `--gaps`, the column is ignored.
+
+## Opening the roster in a spreadsheet
+
+With `--csv`, standard output holds a header, one row for each person on each shift, and nothing else,
+so `> roster.csv` saves it.
+
+```
+shift,start,end,volunteer
+Kitchen,2027-03-06 08:00,2027-03-06 12:00,Ann
+Kitchen,2027-03-06 08:00,2027-03-06 12:00,"Lee, Cy"
+Night shelter,2027-03-06 22:00,2027-03-07 06:00,Ann
+```
+
+Shifts come in the report's order, and the people on each in the volunteers' order. Times are in the
+run's zone, and one that a change of the clocks repeats has its offset, as in `2027-10-31 01:30+01:00`.
+The text is UTF-8 with no byte order mark, so choose UTF-8 when you import it.
+
+The exit codes are the same, and what the rows can't say goes to standard error, after any warnings:
+
+| Exit code | Standard output | Standard error |
+|-|-|-|
+| 0 | The CSV | Nothing more |
+| 3 | The CSV | The line that says that time ran out |
+| 6, 7 | The CSV | The report's opening line, and its table of short shifts |
+| 1, 4 | Nothing | The whole of the usual answer |
+
+Names are written just as they were read. **A spreadsheet may run a name such as `=1+1` as a formula,**
+so if other people typed the names, import the columns as text.
 
 ## The files
 
@@ -159,6 +188,11 @@ an answer. The main claims are on `allocate` in src/allocation.stet, and the lem
   on it.
 - The report works out the right total of gaps, and just the shifts that have any, with the right
   counts. It picks just the people who could join each, with higher scores first.
+- The text that's made for `--csv` is empty just when there's no roster. Otherwise it reads back as a
+  first row, then one for each person on each shift, and no others. Each has the two names, unaltered,
+  and the text that was made for the shift's start and end.
+- Before that text is made, the program tries to write a notice to standard error. It's empty for the
+  fairest roster, and otherwise its opening words match the outcome.
 - Comparing one list of skills with another picks each skill that only the first has, once, and no
   others (src/skills.stet). The step that prints warnings comes before the search, and is never
   reached if a file is refused.
@@ -196,5 +230,8 @@ failed, the program would stop with exit code 101 and print no answer.
 - That the search stops when the timer's time has passed, and not before. The whole command is timed
   by a simulated clock.
 - That `--gaps` changes nothing in a finished search when every minimum can be met.
+- With `--csv`: the header's words, the order of the rows, how times are written, which cells get
+  quotes, the rest of the notice, and that standard output gets the CSV and nothing else. Generated
+  small cases are run with and without the option, and must give the same roster and gaps.
 - That more time never gives a worse roster, that a finished search always gives the same answer,
   how ties are broken, and the exit codes for a wrong option and for lost output.
