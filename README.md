@@ -166,9 +166,11 @@ out of 5 seconds, with a valid roster whose gaps were as few as the headcount al
 
 ## What's proved, and what's tested
 
-The proofs start from the shifts, volunteers and rest that were read, and go by the rules in
-src/rules.stet and the definitions in src/fairness.stet and src/gaps.stet. They're about runs that give
-an answer. The main claims are on `allocate` in src/allocation.stet, and the lemmas are in src/proofs/.
+The proofs start from the shifts, volunteers and rest that were read, and end at the answer that's worked
+out. Reading the files and printing that answer are only tested, and so is getting an answer at all.
+
+The rules are in src/rules.stet, src/fairness.stet and src/gaps.stet. The main claims are on `allocate`
+in src/allocation.stet, and the lemmas are in src/proofs/.
 
 **Proved, for inputs of any size:**
 - When a roster is called the fairest, no roster that keeps the rules is fairer. No gain for others
@@ -181,18 +183,19 @@ an answer. The main claims are on `allocate` in src/allocation.stet, and the lem
 - If the timer tells the search that time is up, the outcome is "time ran out", and never "fairest",
   "best" or "no roster exists".
 - The timer is set once, and is given just the time that was read from `--time-limit`.
-- Joining someone's periods makes them available for a shift exactly when the periods that were read
-  leave out no moment of it.
-- The report's opening words match the outcome. So do exit codes 0, 1, 3, 4, 6 and 7, and a file that's
-  refused gives 2. The crew that the report works out for a shift is the people whom the roster puts
-  on it.
+- Someone who lists periods is available for a shift exactly when, together, they cover all of it.
+- The report starts with the right one of "This is the fairest roster", "No roster exists", "Not every
+  shift can be staffed" and "Time ran out". The words after those are only tested.
+- The exit code matches the outcome, or else is 5. That 5 is given just for lost output is only tested.
+  A file that's refused gives 2.
+- The report works out just the people whom the roster puts on each shift.
 - The report works out the right total of gaps, and just the shifts that have any, with the right
   counts. It picks just the people who could join each, with higher scores first.
-- The text that's made for `--csv` is empty just when there's no roster. Otherwise it reads back as a
-  first row, then one for each person on each shift, and no others. Each has the two names, unaltered,
-  and the text that was made for the shift's start and end.
-- Before that text is made, the program tries to write a notice to standard error. It's empty for the
-  fairest roster, and otherwise its opening words match the outcome.
+- The CSV is empty just when there's no roster. Otherwise, after its header, it reads back as exactly
+  one row for each person on each shift, with both names unaltered. That the row's times are right, and
+  in the run's zone, is only tested.
+- With `--csv`, unless the roster is the fairest, the program first tries to write a notice to standard
+  error, which starts with the same words as the report.
 - Comparing one list of skills with another picks each skill that only the first has, once, and no
   others (src/skills.stet). The step that prints warnings comes before the search, and is never
   reached if a file is refused.
@@ -204,7 +207,7 @@ arithmetic advises.
 **Checked on every run,** by checks that are themselves proved, and that no answer can skip. If one
 failed, the program would stop with exit code 101 and print no answer.
 - Every shift has at most its maximum of people, all qualified and available. Some shift is below its
-  minimum exactly when the answer says that there are gaps.
+  minimum if the exit code is 6 or 7, and none is if it's 0 or 3.
 - Everyone gets their rest, is within their limits, and is never in two places at once.
 - When shifts are named as impossible, each is a real shift that's named once, and dropping any one
   leaves a set that can be staffed. The program holds a roster for each.
