@@ -979,3 +979,53 @@ test "--csv gives the report's roster, gaps, warnings and exit code" (seed: u32)
     }
   })
 }
+
+const joined_rows = "a lone quote may have joined rows, since a quoted cell "
+  + "begins and ends with a comma or a line break"
+
+test "a pair of ditto marks is refused, in either file" with scenarios {
+  shifts_file = """
+    name,start,end,skills,min,max,notes
+    Kitchen,2027-03-06 09:00,13:00,,1,1,Bring boots
+    Garden,2027-03-07 09:00,13:00,,1,1,"
+    Door,2027-03-08 09:00,13:00,,1,1,"
+
+    """
+  with_example(() => {
+    expect run_on(shifts_file, "Ann,,always,,,\n") == refusal("shifts.csv: line 3: {joined_rows}")
+
+    write_file("s.csv", "name,start,end,skills,min,max\nDoor,2027-03-06 09:00,13:00,,2,2\n")
+    write_file(
+      "v.csv",
+      "name,town,skills,available,max_shifts,max_hours,preferences\r\n"
+        + "Ann,Leeds,,always,,,Door=1\r\nBo,\" ,,never,,,\r\nCy,\",,always,,,Door=5\r\n",
+    )
+    expect run_command("s.csv v.csv --rest 8h") == refusal("v.csv: line 3: {joined_rows}")
+  })
+}
+
+test "notes of several lines, and a quoted ditto mark, are still read" with scenarios {
+  shifts_file = "name,start,end,skills,min,max,notes\n"
+    + "Kitchen,2027-03-06 09:00,13:00,,1,1,"
+    + "\"Bring boots, gloves, a hat, a coat, lunch, tea, a mug,\nand a torch,\n\"\n"
+    + "Garden,2027-03-07 09:00,13:00,,1,1,\"\"\"\"\n"
+  people = "name,skills,available,max_shifts,max_hours,preferences,notes\n"
+    + "Ann,,always,,,Kitchen=3,\"\nHas a key\n\"\nBo,,always,,,Garden=2,\", or ask Ann,\"\n"
+  stdout = """
+    This is the fairest roster.
+
+    Shift    When                           Needs  Volunteers
+    Kitchen  Sat 2027-03-06 09:00 to 13:00  1      Ann
+    Garden   Sun 2027-03-07 09:00 to 13:00  1      Bo
+
+    Volunteer  Satisfaction  Hours  Shifts
+    Bo                    2   4:00  Garden
+    Ann                   3   4:00  Kitchen
+
+    """
+  with_example(() => {
+    write_file("s.csv", shifts_file)
+    write_file("v.csv", people)
+    expect run_command("s.csv v.csv --rest 8h --zone UTC") == CommandResult { stdout }
+  })
+}
