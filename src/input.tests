@@ -252,3 +252,39 @@ test "priorities are ignored unless they're asked for" {
   expect priorities("priority,priority", ["high,low", "urgent,"], reads_priority: false)
     == "normal normal"
 }
+
+// Types a ditto mark in place of two cells below the header, which are most often in one column.
+fn with_ditto_marks(file: Str, edit rng: random.Rng) -> Text {
+  var rows = file.lines().map(line => line.split(',').map(cell => "{cell}"))
+  header = rows.find_where(row => row.has("name")) else panic("there's a header")
+  if header == rows.size - 1 { return file }
+  column = rng.below(rows[header].size)
+  for _ in 0..2 {
+    edit row = rows[header + 1 + rng.below(rows.size - header - 1)]
+    at = if rng.chance(0.8) and column < row.size { column } else { rng.below(row.size) }
+    spaces = ["", "", "", " ", "\t", "\u{a0} ", "\u{200e}"]
+    row[at] = "{spaces[rng.below(spaces.size)]}\"{spaces[rng.below(spaces.size)]}"
+  }
+
+  rows.map(row => row.join(",")).join(["\n", "\r\n"][rng.below(2)])
+}
+
+test "wherever two ditto marks are, the file is refused or every row is read" (seed: u32) {
+  var rng = random.new(seed)
+  (asked, utc) = (small_problem(edit rng), Zone.new_utc())
+  shifts = parse_shifts(paperwork.shifts_file(asked), utc).entries
+  for _ in 0..20 {
+    shifts_file = with_ditto_marks(cluttered(paperwork.shifts_file(asked), edit rng), edit rng)
+    people = cluttered(paperwork.volunteers_file(asked, edit rng), edit rng)
+    volunteers_file = with_ditto_marks(people, edit rng)
+    shifts_read: Int? = { parse_shifts(shifts_file, utc).entries.size } catch _ { none }
+    people_read: Int? = {
+      parse_volunteers(volunteers_file, shifts, utc).entries.size
+    } catch _ {
+      none
+    }
+
+    expect shifts_read is none or shifts_read == asked.shifts.size
+    expect people_read is none or people_read == asked.volunteers.size
+  }
+}
