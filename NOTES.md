@@ -35,6 +35,7 @@
 14. A finished search gives the same roster with `--csv` as without it.
 15. With `--csv`, standard output holds only the header and the rows, or nothing if there's no roster.
     Read back as CSV, the rows give just who is on each shift, with every name and time intact.
+16. A pair of ditto marks never silently loses a row.
 
 ## Other rules that a user would notice
 - A search that finishes gives the same answer for the same files and options, on every run.

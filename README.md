@@ -112,6 +112,12 @@ Both are UTF-8 CSV with a header row. Every column below has to be there, in any
 are ignored. Lists are separated by semicolons. Case doesn't matter in names and skills. A skill with
 a comma or a line break inside it is refused, since it may be two.
 
+Don't type a lone `"` as a ditto mark, since two of them quote all that lies between. So in any column,
+a quoted cell is refused if it holds both a comma and a line break (LF or CR) and, other white space
+aside, both begins and ends with one of those. A real note of that shape is refused too, so start it
+with a word. Any other cell of several lines is read as one, so stray quotes that aren't alone in
+their cells, as in `"same` and `same"`, or one in the header, can still join rows unnoticed.
+
 These invisible marks, which come with pasted text, are dropped from every cell and heading: U+00AD,
 U+061C, U+200B, U+200E, U+200F, U+202A to U+202E, U+2060, U+2066 to U+2069 and U+FEFF. All other
 characters stay, including the joiners U+200C and U+200D. So other look-alikes, such as a Latin and a

@@ -99,11 +99,28 @@ fn split_rows(text: Str, required: [Str], optional: [Str]) -> List<Row> {
 // The trimmed cells of the next row that isn't blank.
 fn next_filled_row(edit reader: csv.Reader) -> List<Text>? {
   while reader.next() {
+    if reader.row.any(cell => may_join_rows(cell)) {
+      fail InputError {
+        line: reader.line,
+        message: "a lone quote may have joined rows, since a quoted cell begins and ends with a comma or a line break",
+      }
+    }
+
     cells = reader.row.map(cell => "{unicode.trim(cell)}")
     if cells.any(cell => cell != "") { return cells }
   }
 
   none
+}
+
+// Two ditto marks quote all that lies between them, from the end of one cell to the start of
+// another on a later row. Only a quoted cell can hold a comma or a line break.
+fn may_join_rows(cell: Str) -> Bool {
+  inside = unicode.trim_where(cell, char => char.is_space() and char is not '\n' | '\r')
+  inside.has(',')
+    and (inside.has('\n') or inside.has('\r'))
+    and inside[0] is ',' | '\n' | '\r'
+    and inside[inside.size - 1] is ',' | '\n' | '\r'
 }
 
 fn position_of(column: Str, header: [Text], line: Int) -> Int {

@@ -288,3 +288,17 @@ test "wherever two ditto marks are, the file is refused or every row is read" (s
     expect people_read is none or people_read == asked.volunteers.size
   }
 }
+
+test "a cell is taken for joined rows just when its ends and its contents both suggest it" {
+  ends = [",", "\n", "\r", " ,", "\t\u{a0}\r\n ", "x", " x", "\u{2028}x"]
+  for i, first in ends {
+    for j, last in ends {
+      for middle in ["", "x", ",x", "x\n", ",\r"] {
+        cell = "{first}{middle}{last}"
+        is_joined = i < 5 and j < 5 and cell.has(',') and (cell.has('\n') or cell.has('\r'))
+        heading = shift_error("\nname,start,end,skills,min,max,\"{cell}\"")
+        expect heading.starts_with(if is_joined { "2: a lone quote may" } else { "accepted" })
+      }
+    }
+  }
+}
