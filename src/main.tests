@@ -1029,3 +1029,41 @@ test "notes of several lines, and a quoted ditto mark, are still read" with scen
     expect run_command("s.csv v.csv --rest 8h --zone UTC") == CommandResult { stdout }
   })
 }
+
+test "other white space doesn't make a second Ann Lee, or a second front desk" with scenarios {
+  door = "name,start,end,skills,min,max\nDoor,2027-03-06 09:00,13:00,,2,2\n"
+  desks = "name,start,end,skills,min,max\nFront desk,2027-03-06 09:00,13:00,,1,1\n"
+    + "Front \u{200b}\tdesk,2027-03-07 09:00,13:00,,1,1\n"
+  with_example(() => {
+    expect run_on(door, "Ann Lee,,always,,,\nAnn\u{a0}Lee,,always,,,\n")
+      == refusal("volunteers.csv: line 3: name: \"Ann\u{a0}Lee\" is already on line 2")
+    expect run_on(desks, "Ann,,always,,,\n")
+      == refusal(`shifts.csv: line 3: name: "Front \x09desk" is already on line 2`)
+  })
+}
+
+test "a run of white space matches one space, and is printed as one, except in the CSV"
+    with scenarios {
+  shifts_file = "name,start,end,skills,min,max\n"
+    + "\"Front\r\ndesk\",2027-03-06 09:00,13:00,first aid,1,1\n"
+    + "Car  park,2027-03-07 09:00,13:00,,1,1\n"
+  people = "Ann\tLee,First\u{a0}aid,always,,,Front desk=3\nBo\u{a0}Day,,always,,,car\u{a0}park=2\n"
+  stdout = """
+    This is the fairest roster.
+
+    Shift       When                           Needs  Volunteers
+    Front desk  Sat 2027-03-06 09:00 to 13:00  1      Ann Lee
+    Car park    Sun 2027-03-07 09:00 to 13:00  1      Bo Day
+
+    Volunteer  Satisfaction  Hours  Shifts
+    Bo Day                2   4:00  Car park
+    Ann Lee               3   4:00  Front desk
+
+    """
+  rows = "\"Front\r\ndesk\",2027-03-06 09:00,2027-03-06 13:00,Ann\tLee\n"
+    + "Car  park,2027-03-07 09:00,2027-03-07 13:00,Bo\u{a0}Day\n"
+  with_example(() => {
+    expect run_on(shifts_file, people) == CommandResult { stdout }
+    expect run_with("--csv", shifts_file, people) == CommandResult { stdout: csv_header + rows }
+  })
+}
