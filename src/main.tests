@@ -1067,3 +1067,66 @@ test "a run of white space matches one space, and is printed as one, except in t
     expect run_with("--csv", shifts_file, people) == CommandResult { stdout: csv_header + rows }
   })
 }
+
+// Unicode's white space, written out apart from the code's. The line breaks come last.
+const spaces = "\t \u{a0}\u{1680}\u{2000}\u{2001}\u{2002}\u{2003}\u{2004}\u{2005}\u{2006}\u{2007}"
+  + "\u{2008}\u{2009}\u{200a}\u{202f}\u{205f}\u{3000}"
+
+const line_breaks = "\n\r\u{b}\u{c}\u{85}\u{2028}\u{2029}"
+
+// Puts a run of these characters in place of each space, with an invisible mark here and there.
+fn respaced(name: Str, choices: Str, edit rng: random.Rng) -> Text {
+  chars = choices.char_list()
+  var text = ""
+  for index, word in name.split(' ').list() {
+    for _ in 0..if index == 0 { 0 } else { 1 + rng.below(3) } {
+      text.push_char(chars[rng.below(chars.size)])
+      if rng.chance(0.2) { text.add("\u{200b}") }
+    }
+
+    text.add(word)
+  }
+
+  text
+}
+
+test "the kind and amount of white space between words changes no answer" (seed: u32)
+    with scenarios {
+  var rng = random.new(seed)
+  any_space = spaces + line_breaks
+  shift = respaced("Old town hall", any_space, edit rng)
+  scored = respaced("Old town hall", any_space, edit rng)
+  person = respaced("Ann B Lee", any_space, edit rng)
+  again = respaced("Ann B Lee", any_space, edit rng)
+  needed = respaced("first aid kit", spaces, edit rng)
+  offered = respaced("first aid kit", spaces, edit rng)
+  header = "name,start,end,skills,min,max\n"
+  with_example(() => {
+    // Between them, these print every table.
+    for (options, counts) in [("", "1,1"), ("", "2,2"), ("--gaps", "2,2")] {
+      row = "\"{shift}\",2027-03-06 09:00,13:00,{needed},{counts}\n"
+      people = "\"{person}\",{offered},always,,,\"{scored}=3\"\nBo,{needed},never,,,\n"
+      expect run_with(options, header + row, people) == run_with(
+        options,
+        "{header}Old town hall,2027-03-06 09:00,13:00,first aid kit,{counts}\n",
+        "Ann B Lee,first aid kit,always,,,Old town hall=3\nBo,first aid kit,never,,,\n",
+      )
+    }
+
+    for (shift_rows, people, complaint) in [
+      ("\"{shift}\",,,,,\n\"{scored}\",,,,,", "", "is already on line 2"),
+      ("", "\"{person}\",,always,,,\n\"{again}\",,always,,,", "is already on line 2"),
+      (
+        "Old town hall,2027-03-06 09:00,13:00,,1,1",
+        "Bo,,always,,,\"{shift}=1;{scored}=2\"",
+        "scores a shift a second time",
+      ),
+    ] {
+      run = run_on(header + shift_rows, people)
+      expect run.exit_code == 2 and run.stderr.ends_with("{complaint}\n")
+    }
+
+    // With no space at all, it's another name.
+    expect run_on(header, "\"{person}\",,always,,,\nAnnB Lee,,always,,,").exit_code == 0
+  })
+}
