@@ -36,6 +36,7 @@
 15. With `--csv`, standard output holds only the header and the rows, or nothing if there's no roster.
     Read back as CSV, the rows give just who is on each shift, with every name and time intact.
 16. A pair of ditto marks never silently loses a row.
+17. Names that differ only in the kind or amount of white space between words are the same name.
 
 ## Other rules that a user would notice
 - A search that finishes gives the same answer for the same files and options, on every run.
@@ -63,9 +64,9 @@
   shift, or a second score for the same one. Blank rows are skipped.
 - A line break beside a semicolon is just white space. Inside a skill, any of Unicode's is refused:
   LF, CR, vertical tab, form feed, U+0085, U+2028 and U+2029.
-- A skill gets one warning, however often it appears and in whatever case, with the line and spelling
-  of its first appearance. The shifts' warnings come first, and each file's are in the order written.
-  A run that's refused prints only its error.
+- A skill gets one warning, however often it appears and in whatever case or spacing, with the line and
+  spelling of its first appearance. The shifts' warnings come first, and each file's are in the order
+  written. A run that's refused prints only its error.
 - If a row takes several lines, a message about one of its cells gives the line that the row starts on.
 - In the report's lists, a name is put in quotes if it has a semicolon, starts with a quote or is just
   `-`. So `"Ann; Bo"` is one volunteer.

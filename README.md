@@ -109,8 +109,12 @@ so if other people typed the names, import the columns as text.
 ## The files
 
 Both are UTF-8 CSV with a header row. Every column below has to be there, in any order, and others
-are ignored. Lists are separated by semicolons. Case doesn't matter in names and skills. A skill with
-a comma or a line break inside it is refused, since it may be two.
+are ignored. Lists are separated by semicolons. A skill with a comma or a line break inside it is
+refused, since it may be two.
+
+Case doesn't matter in names and skills, except for the Turkish dotted and dotless i: `Işık` and `IŞIK`
+are different, and so are `İlk` and `ilk`. Each run of white space between words, such as a no-break
+space, a tab or a line break, counts as one space, and the report's tables print it as one.
 
 Don't type a lone `"` as a ditto mark, since two of them quote all that lies between. So in any column,
 a quoted cell is refused if it holds both a comma and a line break (LF or CR) and, other white space

@@ -2,6 +2,7 @@
 import csv
 import unicode
 import zone { Zone }
+import ./naming
 import ./problem { Priority, Score, Shift, Span, Volunteer }
 import ./skills { Mention }
 import ./times { TimeError }
@@ -25,7 +26,7 @@ pub fn parse_shifts(text: Str, local: Zone, reads_priority: Bool = false) -> She
 
 pub fn parse_volunteers(text: Str, shifts: [Shift], local: Zone) -> Sheet<Volunteer> {
   var shift_indexes = Map<Text, Int>()
-  for index, shift in shifts { shift_indexes[unicode.name_key(shift.name)] = index }
+  for index, shift in shifts { shift_indexes[naming.key(shift.name)] = index }
   rows = read_rows(text, ["name", "skills", "available", "max_shifts", "max_hours", "preferences"])
   volunteers = rows.map(row => Volunteer {
     name: row.cell("name"),
@@ -47,7 +48,7 @@ fn read_rows(text: Str, columns: [Str], optional: [Str] = []) -> List<Row> {
 
   var lines_by_name = Map<Text, Int>()
   for row in rows {
-    name = unicode.name_key(row.cell("name"))
+    name = naming.key(row.cell("name"))
     if name == "" {
       fail InputError { line: row.line, message: "the name is blank" }
     }
@@ -80,8 +81,7 @@ fn is_invisible_mark(char: Char) -> Bool {
 fn split_rows(text: Str, required: [Str], optional: [Str]) -> List<Row> {
   var reader = csv.reader(text, ','), rows = List<Row>()
   header = next_filled_row(edit reader) else List<Text>()
-  columns =
-    required + optional.filter(column => header.any(name => unicode.name_key(name) == column))
+  columns = required + optional.filter(column => header.any(name => naming.key(name) == column))
   positions = columns.map(column => position_of(column, header, reader.line))
   while next_filled_row(edit reader) is some(row) {
     if row.size != header.size {
@@ -124,7 +124,7 @@ fn may_join_rows(cell: Str) -> Bool {
 }
 
 fn position_of(column: Str, header: [Text], line: Int) -> Int {
-  names = header.map(name => unicode.name_key(name))
+  names = header.map(name => naming.key(name))
   if names.count(name => name == column) > 1 {
     fail InputError { line, message: "two columns are called {column}" }
   }
@@ -175,7 +175,7 @@ fn Row.count(self, column: Str) -> Size {
 }
 
 fn Row.priority(self) -> Priority {
-  word = unicode.name_key(@cells.get("priority") else return :normal)
+  word = naming.key(@cells.get("priority") else return :normal)
   if word == "" { return :normal }
   Priority.from_name(word) else fail @error("priority", "should be high, normal, low or blank")
 }
@@ -192,7 +192,7 @@ fn Row.mentions(self) -> List<Mention> {
       )
     }
 
-    Mention { key: unicode.name_key(skill), spelling: skill, line: @line }
+    Mention { key: naming.key(skill), spelling: skill, line: @line }
   })
 }
 
@@ -203,18 +203,18 @@ fn is_line_break(char: Char) -> Bool {
 // A blank could mean either always or never, so it's refused.
 fn Row.availability(self, local: Zone) -> List<Span>? {
   claim if succeeds {
-    (result is none) == (unicode.name_key(@cell("available")) == "always")
+    (result is none) == (naming.key(@cell("available")) == "always")
   }
 
   claim if succeeds and result is some(spans) {
-    if unicode.name_key(@cell("available")) == "never" {
+    if naming.key(@cell("available")) == "never" {
       spans.is_empty()
     } else {
       spans == times.merged(@periods(local))
     }
   }
 
-  word = unicode.name_key(@cell("available"))
+  word = naming.key(@cell("available"))
   if word == "always" { return none }
   if word == "never" { return List<Span>() }
   periods = @periods(local)
@@ -245,7 +245,7 @@ fn Row.scores(self, shift_indexes: Map<Text, Int>) -> Map<Int, Score> {
   for item in @items("preferences") {
     (name, some(number)) =
       item.cut_last('=') else fail @item_error("preferences", item, "should be SHIFT=SCORE")
-    shift = shift_indexes.get(unicode.name_key(name))
+    shift = shift_indexes.get(naming.key(name))
       else fail @item_error("preferences", item, "names an unknown shift")
     if scores.has(shift) {
       fail @item_error("preferences", item, "scores a shift a second time")

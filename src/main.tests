@@ -1038,7 +1038,7 @@ test "other white space doesn't make a second Ann Lee, or a second front desk" w
     expect run_on(door, "Ann Lee,,always,,,\nAnn\u{a0}Lee,,always,,,\n")
       == refusal("volunteers.csv: line 3: name: \"Ann\u{a0}Lee\" is already on line 2")
     expect run_on(desks, "Ann,,always,,,\n")
-      == refusal(`shifts.csv: line 3: name: "Front \x09desk" is already on line 2`)
+      == refusal("shifts.csv: line 3: name: \"Front \tdesk\" is already on line 2")
   })
 }
 

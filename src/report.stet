@@ -6,6 +6,7 @@ import unicode
 import zone { Zone }
 import ./allocation { Outcome }
 import ./gaps
+import ./naming
 import ./problem { Problem, Roster, Shift, Volunteer }
 import ./rules
 import ./times
@@ -146,7 +147,7 @@ fn shift_table(asked: Problem, roster: Roster, local: Zone) -> Text {
     rows.push([shift.name, times.format_span(shift.time, local), needs, listed(crew)])
   }
 
-  unicode.format_table(rows, [])
+  table_text(rows)
 }
 
 fn csv_rows(asked: Problem, roster: Roster, local: Zone) -> List<List<Text>> {
@@ -237,7 +238,7 @@ fn volunteer_table(asked: Problem, roster: Roster) -> Text {
 
   rows.sort_by(row => row.0)
   header: List<List<Text>> = [["Volunteer", "Satisfaction", "Hours", "Shifts"]]
-  unicode.format_table(header + rows.map(row => row.1), [:left, :right, :right])
+  table_text(header + rows.map(row => row.1), [:left, :right, :right])
 }
 
 fn gap_table(asked: Problem, roster: Roster) -> Text {
@@ -248,7 +249,7 @@ fn gap_table(asked: Problem, roster: Roster) -> Text {
     rows.push([shift.name, shift.priority.name, "{count}", listed(names)])
   }
 
-  unicode.format_table(rows, [])
+  table_text(rows)
 }
 
 // Each shift that has gaps, and how many.
@@ -302,7 +303,11 @@ fn conflict_table(asked: Problem, shifts: [Size], local: Zone) -> Text {
     ])
   }
 
-  unicode.format_table(rows, [])
+  table_text(rows)
+}
+
+fn table_text(rows: [List<Text>], alignments: [unicode.Align] = []) -> Text {
+  unicode.format_table(rows.map(row => row.map(cell => naming.single_spaced(cell))), alignments)
 }
 
 fn listed(names: [Str]) -> Text {

@@ -1,6 +1,6 @@
 // Finds the skills that are in one file and not the other, since they may be misspelled.
 
-// A place where a file names a skill. Spellings that differ only in case have the same key.
+// A place where a file names a skill. Spellings of the same skill have the same key.
 pub data Mention { key: Text, spelling: Text, line: Int }
 
 spec fn times_named(mentions: [Mention], key: Text) -> Int {
