@@ -2,7 +2,7 @@ import random
 import ./brute_force
 import ./problem { Priority, Shift, Volunteer }
 import ./samples {
-  FakeTimer, problem_of, ranking_of, shift, short_problem, small_problem, volunteer,
+  FakeTimer, busy_problem, problem_of, ranking_of, shift, short_problem, small_problem, volunteer,
 }
 
 with Timer = FakeTimer {}
@@ -177,6 +177,18 @@ test "with gaps, wherever time runs out there's a roster, and more time never gi
     earlier = merit
     checks += 1 + rng.below(checks + 1)
   }
+}
+
+fn merit_after(checks: Int, asked: Problem) -> List<Int> {
+  Timer.checks_left = checks
+  outcome = allocate(asked)
+  brute_force.merit_of(asked, outcome.roster() else panic("it gave no roster"))
+}
+
+test "waiting longer doesn't reopen a gap that a trade happened to close" {
+  var rng = random.new(1)
+  asked = busy_problem(12, edit rng)
+  expect List.filled_by(100, checks => merit_after(checks, asked)).is_sorted()
 }
 
 test "with gaps too, nobody is put on a shift that they don't like and that doesn't need them" (

@@ -82,6 +82,24 @@ pub fn short_problem(edit rng: random.Rng) -> Problem {
   asked
 }
 
+// A week that's a little short of people with tight hours, so that the local searches have much to
+// do. It's too large to try every roster.
+pub fn busy_problem(people: Int, edit rng: random.Rng) -> Problem {
+  shifts = List.filled_by(people / 2, _ => {
+    start = 24 * rng.below(7) + [6, 9, 13, 18][rng.below(4)]
+    times = shift(start, start + [2, 3, 4, 6][rng.below(4)], 7, 7)
+    Shift { ..times, priority: Priority.all[rng.below(3)] }
+  })
+
+  volunteers = List.filled_by(people, _ => Volunteer {
+    ..volunteer(shifts.map(_ => if rng.chance(0.3) { rng.below(6) } else { 0 })),
+    max_shifts: Size(3 + rng.below(2)),
+    max_time: 1h * [10, 12, 16][rng.below(3)],
+  })
+
+  Problem { shifts, volunteers, rest: 8h, allows_gaps: true }
+}
+
 // Time is up once it has been asked about `checks_left` times, or never if that's none.
 pub shared type FakeTimer { pub checks_left: Int? = none }
 
