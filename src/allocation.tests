@@ -191,6 +191,21 @@ test "waiting longer doesn't reopen a gap that a trade happened to close" {
   expect List.filled_by(100, checks => merit_after(checks, asked)).is_sorted()
 }
 
+fn check_busy_stops(asked: Problem, edit rng: random.Rng) {
+  var checks = 0, earlier = List<Int>()
+  while checks < 25 * asked.volunteers.size {
+    merit = merit_after(checks, asked)
+    expect merit >= earlier
+    earlier = merit
+    checks += 1 + rng.below(1 + checks / 3)
+  }
+}
+
+test "more time never gives a worse roster while gaps are still being closed" (seed: u32) {
+  var rng = random.new(seed)
+  check_busy_stops(busy_problem(30 + rng.below(15), edit rng), edit rng)
+}
+
 test "with gaps too, nobody is put on a shift that they don't like and that doesn't need them" (
   seed: u32,
 ) {

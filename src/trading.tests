@@ -54,6 +54,22 @@ test "trading never passes a cap" (seed: u32) {
   }
 }
 
+test "wherever trading stops, no more are missing than at any earlier stop" (seed: u32) {
+  var rng = random.new(seed)
+  full = Model(short_problem(edit rng))
+  wanted = full.needs.map(need => need.min)
+  model = full.capped([models.Cap { wanted, most: wanted.sum() }])
+  var earlier = wanted.sum()
+  for checks in 0..12 {
+    Timer.checks_left = checks
+    var trader = Trader(model), best = model.empty_plan(), meter = Meter()
+    trader.improve(edit best, 100_000, edit meter) catch _ {}
+    missing = models.missing(model.headcounts(best), wanted)
+    expect missing <= earlier
+    earlier = missing
+  }
+}
+
 test "it moves a gap to another shift, but doesn't open one, to be fairer" {
   var meter = Meter()
   full_pair = Model(problem_of([shift(0, 2), shift(1, 3)], [volunteer([-2, -1])]))
