@@ -59,11 +59,12 @@ fn Draft.count_next_place(edit self, shift: Size, change: Int) {
   }
 }
 
-// Whether the shift is below its minimum, or counts toward a cap that's been passed.
-pub fn Draft.is_short(self, shift: Size) -> Bool {
+// Whether the shift is below its minimum, or counts toward a cap that has more people missing than
+// `allowed` says.
+pub fn Draft.is_short(self, shift: Size, allowed: [Int]) -> Bool {
   count = @crews[shift].size
   for index, cap in @model.caps {
-    if @missing[index] > cap.most and count < cap.wanted[shift] { return true }
+    if @missing[index] > allowed[index] and count < cap.wanted[shift] { return true }
   }
 
   count < @model.needs[shift].min

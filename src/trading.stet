@@ -12,7 +12,8 @@ pub type Trader {
   model: read Model,
   draft: Draft,
   satisfactions: List<Int> = [],
-  changes: List<Change> = [],  // Those of the chain that's being tried.
+  changes: List<Change> = [],      // Those of the chain that's being tried.
+  missing_before: List<Int> = [],  // For each cap, when that chain began.
   rng: random.Rng = random.new(0),
 }
 
@@ -35,11 +36,14 @@ pub fn Trader.improve(edit self, edit best: Plan, patience: Int, edit meter: Met
   }
 }
 
-// Keeps a chain that's at least as fair, so that the plan can drift between ties, and returns
-// whether it's fairer.
+// Keeps a chain that's at least as fair and leaves no more people missing, so that the plan can
+// drift between ties, and returns whether it's fairer.
 fn Trader.try_chain(edit self, edit meter: Meter) -> Bool {
   claim fails == (Timer.is_up returned true)
 
+  // The caps' own limits won't do, since they'd let it reopen a gap that an earlier chain closed.
+  @missing_before.clear()
+  @missing_before.extend(@draft.missing)
   (a, b) = (@rng.below(@satisfactions.size), @rng.below(@satisfactions.size))
   var mover = if @satisfactions[a] < @satisfactions[b] { a } else { b }
   for _ in 0..longest_chain {
@@ -72,7 +76,8 @@ fn Trader.move(edit self, person: Int) -> Int? {
 
   if @changes.size > 0 and @rng.chance(0.5) {
     gap = @changes[@rng.below(@changes.size)].choice.shift
-    if @draft.is_short(gap) and choices.first_where(choice => choice.shift == gap) is some(choice) {
+    if @draft.is_short(gap, @missing_before)
+        and choices.first_where(choice => choice.shift == gap) is some(choice) {
       wanted = choice
     }
   }
@@ -123,7 +128,7 @@ fn Trader.fill_gaps(edit self, edit meter: Meter) -> Bool {
 
   for at in 0..@changes.size {
     shift = @changes[at].choice.shift
-    if not @draft.is_short(shift) { continue }
+    if not @draft.is_short(shift, @missing_before) { continue }
     meter.spend(10 * @draft.candidates[shift].size)
     var best: Candidate? = none
     for candidate in @draft.candidates[shift] {
