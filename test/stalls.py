@@ -54,3 +54,28 @@ assert found == (0, [10, 15, 15, 15, 15, 16, 16, 20], 0), found
 
 found = run(*all_alike(4, map(int, "4433455334545453554"), "0131432142440344352", 5, 20))
 assert found == (0, [12, 12, 13, 13], 0), found
+
+
+def draw_by_time_of_day(rng):
+    count, per_day = rng.randint(5, 12), rng.randint(2, 4)
+    crews = [rng.choice([1, 1, 2]) for _ in range(per_day * rng.randint(5, 8))]
+    likes = [[rng.randint(-2, 5) for _ in range(per_day)] for _ in range(count)]
+    return by_time_of_day(crews, likes, sum(crews) // count + rng.randint(1, 2))
+
+
+def draw_all_alike(rng):
+    count, max_shifts = rng.randint(3, 5), rng.randint(3, 5)
+    lengths = [rng.randint(3, 5) for _ in range(count * max_shifts - rng.randint(1, 2))]
+    scores = [rng.randint(0, 5) for _ in lengths]
+    return all_alike(count, lengths, scores, max_shifts, sum(lengths) // count + 1)
+
+
+# Every roster of those kinds is settled, with gaps too, and is as good in either order.
+for draw, count in [(draw_by_time_of_day, 400), (draw_all_alike, 60)]:
+    for seed in range(count):
+        shifts, people = draw(random.Random(seed))
+        found = run(shifts, people)
+        assert found[0] in [0, 1], (draw.__name__, seed, found)
+        assert run(shifts, people[::-1]) == found, (draw.__name__, seed)
+        found = run(shifts, people[1:], "--gaps")
+        assert found[0] in [0, 6], (draw.__name__, seed, found)
