@@ -1,7 +1,6 @@
-// Looks for nonnegative weights for some columns of 0s and 1s, so that each row's total is within
-// its bounds. It's the first phase of the revised simplex method, which lowers the total amount by
-// which bounds are missed, so it can carry on from any basis after columns are added or switched
-// off.
+// Looks for nonnegative weights for some columns of counts, so that each row's total is within its
+// bounds. It's the first phase of the revised simplex method, which lowers the total amount by
+// which bounds are missed, so it can carry on from any basis after rows and columns come and go.
 //
 // It works in floats, so its results are only advice. The search checks them in integers.
 import random
@@ -9,6 +8,7 @@ import ./effort { Meter, Timer }
 
 pub data Bounds { low: F64, high: F64 }
 
+// A row is listed once for each unit that the column has in it.
 type Column { rows: List<u32>, is_on: Bool = true, is_basic: Bool = false, is_lasting: Bool }
 
 // Each row has a variable for its total.
@@ -68,6 +68,52 @@ fn Simplex.clear_basis(edit self) {
 // Columns are numbered in the order that they're added. A lasting one is never pruned.
 pub fn Simplex.add_column(edit self, take rows: List<u32>, is_lasting: Bool = false) {
   @columns.push(Column { rows, is_lasting })
+}
+
+// Adds a last row, in which each column has `counts[column]`.
+pub fn Simplex.push_row(edit self, bounds: Bounds, counts: [Int]) {
+  row = @bounds.size
+  for index, edit column in @columns { column.rows.grow_by(counts[index], u32(row)) }
+
+  var in_basis = List<(Int, F64)>(), total = 0.0
+  for position, basic in @basis {
+    if basic.variable is :weight(column) and counts[column] > 0 {
+      in_basis.push((position, F64(counts[column])))
+      total += F64(counts[column]) * basic.value
+    }
+  }
+
+  for edit column in @inverse {
+    var entry = 0.0
+    for (position, count) in in_basis { entry += count * column[position] }
+    column.push(entry)
+  }
+
+  @inverse.push(List.filled(row, 0.0) + [-1.0])
+  @bounds.push(bounds)
+  @pinned.push(none)
+  @basis.push(Basic { variable: :total(row), value: total, low: bounds.low, high: bounds.high })
+}
+
+// Removes the last row. Once its total is in the basis, nothing else depends on it.
+pub fn Simplex.pop_row(edit self) {
+  row = @bounds.size - 1
+  if @pinned[row] is some(total) {
+    direction = @direction_of(:total(row))
+    leaving = direction.find_max_by(rate => rate.abs()) else panic("there's a row")
+    bound = @basis[leaving].low
+    step = (@basis[leaving].value - bound) / direction[leaving]
+    @advance(direction, step)
+    @pivot(:total(row), total + step, direction, leaving, bound)
+  }
+
+  position = @basis.find_where(basic => basic.variable == :total(row)) else panic("it isn't pinned")
+  @basis.swap_remove(position)
+  @bounds.truncate(row)
+  @pinned.truncate(row)
+  @inverse.truncate(row)
+  for edit column in @inverse { column.swap_remove(position) }
+  for edit column in @columns { column.rows.retain(each => each != row) }
 }
 
 // A column that's off has to have a weight of 0.

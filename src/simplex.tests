@@ -18,9 +18,24 @@ test "three pairs cover three rows by halves, and can't once one is switched off
   expect simplex.weights().sorted() == [(0, 1.0), (3, 1.0)]
 }
 
+test "a row that's added holds until it's removed" {
+  var simplex = Simplex([exactly(1.0)]), meter = Meter()
+  for _ in 0..2 { simplex.add_column([0]) }
+  expect simplex.improve(100, edit meter) == :feasible
+  simplex.push_row(exactly(2.0), [1, 3])
+  expect simplex.improve(100, edit meter) == :feasible
+  expect simplex.weights().sorted() == [(0, 0.5), (1, 0.5)]
+
+  simplex.switch(0, false)
+  expect simplex.improve(100, edit meter) == :needs_columns
+  simplex.pop_row()
+  expect simplex.improve(100, edit meter) == :feasible
+  expect simplex.weights() == [(1, 1.0)]
+}
+
 test "it ends with weights that fit, or with prices which show that none do" (seed: u32) {
   var rng = random.new(seed), meter = Meter()
-  bounds = List.filled_by(1 + rng.below(12), _ => {
+  var bounds = List.filled_by(1 + rng.below(12), _ => {
     low = rng.below(3)
     loosened(low, low + rng.below(2), edit rng)
   })
@@ -29,6 +44,17 @@ test "it ends with weights that fit, or with prices which show that none do" (se
   for count in 1..30 {
     simplex.add_column(List.filled_by(bounds.size, row => u32(row)).filter(_ => rng.chance(0.3)))
     simplex.switch(rng.below(count), rng.chance(0.5))
+    if rng.chance(0.2) {
+      low = rng.below(4)
+      bounds.push(loosened(low, low + rng.below(3), edit rng))
+      simplex.push_row(bounds[bounds.size - 1], List.filled_by(count, _ => rng.below(3)))
+    }
+
+    if rng.chance(0.2) and bounds.size > 1 {
+      bounds.truncate(bounds.size - 1)
+      simplex.pop_row()
+    }
+
     if rng.chance(0.3) { simplex.rebuild(edit meter) }
     if simplex.improve(1000, edit meter) == :feasible {
       var totals = List.filled(bounds.size, 0.0)
