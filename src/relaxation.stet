@@ -4,13 +4,14 @@
 part proofs/relaxation
 
 import random
+import ./cuts { Cut }
 import ./effort { Meter, Timer }
 import ./model as models { AnyPlan, Choice, Model, Plan, Quota, satisfaction }
 import ./pricing { Offer, Prices, Terms }
 import ./simplex { Bounds, Simplex }
 
-// The rows are the people, then the quotas, then the caps, and then those of the shifts that take
-// anyone.
+// The rows are the people, then the quotas, then the caps, then those of the shifts that take
+// anyone, and last the cuts.
 pub type Relaxation {
   pub readonly model: read Model,
   pub readonly quotas: List<Quota>,
@@ -18,6 +19,9 @@ pub type Relaxation {
   simplex: Simplex,
   offers: List<(Int, Offer)?> = [],  // The person and the offer for each column that isn't a gap.
   pub readonly terms: List<Terms>,
+  pub readonly cuts: List<Cut> = [],
+  first_cut_row: Int,
+  rng: random.Rng,
 }
   claim @terms.size == @model.people.size, @shift_rows.size == @model.needs.size
 
@@ -35,16 +39,22 @@ pub spec fn keeps_terms(plan: [List<Choice>], terms: [Terms], levels: [Int]) -> 
   terms.size == plan.size and every i in 0..plan.size { terms[i].are_kept_by(levels, plan[i]) }
 }
 
-// No solution keeps these terms.
-pub spec fn is_dead_end(model: Model, quotas: [Quota], terms: [Terms]) -> Bool {
+pub spec fn keeps_cuts(plan: [List<Choice>], in_force: [Cut]) -> Bool {
+  every cut in in_force { cut.is_kept_by(plan) }
+}
+
+// No solution keeps these terms and cuts.
+pub spec fn is_dead_end(model: Model, quotas: [Quota], terms: [Terms], in_force: [Cut]) -> Bool {
   every each: AnyPlan {
-    not (model.is_solved_by(each.plan, quotas) and keeps_terms(each.plan, terms, levels_of(quotas)))
+    not (model.is_solved_by(each.plan, quotas)
+      and keeps_terms(each.plan, terms, levels_of(quotas))
+      and keeps_cuts(each.plan, in_force))
   }
 }
 
 // `start` has to suit each person, but may miss the needs and the quotas.
 pub fn Relaxation.new(model: read Model, quotas: [Quota], start: Plan) -> Relaxation {
-  claim identical(result.model, model), result.quotas == quotas
+  claim identical(result.model, model), result.quotas == quotas, result.cuts.is_empty()
   claim every each: AnyPlan {
     if model.is_solved_by(each.plan, quotas) {
       keeps_terms(each.plan, result.terms, levels_of(quotas))
@@ -70,8 +80,10 @@ pub fn Relaxation.new(model: read Model, quotas: [Quota], start: Plan) -> Relaxa
     model,
     quotas,
     shift_rows,
+    first_cut_row: bounds.size,
     simplex: Simplex(bounds),
     terms: List.filled(model.people.size, open),
+    rng,
   }
 
   proof first_terms_lose_nothing(model, quotas, relaxation.terms)
@@ -130,6 +142,10 @@ fn Relaxation.add(edit self, person: Int, take offer: Offer) {
     rows.push(@shift_rows[choice.shift] else panic("a choice has room"))
   }
 
+  for index, cut in @cuts {
+    rows.grow_by(cut.count_for(person, offer.taken), u32(@first_cut_row + index))
+  }
+
   @simplex.add_column(rows)
   @simplex.switch(@offers.size, @terms[person].allow(offer))
   @offers.push((person, offer))
@@ -147,6 +163,31 @@ pub fn Relaxation.set_terms(edit self, person: Int, take terms: Terms) {
   @terms[person] = terms
 }
 
+pub fn Relaxation.push_cut(edit self, take cut: Cut) {
+  claim @cuts == old @cuts + [cut]
+
+  near = simplex.loosened(cut.bound, cut.bound, edit @rng)
+  bounds = if cut.is_floor {
+    Bounds { ..near, high: F64.infinity() }
+  } else {
+    Bounds { ..near, low: -1.0 }
+  }
+
+  counts = @offers.map(offered => {
+    if offered is some((person, offer)) { cut.count_for(person, offer.taken) } else { 0 }
+  })
+
+  @simplex.push_row(bounds, counts)
+  @cuts.push(cut)
+}
+
+pub fn Relaxation.pop_cut(edit self) -> Cut {
+  claim old @cuts == @cuts + [result]
+
+  @simplex.pop_row()
+  @cuts.remove(@cuts.size - 1)
+}
+
 // Each person's part of the solution.
 pub fn Relaxation.shares(self) -> List<List<Share>> {
   var shares = List.filled(@terms.size, List<Share>())
@@ -161,8 +202,11 @@ pub fn Relaxation.shares(self) -> List<List<Share>> {
 // Does a round of pivots, and then asks each person for a better schedule.
 pub fn Relaxation.step(edit self, edit meter: Meter) -> Verdict {
   claim fails == (Timer.is_up returned true)
-  claim @terms == old @terms, @quotas == old @quotas, identical(@model, old @model)
-  claim if succeeds and result == :refuted { is_dead_end(@model, @quotas, @terms) }
+  claim @terms == old @terms,
+    @cuts == old @cuts,
+    @quotas == old @quotas,
+    identical(@model, old @model)
+  claim if succeeds and result == :refuted { is_dead_end(@model, @quotas, @terms, @cuts) }
 
   progress = @simplex.improve(20 + @terms.size, edit meter)
   if progress == :feasible { return :has_solution }
@@ -170,13 +214,14 @@ pub fn Relaxation.step(edit self, edit meter: Meter) -> Verdict {
   if @simplex.prune() is some(kept) { @offers = kept.map(column => @offers[column]) }
   scaled = to_integers(@simplex.prices) else return :stuck
   prices = @prices_from(scaled)
+  tolls = @tolls_from(scaled)
   var least_paid = 0, has_added = false
   for index, person in @model.people {
-    invariant pay_at_least(@model, @terms, prices, index, least_paid)
+    invariant pay_at_least(@model, @terms, prices, @cuts, tolls, index, least_paid)
 
     // A schedule that costs less than this would help. The margin covers the rounding of prices.
-    ceiling = -scaled[index] - 256 - 2 * (person.most_shifts + @quotas.size)
-    quote = pricing.cheapest(person, @terms[index], prices, ceiling, edit meter)
+    ceiling = -scaled[index] - 256 - 2 * (person.most_shifts * (1 + @cuts.size) + @quotas.size)
+    quote = @quote_for(index, prices, tolls, ceiling, edit meter)
     least_paid += quote.least
     if quote.offer is some(found) {
       @add(index, found)
@@ -185,8 +230,53 @@ pub fn Relaxation.step(edit self, edit meter: Meter) -> Verdict {
   }
 
   fines = List.filled_by(@model.caps.size, cap => max(scaled[@terms.size + @quotas.size + cap], 0))
-  if least_paid > most_collected(@model, @quotas, prices, fines) { return :refuted }
+  most = most_collected(@model, @quotas, prices, fines) + most_tolls(@cuts, tolls)
+  if least_paid > most { return :refuted }
   if has_added or progress == :unfinished { :unfinished } else { :stuck }
+}
+
+// A cut has a toll for each place that it counts. A floor's toll is a reward.
+fn Relaxation.tolls_from(self, scaled: [Int]) -> List<Int> {
+  claim are_tolls_for(result, @cuts)
+
+  List.filled_by(@cuts.size, index => {
+    price = scaled[@first_cut_row + index]
+    if @cuts[index].is_floor { min(price, 0) } else { max(price, 0) }
+  })
+}
+
+// The person's cheapest schedule, with their tolls added to the shifts' prices.
+fn Relaxation.quote_for(
+  self,
+  person: Int,
+  prices: Prices,
+  tolls: [Int],
+  ceiling: Int,
+  edit meter: Meter,
+) -> pricing.Quote {
+  claim fails == (Timer.is_up returned true)
+
+  if @cuts.is_empty() {
+    return pricing.cheapest(@model.people[person], @terms[person], prices, ceiling, edit meter)
+  }
+
+  var own = copy prices.shifts
+  for index, cut in @cuts {
+    if not cut.people[person] { continue }
+    for shift, edit price in own {
+      if cut.shifts[shift] { price += tolls[index] }
+    }
+  }
+
+  tolled = Prices { ..prices, shifts: own }
+  pricing.cheapest(@model.people[person], @terms[person], tolled, ceiling, edit meter)
+}
+
+// The most that the tolls could come to, in a plan that keeps the cuts.
+fn most_tolls(in_force: [Cut], tolls: [Int]) -> Int {
+  var total = 0
+  for index, cut in in_force { total += tolls[index] * cut.bound }
+  total
 }
 
 // Someone pays the price of each quota whose level they're below.

@@ -4,10 +4,11 @@
 part proofs/search
 
 import math
+import ./cuts { Cut }
 import ./effort { Meter, Timer }
 import ./model as models { AnyPlan, Choice, Model, Plan, Quota }
 import ./pricing { Terms }
-import ./relaxation { Relaxation, Share, is_dead_end, keeps_terms, levels_of }
+import ./relaxation { Relaxation, Share, is_dead_end, keeps_cuts, keeps_terms, levels_of }
 
 pub type Answer = found(Plan) | impossible | undecided
 
@@ -19,18 +20,21 @@ data Split { person: Int, question: Question }
 // The branch in which the question is true comes first.
 data Branch { split: Split, is_true: Bool, terms_before: Terms }
 
+// A step on the way to the branch that's being searched. A cut comes before its opposite.
+type Step = asked(Branch) | cut(is_first: Bool)
+
 pub type Search {
   pub readonly model: read Model,
   pub readonly quotas: List<Quota>,
   relaxation: Relaxation,
-  path: List<Branch> = [],
+  path: List<Step> = [],
   pub readonly dead_ends: Int = 0,
   rounds_here: Int = 0,
   max_rounds: Int,
 }
   claim identical(@relaxation.model, @model), @relaxation.quotas == @quotas
   // Every solution is in the branch that's being searched, or in one that's still to come.
-  claim has_missed_nothing(@model, @quotas, @relaxation.terms, @path)
+  claim has_missed_nothing(@model, @quotas, @relaxation.terms, @relaxation.cuts, @path)
 
 // A relaxation that takes more than `max_rounds` may be going in circles, so the search then
 // branches without its advice.
@@ -94,21 +98,31 @@ fn rounded(shares: [List<Share>]) -> Plan? {
 fn Search.descend(edit self, split: Split, is_true: Bool) {
   // Advice comes from code that isn't proved, and a split on anything else could lose plans.
   require not is_true or @is_a_real_split(split)
-  proved require is_true or only_denials_are_left(@model, @quotas, @relaxation.terms, @path, split)
+  proved require is_true
+    or only_denials_are_left(@model, @quotas, @relaxation.terms, @relaxation.cuts, @path, split)
 
   spec (terms_before, path_before) = (@relaxation.terms, @path)
   terms = narrowed(@relaxation.terms[split.person], split.question, is_true)
-  @path.push(Branch { split, is_true, terms_before: @relaxation.terms[split.person] })
+  branch = Branch { split, is_true, terms_before: @relaxation.terms[split.person] }
+  spec made = branch
+  @path.push(:asked(branch))
   @relaxation.set_terms(split.person, terms)
   @rounds_here = 0
   proof descending_misses_nothing(
     @model,
     @quotas,
     terms_before,
+    @relaxation.cuts,
     path_before,
-    @path[@path.size - 1],
+    made,
     @relaxation.terms[split.person],
   )
+}
+
+fn Search.make_cut(edit self, take cut: Cut, is_first: Bool) {
+  @path.push(:cut(is_first))
+  @relaxation.push_cut(cut)
+  @rounds_here = 0
 }
 
 fn Search.is_a_real_split(self, split: Split) -> Bool {
@@ -134,18 +148,28 @@ fn narrowed(take terms: Terms, question: Question, is_true: Bool) -> Terms {
 
 // Moves to the next branch that hasn't been tried, if there is one.
 fn Search.backtrack(edit self) -> Bool {
-  proved require is_dead_end(@model, @quotas, @relaxation.terms)
+  proved require is_dead_end(@model, @quotas, @relaxation.terms, @relaxation.cuts)
   claim result or @model.has_no_solution(@quotas)
 
   @dead_ends += 1
   while not @path.is_empty() {
-    invariant all_are_to_come(@model, @quotas, @relaxation.terms, @path)
+    invariant all_are_to_come(@model, @quotas, @relaxation.terms, @relaxation.cuts, @path)
 
-    branch = @path.remove(@path.size - 1)
-    @relaxation.set_terms(branch.split.person, branch.terms_before)
-    if branch.is_true {
-      @descend(branch.split, is_true: false)
-      return true
+    match @path.remove(@path.size - 1) {
+      :asked(branch) => {
+        @relaxation.set_terms(branch.split.person, branch.terms_before)
+        if branch.is_true {
+          @descend(branch.split, is_true: false)
+          return true
+        }
+      }
+      :cut(is_first) => {
+        cut = @relaxation.pop_cut()
+        if is_first {
+          @make_cut(cut.opposite(), is_first: false)
+          return true
+        }
+      }
     }
   }
 
@@ -205,10 +229,12 @@ fn Search.any_split(self) -> Split? {
 // Once every choice is decided, the branch holds just one plan. Returns it if it's a solution.
 fn Search.decided_plan(self) -> Plan? {
   proved require is_all_decided(@model, @relaxation.terms)
-  claim if result is none { is_dead_end(@model, @quotas, @relaxation.terms) }
+  claim if result is none {
+    is_dead_end(@model, @quotas, @relaxation.terms, @relaxation.cuts)
+  }
 
   plan = @relaxation.terms.map(terms => copy terms.forced)
-  proof only_the_forced_plan_is_left(@model, @quotas, @relaxation.terms, plan)
+  proof only_the_forced_plan_is_left(@model, @quotas, @relaxation.terms, @relaxation.cuts, plan)
   suits_everyone = every i in 0..plan.size { @model.people[i].can_take_all(plan[i]) }
   if suits_everyone and @model.is_met_by(plan, @quotas) { plan } else { none }
 }

@@ -118,3 +118,29 @@ test "it sees at once that 20 people leave 22 of 42 places, and one of 21 shifts
     expect if (gaps, deserted) == (22, 1) { answer is :found(_) } else { answer == :impossible }
   }
 }
+
+test "whatever cuts it starts with, it finds a plan exactly when some roster reaches the floors" (
+  seed: u32,
+) {
+  var rng = random.new(seed), meter = Meter()
+  asked = small_problem(edit rng)
+  floors = floors_near(asked, edit rng)
+  model = Model(asked)
+  var search = Search(model, models.quotas_for(floors), model.empty_plan())
+  for _ in 0..1 + rng.below(4) {
+    cut = Cut {
+      people: model.people.map(_ => rng.chance(0.7)),
+      shifts: model.needs.map(_ => rng.chance(0.7)),
+      bound: rng.below(4),
+      is_floor: rng.chance(0.5),
+    }
+
+    search.make_cut(cut, is_first: true)
+  }
+
+  reaches = brute_force.rankings(asked, asked.all_shifts()).any(ranking => {
+    every i in 0..floors.size { ranking[i] >= floors[i] }
+  })
+
+  expect (search.run(1 << 40, edit meter) is :found(_)) == reaches
+}

@@ -16,11 +16,53 @@ proof fn first_terms_lose_nothing(model: Model, quotas: [Quota], terms: [Terms])
   }
 }
 
-// The first `count` people pay at least this much between them.
-spec fn pay_at_least(model: Model, terms: [Terms], prices: Prices, count: Int, least: Int) -> Bool {
+spec fn are_tolls_for(tolls: [Int], in_force: [Cut]) -> Bool {
+  tolls.size == in_force.size and every i in 0..tolls.size {
+    if in_force[i].is_floor { tolls[i] <= 0 } else { tolls[i] >= 0 }
+  }
+}
+
+// What the first `count` cuts charge a person for a shift.
+spec fn toll_for(in_force: [Cut], tolls: [Int], count: Int, person: Int, shift: Int) -> Int {
+  decreases count
+
+  if count <= 0 or count > in_force.size or count > tolls.size { return 0 }
+  toll_for(in_force, tolls, count - 1, person, shift)
+    + if in_force[count - 1].covers(person, shift) { tolls[count - 1] } else { 0 }
+}
+
+spec fn tolls_on(taken: [Choice], in_force: [Cut], tolls: [Int], count: Int, person: Int) -> Int {
+  taken.sum(choice => toll_for(in_force, tolls, count, person, choice.shift))
+}
+
+// What the first `count` cuts charge the first `people`.
+spec fn tolls_paid(
+  plan: [List<Choice>],
+  in_force: [Cut],
+  tolls: [Int],
+  count: Int,
+  people: Int,
+) -> Int {
+  require people <= plan.size
+
+  range_list(0, people).sum(person => tolls_on(plan[person], in_force, tolls, count, person))
+}
+
+// The first `count` people pay at least this much between them, with their tolls.
+spec fn pay_at_least(
+  model: Model,
+  terms: [Terms],
+  prices: Prices,
+  in_force: [Cut],
+  tolls: [Int],
+  count: Int,
+  least: Int,
+) -> Bool {
   0 <= count <= model.people.size and every each: AnyPlan {
     if model.suits_everyone(each.plan) and keeps_terms(each.plan, terms, prices.levels) {
-      paid(each.plan[..count], prices) >= least
+      paid(each.plan[..count], prices)
+          + tolls_paid(each.plan, in_force, tolls, in_force.size, count)
+        >= least
     }
   }
 }

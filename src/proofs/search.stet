@@ -10,29 +10,61 @@ spec fn denies(taken: [Choice], question: Question, levels: [Int]) -> Bool {
   }
 }
 
-spec fn is_denial(plan: [List<Choice>], terms: [Terms], split: Split, levels: [Int]) -> Bool {
+spec fn is_in_branch(plan: [List<Choice>], terms: [Terms], in_force: [Cut], levels: [Int]) -> Bool {
+  keeps_terms(plan, terms, levels) and keeps_cuts(plan, in_force)
+}
+
+spec fn is_denial(
+  plan: [List<Choice>],
+  terms: [Terms],
+  in_force: [Cut],
+  split: Split,
+  levels: [Int],
+) -> Bool {
   0 <= split.person < plan.size
-    and keeps_terms(plan, terms, levels)
+    and is_in_branch(plan, terms, in_force, levels)
     and denies(plan[split.person], split.question, levels)
 }
 
 // The plan is in a branch that backtracking will come to.
-spec fn is_to_come(plan: [List<Choice>], terms: [Terms], path: [Branch], levels: [Int]) -> Bool {
+spec fn is_to_come(
+  plan: [List<Choice>],
+  terms: [Terms],
+  in_force: [Cut],
+  path: [Step],
+  levels: [Int],
+) -> Bool {
   decreases path.size
 
-  branch = path.last() else return false
-  if not (0 <= branch.split.person < terms.size) { return false }
-  before = terms.with_item_at(branch.split.person, branch.terms_before)
-  (branch.is_true and is_denial(plan, before, branch.split, levels))
-    or is_to_come(plan, before, path[..path.size - 1], levels)
+  step = path.last() else return false
+  match step {
+    :asked(branch) => {
+      if not (0 <= branch.split.person < terms.size) { return false }
+      before = terms.with_item_at(branch.split.person, branch.terms_before)
+      (branch.is_true and is_denial(plan, before, in_force, branch.split, levels))
+        or is_to_come(plan, before, in_force, path[..path.size - 1], levels)
+    }
+    :cut(is_first) => {
+      cut = in_force.last() else return false
+      earlier = in_force[..in_force.size - 1]
+      (is_first and is_in_branch(plan, terms, earlier, levels) and not cut.is_kept_by(plan))
+        or is_to_come(plan, terms, earlier, path[..path.size - 1], levels)
+    }
+  }
 }
 
-spec fn has_missed_nothing(model: Model, quotas: [Quota], terms: [Terms], path: [Branch]) -> Bool {
+spec fn has_missed_nothing(
+  model: Model,
+  quotas: [Quota],
+  terms: [Terms],
+  in_force: [Cut],
+  path: [Step],
+) -> Bool {
   opaque
   every each: AnyPlan {
     if model.is_solved_by(each.plan, quotas) {
-      keeps_terms(each.plan, terms, levels_of(quotas))
-        or is_to_come(each.plan, terms, path, levels_of(quotas))
+      is_in_branch(each.plan, terms, in_force, levels_of(quotas))
+        or is_to_come(each.plan, terms, in_force, path, levels_of(quotas))
     }
   }
 }
@@ -41,23 +73,30 @@ spec fn only_denials_are_left(
   model: Model,
   quotas: [Quota],
   terms: [Terms],
-  path: [Branch],
+  in_force: [Cut],
+  path: [Step],
   split: Split,
 ) -> Bool {
   opaque
   every each: AnyPlan {
     if model.is_solved_by(each.plan, quotas) {
-      is_denial(each.plan, terms, split, levels_of(quotas))
-        or is_to_come(each.plan, terms, path, levels_of(quotas))
+      is_denial(each.plan, terms, in_force, split, levels_of(quotas))
+        or is_to_come(each.plan, terms, in_force, path, levels_of(quotas))
     }
   }
 }
 
-spec fn all_are_to_come(model: Model, quotas: [Quota], terms: [Terms], path: [Branch]) -> Bool {
+spec fn all_are_to_come(
+  model: Model,
+  quotas: [Quota],
+  terms: [Terms],
+  in_force: [Cut],
+  path: [Step],
+) -> Bool {
   opaque
   every each: AnyPlan {
     if model.is_solved_by(each.plan, quotas) {
-      is_to_come(each.plan, terms, path, levels_of(quotas))
+      is_to_come(each.plan, terms, in_force, path, levels_of(quotas))
     }
   }
 }
@@ -99,7 +138,8 @@ proof fn descending_misses_nothing(
   model: Model,
   quotas: [Quota],
   terms: [Terms],
-  path: [Branch],
+  in_force: [Cut],
+  path: [Step],
   branch: Branch,
   now: Terms,
 ) {
@@ -111,21 +151,28 @@ proof fn descending_misses_nothing(
     branch.terms_before == terms[person]
   require is_narrowed(now, terms[person], question, branch.is_true)
   require if branch.is_true {
-    has_missed_nothing(model, quotas, terms, path)
+    has_missed_nothing(model, quotas, terms, in_force, path)
       and if question is :takes(choice) {
         model.people[person].choices.has(choice) and not terms[person].forced.has(choice)
       }
   } else {
-    only_denials_are_left(model, quotas, terms, path, branch.split)
+    only_denials_are_left(model, quotas, terms, in_force, path, branch.split)
   }
 
-  claim has_missed_nothing(model, quotas, terms.with_item_at(person, now), path + [branch])
+  claim has_missed_nothing(
+    model,
+    quotas,
+    terms.with_item_at(person, now),
+    in_force,
+    path + [Step.asked(branch)],
+  )
 
   levels = levels_of(quotas)
   later = terms.with_item_at(person, now)
   prove every each: AnyPlan {
     if model.is_solved_by(each.plan, quotas) {
-      keeps_terms(each.plan, later, levels) or is_to_come(each.plan, later, path + [branch], levels)
+      is_in_branch(each.plan, later, in_force, levels)
+        or is_to_come(each.plan, later, in_force, path + [Step.asked(branch)], levels)
     }
   } by {
     if keeps_terms(each.plan, terms, levels)
@@ -156,10 +203,11 @@ proof fn only_the_forced_plan_is_left(
   model: Model,
   quotas: [Quota],
   terms: [Terms],
+  in_force: [Cut],
   forced: [List<Choice>],
 ) {
   require is_all_decided(model, terms), forced == terms.map(own => own.forced)
-  claim model.is_solved_by(forced, quotas) or is_dead_end(model, quotas, terms)
+  claim model.is_solved_by(forced, quotas) or is_dead_end(model, quotas, terms, in_force)
 
   prove every each: AnyPlan {
     if model.is_solved_by(each.plan, quotas) and keeps_terms(each.plan, terms, levels_of(quotas)) {
