@@ -69,8 +69,7 @@ fn lift(
   claim if succeeds and not result { no_plan_reaches(model, floors) }
 
   turn = model.turn_length()
-  quotas = models.quotas_for(floors)
-  var search = Search(model, quotas, best), max_dead_ends = 30
+  var search = Search(model, models.quotas_for(floors), best)
   loop {
     spec at_start = best
     match search.run(4 * turn, edit meter) {
@@ -86,13 +85,7 @@ fn lift(
     proof as_fair_is_transitive(best, at_start, old best)
     trade(edit trader, edit best, turn, edit meter)
     if models.ranking(best)[..floors.size] >= floors { return true }
-
-    // With caps, an early mistake can take very long to come to light, and a fresh start often
-    // avoids it. Each start gets longer, so one of them finishes.
-    if not model.caps.is_empty() and search.dead_ends > max_dead_ends {
-      search = Search(model, quotas, best)
-      max_dead_ends += max_dead_ends / 2
-    }
+    search.restart_if_stuck(best)
   }
 }
 

@@ -6,6 +6,7 @@ part proofs/search
 import math
 import ./cuts { Cut }
 import ./effort { Meter, Timer }
+import ./groups { Groups }
 import ./model as models { AnyPlan, Choice, Model, Plan, Quota }
 import ./pricing { Terms }
 import ./relaxation { Relaxation, Share, is_dead_end, keeps_cuts, keeps_terms, levels_of }
@@ -28,7 +29,9 @@ pub type Search {
   pub readonly quotas: List<Quota>,
   relaxation: Relaxation,
   path: List<Step> = [],
-  pub readonly dead_ends: Int = 0,
+  groups: Groups? = none,  // It only splits on counts once it has these.
+  dead_ends: Int = 0,
+  max_dead_ends: Int = 30,
   rounds_here: Int = 0,
   max_rounds: Int,
 }
@@ -49,6 +52,20 @@ pub fn Search.new(
   Search { model, quotas, relaxation: Relaxation(model, quotas, start), max_rounds }
 }
 
+// After many dead ends, starts again from this plan and splits on counts first. With caps, an early
+// mistake can take very long to come to light, and a fresh start often avoids it, so it keeps doing
+// that. Each start gets longer, so one of them finishes.
+pub fn Search.restart_if_stuck(edit self, start: Plan) {
+  claim identical(@model, old @model), @quotas == old @quotas
+
+  if @dead_ends <= @max_dead_ends or (@groups is not none and @model.caps.is_empty()) { return }
+  self = Search {
+    ..Search(@model, @quotas, start, @max_rounds),
+    groups: Groups(@model),
+    max_dead_ends: @max_dead_ends + @max_dead_ends / 2,
+  }
+}
+
 // Searches for about this much work. After `:undecided`, it can be called again to carry on.
 pub fn Search.run(edit self, work: Int, edit meter: Meter) -> Answer {
   claim fails == (Timer.is_up returned true)
@@ -67,6 +84,11 @@ pub fn Search.run(edit self, work: Int, edit meter: Meter) -> Answer {
       shares = @relaxation.shares()
       meter.spend(100 * shares.size)
       if rounded(shares) is some(plan) and @model.is_met_by(plan, @quotas) { return :found(plan) }
+      if @advised_cut(shares, edit meter) is some(cut) {
+        @make_cut(cut, is_first: true)
+        continue
+      }
+
       split = @advised_split(shares)
     }
 
@@ -188,6 +210,14 @@ fn holds_for(share: Share, question: Question) -> Bool {
     :takes(choice) => share.offer.taken.has(choice)
     :reaches(tier) => share.offer.tier >= tier
   }
+}
+
+// Rounding errors could make the advice repeat itself, and the search would then never end.
+fn Search.advised_cut(self, shares: [List<Share>], edit meter: Meter) -> Cut? {
+  claim fails == (Timer.is_up returned true)
+
+  cut = try (try @groups).advised_cut(shares, edit meter)
+  if @relaxation.cuts.has(cut) or @relaxation.cuts.has(cut.opposite()) { none } else { cut }
 }
 
 // Splits on whatever the fractional solution comes closest to saying, without being sure of it.

@@ -10,13 +10,14 @@ import ./samples {
 with Timer = FakeTimer {}
 
 // Searches in small slices, so that it has to carry on where it stopped.
-fn check_floors(asked: Problem, floors: [Int], max_rounds: Int) {
+fn check_floors(asked: Problem, floors: [Int], max_rounds: Int, by_counts: Bool = false) {
   reaches = brute_force.rankings(asked, asked.all_shifts()).any(ranking => {
     every i in 0..floors.size { ranking[i] >= floors[i] }
   })
 
   model = Model(asked)
   var search = Search(model, models.quotas_for(floors), model.empty_plan(), max_rounds)
+  if by_counts { search.groups = Groups(model) }
   var meter = Meter(), answer = Answer.undecided
   while answer == :undecided { answer = search.run(100, edit meter) }
   expect (answer is :found(_)) == reaches
@@ -49,6 +50,14 @@ test "it's still exact if the relaxation gives little advice, or none" (seed: u3
   }
 }
 
+test "it's still exact when it splits on counts" (seed: u32) {
+  var rng = random.new(seed)
+  asked = small_problem(edit rng)
+  for _ in 0..3 {
+    check_floors(asked, floors_near(asked, edit rng), 10_000, by_counts: true)
+  }
+}
+
 test "it sees at once that 20 people can't cover 21 shifts at the same time" {
   model = Model(problem_of(List.filled(21, shift(0, 1)), List.filled(20, volunteer())))
   var search = Search(model, [], model.empty_plan()), meter = Meter()
@@ -65,10 +74,12 @@ test "it reaches the fairest division, and can't pass it in any place" (seed: u3
     problem_of(shifts, List.filled_by(3, _ => volunteer(tastes.map(taste => taste + rng.below(9)))))
   fairest = brute_force.fairest_division(asked) else panic("at most two shifts overlap")
   model = Model(asked)
+  by_counts = each(false, true)
   for place in 0..3 {
     for extra in 0..2 {
       floors = fairest[..place] + [fairest[place] + extra]
       var search = Search(model, models.quotas_for(floors), model.empty_plan()), meter = Meter()
+      if by_counts { search.groups = Groups(model) }
       answer = search.run(1 << 40, edit meter)
       expect if extra == 0 { answer is :found(_) } else { answer == :impossible }
     }
@@ -98,6 +109,7 @@ test "it finds a plan exactly when some roster keeps the caps and reaches the fl
 
   model = full.capped(caps)
   var search = Search(model, models.quotas_for(floors), model.empty_plan())
+  if each(false, true) { search.groups = Groups(model) }
   answer = search.run(1 << 40, edit meter)
   expect (answer is :found(_)) == is_possible
   :found(plan) = answer else return

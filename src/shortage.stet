@@ -104,6 +104,7 @@ fn lower(
 
     improve(model, goals, edit filler, edit best, turn, edit meter)
     if shortfalls(model.headcounts(best), goals)[..limits.size] <= limits { return true }
+    search.restart_if_stuck(best)
   }
 }
 

@@ -41,6 +41,8 @@ pub fn Staffer.staff(edit self, required: [Size], edit meter: Meter) -> Plan? {
       :impossible => return none
       :undecided => if @repair(turn, edit meter) { return @draft.plan }
     }
+
+    search.restart_if_stuck(start)
   }
 }
 
