@@ -52,13 +52,13 @@ pub fn Search.new(
   Search { model, quotas, relaxation: Relaxation(model, quotas, start), max_rounds }
 }
 
-// After many dead ends, starts again from this plan and splits on counts first. With caps, an early
-// mistake can take very long to come to light, and a fresh start often avoids it, so it keeps doing
-// that. Each start gets longer, so one of them finishes.
+// After many dead ends, starts again from this plan and splits on counts first. An early mistake
+// can take very long to come to light, and a fresh start often avoids it. Each start gets longer,
+// so one of them finishes.
 pub fn Search.restart_if_stuck(edit self, start: Plan) {
   claim identical(@model, old @model), @quotas == old @quotas
 
-  if @dead_ends <= @max_dead_ends or (@groups is not none and @model.caps.is_empty()) { return }
+  if @dead_ends <= @max_dead_ends { return }
   self = Search {
     ..Search(@model, @quotas, start, @max_rounds),
     groups: Groups(@model),
