@@ -222,6 +222,7 @@ pub fn Relaxation.step(edit self, edit meter: Meter) -> Verdict {
     // A schedule that costs less than this would help. The margin covers the rounding of prices.
     ceiling = -scaled[index] - 256 - 2 * (person.most_shifts * (1 + @cuts.size) + @quotas.size)
     quote = @quote_for(index, prices, tolls, ceiling, edit meter)
+    proof one_more_person(@model, @terms, prices, @cuts, tolls, index, least_paid, quote.least)
     least_paid += quote.least
     if quote.offer is some(found) {
       @add(index, found)
@@ -254,28 +255,52 @@ fn Relaxation.quote_for(
   ceiling: Int,
   edit meter: Meter,
 ) -> pricing.Quote {
+  proved require are_tolls_for(tolls, @cuts), are_prices_for(prices, @model, @quotas)
+  proved require 0 <= person < @terms.size
   claim fails == (Timer.is_up returned true)
+  claim if succeeds {
+    pays_at_least(@model, @terms, prices, @cuts, tolls, person, result.least)
+  }
 
   if @cuts.is_empty() {
     return pricing.cheapest(@model.people[person], @terms[person], prices, ceiling, edit meter)
   }
 
-  var own = copy prices.shifts
-  for index, cut in @cuts {
-    if not cut.people[person] { continue }
-    for shift, edit price in own {
-      if cut.shifts[shift] { price += tolls[index] }
-    }
+  own = List.filled_by(
+    prices.shifts.size,
+    shift => prices.shifts[shift] + toll(@cuts, tolls, person, shift),
+  )
+  tolled = Prices { ..prices, shifts: own }
+  quote = pricing.cheapest(@model.people[person], @terms[person], tolled, ceiling, edit meter)
+  proof tolls_are_in_the_prices(@model, @terms, prices, tolled, @cuts, tolls, person, quote.least)
+  quote
+}
+
+fn toll(in_force: [Cut], tolls: [Int], person: Int, shift: Int) -> Int {
+  proved require are_tolls_for(tolls, in_force)
+  claim result == toll_for(in_force, tolls, in_force.size, person, shift)
+
+  var total = 0
+  for index, cut in in_force {
+    if cut.people[person] and cut.shifts[shift] { total += tolls[index] }
   }
 
-  tolled = Prices { ..prices, shifts: own }
-  pricing.cheapest(@model.people[person], @terms[person], tolled, ceiling, edit meter)
+  total
 }
 
 // The most that the tolls could come to, in a plan that keeps the cuts.
 fn most_tolls(in_force: [Cut], tolls: [Int]) -> Int {
+  proved require are_tolls_for(tolls, in_force)
+  claim tolls_come_to_at_most(in_force, tolls, in_force.size, result)
+
   var total = 0
-  for index, cut in in_force { total += tolls[index] * cut.bound }
+  for index, cut in in_force {
+    invariant tolls_come_to_at_most(in_force, tolls, index, total)
+
+    proof one_more_cut(in_force, tolls, index, total)
+    total += tolls[index] * cut.bound
+  }
+
   total
 }
 

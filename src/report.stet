@@ -20,7 +20,7 @@ pub fn render(asked: Problem, outcome: Outcome, local: Zone) -> Text {
     == (outcome is :out_of_time(_) | :out_of_time_with_gaps(_))
 
   opening = opening_of(asked, outcome)
-  match outcome {
+  text = match outcome {
     :fairest(roster) | :out_of_time(some(roster)) =>
       "{opening}\n{roster_tables(asked, roster, local)}"
     :impossible(conflict) => "{opening}\n{conflict_table(asked, conflict.shifts, local)}"
@@ -29,6 +29,9 @@ pub fn render(asked: Problem, outcome: Outcome, local: Zone) -> Text {
       "{opening}\n{tables_with_gaps(asked, roster, local)}"
     }
   }
+
+  proof only_one_opening_fits(text, outcome)
+  text
 }
 
 // The roster for a spreadsheet, or nothing if there's no roster.

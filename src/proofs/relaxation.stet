@@ -67,6 +67,134 @@ spec fn pay_at_least(
   }
 }
 
+// This person pays at least this much, with their tolls.
+spec fn pays_at_least(
+  model: Model,
+  terms: [Terms],
+  prices: Prices,
+  in_force: [Cut],
+  tolls: [Int],
+  person: Int,
+  least: Int,
+) -> Bool {
+  0 <= person < model.people.size
+    and terms.size == model.people.size
+    and every each: models.AnySchedule {
+      if model.people[person].allows(each.taken)
+          and terms[person].are_kept_by(prices.levels, each.taken)
+          and every choice in each.taken { choice.shift < model.needs.size } {
+        prices.of_schedule(each.taken)
+            + tolls_on(each.taken, in_force, tolls, in_force.size, person)
+          >= least
+      }
+    }
+}
+
+proof fn tolls_are_in_the_prices(
+  model: Model,
+  terms: [Terms],
+  prices: Prices,
+  tolled: Prices,
+  in_force: [Cut],
+  tolls: [Int],
+  person: Int,
+  least: Int,
+) {
+  require 0 <= person < model.people.size, terms.size == model.people.size
+  require tolled.levels == prices.levels, tolled.tiers == prices.tiers
+  require every shift in 0..model.needs.size {
+    tolled.of_shift(shift)
+      == prices.of_shift(shift) + toll_for(in_force, tolls, in_force.size, person, shift)
+  }
+
+  require pricing.nothing_is_cheaper(model.people[person], terms[person], tolled, least)
+  claim pays_at_least(model, terms, prices, in_force, tolls, person, least)
+
+  prove every each: models.AnySchedule {
+    if every choice in each.taken { choice.shift < model.needs.size } {
+      tolled.of_shifts(each.taken)
+        == prices.of_shifts(each.taken)
+          + tolls_on(each.taken, in_force, tolls, in_force.size, person)
+    }
+  }
+}
+
+proof fn one_more_person(
+  model: Model,
+  terms: [Terms],
+  prices: Prices,
+  in_force: [Cut],
+  tolls: [Int],
+  person: Int,
+  least: Int,
+  more: Int,
+) {
+  require pay_at_least(model, terms, prices, in_force, tolls, person, least)
+  require pays_at_least(model, terms, prices, in_force, tolls, person, more)
+  claim pay_at_least(model, terms, prices, in_force, tolls, person + 1, least + more)
+}
+
+spec fn tolls_come_to_at_most(in_force: [Cut], tolls: [Int], count: Int, most: Int) -> Bool {
+  every each: AnyPlan {
+    if keeps_cuts(each.plan, in_force) {
+      tolls_paid(each.plan, in_force, tolls, count, each.plan.size) <= most
+    }
+  }
+}
+
+proof fn cut_adds_its_toll(
+  taken: [Choice],
+  in_force: [Cut],
+  tolls: [Int],
+  index: Int,
+  person: Int,
+) {
+  require tolls.size == in_force.size, 0 <= index < in_force.size
+  claim tolls_on(taken, in_force, tolls, index + 1, person)
+    == tolls_on(taken, in_force, tolls, index, person)
+      + tolls[index] * taken.count(choice => in_force[index].covers(person, choice.shift))
+
+  if taken.size > 0 {
+    cut_adds_its_toll(taken[..taken.size - 1], in_force, tolls, index, person)
+  }
+}
+
+proof fn cut_collects_from_its_places(
+  plan: [List<Choice>],
+  in_force: [Cut],
+  tolls: [Int],
+  index: Int,
+  people: Int,
+) {
+  require tolls.size == in_force.size, 0 <= index < in_force.size, 0 <= people <= plan.size
+  claim tolls_paid(plan, in_force, tolls, index + 1, people)
+    == tolls_paid(plan, in_force, tolls, index, people)
+      + tolls[index] * range_list(0, people)
+        .sum(person => plan[person].count(choice => in_force[index].covers(person, choice.shift)))
+  decreases people
+
+  if people > 0 {
+    cut_collects_from_its_places(plan, in_force, tolls, index, people - 1)
+    cut_adds_its_toll(plan[people - 1], in_force, tolls, index, people - 1)
+  }
+}
+
+proof fn one_more_cut(in_force: [Cut], tolls: [Int], index: Int, most: Int) {
+  require are_tolls_for(tolls, in_force), 0 <= index < in_force.size
+  require tolls_come_to_at_most(in_force, tolls, index, most)
+
+  spec more = most + tolls[index] * in_force[index].bound
+  claim tolls_come_to_at_most(in_force, tolls, index + 1, more)
+
+  prove every each: AnyPlan {
+    if keeps_cuts(each.plan, in_force) {
+      tolls_paid(each.plan, in_force, tolls, index + 1, each.plan.size) <= more
+    }
+  } by {
+    cut_collects_from_its_places(each.plan, in_force, tolls, index, each.plan.size)
+  }
+}
+
 // What someone pays for the shifts before `end`.
 spec fn for_shifts(taken: [Choice], prices: Prices, end: Int) -> Int {
   taken.sum(choice => if choice.shift < end { prices.of_shift(choice.shift) } else { 0 })

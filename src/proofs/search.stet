@@ -190,6 +190,41 @@ proof fn descending_misses_nothing(
   }
 }
 
+spec fn only_this_side_is_left(
+  model: Model,
+  quotas: [Quota],
+  terms: [Terms],
+  in_force: [Cut],
+  path: [Step],
+  cut: Cut,
+) -> Bool {
+  opaque
+  every each: AnyPlan {
+    if model.is_solved_by(each.plan, quotas) {
+      (is_in_branch(each.plan, terms, in_force, levels_of(quotas)) and cut.is_kept_by(each.plan))
+        or is_to_come(each.plan, terms, in_force, path, levels_of(quotas))
+    }
+  }
+}
+
+proof fn cutting_misses_nothing(
+  model: Model,
+  quotas: [Quota],
+  terms: [Terms],
+  in_force: [Cut],
+  path: [Step],
+  cut: Cut,
+  is_first: Bool,
+) {
+  require if is_first {
+    has_missed_nothing(model, quotas, terms, in_force, path)
+  } else {
+    only_this_side_is_left(model, quotas, terms, in_force, path, cut)
+  }
+
+  claim has_missed_nothing(model, quotas, terms, in_force + [cut], path + [Step.cut(is_first)])
+}
+
 spec fn is_all_decided(model: Model, terms: [Terms]) -> Bool {
   terms.size == model.people.size and every i in 0..terms.size {
     every choice in model.people[i].choices {
