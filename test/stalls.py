@@ -79,3 +79,76 @@ for draw, count in [(draw_by_time_of_day, 400), (draw_all_alike, 60)]:
         assert run(shifts, people[::-1]) == found, (draw.__name__, seed)
         found = run(shifts, people[1:], "--gaps")
         assert found[0] in [0, 6], (draw.__name__, seed, found)
+
+
+def together(teams):
+    """Gives each team a skill of its own, so that they share nobody."""
+    all_shifts, all_people = [], []
+    for team, (shifts, people) in enumerate(teams):
+        for person in people:
+            scores = {len(all_shifts) + shift: score for shift, score in person.scores.items()}
+            all_people.append(person._replace(scores=scores, skill=f"t{team}"))
+
+        all_shifts += [shift._replace(skill=f"t{team}") for shift in shifts]
+
+    return all_shifts, all_people
+
+
+def written_team(shifts, people):
+    crew = [Person(max_shifts, max_hours, dict(enumerate(scores))) for max_shifts, max_hours, scores in people]
+    return [Shift(*shift) for shift in shifts], crew
+
+
+def draw_team(rng):
+    size, count, days = rng.randint(3, 6), rng.randint(4, 10), rng.randint(2, 7)
+    shifts = [
+        (24 * rng.randrange(days) + rng.choice([8, 10, 12, 14, 18]), rng.choice([2, 3, 4, 6]),
+         least, least + rng.choice([0, 0, 1]), rng.choice(["", "", "high", "low"]))
+        for least in [rng.choice([1, 1, 2]) for _ in range(count)]
+    ]
+    people = [
+        (rng.choice(["", 2, 3, 4]), rng.choice(["", 8, 10, 12]), [rng.randint(0, 5) for _ in range(count)])
+        for _ in range(size)
+    ]
+    return written_team(shifts, people)
+
+
+festival = [
+    written_team(
+        [(56, 2, 1, 2, "high"), (84, 4, 2, 2), (8, 6, 2, 2, "high"), (10, 2, 2, 2, "low"),
+         (42, 2, 2, 2), (42, 4, 1, 1, "high"), (56, 3, 2, 2, "low"), (156, 6, 1, 2)],
+        [(3, "", "53351340"), (4, 12, "52043210"), (4, "", "00033443"), (2, 10, "43012445")],
+    ),
+    written_team(
+        [(12, 4, 1, 2, "low"), (10, 3, 1, 1), (34, 6, 2, 2), (62, 3, 2, 2, "low"),
+         (56, 2, 2, 2, "high"), (62, 3, 2, 2, "high"), (38, 4, 2, 3, "high"), (58, 2, 1, 2, "high"),
+         (38, 2, 1, 1, "high")],
+        [(2, 10, "452101003"), (2, 12, "550023112"), (3, 8, "050123342"), (2, "", "421032342"),
+         (2, 12, "012041420"), (3, 10, "155310210")],
+    ),
+    written_team(
+        [(104, 2, 1, 1, "high"), (14, 4, 2, 2), (12, 2, 2, 2), (12, 2, 2, 2), (108, 6, 2, 2),
+         (38, 3, 2, 3), (110, 6, 2, 2), (128, 2, 2, 2, "high"), (80, 4, 2, 2)],
+        [(3, 12, "045333213"), (3, 8, "112202404"), (4, 10, "313245254"), (3, "", "050232115"),
+         (3, 10, "325205452")],
+    ),
+    written_team(
+        [(86, 2, 2, 2, "low"), (84, 3, 2, 2, "low"), (56, 4, 1, 1, "low"), (42, 6, 2, 2, "high"),
+         (132, 3, 2, 3, "high"), (132, 6, 1, 1, "low"), (110, 2, 1, 1)],
+        [(3, 10, "1254333"), (2, 10, "4113100"), (3, 10, "4504013"), (4, 10, "4100311")],
+    ),
+    written_team(
+        [(32, 2, 2, 2, "high"), (34, 2, 1, 1), (14, 2, 1, 1, "high"), (58, 3, 2, 2, "low"),
+         (34, 3, 2, 2, "low"), (56, 6, 2, 2), (60, 2, 2, 3), (32, 2, 1, 1, "high"),
+         (38, 6, 2, 2, "high"), (34, 4, 2, 2, "high")],
+        [(4, "", "4232214342"), (2, 10, "5005133105"), (2, "", "3213540301"), (3, 10, "0311041435")],
+    ),
+]
+found = run(*together(festival), "--gaps")
+assert found == (6, [5, 5, 5, 5, 6, 6, 6, 6, 7, 7, 7, 7, 8, 8, 8, 9, 9, 10, 11, 11, 12, 13, 14], 12), found
+
+# This is input d of REVIEWS.md.
+rng = random.Random(432)
+rng.randint(2, 6), rng.choice([0, 1])
+found = run(*together([draw_team(rng) for _ in range(6)]), "--gaps")
+assert found == (6, [0, 2, 2, 3, 4, *[5] * 5, 6, 6, 7, 7, 7, *[8] * 5, *[9] * 4, 10, 10, 11, 11], 9), found
