@@ -152,3 +152,17 @@ rng = random.Random(432)
 rng.randint(2, 6), rng.choice([0, 1])
 found = run(*together([draw_team(rng) for _ in range(6)]), "--gaps")
 assert found == (6, [0, 2, 2, 3, 4, *[5] * 5, 6, 6, 7, 7, 7, *[8] * 5, *[9] * 4, 10, 10, 11, 11], 9), found
+
+# However many teams there are, together they get just what they get alone.
+for seed in range(12):
+    rng = random.Random(seed)
+    draws = [draw_team] * rng.randint(10, 50) + [draw_by_time_of_day, draw_all_alike] * rng.randint(0, 2)
+    teams = [draw(rng) for draw in draws]
+    alone = [run(*together([team]), "--gaps") for team in teams]
+    found = run(*together(teams), "--gaps")
+    assert found == (6, sorted(s for _, own, _ in alone for s in own), sum(gaps for *_, gaps in alone)), (seed, found[0])
+
+    full = [(team, own) for team, (code, own, _) in zip(teams, alone) if code == 0]
+    found = run(*together([team for team, _ in full]))
+    assert found == (0, sorted(s for _, own in full for s in own), 0), (seed, found[0])
+    assert run(*together(teams))[0] == 1, seed
