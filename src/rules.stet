@@ -48,7 +48,7 @@ pub spec fn suits(problem: Problem, volunteer: Volunteer, schedule: [Size]) -> B
     }
 }
 
-fn is_suitable(problem: Problem, volunteer: Volunteer, schedule: [Size]) -> Bool {
+pub fn is_suitable(problem: Problem, volunteer: Volunteer, schedule: [Size]) -> Bool {
   claim result == suits(problem, volunteer, schedule)
 
   shifts = problem.shifts

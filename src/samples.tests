@@ -100,6 +100,36 @@ pub fn busy_problem(people: Int, edit rng: random.Rng) -> Problem {
   Problem { shifts, volunteers, rest: 8h, allows_gaps: true }
 }
 
+// Puts problems together, with the first one's rest, and in a mixed order. Each has a skill of its
+// own, so they share nobody, though people still score each other's shifts.
+pub fn together(parts: [Problem], edit rng: random.Rng) -> Problem {
+  var places = List<(Int, Int)>(), volunteers = List<Volunteer>()
+  for team, part in parts {
+    for index in 0..part.shifts.size { places.push((team, index)) }
+  }
+
+  rng.shuffle(edit places)
+  shifts = places.map(((team, index)) => {
+    own = parts[team].shifts[index]
+    Shift { ..own, skills: own.skills + ["team {team}"] }
+  })
+
+  for team, part in parts {
+    for person in part.volunteers {
+      scores =
+        places.map(((owner, index)) => if owner == team { Int(person.score(index)) } else { 9 })
+      volunteers.push(Volunteer {
+        ..person,
+        skills: person.skills + ["team {team}"],
+        scores: volunteer(scores).scores,
+      })
+    }
+  }
+
+  rng.shuffle(edit volunteers)
+  Problem { ..parts[0], shifts, volunteers }
+}
+
 // Time is up once it has been asked about `checks_left` times, or never if that's none.
 pub shared type FakeTimer { pub checks_left: Int? = none }
 

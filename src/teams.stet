@@ -1,0 +1,94 @@
+// Divides a problem into teams that share nobody. Searched together, each team's dead ends would be
+// met again under every choice that's made for the others.
+import graph
+import ./problem { Problem, Roster, Schedule, Score, Shift, Volunteer }
+import ./rules
+
+// `asked` is the team's own problem. Its people and shifts have these indexes in the whole one.
+pub data Team { people: List<Int>, shifts: List<Int>, asked: Problem }
+
+// The teams, and which one each person and each shift is in.
+pub data Division { teams: List<Team>, of_person: List<Size>, of_shift: List<Size> }
+
+// Someone who can take no shift is a team alone, and so is a shift that nobody can take.
+pub fn divide(whole: Problem) -> Division {
+  (people, shifts) = (whole.volunteers.size, whole.shifts.size)
+  var linked = graph.UnionFind()
+  for person, volunteer in whole.volunteers {
+    for shift in 0..shifts {
+      if linked.find(person) != linked.find(Size(people + shift))
+          and could_take(whole, volunteer, Size(shift)) {
+        _ = linked.union(person, Size(people + shift))
+      }
+    }
+  }
+
+  var numbers = Map<Size, Size>(), labels = List<Size>()
+  for root in linked.labels(Size(people + shifts)) {
+    next = Size(numbers.size)
+    labels.push(numbers.get_or_insert(root, next))
+  }
+
+  division_by(whole, labels[..people], labels[people..], numbers.size)
+}
+
+fn could_take(whole: Problem, volunteer: Volunteer, shift: Size) -> Bool {
+  whole.shifts[shift].max_people > 0 and rules.is_suitable(whole, volunteer, [shift])
+}
+
+fn division_by(whole: Problem, of_person: [Size], of_shift: [Size], count: Size) -> Division {
+  for person, volunteer in whole.volunteers {
+    for shift, team in of_shift {
+      if team != of_person[person] and could_take(whole, volunteer, shift) {
+        panic("someone could take another team's shift")
+      }
+    }
+  }
+
+  (people, shifts) = (members(of_person, count), members(of_shift, count))
+  teams = List.filled_by(count, team => team_of(whole, people[team], shifts[team]))
+  Division { teams, of_person, of_shift }
+}
+
+// The indexes that have each label.
+fn members(labels: [Size], count: Size) -> List<List<Int>> {
+  var found = List.filled(count, List<Int>())
+  for index, label in labels { found[label].push(index) }
+  found
+}
+
+fn team_of(whole: Problem, people: [Int], shifts: [Int]) -> Team {
+  asked = Problem {
+    shifts: shifts.map(shift => whole.shifts[shift]),
+    volunteers: people.map(person => renumbered(whole.volunteers[person], shifts)),
+    rest: whole.rest,
+    allows_gaps: whole.allows_gaps,
+  }
+
+  Team { people, shifts, asked }
+}
+
+fn renumbered(volunteer: Volunteer, shifts: [Int]) -> Volunteer {
+  var scores = Map<Int, Score>()
+  for index, shift in shifts {
+    if volunteer.scores.get(shift) is some(score) { scores[index] = score }
+  }
+
+  Volunteer { ..volunteer, scores }
+}
+
+pub fn Team.in_whole(self, own_shifts: [Size]) -> List<Size> {
+  own_shifts.map(shift => Size(@shifts[shift]))
+}
+
+// Gives the team's people their schedules from `part`, in a roster for the whole problem.
+pub fn Team.copy_into(self, part: Roster, edit roster: Roster) {
+  for index, person in @people { roster[person] = @in_whole(part[index]) }
+}
+
+// Puts together a roster for each team.
+pub fn Division.joined(self, parts: [Roster]) -> Roster {
+  var roster = List.filled(@of_person.size, Schedule())
+  for index, team in @teams { team.copy_into(parts[index], edit roster) }
+  roster
+}
