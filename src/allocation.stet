@@ -1,13 +1,12 @@
 // Runs the searches, and checks what they found before anyone sees it.
 import ./conflict { Conflict }
-import ./effort { Meter, OutOfTime, Timer }
+import ./effort { OutOfTime, Timer }
 import ./fairness
 import ./gaps
-import ./leximin
-import ./model as models { Model, Plan }
-import ./problem { Problem, Roster }
+import ./problem { Problem, Roster, Schedule }
+import ./rounds as turns { Rounds }
 import ./rules
-import ./shortage
+import ./teams { Division, Team }
 
 pub type Outcome =
   | fairest(Roster)
@@ -67,77 +66,65 @@ pub fn allocate(asked: Problem) -> Outcome {
   // Once time is up, it claims nothing. Each search that takes a Meter has a claim that backs this.
   claim (result is :out_of_time(_) | :out_of_time_with_gaps(_)) == (Timer.is_up returned true)
 
-  model = Model(asked)
-  if asked.allows_gaps { allocate_with_gaps(asked, model) } else { allocate_in_full(asked, model) }
+  division = teams.divide(asked)
+  if asked.allows_gaps {
+    allocate_with_gaps(asked, division)
+  } else {
+    allocate_in_full(asked, division)
+  }
 }
 
-fn allocate_in_full(asked: Problem, model: Model) -> Outcome {
-  proved require model.stands_for(asked)
-
-  var meter = Meter()
-  staffing = conflict.staff_all(model, edit meter) catch OutOfTime(_) { return :out_of_time(none) }
-  match staffing {
-    :blocked(found) => {
-      if not conflict.is_minimal(asked, found) {
-        panic("the search named a shift that isn't at fault")
-      }
-
-      proof models.no_plan_means_no_roster(model, asked, found.shifts)
-      proof rules.no_roster_staffs_more(asked, found.shifts, asked.all_shifts())
-      :impossible(found)
+// No team works on fairness until every team is staffed, since there's no roster before that.
+fn allocate_in_full(asked: Problem, division: Division) -> Outcome {
+  var rounds = Rounds(division, allows_gaps: false)
+  while rounds.any_is(stage => stage == :staffing) {
+    rounds.play(stage => stage == :staffing) catch OutOfTime(_) { return :out_of_time(none) }
+    if rounds.attempts.find_where(each => each.stage is :blocked(_)) is some(team)
+        and rounds.attempts[team].stage is :blocked(found) {
+      return :impossible(checked_conflict(asked, division.teams[team], found))
     }
-    :staffed(plan) => {
-      var best = copy plan
-      leximin.make_fairest(model, edit best, edit meter) catch OutOfTime(_) {
-        return :out_of_time(checked_roster(asked, model, best, asked.all_shifts()))
-      }
+  }
 
-      proof models.no_fairer_plan_means_no_fairer_roster(
-        model,
+  while rounds.any_is(stage => stage is not :settled(_)) {
+    rounds.play(stage => stage is not :settled(_)) catch OutOfTime(_) {
+      return :out_of_time(checked_roster(asked, division, rounds, asked.all_shifts()))
+    }
+  }
+
+  :fairest(checked_roster(asked, division, rounds, asked.all_shifts()))
+}
+
+fn allocate_with_gaps(asked: Problem, division: Division) -> Outcome {
+  var rounds = Rounds(division, allows_gaps: true)
+  loop {
+    rounds.play(stage => stage is not :settled(_)) catch OutOfTime(_) {
+      return cut_short(asked, checked_roster(asked, division, rounds, []))
+    }
+
+    if rounds.attempts.all(each => each.has_no_gaps()) {
+      return start_again(
         asked,
-        asked.all_shifts(),
-        models.ranking_of(best),
+        division,
+        checked_roster(asked, division, rounds, asked.all_shifts()),
       )
-      roster = checked_roster(asked, model, best, asked.all_shifts())
-      proof gaps.the_fairest_without_gaps_is_the_best(asked, roster, asked.all_shifts())
-      :fairest(roster)
     }
-  }
-}
 
-fn allocate_with_gaps(asked: Problem, model: Model) -> Outcome {
-  proved require model.stands_for(asked)
-
-  goals = shortage.goals_for(asked, model)
-  var best = model.empty_plan(), meter = Meter()
-  least = shortage.lower_all(model, goals, edit best, edit meter) catch OutOfTime(_) {
-    return cut_short(asked, model, best)
+    if not rounds.any_is(stage => stage is not :settled(_)) { break }
   }
 
-  if least.all(shortfall => shortfall == 0) { return start_again(asked, model, best) }
-  shortage.make_fairest(model, goals, least, edit best, edit meter) catch OutOfTime(_) {
-    return cut_short(asked, model, best)
-  }
-
-  roster = checked_roster(asked, model, best, [])
-  counts = rules.headcounts(roster, asked.shifts.size)
-  if shortage.shortfalls(counts, goals) != least
-      or rules.is_valid(asked, roster, asked.all_shifts()) {
+  roster = checked_roster(asked, division, rounds, [])
+  if rules.is_valid(asked, roster, asked.all_shifts()) {
     panic("the roster doesn't have the gaps that the search thought")
   }
 
-  proof shortage.no_better_plan_means_no_better_roster(asked, model, goals, least, roster, counts)
   proof gaps.a_gap_in_the_best_is_unavoidable(asked, roster, asked.all_shifts())
   :best_with_gaps(roster)
 }
 
 // No gaps are needed, so it searches just as if none were allowed, to break ties the same way. The
-// plan that it has is kept in case time runs out before that search passes it.
-fn start_again(asked: Problem, model: Model, plan: Plan) -> Outcome {
-  proved require model.stands_for(asked)
-
-  kept = checked_roster(asked, model, plan, asked.all_shifts())
-  match allocate_in_full(asked, model) {
+// roster that it has is kept in case time runs out before that search passes it.
+fn start_again(asked: Problem, division: Division, take kept: Roster) -> Outcome {
+  match allocate_in_full(asked, division) {
     :fairest(roster) => :fairest(roster)
     :out_of_time(some(roster))
         if fairness.is_fairer(rules.ranking(asked, roster), rules.ranking(asked, kept)) => {
@@ -148,21 +135,30 @@ fn start_again(asked: Problem, model: Model, plan: Plan) -> Outcome {
   }
 }
 
-fn cut_short(asked: Problem, model: Model, plan: Plan) -> Outcome {
-  roster = checked_roster(asked, model, plan, [])
+fn cut_short(asked: Problem, take roster: Roster) -> Outcome {
   is_full = rules.is_valid(asked, roster, asked.all_shifts())
   if is_full { :out_of_time(roster) } else { :out_of_time_with_gaps(roster) }
 }
 
-fn checked_roster(asked: Problem, model: Model, plan: Plan, required: [Size]) -> Roster {
+fn checked_roster(asked: Problem, division: Division, rounds: Rounds, required: [Size]) -> Roster {
   claim rules.staffs(asked, result, required)
-  claim rules.ranking_of(asked, result) == models.ranking_of(plan)
 
-  roster = models.to_roster(model.without_needless_work(plan))
+  roster = division.joined(rounds.attempts.map(each => each.roster()))
   if not rules.is_valid(asked, roster, required) { panic("the search broke a rule") }
-  if rules.ranking(asked, roster) != models.ranking(plan) {
-    panic("the roster isn't as fair as the search thought")
+  roster
+}
+
+// One team's conflict, by the whole problem's indexes.
+fn checked_conflict(asked: Problem, team: Team, own: Conflict) -> Conflict {
+  found = Conflict {
+    shifts: team.in_whole(own.shifts),
+    without: own.without.map(part => {
+      var roster = List.filled(asked.volunteers.size, Schedule())
+      team.copy_into(part, edit roster)
+      roster
+    }),
   }
 
-  roster
+  if not conflict.is_minimal(asked, found) { panic("the search named a shift that isn't at fault") }
+  found
 }

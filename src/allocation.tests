@@ -2,7 +2,8 @@ import random
 import ./brute_force
 import ./problem { Priority, Shift, Volunteer }
 import ./samples {
-  FakeTimer, busy_problem, problem_of, ranking_of, shift, short_problem, small_problem, volunteer,
+  FakeTimer, busy_problem, problem_of, ranking_of, shift, short_problem, small_problem, together,
+  volunteer,
 }
 
 with Timer = FakeTimer {}
@@ -191,9 +192,9 @@ test "waiting longer doesn't reopen a gap that a trade happened to close" {
   expect List.filled_by(100, checks => merit_after(checks, asked)).is_sorted()
 }
 
-fn check_busy_stops(asked: Problem, edit rng: random.Rng) {
+fn check_busy_stops(asked: Problem, most_checks: Int, edit rng: random.Rng) {
   var checks = 0, earlier = List<Int>()
-  while checks < 25 * asked.volunteers.size {
+  while checks < most_checks {
     merit = merit_after(checks, asked)
     expect merit >= earlier
     earlier = merit
@@ -203,7 +204,7 @@ fn check_busy_stops(asked: Problem, edit rng: random.Rng) {
 
 test "more time never gives a worse roster while gaps are still being closed" (seed: u32) {
   var rng = random.new(seed)
-  check_busy_stops(busy_problem(30 + rng.below(15), edit rng), edit rng)
+  check_busy_stops(busy_problem(30 + rng.below(15), edit rng), 1000, edit rng)
 }
 
 test "with gaps too, nobody is put on a shift that they don't like and that doesn't need them" (
@@ -238,4 +239,56 @@ test "the order of the volunteers doesn't change how good a roster with gaps is"
   (asked, reversed) = (problem_of(shifts, people, 2h), problem_of(shifts, people.reversed(), 2h))
   expect brute_force.merit_of(asked, best_roster(asked))
     == brute_force.merit_of(reversed, best_roster(reversed))
+}
+
+test "small teams together agree with trying every roster of each" (seed: u32) {
+  var rng = random.new(seed)
+  parts = List.filled_by(2 + rng.below(2), _ => Problem { ..short_problem(edit rng), rest: 1h })
+  merits = parts.map(part => brute_force.best_merit(part))
+  whole = together(parts, edit rng)
+  expect brute_force.merit_of(whole, best_roster(whole))
+    == List.filled_by(6, step => merits.sum(merit => merit[step]))
+      + merits.flat_map(merit => copy merit[6..]).sorted()
+}
+
+test "without gaps, teams have the fairest roster of each, or else one team's conflict" (
+  seed: u32,
+) {
+  var rng = random.new(seed)
+  parts = List.filled_by(2, _ => Problem { ..small_problem(edit rng), rest: 1h })
+  whole = together(parts, edit rng)
+  rankings = parts.filter_map(part => brute_force.fairest(part))
+  expected: List<Int>? = if rankings.size == 2 {
+    (copy rankings[0] + rankings[1]).sorted()
+  } else {
+    none
+  }
+
+  expect fairest_ranking(whole) == expected
+}
+
+// Each of these teams needs more than its first turn.
+test "more time never gives a worse roster while teams take turns" (seed: u32) {
+  var rng = random.new(seed)
+  whole = together([busy_problem(24, edit rng), busy_problem(30, edit rng)], edit rng)
+  check_busy_stops(whole, 6000, edit rng)
+}
+
+test "a team that's hard to settle doesn't hold up the answer for another" {
+  var rng = random.new(0)
+  van = Volunteer { ..volunteer([100, 3]), skills: ["van"] }
+  easy = problem_of([shift(0, 1), shift(20, 21)], [van, volunteer([2, 1])])
+  whole = together([busy_problem(200, edit rng), easy], edit rng)
+  Timer.checks_left = 20_000
+  :out_of_time_with_gaps(roster) = allocate(whole) else panic("the large team takes longer")
+  driver =
+    whole.volunteers.find_where(person => person.skills.has("van")) else panic("they're there")
+  expect whole.volunteers[driver].satisfaction(roster[driver]) == 3
+
+  // Nor does one whose conflict takes very long to narrow down.
+  days = List.filled_by(121, day => shift(24 * day, 24 * day + 4))
+  slow = problem_of(days, [Volunteer { ..volunteer(), max_shifts: 120 }])
+  Timer.checks_left = 20_000
+  expect allocate(together([slow, problem_of([shift(0, 1)], [])], edit rng)) is :impossible(found)
+    and found.shifts.size == 1
 }

@@ -1,6 +1,6 @@
 // Finds a first plan, or else a set of shifts that can't be staffed together, and none of which can
 // be left out of the set.
-import ./effort { Meter, Timer }
+import ./effort { Meter, OutOfTime, Timer }
 import ./model as models { Model, Plan }
 import ./problem { Problem, Roster }
 import ./rules
@@ -12,7 +12,7 @@ pub data Conflict { shifts: List<Size>, without: List<Roster> }
 pub type Staffing = staffed(Plan) | blocked(Conflict)
 
 pub fn staff_all(model: Model, edit meter: Meter) -> Staffing {
-  claim fails == (Timer.is_up returned true)
+  claim (fails OutOfTime {}) == (Timer.is_up returned true)
   claim if succeeds and result is :blocked(found) { model.cannot_staff(found.shifts) }
 
   var shifts = List.filled_by(model.needs.size, shift => Size(shift)), staffer = Staffer(model)
@@ -37,7 +37,7 @@ pub fn staff_all(model: Model, edit meter: Meter) -> Staffing {
 fn narrow(edit staffer: Staffer, take suspects: List<Size>, edit meter: Meter) -> Conflict {
   spec model = old staffer.model
   proved require model.cannot_staff(suspects)
-  claim fails == (Timer.is_up returned true)
+  claim (fails OutOfTime {}) == (Timer.is_up returned true)
   claim if succeeds { model.cannot_staff(result.shifts) }
 
   var needed = List<(Size, Roster)>(), batch = 1

@@ -6,21 +6,26 @@ pub port Timer {
 }
 
 pub type OutOfTime {}
+pub type TurnIsOver {}
 
 // A unit of work is roughly one pass of an inner loop.
-pub type Meter { pub readonly spent: Int = 0, next_check: Int = 0 }
+pub type Meter { pub readonly spent: Int = 0, next_check: Int = 0, turn_ends_at: Int? = none }
 
 const work_between_checks = 2000
 
 pub fn Meter.new() -> Meter { Meter {} }
 
+// Allows about this much more work, or any amount if it's none.
+pub fn Meter.start_turn(edit self, work: Int?) { @turn_ends_at = work.map(more => @spent + more) }
+
 pub fn Meter.spend(edit self, work: Int) {
-  claim fails == (Timer.is_up returned true)
+  claim (fails OutOfTime {}) == (Timer.is_up returned true)
 
   @spent += work
   if @spent < @next_check { return }
   @next_check = @spent + work_between_checks
   if Timer.is_up() { fail OutOfTime {} }
+  if @turn_ends_at is some(end) and @spent >= end { fail TurnIsOver {} }
 }
 
 pub type Deadline { at: MonotonicTime }

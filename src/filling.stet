@@ -3,7 +3,7 @@
 // search.
 import random
 import ./draft { Candidate, Draft }
-import ./effort { Meter, Timer }
+import ./effort { Meter, OutOfTime, Timer }
 import ./model { Choice, Model, Plan }
 
 // The model's caps say which people are missed, starting with those who matter most. It pays no
@@ -28,7 +28,7 @@ pub fn Filler.new(model: read Model) -> Filler {
 // Goes on until gains dry up. It drifts between ties, but those may be less fair, so `best` only
 // changes when fewer are missing.
 pub fn Filler.improve(edit self, edit best: Plan, edit meter: Meter) {
-  claim fails == (Timer.is_up returned true)
+  claim (fails OutOfTime {}) == (Timer.is_up returned true)
 
   @draft.reset_to(best)
   var stop_at = meter.spent + @patience, moved = Set<Int>()
@@ -49,7 +49,7 @@ pub fn Filler.improve(edit self, edit best: Plan, edit meter: Meter) {
 
 // Keeps a chain that leaves no more people missing than there were `before`.
 fn Filler.try_chain(edit self, first: Size, before: [Int], edit meter: Meter) {
-  claim fails == (Timer.is_up returned true)
+  claim (fails OutOfTime {}) == (Timer.is_up returned true)
 
   @undo.clear()
   var shift = first, dropped = List<Choice>()
@@ -71,7 +71,7 @@ fn Filler.try_chain(edit self, first: Size, before: [Int], edit meter: Meter) {
 }
 
 fn Filler.easiest_to_move(edit self, shift: Size, edit meter: Meter) -> Candidate? {
-  claim fails == (Timer.is_up returned true)
+  claim (fails OutOfTime {}) == (Timer.is_up returned true)
 
   candidates = @draft.candidates[shift]
   if candidates.is_empty() { return none }

@@ -1,7 +1,7 @@
 // Advises the search which count to split on. It sorts people and shifts into those that are alike,
 // and starts with the counts that say least about who does what. Any advice is safe to follow.
 import ./cuts { Cut }
-import ./effort { Meter, Timer }
+import ./effort { Meter, OutOfTime, Timer }
 import ./model { Model }
 import ./relaxation { Share }
 
@@ -54,7 +54,7 @@ fn Grouping.new<K: Key + Copy>(people: [Int], shift_count: Int, key: fn(Int) -> 
 // Finds the first round in which the fractional solution has a count that isn't whole, and rounds
 // the one that's most in doubt.
 pub fn Groups.advised_cut(self, shares: [List<Share>], edit meter: Meter) -> Cut? {
-  claim fails == (Timer.is_up returned true)
+  claim (fails OutOfTime {}) == (Timer.is_up returned true)
 
   for round in @rounds {
     var best: Cut? = none, most_doubt = least_doubt

@@ -1,7 +1,7 @@
 // Makes a plan the fairest, one level of satisfaction at a time, from the lowest up.
 part proofs/leximin
 
-import ./effort { Meter, Timer }
+import ./effort { Meter, OutOfTime, Timer }
 import ./fairness { gains_within, outranks }
 import ./model as models { AnyPlan, Choice, Model, Plan, ranking_of, reaches }
 import ./search { Search }
@@ -20,7 +20,7 @@ spec fn no_plan_reaches(model: Model, floors: [Int]) -> Bool {
 // `best` has to meet the needs. It only gets fairer, so it's still of use if time runs out.
 pub fn make_fairest(model: Model, edit best: Plan, edit meter: Meter) {
   require best.size == model.people.size
-  claim fails == (Timer.is_up returned true)
+  claim (fails OutOfTime {}) == (Timer.is_up returned true)
   claim if succeeds { model.has_none_fairer(ranking_of(best), best.size) }
 
   var trader = Trader(model)
@@ -64,7 +64,7 @@ fn lift(
   edit meter: Meter,
 ) -> Bool {
   proved require floors.size <= model.people.size
-  claim fails == (Timer.is_up returned true)
+  claim (fails OutOfTime {}) == (Timer.is_up returned true)
   claim if succeeds { is_as_fair(best, old best) }
   claim if succeeds and not result { no_plan_reaches(model, floors) }
 
@@ -90,7 +90,7 @@ fn lift(
 }
 
 fn trade(edit trader: Trader, edit best: Plan, patience: Int, edit meter: Meter) {
-  claim fails == (Timer.is_up returned true)
+  claim (fails OutOfTime {}) == (Timer.is_up returned true)
   claim if succeeds { is_as_fair(best, old best) }
 
   before = models.ranking(best)

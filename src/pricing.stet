@@ -2,7 +2,7 @@
 // The answer has to be exact, since the search relies on it to rule rosters out.
 part proofs/pricing
 
-import ./effort { Meter, Timer }
+import ./effort { Meter, OutOfTime, Timer }
 import ./model {
   AnySchedule, Choice, Person, are_apart, is_menu, is_part_of, total_score, total_time,
 }
@@ -92,7 +92,7 @@ pub fn cheapest(
   ceiling: Int,
   edit meter: Meter,
 ) -> Quote {
-  claim fails == (Timer.is_up returned true)
+  claim (fails OutOfTime {}) == (Timer.is_up returned true)
   claim if succeeds { nothing_is_cheaper(person, terms, prices, result.least) }
 
   if not person.can_take_all(terms.forced) {
@@ -141,7 +141,7 @@ fn walk_through(
 ) -> Quote {
   spec walk = Walk { choices, next, person, terms, prices, ceiling }
   proved require walk.is_set_up()
-  claim fails == (Timer.is_up returned true)
+  claim (fails OutOfTime {}) == (Timer.is_up returned true)
   claim if succeeds { result.least <= walk.goal() }
 
   forced = terms.forced
@@ -257,7 +257,7 @@ fn admit(
   plenty: Int,
   edit meter: Meter,
 ) {
-  claim fails == (Timer.is_up returned true)
+  claim (fails OutOfTime {}) == (Timer.is_up returned true)
   claim if succeeds {
     is_frontier_of(frontier, old frontier + arrivals, person, plenty)
   }

@@ -5,7 +5,7 @@ part proofs/relaxation
 
 import random
 import ./cuts { Cut }
-import ./effort { Meter, Timer }
+import ./effort { Meter, OutOfTime, Timer }
 import ./model as models { AnyPlan, Choice, Model, Plan, Quota, satisfaction }
 import ./pricing { Offer, Prices, Terms }
 import ./simplex { Bounds, Simplex }
@@ -201,7 +201,7 @@ pub fn Relaxation.shares(self) -> List<List<Share>> {
 
 // Does a round of pivots, and then asks each person for a better schedule.
 pub fn Relaxation.step(edit self, edit meter: Meter) -> Verdict {
-  claim fails == (Timer.is_up returned true)
+  claim (fails OutOfTime {}) == (Timer.is_up returned true)
   claim @terms == old @terms,
     @cuts == old @cuts,
     @quotas == old @quotas,
@@ -257,7 +257,7 @@ fn Relaxation.quote_for(
 ) -> pricing.Quote {
   proved require are_tolls_for(tolls, @cuts), are_prices_for(prices, @model, @quotas)
   proved require 0 <= person < @terms.size
-  claim fails == (Timer.is_up returned true)
+  claim (fails OutOfTime {}) == (Timer.is_up returned true)
   claim if succeeds {
     pays_at_least(@model, @terms, prices, @cuts, tolls, person, result.least)
   }

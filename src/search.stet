@@ -5,7 +5,7 @@ part proofs/search
 
 import math
 import ./cuts { Cut }
-import ./effort { Meter, Timer }
+import ./effort { Meter, OutOfTime, Timer }
 import ./groups { Groups }
 import ./model as models { AnyPlan, Choice, Model, Plan, Quota }
 import ./pricing { Terms }
@@ -68,7 +68,7 @@ pub fn Search.restart_if_stuck(edit self, start: Plan) {
 
 // Searches for about this much work. After `:undecided`, it can be called again to carry on.
 pub fn Search.run(edit self, work: Int, edit meter: Meter) -> Answer {
-  claim fails == (Timer.is_up returned true)
+  claim (fails OutOfTime {}) == (Timer.is_up returned true)
   claim identical(@model, old @model), @quotas == old @quotas
   claim if succeeds and result == :impossible { @model.has_no_solution(@quotas) }
 
@@ -220,7 +220,7 @@ fn holds_for(share: Share, question: Question) -> Bool {
 
 // Rounding errors could make the advice repeat itself, and the search would then never end.
 fn Search.advised_cut(self, shares: [List<Share>], edit meter: Meter) -> Cut? {
-  claim fails == (Timer.is_up returned true)
+  claim (fails OutOfTime {}) == (Timer.is_up returned true)
 
   cut = try (try @groups).advised_cut(shares, edit meter)
   if @relaxation.cuts.has(cut) or @relaxation.cuts.has(cut.opposite()) { none } else { cut }

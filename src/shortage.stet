@@ -2,7 +2,7 @@
 // will go, and caps it there, so that the later ones and fairness can only settle ties.
 part proofs/shortage
 
-import ./effort { Meter, Timer }
+import ./effort { Meter, OutOfTime, Timer }
 import ./fairness { gains_within, outranks }
 import ./filling { Filler }
 import ./gaps
@@ -53,7 +53,7 @@ fn within(model: Model, goals: [Goal], limits: [Int]) -> Model {
 // Returns the least shortfalls, which `best` then has. It only gets better, so it's still of use if
 // time runs out.
 pub fn lower_all(model: Model, goals: [Goal], edit best: Plan, edit meter: Meter) -> List<Int> {
-  claim fails == (Timer.is_up returned true)
+  claim (fails OutOfTime {}) == (Timer.is_up returned true)
   claim if succeeds {
     result.size == goals.size and are_least(result, model, goals)
   }
@@ -86,7 +86,7 @@ fn lower(
   edit best: Plan,
   edit meter: Meter,
 ) -> Bool {
-  claim fails == (Timer.is_up returned true)
+  claim (fails OutOfTime {}) == (Timer.is_up returned true)
   claim if succeeds and not result { no_plan_is_within(model, goals, limits) }
 
   capped = within(model, goals, limits)
@@ -118,7 +118,7 @@ fn improve(
   patience: Int,
   edit meter: Meter,
 ) {
-  claim fails == (Timer.is_up returned true)
+  claim (fails OutOfTime {}) == (Timer.is_up returned true)
 
   filler.improve(edit best, edit meter)
   now = shortfalls(model.headcounts(best), goals)
@@ -130,7 +130,7 @@ fn improve(
 
 // `best` has to have the `least` shortfalls already.
 pub fn make_fairest(model: Model, goals: [Goal], least: [Int], edit best: Plan, edit meter: Meter) {
-  claim fails == (Timer.is_up returned true)
+  claim (fails OutOfTime {}) == (Timer.is_up returned true)
   claim if succeeds {
     none_within_is_fairer(model, goals, least, models.ranking_of(best))
   }

@@ -4,7 +4,7 @@
 //
 // It works in floats, so its results are only advice. The search checks them in integers.
 import random
-import ./effort { Meter, Timer }
+import ./effort { Meter, OutOfTime, Timer }
 
 pub data Bounds { low: F64, high: F64 }
 
@@ -164,7 +164,7 @@ pub fn Simplex.start_with(edit self, column: Int, row: Int) {
 }
 
 pub fn Simplex.improve(edit self, max_pivots: Int, edit meter: Meter) -> Progress {
-  claim fails == (Timer.is_up returned true)
+  claim (fails OutOfTime {}) == (Timer.is_up returned true)
 
   for _ in 0..max_pivots {
     if @pivots_since_rebuild > 1000 + 10 * @bounds.size { @rebuild(edit meter) }
@@ -178,7 +178,7 @@ pub fn Simplex.improve(edit self, max_pivots: Int, edit meter: Meter) -> Progres
 }
 
 fn Simplex.update_prices(edit self, edit meter: Meter) {
-  claim fails == (Timer.is_up returned true)
+  claim (fails OutOfTime {}) == (Timer.is_up returned true)
 
   var too_low = List<Int>(), too_high = List<Int>()
   @shortfall = 0.0
@@ -211,7 +211,7 @@ pub fn Simplex.price_of(self, column: Int) -> F64 {
 
 // The variable that lowers the shortfall fastest, and whether it should rise (1) or fall (-1).
 fn Simplex.best_entering(self, edit meter: Meter) -> (Variable, F64)? {
-  claim fails == (Timer.is_up returned true)
+  claim (fails OutOfTime {}) == (Timer.is_up returned true)
 
   var best: (Variable, F64)? = none, best_gain = price_tolerance
   for row, price in @prices {
@@ -247,7 +247,7 @@ fn Simplex.direction_of(self, variable: Variable) -> List<F64> {
 
 // Moves a variable until some basic one meets a bound, and swaps the two.
 fn Simplex.enter(edit self, entering: Variable, sign: F64, edit meter: Meter) {
-  claim fails == (Timer.is_up returned true)
+  claim (fails OutOfTime {}) == (Timer.is_up returned true)
 
   direction = @direction_of(entering)
   var step = F64.infinity(), leaving: (Int, F64)? = none
@@ -331,7 +331,7 @@ fn Simplex.pivot(
 
 // Works out the inverse and the values afresh, to shed rounding errors.
 fn Simplex.rebuild(edit self, edit meter: Meter) {
-  claim fails == (Timer.is_up returned true)
+  claim (fails OutOfTime {}) == (Timer.is_up returned true)
 
   wanted = @basis.map(basic => basic.variable)
   pinned = copy @pinned

@@ -2,7 +2,7 @@
 // is quick to find plans, takes turns with the exact search, which can rule them out.
 import random
 import ./draft { Candidate, Draft }
-import ./effort { Meter, Timer }
+import ./effort { Meter, OutOfTime, Timer }
 import ./model as models { Choice, Model, Plan }
 import ./search { Search }
 
@@ -22,7 +22,7 @@ pub fn Staffer.new(model: read Model) -> Staffer {
 }
 
 pub fn Staffer.staff(edit self, required: [Size], edit meter: Meter) -> Plan? {
-  claim fails == (Timer.is_up returned true)
+  claim (fails OutOfTime {}) == (Timer.is_up returned true)
   claim identical(@model, old @model)
   claim if succeeds and result is none { @model.cannot_staff(required) }
 
@@ -48,7 +48,7 @@ pub fn Staffer.staff(edit self, required: [Size], edit meter: Meter) -> Plan? {
 
 // Uses only the local search, so none shows nothing.
 pub fn Staffer.try_quickly(edit self, required: [Size], edit meter: Meter) -> Plan? {
-  claim fails == (Timer.is_up returned true)
+  claim (fails OutOfTime {}) == (Timer.is_up returned true)
 
   @minimums = List.filled(@model.needs.size, 0)
   for shift in required { @minimums[shift] = @model.needs[shift].min }
@@ -58,7 +58,7 @@ pub fn Staffer.try_quickly(edit self, required: [Size], edit meter: Meter) -> Pl
 // Keeps moving someone to a short shift. It prefers to take people from shifts that have been less
 // trouble, so the gap moves on until it reaches someone with time to spare.
 fn Staffer.repair(edit self, work: Int, edit meter: Meter) -> Bool {
-  claim fails == (Timer.is_up returned true)
+  claim (fails OutOfTime {}) == (Timer.is_up returned true)
 
   stop_at = meter.spent + work
   var short = List<Size>(), dropped = List<Choice>()

@@ -2,7 +2,7 @@
 // another, and so on. It proves nothing, but it's much quicker to make gains than the exact search.
 import random
 import ./draft { Candidate, Draft }
-import ./effort { Meter, Timer }
+import ./effort { Meter, OutOfTime, Timer }
 import ./fairness
 import ./model as models { Choice, Model, Plan }
 
@@ -23,7 +23,7 @@ pub fn Trader.new(model: read Model) -> Trader { Trader { model, draft: Draft(mo
 
 // Trades until `patience` work has passed without a gain. `best` has to meet the needs and caps.
 pub fn Trader.improve(edit self, edit best: Plan, patience: Int, edit meter: Meter) {
-  claim fails == (Timer.is_up returned true)
+  claim (fails OutOfTime {}) == (Timer.is_up returned true)
 
   if best.is_empty() { return }
   @draft.reset_to(best)
@@ -39,7 +39,7 @@ pub fn Trader.improve(edit self, edit best: Plan, patience: Int, edit meter: Met
 // Keeps a chain that's at least as fair and leaves no more people missing, so that the plan can
 // drift between ties, and returns whether it's fairer.
 fn Trader.try_chain(edit self, edit meter: Meter) -> Bool {
-  claim fails == (Timer.is_up returned true)
+  claim (fails OutOfTime {}) == (Timer.is_up returned true)
 
   // The caps' own limits won't do, since they'd let it reopen a gap that an earlier chain closed.
   @missing_before.clear()
@@ -124,7 +124,7 @@ fn Trader.top_up(edit self, person: Int) {
 // Fills the shifts that the chain left short with people who have time, and returns whether it
 // could.
 fn Trader.fill_gaps(edit self, edit meter: Meter) -> Bool {
-  claim fails == (Timer.is_up returned true)
+  claim (fails OutOfTime {}) == (Timer.is_up returned true)
 
   for at in 0..@changes.size {
     shift = @changes[at].choice.shift
