@@ -6,7 +6,7 @@ import ./gaps
 import ./problem { Problem, Roster, Schedule }
 import ./rounds as turns { Rounds }
 import ./rules
-import ./teams { Division, Team }
+import ./teams { Division }
 
 pub type Outcome =
   | fairest(Roster)
@@ -76,43 +76,45 @@ pub fn allocate(asked: Problem) -> Outcome {
 
 // No team works on fairness until every team is staffed, since there's no roster before that.
 fn allocate_in_full(asked: Problem, division: Division) -> Outcome {
+  proved require division.divides(asked)
+
   var rounds = Rounds(division, allows_gaps: false)
-  while rounds.any_is(stage => stage == :staffing) {
+  while rounds.attempts.any(each => each.stage == :staffing) {
     rounds.play(stage => stage == :staffing) catch OutOfTime(_) { return :out_of_time(none) }
     if rounds.attempts.find_where(each => each.stage is :blocked(_)) is some(team)
         and rounds.attempts[team].stage is :blocked(found) {
-      return :impossible(checked_conflict(asked, division.teams[team], found))
+      return :impossible(checked_conflict(asked, division, team, found))
     }
   }
 
-  while rounds.any_is(stage => stage is not :settled(_)) {
+  while not rounds.are_all_settled() {
     rounds.play(stage => stage is not :settled(_)) catch OutOfTime(_) {
-      return :out_of_time(checked_roster(asked, division, rounds, asked.all_shifts()))
+      return :out_of_time(checked_roster(asked, rounds, asked.all_shifts()))
     }
   }
 
-  :fairest(checked_roster(asked, division, rounds, asked.all_shifts()))
+  roster = checked_roster(asked, rounds, asked.all_shifts())
+  proof gaps.the_best_without_gaps_is_the_fairest(asked, roster, asked.all_shifts())
+  :fairest(roster)
 }
 
 fn allocate_with_gaps(asked: Problem, division: Division) -> Outcome {
+  proved require division.divides(asked)
+
   var rounds = Rounds(division, allows_gaps: true)
   loop {
     rounds.play(stage => stage is not :settled(_)) catch OutOfTime(_) {
-      return cut_short(asked, checked_roster(asked, division, rounds, []))
+      return cut_short(asked, checked_roster(asked, rounds, []))
     }
 
     if rounds.attempts.all(each => each.has_no_gaps()) {
-      return start_again(
-        asked,
-        division,
-        checked_roster(asked, division, rounds, asked.all_shifts()),
-      )
+      return start_again(asked, division, checked_roster(asked, rounds, asked.all_shifts()))
     }
 
-    if not rounds.any_is(stage => stage is not :settled(_)) { break }
+    if rounds.are_all_settled() { break }
   }
 
-  roster = checked_roster(asked, division, rounds, [])
+  roster = checked_roster(asked, rounds, [])
   if rules.is_valid(asked, roster, asked.all_shifts()) {
     panic("the roster doesn't have the gaps that the search thought")
   }
@@ -124,6 +126,8 @@ fn allocate_with_gaps(asked: Problem, division: Division) -> Outcome {
 // No gaps are needed, so it searches just as if none were allowed, to break ties the same way. The
 // roster that it has is kept in case time runs out before that search passes it.
 fn start_again(asked: Problem, division: Division, take kept: Roster) -> Outcome {
+  proved require division.divides(asked)
+
   match allocate_in_full(asked, division) {
     :fairest(roster) => :fairest(roster)
     :out_of_time(some(roster))
@@ -140,16 +144,34 @@ fn cut_short(asked: Problem, take roster: Roster) -> Outcome {
   if is_full { :out_of_time(roster) } else { :out_of_time_with_gaps(roster) }
 }
 
-fn checked_roster(asked: Problem, division: Division, rounds: Rounds, required: [Size]) -> Roster {
+fn checked_roster(asked: Problem, rounds: Rounds, required: [Size]) -> Roster {
+  proved require rounds.division.divides(asked)
   claim rules.staffs(asked, result, required)
+  claim if rounds.are_all_settled() { gaps.is_unbeaten(asked, result) }
 
-  roster = division.joined(rounds.attempts.map(each => each.roster()))
+  parts = rounds.rosters()
+  roster = rounds.division.joined(parts)
   if not rules.is_valid(asked, roster, required) { panic("the search broke a rule") }
+  proof if rounds.are_all_settled() {
+    teams.the_best_of_each_team_is_the_best(rounds.division, asked, roster, parts)
+  }
+
   roster
 }
 
 // One team's conflict, by the whole problem's indexes.
-fn checked_conflict(asked: Problem, team: Team, own: Conflict) -> Conflict {
+fn checked_conflict(asked: Problem, division: Division, index: Int, own: Conflict) -> Conflict {
+  proved require division.divides(asked), 0 <= index < division.teams.size
+  proved require every part: Roster {
+    not rules.staffs(division.teams[index].asked, part, own.shifts)
+  }
+
+  claim conflict.names_real_shifts_once(asked, result),
+    conflict.dropping_any_one_helps(asked, result)
+  claim every roster: Roster { not rules.staffs(asked, roster, result.shifts) }
+  claim every roster: Roster { not rules.staffs(asked, roster, asked.all_shifts()) }
+
+  team = division.teams[index]
   found = Conflict {
     shifts: team.in_whole(own.shifts),
     without: own.without.map(part => {
@@ -160,5 +182,7 @@ fn checked_conflict(asked: Problem, team: Team, own: Conflict) -> Conflict {
   }
 
   if not conflict.is_minimal(asked, found) { panic("the search named a shift that isn't at fault") }
+  proof teams.a_conflict_in_a_team_is_one_for_all(division, asked, index, own.shifts, found.shifts)
+  proof rules.no_roster_staffs_more(asked, found.shifts, asked.all_shifts())
   found
 }

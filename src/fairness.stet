@@ -1,4 +1,5 @@
 // Lexicographic max-min fairness. A ranking is everyone's satisfaction, from the least to the most.
+part proofs/fairness
 
 pub spec fn is_ascending(values: [Int]) -> Bool {
   every j in 0..values.size {
