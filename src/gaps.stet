@@ -155,12 +155,7 @@ pub proof fn the_best_without_gaps_is_the_fairest(problem: Problem, roster: Rost
       not outranks(ranking_of(problem, other), ranking_of(problem, roster))
     }
   } by {
-    prove every each in 0..all.size {
-      gaps_on(problem, roster, all[each]) == 0 and gaps_on(problem, other, all[each]) == 0
-    }
-
     shortfalls_are_zero_just_when_full(problem, roster)
     shortfalls_are_zero_just_when_full(problem, other)
-    prove shortfalls_of(problem, other) == shortfalls_of(problem, roster)
   }
 }

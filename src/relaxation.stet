@@ -271,9 +271,7 @@ fn Relaxation.quote_for(
     shift => prices.shifts[shift] + toll(@cuts, tolls, person, shift),
   )
   tolled = Prices { ..prices, shifts: own }
-  quote = pricing.cheapest(@model.people[person], @terms[person], tolled, ceiling, edit meter)
-  proof tolls_are_in_the_prices(@model, @terms, prices, tolled, @cuts, tolls, person, quote.least)
-  quote
+  pricing.cheapest(@model.people[person], @terms[person], tolled, ceiling, edit meter)
 }
 
 fn toll(in_force: [Cut], tolls: [Int], person: Int, shift: Int) -> Int {

@@ -145,9 +145,6 @@ fn Search.make_cut(edit self, take cut: Cut, is_first: Bool) {
   proved require is_first
     or only_this_side_is_left(@model, @quotas, @relaxation.terms, @relaxation.cuts, @path, cut)
 
-  proof cutting_misses_nothing(
-    @model, @quotas, @relaxation.terms, @relaxation.cuts, @path, cut, is_first,
-  )
   @path.push(:cut(is_first))
   @relaxation.push_cut(cut)
   @rounds_here = 0

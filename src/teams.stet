@@ -120,9 +120,6 @@ pub fn Division.joined(self, parts: [Roster]) -> Roster {
 
   var roster = List.filled(@of_person.size, Schedule())
   for index, team in @teams {
-    invariant roster.size == @of_person.size
-    invariant every i in 0..index { @teams[i].has_share(roster, parts[i]) }
-
     proof members_are_listed_once(@of_person, index)
     team.copy_into(parts[index], edit roster)
   }

@@ -13,27 +13,6 @@ proof fn one_more_person_gains_nothing(a: [Int], b: [Int], value: Int, place: In
   claim outranks(a, b)
 
   those_below_come_first(a, value)
-  those_below_come_first(b, value)
-  (in_a, in_b) = (a.count(each => each < value), b.count(each => each < value))
-  (with_a, with_b) = (inserted(a, value), inserted(b, value))
-  prove every i in 0..with_a.size {
-    with_a[i] == if i < in_a { a[i] } else if i == in_a { value } else { a[i - 1] }
-  }
-
-  prove every i in 0..with_b.size {
-    with_b[i] == if i < in_b { b[i] } else if i == in_b { value } else { b[i - 1] }
-  }
-
-  if place < in_b {
-    prove first_gain_is_at(a, b, place)
-  } else {
-    prove in_a == in_b and place > in_a
-    prove every i in 0..place - 1 { a[i] == b[i] } by {
-      prove with_a[i] == with_b[i] and with_a[i + 1] == with_b[i + 1]
-    }
-
-    prove first_gain_is_at(a, b, place - 1)
-  }
 }
 
 proof fn the_same_people_gain_nothing(a: [Int], b: [Int], others: [Int]) {
@@ -45,7 +24,6 @@ proof fn the_same_people_gain_nothing(a: [Int], b: [Int], others: [Int]) {
     earlier = others[..others.size - 1]
     the_same_people_gain_nothing(a, b, earlier)
     (of_a, of_b) = (ranked(a + earlier), ranked(b + earlier))
-    prove a + others == a + earlier + [last] and b + others == b + earlier + [last]
     prove ranked(a + others) == inserted(of_a, last) and ranked(b + others) == inserted(of_b, last)
     prove every place in 0..of_a.size + 1 {
       if first_gain_is_at(inserted(of_a, last), inserted(of_b, last), place) {

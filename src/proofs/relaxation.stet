@@ -90,35 +90,6 @@ spec fn pays_at_least(
     }
 }
 
-proof fn tolls_are_in_the_prices(
-  model: Model,
-  terms: [Terms],
-  prices: Prices,
-  tolled: Prices,
-  in_force: [Cut],
-  tolls: [Int],
-  person: Int,
-  least: Int,
-) {
-  require 0 <= person < model.people.size, terms.size == model.people.size
-  require tolled.levels == prices.levels, tolled.tiers == prices.tiers
-  require every shift in 0..model.needs.size {
-    tolled.of_shift(shift)
-      == prices.of_shift(shift) + toll_for(in_force, tolls, in_force.size, person, shift)
-  }
-
-  require pricing.nothing_is_cheaper(model.people[person], terms[person], tolled, least)
-  claim pays_at_least(model, terms, prices, in_force, tolls, person, least)
-
-  prove every each: models.AnySchedule {
-    if every choice in each.taken { choice.shift < model.needs.size } {
-      tolled.of_shifts(each.taken)
-        == prices.of_shifts(each.taken)
-          + tolls_on(each.taken, in_force, tolls, in_force.size, person)
-    }
-  }
-}
-
 proof fn one_more_person(
   model: Model,
   terms: [Terms],

@@ -56,8 +56,5 @@ proof fn only_one_opening_fits(text: [u8], outcome: Outcome) {
   claim text.starts_with("Not every shift can be staffed.") == (outcome is :best_with_gaps(_))
   claim text.starts_with("Time ran out") == (outcome is :out_of_time(_) | :out_of_time_with_gaps(_))
 
-  prove if text.starts_with("This is the fairest roster.") { text[1] == 'h' }
   prove if text.starts_with("No roster exists.") { text[1] == 'o' and text[2] == ' ' }
-  prove if text.starts_with("Not every shift can be staffed.") { text[1] == 'o' and text[2] == 't' }
-  prove if text.starts_with("Time ran out") { text[1] == 'i' }
 }

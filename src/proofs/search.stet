@@ -207,24 +207,6 @@ spec fn only_this_side_is_left(
   }
 }
 
-proof fn cutting_misses_nothing(
-  model: Model,
-  quotas: [Quota],
-  terms: [Terms],
-  in_force: [Cut],
-  path: [Step],
-  cut: Cut,
-  is_first: Bool,
-) {
-  require if is_first {
-    has_missed_nothing(model, quotas, terms, in_force, path)
-  } else {
-    only_this_side_is_left(model, quotas, terms, in_force, path, cut)
-  }
-
-  claim has_missed_nothing(model, quotas, terms, in_force + [cut], path + [Step.cut(is_first)])
-}
-
 spec fn is_all_decided(model: Model, terms: [Terms]) -> Bool {
   terms.size == model.people.size and every i in 0..terms.size {
     every choice in model.people[i].choices {

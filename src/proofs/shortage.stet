@@ -185,8 +185,6 @@ pub proof fn no_better_plan_means_no_better_roster(
   require every step in 0..goals.size { least[step] == models.missing_by(counts, goals[step]) }
   claim gaps.is_unbeaten(asked, roster)
 
-  prove every schedule in roster { schedule.size <= 1 << 48 }
-
   own = models.plan_for(asked, roster)
   models.every_roster_has_a_plan(model, asked, roster, [])
   prove every step in 0..goals.size { least[step] == missing_from(own, goals[step]) }

@@ -96,11 +96,6 @@ spec fn Division.has_team(self, whole: Problem, index: Int) -> Bool {
     and @teams[index].shifts == labeled(@of_shift, index)
 }
 
-proof fn one_shift_alone_suits(whole: Problem, volunteer: Volunteer, schedule: [Size], at: Int) {
-  require rules.suits(whole, volunteer, schedule), 0 <= at < schedule.size
-  claim rules.suits(whole, volunteer, [schedule[at]])
-}
-
 spec fn keeps_to_teams(roster: [Schedule], of_person: [Size], of_shift: [Size]) -> Bool {
   roster.size == of_person.size and every person in 0..roster.size {
     every shift in roster[person] {
@@ -117,15 +112,6 @@ proof fn every_roster_keeps_to_teams(
 ) {
   require share_nobody(whole, of_person, of_shift), rules.staffs(whole, roster, [])
   claim keeps_to_teams(roster, of_person, of_shift)
-
-  prove every person in 0..roster.size {
-    every at in 0..roster[person].size {
-      is_open_to(whole, whole.volunteers[person], roster[person][at])
-    }
-  } by {
-    one_shift_alone_suits(whole, whole.volunteers[person], roster[person], at)
-    prove rules.headcount(roster, roster[person][at]) > 0
-  }
 }
 
 spec fn Team.own_index(self, shift: Size) -> Size {
@@ -152,27 +138,6 @@ proof fn every_roster_has_a_share(
   members_are_listed_once(division.of_shift, index)
 }
 
-proof fn schedule_is_the_same_in_its_team(
-  team: Team,
-  whole: Problem,
-  i: Int,
-  schedule: [Size],
-  own: [Size],
-) {
-  require team.is_part_of(whole), 0 <= i < team.people.size, team.has_as(schedule, own)
-
-  spec (here, there) = (team.asked.volunteers[i], whole.volunteers[team.people[i]])
-
-  require rules.suits(whole, there, schedule)
-
-  claim rules.suits(team.asked, here, own)
-  claim rules.satisfaction_of(here, own) == rules.satisfaction_of(there, schedule)
-
-  prove every k in 0..own.size { team.asked.shifts[own[k]] == whole.shifts[schedule[k]] }
-  prove own.sum(shift => team.asked.shifts[shift].time.length().micros())
-    == schedule.sum(shift => whole.shifts[shift].time.length().micros())
-}
-
 proof fn crew_is_the_same_in_its_team(
   division: Division,
   whole: Problem,
@@ -197,9 +162,6 @@ proof fn crew_is_the_same_in_its_team(
   prove every person in 0..roster.size {
     if roster[person].has(real) { division.of_person[person] == index }
   }
-
-  prove team.people.count(person => roster[person].has(real))
-    == range_list(0, roster.size).count(person => roster[person].has(real))
 }
 
 spec fn Team.sees_the_same(self, whole: Problem, roster: [Schedule], part: [Schedule]) -> Bool {
@@ -241,8 +203,6 @@ proof fn share_keeps_the_rules(
     rules.suits(team.asked, team.asked.volunteers[i], part[i])
       and rules.satisfaction_of(team.asked.volunteers[i], part[i])
         == rules.satisfaction_of(whole.volunteers[team.people[i]], roster[team.people[i]])
-  } by {
-    schedule_is_the_same_in_its_team(team, whole, i, roster[team.people[i]], part[i])
   }
 }
 
@@ -263,7 +223,6 @@ pub proof fn a_conflict_in_a_team_is_one_for_all(
     if rules.staffs(whole, roster, shifts) {
       every_roster_has_a_share(division, whole, index, roster)
       share_keeps_the_rules(division, whole, index, roster, team.share_of(roster))
-      prove rules.staffs(team.asked, team.share_of(roster), own)
     }
   }
 }
@@ -456,6 +415,8 @@ proof fn unbeaten_parts_are_unbeaten_together(
     fairness.no_fairer_apart_is_no_fairer_together(
       a.satisfactions, b.satisfactions, c.satisfactions, d.satisfactions,
     )
+
+    // The whole has the parts' people in another order.
     fairness.order_does_not_change_the_ranking(x.satisfactions, a.satisfactions + c.satisfactions)
     fairness.order_does_not_change_the_ranking(y.satisfactions, b.satisfactions + d.satisfactions)
   }
@@ -473,18 +434,6 @@ proof fn no_lower_apart_is_no_lower_together(
   require every i in 0..6 { x[i] == a[i] + c[i] and y[i] == b[i] + d[i] }
   require not outranks(b, a), not outranks(d, c)
   claim not outranks(y, x), if x == y { a == b and c == d }
-
-  prove every i in 0..6 {
-    not fairness.first_gain_is_at(b, a, i) and not fairness.first_gain_is_at(d, c, i)
-  }
-
-  prove every place in 0..7 {
-    if every i in 0..place { x[i] == y[i] } {
-      every i in 0..place { a[i] == b[i] and c[i] == d[i] }
-    }
-  } by {
-    cases place
-  }
 }
 
 pub spec fn Division.joins_the_best(self, roster: [Schedule], parts: [Roster]) -> Bool {
@@ -511,9 +460,10 @@ proof fn first_teams_are_unbeaten(
     index = count - 1
     team = division.teams[index]
     first_teams_are_unbeaten(division, whole, roster, parts, other, index)
-    prove division.has_team(whole, index)
     every_roster_has_a_share(division, whole, index, other)
     part = team.share_of(other)
+
+    // Both shares are rosters for the team, so the team's best isn't beaten by the other.
     share_keeps_the_rules(division, whole, index, other, part)
     share_keeps_the_rules(division, whole, index, roster, parts[index])
     prove not gaps.beats(team.asked, part, parts[index])
