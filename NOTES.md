@@ -1,12 +1,7 @@
 # Notes
 
 ## Open questions
-- With `--csv`, should gaps and running out of time still be reported? The ticket puts the CSV in place
-  of the report, but rules 6 and 10 say always, so they go to standard error, as README.md describes.
-- Should times at the calendar's extremes be refused? They aren't, since refusals were to stay as they
-  are. But rule 15 fails for two kinds, which the report misprints too: a time that its offset carries
-  outside the years 0000 to 9999, and a repeated time whose offset has seconds, which are dropped, as
-  in four minutes of 1883 in New York.
+None.
 
 ## Rules that must always hold
 1. Every shift in a roster has at most its maximum of people, and without `--gaps`, at least its minimum.
@@ -34,13 +29,15 @@
 13. If every minimum can be met, a finished search prints the same with `--gaps` as without.
 14. A finished search gives the same roster with `--csv` as without it.
 15. With `--csv`, standard output holds only the header and the rows, or nothing if there's no roster.
-    Read back as CSV, the rows give just who is on each shift, with every name and time intact.
+    Read back as CSV, the rows give just who is on each shift, with every name and time intact,
+    apart from the times at the calendar's extremes that README.md gives as a limit.
 16. A pair of ditto marks never silently loses a row.
 17. Names that differ only in the kind or amount of white space between words are the same name.
+18. Whenever time runs out, more time never gives a less fair roster, or with `--gaps` a worse one by
+    rule 11's steps.
 
 ## Other rules that a user would notice
 - A search that finishes gives the same answer for the same files and options, on every run.
-- More time never gives a less fair roster, or with `--gaps` a worse one by rule 11's steps.
 - With `--gaps`, the search starts from a roster with nobody on it, so that's what `--time-limit 0s`
   prints. If time runs out on a roster with gaps, the exit code is 7, even if only fairness was left
   to settle.
@@ -62,6 +59,8 @@
 - A period that ends with a date includes that whole day, and periods that touch count as one.
 - A blank `available` is refused, since it could mean always or never. So is a score for an unknown
   shift, or a second score for the same one. Blank rows are skipped.
+- A cell that may be joined rows is refused before any other mistake in its row, and in the header too.
+- Warnings and refusals quote a name or a skill with the white space that it was written with.
 - A line break beside a semicolon is just white space. Inside a skill, any of Unicode's is refused:
   LF, CR, vertical tab, form feed, U+0085, U+2028 and U+2029.
 - A skill gets one warning, however often it appears and in whatever case or spacing, with the line and

@@ -36,7 +36,7 @@ With `--rest 24h` there's no roster, and it names the shifts at fault.
 | `--gaps` | Lets shifts fall below their minimum, as described below. |
 | `--csv` | Prints the roster as CSV in place of the report, as described below. |
 | `--time-limit 2m` | How long to search. The default is 30s. |
-| `--zone Europe/London` | The time zone of the files. The default is the computer's. |
+| `--zone Europe/London` | The time zone of the files. The default is the computer's. `--zone` uses zone data that's built in, which may differ from the computer's. |
 
 | Exit code | Meaning |
 |-|-|
@@ -94,6 +94,10 @@ Shifts come in the report's order, and the people on each in the volunteers' ord
 run's zone, and one that a change of the clocks repeats has its offset, as in `2027-10-31 01:30+01:00`.
 The text is UTF-8 with no byte order mark, so choose UTF-8 when you import it.
 
+Two kinds of time at the calendar's extremes are accepted but misprinted, here and in the report: one
+that its offset carries outside the years 0000 to 9999, and a repeated time whose offset has seconds,
+as in four minutes of 1883 in New York.
+
 The exit codes are the same, and what the rows can't say goes to standard error, after any warnings:
 
 | Exit code | Standard output | Standard error |
@@ -119,8 +123,8 @@ space, a tab or a line break, counts as one space, and the report's tables print
 Don't type a lone `"` as a ditto mark, since two of them quote all that lies between. So in any column,
 a quoted cell is refused if it holds both a comma and a line break (LF or CR) and, other white space
 aside, both begins and ends with one of those. A real note of that shape is refused too, so start it
-with a word. Any other cell of several lines is read as one, so stray quotes that aren't alone in
-their cells, as in `"same` and `same"`, or one in the header, can still join rows unnoticed.
+with a word. Any other cell of several lines is read as one. So other stray quotes can still join rows
+unnoticed, such as `"same` on one row and `same"` on a later one.
 
 These invisible marks, which come with pasted text, are dropped from every cell and heading: U+00AD,
 U+061C, U+200B, U+200E, U+200F, U+202A to U+202E, U+2060, U+2066 to U+2069 and U+FEFF. All other
@@ -174,6 +178,21 @@ The slow ones mostly have shifts of mixed lengths and tight `max_hours`. In thos
 into, the gaps were settled early, and the time went on fairness. 2,000 volunteers and 1,000 shifts ran
 out of 5 seconds, with a valid roster whose gaps were as few as the headcount allowed.
 
+**Teams that share nobody** are searched apart, whether skills, availability or limits separate them.
+They take turns, so several slow teams may take a few times as long together as one by one. 340 generated
+rosters of 5 to 60 small teams, and one of 1,000, were each settled within a second.
+
+**Tied scores** are handled by first settling how many shifts of each kind people take. 21,000 small
+rosters were generated in which people are alike, or score by the time of day or the weekday, with up
+to 16 people and mostly under 40 shifts. All were settled within 10 seconds, and most at once.
+
+**What still stalls,** besides the large and finely scored rosters above:
+- Teams that are only nearly separate. One person who could work in all of them makes them one team,
+  and 2 of 300 such rosters ran out of 10 seconds.
+- Long schedules with tight `max_hours` and shifts of mixed lengths, even if scores are tied. Three or
+  four people sharing 28 shifts took up to 8 seconds, and longer ones may run out of time.
+- Any roster with one team that stalls, since it's only settled once every team is.
+
 ## What's proved, and what's tested
 
 The proofs start from the shifts, volunteers and rest that were read, and end at the answer that's worked
@@ -211,8 +230,8 @@ in src/allocation.stet, and the lemmas are in src/proofs/.
   reached if a file is refused.
 
 The first four rest on proofs that the searches' model allows each person just the schedules that the
-rules do, and that the exact search never rules out a roster wrongly, whatever its floating-point
-arithmetic advises.
+rules do, that the exact search never rules out a roster wrongly, whatever its floating-point
+arithmetic advises, and that the best rosters of separate teams are together the best.
 
 **Checked on every run,** by checks that are themselves proved, and that no answer can skip. If one
 failed, the program would stop with exit code 101 and print no answer.
@@ -225,18 +244,22 @@ failed, the program would stop with exit code 101 and print no answer.
   and the roster has the satisfactions that the search thought, going by the volunteers' own scores.
   It and the proof of "impossible" also lean on checks that each split and each set of prices that
   the exact search is advised to use is well formed.
+- The proofs of "fairest" and "impossible" lean on a check that nobody could take another team's shift.
 - The proofs of "best" and "not every shift can be staffed" lean on all of those, and on a check that
   the roster has the gaps and the empty shifts that the search thought.
 
 **Only tested:**
 - That the search finishes, and that those checks never fail. Generated small cases are compared with
-  trying every roster, and test/large.py runs larger ones.
+  trying every roster, and test/large.py runs larger ones. test/stalls.py runs separate teams and
+  tied scores.
 - Reading the files, including dates, time zones, scores and priorities, and turning the answer into
   the printed tables, with the order of their rows and of ties.
   Generated small cases go from CSV to the printed report, which is read back and compared
   with trying every roster. Generated times, around changes of the clocks, are written and read back.
 - Refusing a skill with a comma or a line break, and dropping invisible marks. Generated files read the
   same with marks scattered through them.
+- Refusing rows that ditto marks joined, and counting a run of white space as one space. Generated files
+  get ditto marks, and generated names get every kind of white space.
 - Gathering each file's list of skills, comparing the lists both ways, and printing the warnings with
   the right words, lines and order. Generated files are run through the whole command, and
   test/run.sh tries warnings that can't be written.
@@ -246,5 +269,7 @@ failed, the program would stop with exit code 101 and print no answer.
 - With `--csv`: the header's words, the order of the rows, how times are written, which cells get
   quotes, the rest of the notice, and that standard output gets the CSV and nothing else. Generated
   small cases are run with and without the option, and must give the same roster and gaps.
-- That more time never gives a worse roster, that a finished search always gives the same answer,
-  how ties are broken, and the exit codes for a wrong option and for lost output.
+- That more time never gives a worse roster. Generated cases are stopped by a timer that counts work,
+  so the machine's speed doesn't matter.
+- That a finished search always gives the same answer, how ties are broken, and the exit codes for a
+  wrong option and for lost output.
