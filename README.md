@@ -81,7 +81,7 @@ refused. Without `--gaps`, the column is ignored.
 ## Opening the roster in a spreadsheet
 
 With `--csv`, standard output holds a header, one row for each person on each shift, and nothing else,
-so `> roster.csv` saves it.
+so `> roster.csv` saves it. A finished search gives the same roster as it does without the option.
 
 ```
 shift,start,end,volunteer
@@ -118,7 +118,8 @@ refused, since it may be two.
 
 Case doesn't matter in names and skills, except for the Turkish dotted and dotless i: `Işık` and `IŞIK`
 are different, and so are `İlk` and `ilk`. Each run of white space between words, such as a no-break
-space, a tab or a line break, counts as one space, and the report's tables print it as one.
+space, a tab or a line break, counts as one space, and the report's tables print it as one. Warnings
+and refusals quote it as it was written.
 
 Don't type a lone `"` as a ditto mark, since two of them quote all that lies between. So in any column,
 a quoted cell is refused if it holds both a comma and a line break (LF or CR) and, other white space
