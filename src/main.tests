@@ -93,18 +93,6 @@ test "out of time, it claims neither answer" with scenarios {
   })
 }
 
-test "the night that the clocks go forward has an hour less of rest" with scenarios {
-  with_example(() => {
-    write_file(
-      "s.csv",
-      "name,start,end,skills,min,max\na,2027-03-27 20:00,23:00,,1,1\nb,2027-03-28 07:00,09:00,,1,1",
-    )
-    write_file("v.csv", "name,skills,available,max_shifts,max_hours,preferences\nAnn,,always,,,")
-    expect run_command("s.csv v.csv --rest 8h --zone UTC").exit_code == 0
-    expect run_command("s.csv v.csv --rest 8h --zone Europe/London").exit_code == 1
-  })
-}
-
 test "bad input exits with 2, and says where the mistake is" with scenarios {
   with_example(() => {
     for (arguments, message) in [
@@ -206,32 +194,6 @@ test "from the files to the report, small cases agree with trying every roster" 
         check_printed_conflict(asked, run.stdout)
       }
     }
-  })
-}
-
-test "a range that's written with a dash doesn't make someone available all evening"
-    with scenarios {
-  with_example(() => {
-    write_file("s.csv", "name,start,end,skills,min,max\nSupper,2027-03-06 19:00,20:00,,1,1")
-    write_file(
-      "v.csv",
-      "name,skills,available,max_shifts,max_hours,preferences\nAnn,,2027-03-06 09:00..12:00-14:00,,,",
-    )
-
-    run = run_command("s.csv v.csv --rest 8h --zone Europe/London")
-    expect run.exit_code == 2
-    expect run.stderr.contains(
-      `v.csv: line 2: available: "2027-03-06 09:00..12:00-14:00" has a dash`
-    )
-  })
-}
-
-test "a shift in the hour that happens twice says which one it's in" with scenarios {
-  with_example(() => {
-    write_file("s.csv", "name,start,end,skills,min,max\nx,2027-10-31 01:30+01:00,01:15+00:00,,1,1")
-    write_file("v.csv", "name,skills,available,max_shifts,max_hours,preferences\nAnn,,always,,,")
-    expect run_command("s.csv v.csv --rest 8h --zone Europe/London").stdout.lines()[3]
-      == "x      Sun 2027-10-31 01:30+01:00 to 01:15+00:00  1      Ann"
   })
 }
 

@@ -3,6 +3,9 @@
 import random
 import ./problem { Problem, Span }
 
+pub const shift_header = "name,start,end,skills,min,max"
+pub const volunteer_header = "name,skills,available,max_shifts,max_hours,preferences"
+
 // The samples are on whole hours, in the first days of 1970.
 pub fn wall_time(moment: Moment) -> Text {
   hour = (moment - Moment.epoch()) / 1h
@@ -10,7 +13,7 @@ pub fn wall_time(moment: Moment) -> Text {
 }
 
 pub fn shifts_file(asked: Problem) -> Text {
-  var text = "name,start,end,skills,min,max{if asked.allows_gaps { ",priority" } else { "" }}\n"
+  var text = "{shift_header}{if asked.allows_gaps { ",priority" } else { "" }}\n"
   for index, shift in asked.shifts {
     text.add("s{index},{wall_time(shift.time.start)},{wall_time(shift.time.end)},")
     text.add("{shift.skills.join(";")},{shift.min_people},{shift.max_people}")
@@ -37,7 +40,7 @@ fn scattered(spans: [Span], edit rng: random.Rng) -> Text {
 }
 
 pub fn volunteers_file(asked: Problem, edit rng: random.Rng) -> Text {
-  var text = "name,skills,available,max_shifts,max_hours,preferences\n"
+  var text = "{volunteer_header}\n"
   for index, volunteer in asked.volunteers {
     var scores = volunteer.scores.filter_map((shift, score) => if score != 0 {
       "S{shift}={score}"
