@@ -8,6 +8,11 @@ import ../problem { Problem }
 // All that shifts.csv and volunteers.csv hold.
 pub data Files { shifts: Text, volunteers: Text }
 
+pub const deliveries_and_kitchen = """
+  Deliveries,2027-03-06 09:00,13:00,van,1,1
+  Kitchen,2027-03-07 09:00,13:00,cook,1,1
+  """
+
 // Puts these rows below the usual headers. The shifts may have one more column.
 pub fn files(shift_rows: Str, volunteer_rows: Str, extra_column: Str? = none) -> Files {
   extra = if extra_column is some(name) { ",{name}" } else { "" }
