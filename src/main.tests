@@ -211,12 +211,6 @@ test "one name can't be mistaken for two people, or for nobody" with scenarios {
   })
 }
 
-const deliveries_and_kitchen = """
-  name,start,end,skills,min,max
-  Deliveries,2027-03-06 09:00,13:00,van,1,1
-  Kitchen,2027-03-07 09:00,13:00,cook,1,1
-  """
-
 fn write_files(shifts_file: Str, volunteer_rows: Str) {
   write_file("shifts.csv", shifts_file)
   write_file(
@@ -225,60 +219,8 @@ fn write_files(shifts_file: Str, volunteer_rows: Str) {
   )
 }
 
-fn run_on(shifts_file: Str, volunteer_rows: Str) -> CommandResult {
-  run_with("", shifts_file, volunteer_rows)
-}
-
 fn refusal(message: Str) -> CommandResult {
   CommandResult { exit_code: 2, stderr: "fair-shifts: {message}\n" }
-}
-
-test "skills that are separated by a comma or a line break are refused" with scenarios {
-  complaint = "has a comma or a line break, but skills are separated by semicolons"
-  with_example(() => {
-    expect run_on(
-      deliveries_and_kitchen,
-      "Ann,\"van, cook\",always,,,Deliveries=5\nBo,van; cook,always,,,Kitchen=3\n",
-    ) == refusal("volunteers.csv: line 2: skills: \"van, cook\" {complaint}")
-
-    expect run_on(
-      "name,start,end,skills,min,max\nFood van,2027-03-06 09:00,13:00,\"van\ncook\",1,1\n",
-      "Ann,van; cook,always,,,\n",
-    ) == refusal("shifts.csv: line 2: skills: \"van\\x0acook\" {complaint}")
-  })
-}
-
-test "an invisible mark doesn't make a second Ann, or a name" with scenarios {
-  with_example(() => {
-    expect run_on(
-      deliveries_and_kitchen,
-      "Ann,van; cook,always,,,\nAnn \u{200e},van; cook,always,,,\n",
-    ) == refusal(`volunteers.csv: line 3: name: "Ann" is already on line 2`)
-
-    expect run_on(deliveries_and_kitchen, "\u{200e},van; cook,always,,,\n")
-      == refusal("volunteers.csv: line 2: the name is blank")
-  })
-}
-
-test "invisible marks don't cost anyone a skill, a day or a score" with scenarios {
-  ann =
-    "\u{202a}Ann\u{202c},van\u{200e}; cook,\u{200e}2027-\u{200e}03-\u{200e}06,,,Deliv\u{ad}eries=5"
-  stdout = """
-    This is the fairest roster.
-
-    Shift       When                           Needs  Volunteers
-    Deliveries  Sat 2027-03-06 09:00 to 13:00  1      Ann
-    Kitchen     Sun 2027-03-07 09:00 to 13:00  1      Bo
-
-    Volunteer  Satisfaction  Hours  Shifts
-    Bo                    3   4:00  Kitchen
-    Ann                   5   4:00  Deliveries
-
-    """
-  with_example(() => {
-    expect run_on(deliveries_and_kitchen, "{ann}\nBo,van; co\u{200b}ok,always,,,Kitchen=3\n")
-      == CommandResult { stdout }
-  })
 }
 
 // Runs main by a clock that moves 10 ms each time it's read, and logs how long that took. It leaves
@@ -834,156 +776,5 @@ test "--csv gives the report's roster, gaps, warnings and exit code" (seed: u32)
         expect run.stderr == without.stderr + notice
       }
     }
-  })
-}
-
-const joined_rows = "a lone quote may have joined rows, since a quoted cell "
-  + "begins and ends with a comma or a line break"
-
-test "a pair of ditto marks is refused, in either file" with scenarios {
-  shifts_file = """
-    name,start,end,skills,min,max,notes
-    Kitchen,2027-03-06 09:00,13:00,,1,1,Bring boots
-    Garden,2027-03-07 09:00,13:00,,1,1,"
-    Door,2027-03-08 09:00,13:00,,1,1,"
-
-    """
-  with_example(() => {
-    expect run_on(shifts_file, "Ann,,always,,,\n") == refusal("shifts.csv: line 3: {joined_rows}")
-
-    write_file("s.csv", "name,start,end,skills,min,max\nDoor,2027-03-06 09:00,13:00,,2,2\n")
-    write_file(
-      "v.csv",
-      "name,town,skills,available,max_shifts,max_hours,preferences\r\n"
-        + "Ann,Leeds,,always,,,Door=1\r\nBo,\" ,,never,,,\r\nCy,\",,always,,,Door=5\r\n",
-    )
-    expect run_command("s.csv v.csv --rest 8h") == refusal("v.csv: line 3: {joined_rows}")
-  })
-}
-
-test "notes of several lines, and a quoted ditto mark, are still read" with scenarios {
-  shifts_file = "name,start,end,skills,min,max,notes\n"
-    + "Kitchen,2027-03-06 09:00,13:00,,1,1,"
-    + "\"Bring boots, gloves, a hat, a coat, lunch, tea, a mug,\nand a torch,\n\"\n"
-    + "Garden,2027-03-07 09:00,13:00,,1,1,\"\"\"\"\n"
-  people = "name,skills,available,max_shifts,max_hours,preferences,notes\n"
-    + "Ann,,always,,,Kitchen=3,\"\nHas a key\n\"\nBo,,always,,,Garden=2,\", or ask Ann,\"\n"
-  stdout = """
-    This is the fairest roster.
-
-    Shift    When                           Needs  Volunteers
-    Kitchen  Sat 2027-03-06 09:00 to 13:00  1      Ann
-    Garden   Sun 2027-03-07 09:00 to 13:00  1      Bo
-
-    Volunteer  Satisfaction  Hours  Shifts
-    Bo                    2   4:00  Garden
-    Ann                   3   4:00  Kitchen
-
-    """
-  with_example(() => {
-    write_file("s.csv", shifts_file)
-    write_file("v.csv", people)
-    expect run_command("s.csv v.csv --rest 8h --zone UTC") == CommandResult { stdout }
-  })
-}
-
-test "other white space doesn't make a second Ann Lee, or a second front desk" with scenarios {
-  door = "name,start,end,skills,min,max\nDoor,2027-03-06 09:00,13:00,,2,2\n"
-  desks = "name,start,end,skills,min,max\nFront desk,2027-03-06 09:00,13:00,,1,1\n"
-    + "Front \u{200b}\tdesk,2027-03-07 09:00,13:00,,1,1\n"
-  with_example(() => {
-    expect run_on(door, "Ann Lee,,always,,,\nAnn\u{a0}Lee,,always,,,\n")
-      == refusal("volunteers.csv: line 3: name: \"Ann\u{a0}Lee\" is already on line 2")
-    expect run_on(desks, "Ann,,always,,,\n")
-      == refusal("shifts.csv: line 3: name: \"Front \tdesk\" is already on line 2")
-  })
-}
-
-test "a run of white space matches one space, and is printed as one, except in the CSV"
-    with scenarios {
-  shifts_file = "name,start,end,skills,min,max\n"
-    + "\"Front\r\ndesk\",2027-03-06 09:00,13:00,first aid,1,1\n"
-    + "Car  park,2027-03-07 09:00,13:00,,1,1\n"
-  people = "Ann\tLee,First\u{a0}aid,always,,,Front desk=3\nBo\u{a0}Day,,always,,,car\u{a0}park=2\n"
-  stdout = """
-    This is the fairest roster.
-
-    Shift       When                           Needs  Volunteers
-    Front desk  Sat 2027-03-06 09:00 to 13:00  1      Ann Lee
-    Car park    Sun 2027-03-07 09:00 to 13:00  1      Bo Day
-
-    Volunteer  Satisfaction  Hours  Shifts
-    Bo Day                2   4:00  Car park
-    Ann Lee               3   4:00  Front desk
-
-    """
-  rows = "\"Front\r\ndesk\",2027-03-06 09:00,2027-03-06 13:00,Ann\tLee\n"
-    + "Car  park,2027-03-07 09:00,2027-03-07 13:00,Bo\u{a0}Day\n"
-  with_example(() => {
-    expect run_on(shifts_file, people) == CommandResult { stdout }
-    expect run_with("--csv", shifts_file, people) == CommandResult { stdout: csv_header + rows }
-  })
-}
-
-// Unicode's white space, written out apart from the code's. The line breaks come last.
-const spaces = "\t \u{a0}\u{1680}\u{2000}\u{2001}\u{2002}\u{2003}\u{2004}\u{2005}\u{2006}\u{2007}"
-  + "\u{2008}\u{2009}\u{200a}\u{202f}\u{205f}\u{3000}"
-
-const line_breaks = "\n\r\u{b}\u{c}\u{85}\u{2028}\u{2029}"
-
-// Puts a run of these characters in place of each space, with an invisible mark here and there.
-fn respaced(name: Str, choices: Str, edit rng: random.Rng) -> Text {
-  chars = choices.char_list()
-  var text = ""
-  for index, word in name.split(' ').list() {
-    for _ in 0..if index == 0 { 0 } else { 1 + rng.below(3) } {
-      text.push_char(chars[rng.below(chars.size)])
-      if rng.chance(0.2) { text.add("\u{200b}") }
-    }
-
-    text.add(word)
-  }
-
-  text
-}
-
-test "the kind and amount of white space between words changes no answer" (seed: u32)
-    with scenarios {
-  var rng = random.new(seed)
-  any_space = spaces + line_breaks
-  shift = respaced("Old town hall", any_space, edit rng)
-  scored = respaced("Old town hall", any_space, edit rng)
-  person = respaced("Ann B Lee", any_space, edit rng)
-  again = respaced("Ann B Lee", any_space, edit rng)
-  needed = respaced("first aid kit", spaces, edit rng)
-  offered = respaced("first aid kit", spaces, edit rng)
-  header = "name,start,end,skills,min,max\n"
-  with_example(() => {
-    // Between them, these print every table.
-    for (options, counts) in [("", "1,1"), ("", "2,2"), ("--gaps", "2,2")] {
-      row = "\"{shift}\",2027-03-06 09:00,13:00,{needed},{counts}\n"
-      people = "\"{person}\",{offered},always,,,\"{scored}=3\"\nBo,{needed},never,,,\n"
-      expect run_with(options, header + row, people) == run_with(
-        options,
-        "{header}Old town hall,2027-03-06 09:00,13:00,first aid kit,{counts}\n",
-        "Ann B Lee,first aid kit,always,,,Old town hall=3\nBo,first aid kit,never,,,\n",
-      )
-    }
-
-    for (shift_rows, people, complaint) in [
-      ("\"{shift}\",,,,,\n\"{scored}\",,,,,", "", "is already on line 2"),
-      ("", "\"{person}\",,always,,,\n\"{again}\",,always,,,", "is already on line 2"),
-      (
-        "Old town hall,2027-03-06 09:00,13:00,,1,1",
-        "Bo,,always,,,\"{shift}=1;{scored}=2\"",
-        "scores a shift a second time",
-      ),
-    ] {
-      run = run_on(header + shift_rows, people)
-      expect run.exit_code == 2 and run.stderr.ends_with("{complaint}\n")
-    }
-
-    // With no space at all, it's another name.
-    expect run_on(header, "\"{person}\",,always,,,\nAnnB Lee,,always,,,").exit_code == 0
   })
 }

@@ -8,6 +8,8 @@ import ../problem { Problem }
 // All that shifts.csv and volunteers.csv hold.
 pub data Files { shifts: Text, volunteers: Text }
 
+pub const csv_header = "shift,start,end,volunteer\n"
+
 pub const deliveries_and_kitchen = """
   Deliveries,2027-03-06 09:00,13:00,van,1,1
   Kitchen,2027-03-07 09:00,13:00,cook,1,1
