@@ -39,8 +39,8 @@ test "skills that are separated by a comma or a line break are refused" {
     "Ann,\"van, cook\",always,,,Deliveries=5\nBo,van; cook,always,,,Kitchen=3\n",
   ).run() == refusal("volunteers.csv: line 2: skills: \"van, cook\" {complaint}")
 
-  expect files("Food van,2027-03-06 09:00,13:00,\"van\ncook\",1,1\n", "Ann,van; cook,always,,,\n")
-      .run()
+  food_van = "Food van,2027-03-06 09:00,13:00,\"van\ncook\",1,1\n"
+  expect files(food_van, "Ann,van; cook,always,,,\n").run()
     == refusal("shifts.csv: line 2: skills: \"van\\x0acook\" {complaint}")
 }
 

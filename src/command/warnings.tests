@@ -95,7 +95,7 @@ test "just the skills that are in one file get a warning, once each and in order
     available = ["always", "never"][rng.below(2)]
     (shift_rows, needed) = draw_rows("NAME,2027-03-06 09:00,10:00,SKILLS,{headcounts}", edit rng)
     (volunteer_rows, offered) = draw_rows("NAME,SKILLS,{available},,,", edit rng)
-    expect files("{shift_rows}", volunteer_rows).run().stderr
+    expect files(shift_rows, volunteer_rows).run().stderr
       == warnings_for("shifts.csv", "no volunteer has the skill", needed, offered)
         + warnings_for("volunteers.csv", "no shift needs the skill", offered, needed)
   }
