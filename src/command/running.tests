@@ -8,6 +8,11 @@ import ../problem { Problem }
 // All that shifts.csv and volunteers.csv hold.
 pub data Files { shifts: Text, volunteers: Text }
 
+const example_shifts: Str = embed "../../example/shifts.csv"
+const example_volunteers: Str = embed "../../example/volunteers.csv"
+
+pub const example = Files { shifts: example_shifts, volunteers: example_volunteers }
+
 pub const csv_header = "shift,start,end,volunteer\n"
 
 pub const deliveries_and_kitchen = """
