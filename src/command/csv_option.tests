@@ -123,6 +123,23 @@ test "with --csv, a run that's refused prints no header" {
     == refusal(`shifts.csv: line 2: min: "2" is more than max`)
 }
 
+test "with --csv, a short shift has a row for each person that it does have" {
+  shifts = "Gate,2027-03-06 09:00,12:00,,3,3"
+  people = """
+    Ann,,always,,,
+    Bo,,always,0,,
+    """
+  stdout = csv_header + "Gate,2027-03-06 09:00,2027-03-06 12:00,Ann\n"
+  stderr = """
+    Not every shift can be staffed. This is the best roster, and it has 2 gaps.
+
+    Short shift  Priority  Gaps  Could ask
+    Gate         normal    2     Bo
+
+    """
+  expect files(shifts, people).run("--gaps --csv") == CommandResult { exit_code: 6, stdout, stderr }
+}
+
 test "with --csv, gaps are reported on standard error, after the warnings" {
   shifts = "Gate,2027-03-06 09:00,12:00,,3,3"
   stdout = csv_header + "Gate,2027-03-06 09:00,2027-03-06 12:00,Ann\n"
@@ -152,6 +169,14 @@ test "with --csv, standard error says if time ran out on the roster" {
     == CommandResult { exit_code: 3, stdout: csv_header, stderr: without_gaps }
   expect files("x,2027-03-06 09:00,10:00,,1,1", people).run("--csv --gaps --time-limit 0s")
     == CommandResult { exit_code: 7, stdout: csv_header, stderr: with_gaps }
+}
+
+test "with --gaps --csv, running out of time with no gaps says only that" {
+  shifts = "Tidying,2027-03-06 09:00,12:00,,0,1"
+  people = "Ann,,always,,,Tidying=2"
+  stderr = "Time ran out. This roster keeps every rule, but there may be a fairer one.\n"
+  expect files(shifts, people).run("--gaps --csv --time-limit 0s")
+    == CommandResult { exit_code: 3, stdout: csv_header, stderr }
 }
 
 test "--csv gives the report's roster, gaps, warnings and exit code" (seed: u32) {

@@ -37,6 +37,59 @@ fn check_printed_conflict(asked: Problem, printed: Str) {
   }
 }
 
+test "someone who can't be helped comes first, and the others still share fairly" {
+  shifts = """
+    Gate,2027-03-06 09:00,2027-03-06 12:00,,1,1
+    Bar,2027-03-06 10:00,2027-03-06 14:00,,1,1
+    Drains,2027-03-07 09:00,2027-03-07 11:00,plumber,1,1
+    """
+  people = """
+    Ann,,always,,,Gate=100; Bar=3
+    Bo,,always,,,Gate=2; Bar=1
+    Cy,plumber,2027-03-07 00:00..2027-03-08 00:00,,,Drains=-4; Gate=9
+    """
+  stdout = """
+    This is the fairest roster.
+
+    Shift   When                           Needs  Volunteers
+    Gate    Sat 2027-03-06 09:00 to 12:00  1      Bo
+    Bar     Sat 2027-03-06 10:00 to 14:00  1      Ann
+    Drains  Sun 2027-03-07 09:00 to 11:00  1      Cy
+
+    Volunteer  Satisfaction  Hours  Shifts
+    Cy                   -4   2:00  Drains
+    Bo                    2   3:00  Gate
+    Ann                   3   4:00  Bar
+
+    """
+  expect files(shifts, people).run() == CommandResult { stdout }
+}
+
+test "shifts that pass someone's limit together are named, and no others" {
+  shifts = """
+    Van 1,2027-03-06 09:00,12:00,van,1,1
+    Kitchen,2027-03-06 09:00,12:00,cook,1,1
+    Van 2,2027-03-07 09:00,12:00,van,1,1
+    Van 3,2027-03-08 09:00,12:00,van,1,1
+    Van 4,2027-03-09 09:00,12:00,van,0,1
+    """
+  people = """
+    Ann,cook,always,,,
+    Bo,van,always,2,,
+    """
+  stdout = """
+    No roster exists. These 3 shifts can't be staffed together.
+    Drop any one, and the rest of them can be.
+
+    Shift  When                           Needs  Qualified and available
+    Van 1  Sat 2027-03-06 09:00 to 12:00  1      Bo
+    Van 2  Sun 2027-03-07 09:00 to 12:00  1      Bo
+    Van 3  Mon 2027-03-08 09:00 to 12:00  1      Bo
+
+    """
+  expect files(shifts, people).run() == CommandResult { exit_code: 1, stdout }
+}
+
 test "a shift that nobody can work is named alone, and a name can't garble the terminal" {
   boat = "Boat\u{1b}[2J,2027-03-08 09:00,10:00,sailing,1,1"
   stdout = """

@@ -57,6 +57,30 @@ test "out of time with --gaps, it prints the roster so far, with any gaps" {
   expect cut_short.exit_code == 3 and cut_short == needs_nobody.run("--time-limit 0s")
 }
 
+test "out of time with --gaps, those who could be asked have their names quoted" {
+  shifts = "Gate,2027-03-06 09:00,12:00,,2,2"
+  people = """
+    Ann; Bo,,always,,,Gate=1
+    -,,always,0,,Gate=4
+    """
+  stdout = """
+    Time ran out. This roster has 2 gaps, and there may be a better one.
+
+    Shift  When                           Needs  Volunteers
+    Gate   Sat 2027-03-06 09:00 to 12:00  2      -
+
+    Volunteer  Satisfaction  Hours  Shifts
+    Ann; Bo               0   0:00  -
+    -                     0   0:00  -
+
+    Short shift  Priority  Gaps  Could ask
+    Gate         normal    2     "-"; "Ann; Bo"
+
+    """
+  expect files(shifts, people).run("--gaps --time-limit 0s")
+    == CommandResult { exit_code: 7, stdout }
+}
+
 test "a search that's too long gets just the time that --time-limit gives" {
   sim.set_max_delay(0ms)  // Otherwise, reading each file would take simulated time too.
   var shifts = ""
