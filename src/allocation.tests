@@ -49,37 +49,6 @@ test "there may be no shifts, or no volunteers" {
   expect fairest_ranking(problem_of([shift(0, 1)], [])) is none
 }
 
-fn check_every_stop(seed: u32) {
-  var rng = random.new(seed)
-  asked = small_problem(edit rng)
-  in_full = allocate(asked)
-  var checks = 0, earlier: List<Int>? = none
-  loop {
-    Timer.checks_left = checks
-    outcome = allocate(asked)
-    if Timer.checks_left is some(left) and left >= 0 {
-      expect outcome == in_full
-      return
-    }
-
-    :out_of_time(roster) = outcome else panic("it didn't say that time ran out")
-    ranking = roster.map(found => ranking_of(asked, found))
-    if earlier is some(before) { expect ranking is some(now) and now >= before }
-    earlier = ranking
-    checks += 1 + rng.below(checks + 1)
-  }
-}
-
-test "wherever time runs out, it says so, and more time never gives a less fair roster" (
-  seed: u32,
-) {
-  check_every_stop(seed)
-}
-
-test "breaking ties doesn't make an earlier stop fairer than a later one" {
-  check_every_stop(1518177)
-}
-
 test "nobody is put on a shift that they don't like and that doesn't need them" (seed: u32) {
   var rng = random.new(seed)
   var asked = small_problem(edit rng)
@@ -147,66 +116,6 @@ test "one high gap outweighs many normal ones, and a high shift with nobody does
   expect roster.map(schedule => schedule.size) == [9, 1]
 }
 
-test "with gaps, wherever time runs out there's a roster, and more time never gives a worse one" (
-  seed: u32,
-) {
-  var rng = random.new(seed)
-  asked = if rng.chance(0.5) {
-    short_problem(edit rng)
-  } else {
-    Problem { ..small_problem(edit rng), allows_gaps: true }
-  }
-
-  in_full = allocate(asked)
-  var checks = 0, earlier = List<Int>()
-  loop {
-    Timer.checks_left = checks
-    outcome = allocate(asked)
-    :fairest(roster)
-      | :best_with_gaps(roster)
-      | :out_of_time(some(roster))
-      | :out_of_time_with_gaps(roster) = outcome else panic("it gave no roster")
-    merit = brute_force.merit_of(asked, roster)
-    expect merit >= earlier
-    if Timer.checks_left is some(left) and left >= 0 {
-      expect outcome == in_full
-      return
-    }
-
-    is_full = merit[..6].sum() == 0
-    expect if is_full { outcome is :out_of_time(_) } else { outcome is :out_of_time_with_gaps(_) }
-    earlier = merit
-    checks += 1 + rng.below(checks + 1)
-  }
-}
-
-fn merit_after(checks: Int, asked: Problem) -> List<Int> {
-  Timer.checks_left = checks
-  outcome = allocate(asked)
-  brute_force.merit_of(asked, outcome.roster() else panic("it gave no roster"))
-}
-
-test "waiting longer doesn't reopen a gap that a trade happened to close" {
-  var rng = random.new(1)
-  asked = busy_problem(12, edit rng)
-  expect List.filled_by(100, checks => merit_after(checks, asked)).is_sorted()
-}
-
-fn check_busy_stops(asked: Problem, most_checks: Int, edit rng: random.Rng) {
-  var checks = 0, earlier = List<Int>()
-  while checks < most_checks {
-    merit = merit_after(checks, asked)
-    expect merit >= earlier
-    earlier = merit
-    checks += 1 + rng.below(1 + checks / 3)
-  }
-}
-
-test "more time never gives a worse roster while gaps are still being closed" (seed: u32) {
-  var rng = random.new(seed)
-  check_busy_stops(busy_problem(30 + rng.below(15), edit rng), 1000, edit rng)
-}
-
 test "with gaps too, nobody is put on a shift that they don't like and that doesn't need them" (
   seed: u32,
 ) {
@@ -267,13 +176,6 @@ test "without gaps, teams have the fairest roster of each, or else one team's co
   expect fairest_ranking(whole) == expected
 }
 
-// Each of these teams needs more than its first turn.
-test "more time never gives a worse roster while teams take turns" (seed: u32) {
-  var rng = random.new(seed)
-  whole = together([busy_problem(24, edit rng), busy_problem(30, edit rng)], edit rng)
-  check_busy_stops(whole, 6000, edit rng)
-}
-
 test "a team that's hard to settle doesn't hold up the answer for another" {
   var rng = random.new(0)
   van = Volunteer { ..volunteer([100, 3]), skills: ["van"] }
@@ -291,4 +193,81 @@ test "a team that's hard to settle doesn't hold up the answer for another" {
   Timer.checks_left = 20_000
   expect allocate(together([slow, problem_of([shift(0, 1)], [])], edit rng)) is :impossible(found)
     and found.shifts.size == 1
+}
+
+// Stops the search after more and more checks of the timer, until it finishes or has had
+// `most_checks`. Each stop has to say that time ran out, and be no worse than the one before.
+// `skip` says how many stops to leave out after this one.
+fn check_later_stops_are_no_worse(
+  asked: Problem,
+  skip: fn(Int) -> Int,
+  most_checks: Int = Int.max_value(),
+) {
+  var checks = 0, earlier = List<Int>()
+  while checks < most_checks {
+    Timer.checks_left = checks
+    outcome = allocate(asked)
+    expect if asked.allows_gaps {
+      outcome.roster() is not none
+    } else {
+      outcome is not :out_of_time_with_gaps(_)
+    }
+
+    // Having no roster is worse than having any.
+    merit = if outcome.roster() is some(roster) { brute_force.merit_of(asked, roster) } else { [] }
+    expect merit >= earlier
+    if Timer.checks_left is some(left) and left >= 0 {
+      Timer.checks_left = none
+      expect outcome == allocate(asked)
+      return
+    }
+
+    has_gaps = merit.first_items(6).sum() < 0
+    expect if has_gaps { outcome is :out_of_time_with_gaps(_) } else { outcome is :out_of_time(_) }
+    earlier = merit
+    checks += 1 + skip(checks)
+  }
+}
+
+test "wherever time runs out, it says so, and more time never gives a less fair roster" (
+  seed: u32,
+) {
+  var rng = random.new(seed)
+  check_later_stops_are_no_worse(small_problem(edit rng), checks => rng.below(1 + checks))
+}
+
+test "breaking ties doesn't make an earlier stop fairer than a later one" {
+  var rng = random.new(1518177)
+  check_later_stops_are_no_worse(small_problem(edit rng), checks => rng.below(1 + checks))
+}
+
+test "with gaps, wherever time runs out there's a roster, and more time never gives a worse one" (
+  seed: u32,
+) {
+  var rng = random.new(seed)
+  asked = if rng.chance(0.5) {
+    short_problem(edit rng)
+  } else {
+    Problem { ..small_problem(edit rng), allows_gaps: true }
+  }
+
+  check_later_stops_are_no_worse(asked, checks => rng.below(1 + checks))
+}
+
+test "waiting longer doesn't reopen a gap that a trade happened to close" {
+  var rng = random.new(1)
+  check_later_stops_are_no_worse(busy_problem(12, edit rng), _ => 0, most_checks: 100)
+}
+
+test "more time never gives a worse roster while gaps are still being closed" (seed: u32) {
+  var rng = random.new(seed)
+  asked = busy_problem(30 + rng.below(15), edit rng)
+  check_later_stops_are_no_worse(asked, checks => rng.below(1 + checks / 3), most_checks: 1000)
+}
+
+// Each of these teams needs more than its first turn.
+test "more time never gives a worse roster while teams take turns" (seed: u32) {
+  var rng = random.new(seed)
+  whole = together([busy_problem(24, edit rng), busy_problem(30, edit rng)], edit rng)
+  check_later_stops_are_no_worse(whole, checks => rng.below(1 + checks / 3), most_checks: 6000)
 }

@@ -100,8 +100,8 @@ pub fn fairest_division(problem: Problem) -> List<Int>? {
   best
 }
 
-// The ticket's steps for a roster with these headcounts and sorted satisfactions. Greater is
-// better.
+// How good a roster with these headcounts and sorted satisfactions is, by the steps that README.md
+// gives for --gaps. Greater is better. The first six items count gaps and shifts with nobody.
 pub fn merit(problem: Problem, counts: [Int], satisfactions: [Int]) -> List<Int> {
   var steps = List<Int>()
   for priority in ["high", "normal", "low"] {

@@ -2,8 +2,8 @@ import random
 import ./paperwork
 import ./samples { hours, small_problem }
 
-const shift_header = "name,start,end,skills,min,max\n"
-const volunteer_header = "name,skills,available,max_shifts,max_hours,preferences\n"
+const shift_header = paperwork.shift_header + "\n"
+const volunteer_header = paperwork.volunteer_header + "\n"
 const two_shifts = """
   \u{feff}Name, Max, Min, Start, End, Skills, Notes
   Café,3,2,1970-01-01 09:00,12:00, First Aid ; van;,bring keys
@@ -175,7 +175,7 @@ test "two skills are read as two or refused, however they're separated" {
   }
 }
 
-// The owner's list, written out apart from the code's.
+// The invisible marks that README.md lists, written out apart from the code's.
 const marks = "\u{ad}\u{61c}\u{200b}\u{200e}\u{200f}\u{202a}\u{202b}\u{202c}\u{202d}\u{202e}"
   + "\u{2060}\u{2066}\u{2067}\u{2068}\u{2069}\u{feff}"
 
@@ -226,7 +226,7 @@ test "names that differ by a joiner are different names" {
 
 // Reads a shift for each of these rows of extra cells.
 fn priorities(headings: Str, rows: [Str], reads_priority: Bool = true) -> Text {
-  var text = "name,start,end,skills,min,max,{headings}\n"
+  var text = "{paperwork.shift_header},{headings}\n"
   for index, cells in rows { text.add("s{index},2027-03-06 09:00,10:00,,0,1,{cells}\n") }
   sheet = parse_shifts(text, Zone.new_utc(), reads_priority) catch e {
     return "{e.line}: {e.message}"
@@ -296,7 +296,7 @@ test "a cell is taken for joined rows just when its ends and its contents both s
       for middle in ["", "x", ",x", "x\n", ",\r"] {
         cell = "{first}{middle}{last}"
         is_joined = i < 5 and j < 5 and cell.has(',') and (cell.has('\n') or cell.has('\r'))
-        heading = shift_error("\nname,start,end,skills,min,max,\"{cell}\"")
+        heading = shift_error("\n{paperwork.shift_header},\"{cell}\"")
         expect heading.starts_with(if is_joined { "2: a lone quote may" } else { "accepted" })
       }
     }

@@ -9,23 +9,26 @@ import ./samples {
 
 with Timer = FakeTimer {}
 
-// Searches in small slices, so that it has to carry on where it stopped.
-fn check_floors(asked: Problem, floors: [Int], max_rounds: Int, by_counts: Bool = false) {
-  reaches = brute_force.rankings(asked, asked.all_shifts()).any(ranking => {
-    every i in 0..floors.size { ranking[i] >= floors[i] }
-  })
+fn reaches_floors(ranking: [Int], floors: [Int]) -> Bool {
+  every i in 0..floors.size { ranking[i] >= floors[i] }
+}
 
+fn some_roster_reaches(asked: Problem, floors: [Int]) -> Bool {
+  brute_force.rankings(asked, asked.all_shifts()).any(ranking => reaches_floors(ranking, floors))
+}
+
+// Searches a little at a time, so that it has to carry on where it stopped.
+fn check_floors(asked: Problem, floors: [Int], max_rounds: Int, by_counts: Bool = false) {
   model = Model(asked)
   var search = Search(model, models.quotas_for(floors), model.empty_plan(), max_rounds)
   if by_counts { search.groups = Groups(model) }
   var meter = Meter(), answer = Answer.undecided
   while answer == :undecided { answer = search.run(100, edit meter) }
-  expect (answer is :found(_)) == reaches
+  expect (answer is :found(_)) == some_roster_reaches(asked, floors)
   if answer is :found(plan) {
     roster = models.to_roster(plan)
     expect rules.is_valid(asked, roster, asked.all_shifts())
-    ranking = ranking_of(asked, roster)
-    expect every i in 0..floors.size { ranking[i] >= floors[i] }
+    expect reaches_floors(ranking_of(asked, roster), floors)
   }
 }
 
@@ -104,7 +107,7 @@ test "it finds a plan exactly when some roster keeps the caps and reaches the fl
 
   is_possible = tallies.any(((counts, ranking)) => {
     caps.all(cap => count_missing(counts, cap.wanted) <= cap.most)
-      and every i in 0..floors.size { ranking[i] >= floors[i] }
+      and reaches_floors(ranking, floors)
   })
 
   model = full.capped(caps)
@@ -150,9 +153,5 @@ test "whatever cuts it starts with, it finds a plan exactly when some roster rea
     search.make_cut(cut, is_first: true)
   }
 
-  reaches = brute_force.rankings(asked, asked.all_shifts()).any(ranking => {
-    every i in 0..floors.size { ranking[i] >= floors[i] }
-  })
-
-  expect (search.run(1 << 40, edit meter) is :found(_)) == reaches
+  expect (search.run(1 << 40, edit meter) is :found(_)) == some_roster_reaches(asked, floors)
 }
