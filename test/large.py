@@ -1,18 +1,14 @@
 #!/usr/bin/env python3
 """Runs the built program on rosters of a real size, and checks what it prints against the input."""
 import csv
-import os
 import random
 import re
-import subprocess
 import time
-from collections import namedtuple
-from datetime import datetime, timedelta
+from datetime import timedelta
 
-Shift = namedtuple("Shift", "start end skill least most priority", defaults=[""])
-Person = namedtuple("Person", "skills days max_shifts max_hours scores")
-FIRST_DAY = datetime(2027, 3, 1)
-REST = timedelta(hours=10)
+from program import FIRST_DAY, Person, Shift, run_for_report, run_program
+
+REST_HOURS = 10
 
 
 def generate(people_count, shift_count, load):
@@ -26,7 +22,7 @@ def generate(people_count, shift_count, load):
         end = start + timedelta(hours=rng.choice([2, 4, 6]))
         least = int(average + rng.random())
         skill = rng.choice(["", "", "van", "cook"])
-        shifts[f"s{i}"] = Shift(start, end, skill, least, least + rng.randrange(3))
+        shifts[f"s{i}"] = Shift(start, end, least, least + rng.randrange(3), skill=skill)
 
     people = {}
     for i in range(people_count):
@@ -41,35 +37,13 @@ def generate(people_count, shift_count, load):
     return shifts, people
 
 
-def run_program(shifts, people, time_limit, *more_options):
-    with open("shifts.csv", "w") as file:
-        print("name,start,end,skills,min,max,priority", file=file)
-        for name, shift in shifts.items():
-            print(name, *shift, sep=",", file=file)
-
-    with open("people.csv", "w") as file:
-        print("name,skills,available,max_shifts,max_hours,preferences", file=file)
-        for name, person in people.items():
-            days = ";".join(map(str, sorted(person.days)))
-            scores = ";".join(f"{shift}={score}" for shift, score in person.scores.items())
-            skills = ";".join(person.skills)
-            print(name, skills, days, person.max_shifts, person.max_hours, scores, sep=",", file=file)
-
-    options = ["--rest", "10h", "--zone", "UTC", "--time-limit", time_limit, *more_options]
-    command = [os.environ["PROGRAM"], "shifts.csv", "people.csv", *options]
-    return subprocess.run(command, capture_output=True, text=True)
+def run(shifts, people, time_limit, *options):
+    return run_for_report(shifts, people, REST_HOURS, time_limit, *options)
 
 
-def run(*arguments):
-    result = run_program(*arguments)
-    assert result.stderr == "", result.stderr
-    assert ("Short shift" in result.stdout) == (result.returncode in [6, 7])
-    return result.returncode, result.stdout
-
-
-def run_csv(shifts, *arguments):
+def run_csv(shifts, people, time_limit, *options):
     """Returns the exit code, each shift's crew and standard error."""
-    result = run_program(shifts, *arguments, "--csv")
+    result = run_program(shifts, people, REST_HOURS, time_limit, *options, "--csv")
     header, *rows = csv.reader(result.stdout.splitlines(), strict=True)
     assert header == ["shift", "start", "end", "volunteer"], header
     crews = {name: [] for name in shifts}
@@ -105,7 +79,7 @@ def check_roster(shifts, people, report):
         worked = sorted(shifts[shift] for shift in schedules[name])
         assert len(worked) <= person.max_shifts, name
         assert sum((s.end - s.start).seconds for s in worked) <= 3600 * person.max_hours, name
-        assert all(b.start - a.end >= REST for a, b in zip(worked, worked[1:])), name
+        assert all(b.start - a.end >= timedelta(hours=REST_HOURS) for a, b in zip(worked, worked[1:])), name
         for shift in worked:
             assert shift.skill in ["", *person.skills], name
             assert {shift.start.date(), (shift.end - timedelta(minutes=1)).date()} <= person.days, name

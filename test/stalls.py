@@ -1,53 +1,46 @@
 #!/usr/bin/env python3
 """Runs the built program on kinds of small roster that are hard to settle."""
-import os
 import random
 import re
-import subprocess
-from collections import namedtuple
-from datetime import datetime, timedelta
+from datetime import timedelta
 
-Shift = namedtuple("Shift", "start hours least most priority skill", defaults=["", ""])
-Person = namedtuple("Person", "max_shifts max_hours scores skill", defaults=[""])
+from program import FIRST_DAY, Person, Shift, run_for_report
 
 
-def at(hours):
-    return f"{datetime(2027, 3, 1) + timedelta(hours=hours):%F %R}"
+def run(shifts, people, *options):
+    """Returns the exit code, the satisfactions and the number of gaps. The people are a list."""
+    named = {f"p{i}": person for i, person in enumerate(people)}
+    code, report = run_for_report(shifts, named, 8, "10s", *options)
+    satisfactions = [int(found) for found in re.findall(r"^p\d+ +(-?\d+)", report, re.M)]
+    return code, satisfactions, sum(map(int, re.findall(r"it has (\d+) gap", report)))
 
 
-def run(shifts, people, *options, time_limit="10s"):
-    """Returns the exit code, the satisfactions and the number of gaps."""
-    with open("shifts.csv", "w") as file:
-        print("name,start,end,min,max,priority,skills", file=file)
-        for i, (start, hours, *others) in enumerate(shifts):
-            print(f"s{i}", at(start), at(start + hours), *others, sep=",", file=file)
+def written_team(shift_rows, person_rows):
+    """A shift is (starting hour, hours, min, max), and may have a priority after those. A person is
+    (max_shifts, max_hours, a score for each shift)."""
+    shifts = {}
+    for i, (hour, hours, *others) in enumerate(shift_rows):
+        start = FIRST_DAY + timedelta(hours=hour)
+        shifts[f"s{i}"] = Shift(start, start + timedelta(hours=hours), *others)
 
-    with open("people.csv", "w") as file:
-        print("name,available,max_shifts,max_hours,preferences,skills", file=file)
-        for i, person in enumerate(people):
-            scores = ";".join(f"s{shift}={score}" for shift, score in person.scores.items())
-            print(f"p{i}", "always", *person._replace(scores=scores), sep=",", file=file)
-
-    command = [os.environ["PROGRAM"], "shifts.csv", "people.csv", "--rest", "8h", "--zone", "UTC"]
-    result = subprocess.run([*command, "--time-limit", time_limit, *options], capture_output=True, text=True)
-    assert result.stderr == "", result.stderr
-    satisfactions = [int(found) for found in re.findall(r"^p\d+ +(-?\d+)", result.stdout, re.M)]
-    return result.returncode, satisfactions, sum(map(int, re.findall(r"it has (\d+) gap", result.stdout)))
+    return shifts, [Person(*limits, dict(zip(shifts, scores))) for *limits, scores in person_rows]
 
 
 def by_time_of_day(crews, likes, max_shifts):
     """Each person has one score for the early shifts, one for the middle ones, and so on."""
     per_day = len(likes[0])
-    shifts = [Shift(8 + i // per_day * 24 + i % per_day * 4, 8, n, n) for i, n in enumerate(crews)]
-    return shifts, [Person(max_shifts, "", {i: own[i % per_day] for i in range(len(crews))}) for own in likes]
+    shifts = [(8 + i // per_day * 24 + i % per_day * 4, 8, n, n) for i, n in enumerate(crews)]
+    people = [(max_shifts, "", [own[i % per_day] for i in range(len(crews))]) for own in likes]
+    return written_team(shifts, people)
 
 
 def all_alike(count, lengths, scores, max_shifts, max_hours):
     """There's one shift a day, and everyone has the same scores and limits."""
-    shifts = [Shift(8 + 24 * day, hours, 1, 3) for day, hours in enumerate(lengths)]
-    return shifts, [Person(max_shifts, max_hours, dict(enumerate(scores)))] * count
+    shifts = [(8 + 24 * day, hours, 1, 3) for day, hours in enumerate(lengths)]
+    return written_team(shifts, [(max_shifts, max_hours, scores)] * count)
 
 
+# These two have many tied scores. Without splits on counts, each ran out of five minutes.
 likes = [[5, 2, 1], [2, 0, 2], [5, -1, 1], [4, 3, 5], [-2, 4, -1], [-2, 4, 3], [1, 4, 3], [1, 3, 4]]
 found = run(*by_time_of_day([*map(int, "221121111212111211211111")], likes, 5))
 assert found == (0, [10, 15, 15, 15, 15, 16, 16, 20], 0), found
@@ -83,20 +76,15 @@ for draw, count in [(draw_by_time_of_day, 400), (draw_all_alike, 60)]:
 
 def together(teams):
     """Gives each team a skill of its own, so that they share nobody."""
-    all_shifts, all_people = [], []
+    all_shifts, all_people = {}, []
     for team, (shifts, people) in enumerate(teams):
+        skill = f"t{team}"
+        all_shifts.update({skill + name: shift._replace(skill=skill) for name, shift in shifts.items()})
         for person in people:
-            scores = {len(all_shifts) + shift: score for shift, score in person.scores.items()}
-            all_people.append(person._replace(scores=scores, skill=f"t{team}"))
-
-        all_shifts += [shift._replace(skill=f"t{team}") for shift in shifts]
+            scores = {skill + name: score for name, score in person.scores.items()}
+            all_people.append(person._replace(scores=scores, skills=[skill]))
 
     return all_shifts, all_people
-
-
-def written_team(shifts, people):
-    crew = [Person(max_shifts, max_hours, dict(enumerate(scores))) for max_shifts, max_hours, scores in people]
-    return [Shift(*shift) for shift in shifts], crew
 
 
 def draw_team(rng):
@@ -147,10 +135,44 @@ festival = [
 found = run(*together(festival), "--gaps")
 assert found == (6, [5, 5, 5, 5, 6, 6, 6, 6, 7, 7, 7, 7, 8, 8, 8, 9, 9, 10, 11, 11, 12, 13, 14], 12), found
 
-# This is input d of REVIEWS.md.
-rng = random.Random(432)
-rng.randint(2, 6), rng.choice([0, 1])
-found = run(*together([draw_team(rng) for _ in range(6)]), "--gaps")
+# Each of these is settled at once alone. Searched as one team, they ran out of five minutes.
+six_teams = [
+    written_team(
+        [(10, 3, 1, 1, "high"), (82, 3, 2, 3, "low"), (32, 4, 1, 1, "high"), (38, 2, 1, 1, "high"),
+         (12, 4, 2, 3, "low"), (12, 4, 2, 3, "low"), (108, 6, 1, 2), (12, 4, 2, 2),
+         (84, 3, 1, 1, "high"), (34, 4, 2, 2, "low")],
+        [(2, 8, "4403232040"), (3, 10, "2544431130"), (3, 8, "3322415320")],
+    ),
+    written_team(
+        [(84, 4, 2, 3), (32, 4, 1, 2, "high"), (56, 4, 1, 2), (60, 4, 1, 2, "high"), (90, 6, 2, 2),
+         (38, 2, 1, 1), (8, 4, 2, 2), (84, 3, 1, 1), (32, 2, 2, 2, "low"), (80, 2, 2, 3, "high")],
+        [(4, 8, "3314453050"), ("", "", "4152002540"), (2, 8, "2320431432"), (4, "", "0402410113"),
+         (2, 8, "0135411304")],
+    ),
+    written_team(
+        [(110, 2, 1, 1, "low"), (86, 6, 1, 1), (114, 4, 1, 1, "low"), (80, 2, 2, 2), (58, 6, 2, 2)],
+        [("", 12, "41001"), (4, 8, "51421"), ("", 12, "32331"), (3, 12, "30220"), (2, 10, "30053")],
+    ),
+    written_team(
+        [(104, 6, 1, 2, "high"), (108, 3, 1, 1), (108, 6, 2, 3), (86, 4, 1, 1, "high"),
+         (80, 3, 1, 2), (134, 6, 2, 3), (12, 2, 1, 2, "high")],
+        [(2, 10, "0513042"), ("", "", "1302314"), (2, 8, "0232305"), (2, 8, "4342330")],
+    ),
+    written_team(
+        [(86, 6, 1, 2), (34, 2, 1, 1, "low"), (80, 3, 1, 2, "high"), (84, 2, 2, 3, "high"),
+         (8, 3, 1, 1), (18, 2, 1, 2), (38, 4, 1, 2, "high"), (66, 2, 1, 1, "low"),
+         (84, 2, 1, 2, "high")],
+        [(4, 10, "350530114"), (3, 12, "152100314"), (4, 12, "413544451"), (2, 8, "401431454"),
+         (3, 8, "452453332")],
+    ),
+    written_team(
+        [(84, 6, 2, 2, "low"), (12, 3, 1, 1), (62, 3, 1, 1), (36, 3, 1, 2), (56, 4, 1, 1, "high"),
+         (82, 6, 1, 1), (82, 4, 1, 1)],
+        [(4, "", "5504050"), (3, 8, "0405324"), (2, 8, "1205512"), (3, 8, "1513352"),
+         (3, "", "3534000"), ("", "", "4545420")],
+    ),
+]
+found = run(*together(six_teams), "--gaps")
 assert found == (6, [0, 2, 2, 3, 4, *[5] * 5, 6, 6, 7, 7, 7, *[8] * 5, *[9] * 4, 10, 10, 11, 11], 9), found
 
 # However many teams there are, together they get just what they get alone.
