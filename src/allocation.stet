@@ -23,7 +23,8 @@ pub fn Outcome.roster(self) -> read Roster? {
   }
 }
 
-pub fn allocate(asked: Problem) -> Outcome {
+// With `allows_gaps`, shifts may fall below their minimums.
+pub fn allocate(asked: Problem, allows_gaps: Bool = false) -> Outcome {
   claim if result is :fairest(roster) { rules.staffs(asked, roster, asked.all_shifts()) }
   claim if result is :out_of_time(some(roster)) { rules.staffs(asked, roster, asked.all_shifts()) }
   claim if result is :impossible(found) {
@@ -50,12 +51,12 @@ pub fn allocate(asked: Problem) -> Outcome {
 
   // Only minimums give way, only when that's allowed, and then there's always a roster.
   claim if result is :best_with_gaps(roster) | :out_of_time_with_gaps(roster) {
-    asked.allows_gaps
+    allows_gaps
       and rules.staffs(asked, roster, [])
       and not rules.staffs(asked, roster, asked.all_shifts())
   }
 
-  claim if result is :impossible(_) | :out_of_time(none) { not asked.allows_gaps }
+  claim if result is :impossible(_) | :out_of_time(none) { not allows_gaps }
 
   // No roster beats the one that's called the fairest or the best. If that has gaps, they all do.
   claim if result is :fairest(roster) | :best_with_gaps(roster) { gaps.is_unbeaten(asked, roster) }
@@ -67,11 +68,7 @@ pub fn allocate(asked: Problem) -> Outcome {
   claim (result is :out_of_time(_) | :out_of_time_with_gaps(_)) == (Timer.is_up returned true)
 
   division = teams.divide(asked)
-  if asked.allows_gaps {
-    allocate_with_gaps(asked, division)
-  } else {
-    allocate_in_full(asked, division)
-  }
+  if allows_gaps { allocate_with_gaps(asked, division) } else { allocate_in_full(asked, division) }
 }
 
 // No team works on fairness until every team is staffed, since there's no roster before that.

@@ -80,7 +80,7 @@ test "the order of the volunteers doesn't change how fair the roster is" (seed: 
 
 fn best_roster(asked: Problem) -> Roster {
   :fairest(roster) | :best_with_gaps(roster) =
-    allocate(Problem { ..asked, allows_gaps: true }) else panic("there was no time limit")
+    allocate(asked, allows_gaps: true) else panic("there was no time limit")
   roster
 }
 
@@ -96,7 +96,7 @@ test "allowing gaps changes nothing, not even a tie, unless every roster has one
   var rng = random.new(seed)
   for _ in 0..3 {
     asked = small_problem(edit rng)
-    with_gaps = allocate(Problem { ..asked, allows_gaps: true })
+    with_gaps = allocate(asked, allows_gaps: true)
     without = allocate(asked)
     expect if without is :impossible(_) {
       with_gaps is :best_with_gaps(_)
@@ -182,7 +182,8 @@ test "a team that's hard to settle doesn't hold up the answer for another" {
   easy = problem_of([shift(0, 1), shift(20, 21)], [van, volunteer([2, 1])])
   whole = together([busy_problem(200, edit rng), easy], edit rng)
   Timer.checks_left = 20_000
-  :out_of_time_with_gaps(roster) = allocate(whole) else panic("the large team takes longer")
+  :out_of_time_with_gaps(roster) =
+    allocate(whole, allows_gaps: true) else panic("the large team takes longer")
   driver =
     whole.volunteers.find_where(person => person.skills.has("van")) else panic("they're there")
   expect whole.volunteers[driver].satisfaction(roster[driver]) == 3
@@ -198,16 +199,17 @@ test "a team that's hard to settle doesn't hold up the answer for another" {
 // Stops the search after more and more checks of the timer, until it finishes or has had
 // `most_checks`. Each stop has to say that time ran out, and be no worse than the one before.
 // `skip` says how many stops to leave out after this one.
-fn check_later_stops_are_no_worse(
+fn check_stops(
   asked: Problem,
+  allows_gaps: Bool,
   skip: fn(Int) -> Int,
   most_checks: Int = Int.max_value(),
 ) {
   var checks = 0, earlier = List<Int>()
   while checks < most_checks {
     Timer.checks_left = checks
-    outcome = allocate(asked)
-    expect if asked.allows_gaps {
+    outcome = allocate(asked, allows_gaps)
+    expect if allows_gaps {
       outcome.roster() is not none
     } else {
       outcome is not :out_of_time_with_gaps(_)
@@ -218,7 +220,7 @@ fn check_later_stops_are_no_worse(
     expect merit >= earlier
     if Timer.checks_left is some(left) and left >= 0 {
       Timer.checks_left = none
-      expect outcome == allocate(asked)
+      expect outcome == allocate(asked, allows_gaps)
       return
     }
 
@@ -233,41 +235,46 @@ test "wherever time runs out, it says so, and more time never gives a less fair 
   seed: u32,
 ) {
   var rng = random.new(seed)
-  check_later_stops_are_no_worse(small_problem(edit rng), checks => rng.below(1 + checks))
+  check_stops(small_problem(edit rng), allows_gaps: false, skip: checks => rng.below(1 + checks))
 }
 
 test "breaking ties doesn't make an earlier stop fairer than a later one" {
   var rng = random.new(1518177)
-  check_later_stops_are_no_worse(small_problem(edit rng), checks => rng.below(1 + checks))
+  check_stops(small_problem(edit rng), allows_gaps: false, skip: checks => rng.below(1 + checks))
 }
 
 test "with gaps, wherever time runs out there's a roster, and more time never gives a worse one" (
   seed: u32,
 ) {
   var rng = random.new(seed)
-  asked = if rng.chance(0.5) {
-    short_problem(edit rng)
-  } else {
-    Problem { ..small_problem(edit rng), allows_gaps: true }
-  }
-
-  check_later_stops_are_no_worse(asked, checks => rng.below(1 + checks))
+  asked = if rng.chance(0.5) { short_problem(edit rng) } else { small_problem(edit rng) }
+  check_stops(asked, allows_gaps: true, skip: checks => rng.below(1 + checks))
 }
 
 test "waiting longer doesn't reopen a gap that a trade happened to close" {
   var rng = random.new(1)
-  check_later_stops_are_no_worse(busy_problem(12, edit rng), _ => 0, most_checks: 100)
+  check_stops(busy_problem(12, edit rng), allows_gaps: true, skip: _ => 0, most_checks: 100)
 }
 
 test "more time never gives a worse roster while gaps are still being closed" (seed: u32) {
   var rng = random.new(seed)
   asked = busy_problem(30 + rng.below(15), edit rng)
-  check_later_stops_are_no_worse(asked, checks => rng.below(1 + checks / 3), most_checks: 1000)
+  check_stops(
+    asked,
+    allows_gaps: true,
+    skip: checks => rng.below(1 + checks / 3),
+    most_checks: 1000,
+  )
 }
 
 // Each of these teams needs more than its first turn.
 test "more time never gives a worse roster while teams take turns" (seed: u32) {
   var rng = random.new(seed)
   whole = together([busy_problem(24, edit rng), busy_problem(30, edit rng)], edit rng)
-  check_later_stops_are_no_worse(whole, checks => rng.below(1 + checks / 3), most_checks: 6000)
+  check_stops(
+    whole,
+    allows_gaps: true,
+    skip: checks => rng.below(1 + checks / 3),
+    most_checks: 6000,
+  )
 }

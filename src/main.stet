@@ -62,9 +62,7 @@ fn warnings_about(file: cli.File, complaint: Str, mentions: [Mention]) -> List<T
 
 // Returns the problem, its time zone and any warnings about the files.
 fn load(options: Options) -> (Problem, Zone, List<Text>) {
-  claim if succeeds {
-    result.0.rest == options.rest and result.0.allows_gaps == options.gaps
-  }
+  claim if succeeds { result.0.rest == options.rest }
 
   local = find_zone(options.zone)
   shifts = parse_file(
@@ -77,12 +75,7 @@ fn load(options: Options) -> (Problem, Zone, List<Text>) {
   unneeded = skills.unmatched(volunteers.skills, shifts.skills)
   warnings = warnings_about(options.shifts, "no volunteer has", lacking)
     + warnings_about(options.volunteers, "no shift needs", unneeded)
-  asked = Problem {
-    shifts: shifts.entries,
-    volunteers: volunteers.entries,
-    rest: options.rest,
-    allows_gaps: options.gaps,
-  }
+  asked = Problem { shifts: shifts.entries, volunteers: volunteers.entries, rest: options.rest }
 
   (asked, local, warnings)
 }
@@ -93,20 +86,25 @@ fn warn(warnings: [Text]) {
 
 fn main() -> u8 {
   // The search gets the problem that was read, and the report and the exit code get its outcome.
-  claim before allocation.allocate(given) {
+  claim before allocation.allocate(given, _) {
     last load returned loaded and identical(loaded.0, given)
   }
 
   claim before report.render(given, shown, _) {
-    last allocation.allocate(solved) returned found
+    last allocation.allocate(solved, _) returned found
       and identical(solved, given)
       and identical(found, shown)
   }
 
   claim before report.render_csv(given, shown, _) {
-    last allocation.allocate(solved) returned found
+    last allocation.allocate(solved, _) returned found
       and identical(solved, given)
       and identical(found, shown)
+  }
+
+  // Gaps are allowed just when --gaps is given.
+  claim before allocation.allocate(_, allows_gaps) {
+    last cli.read<Options> returned options and allows_gaps == options.gaps
   }
 
   // There's no CSV until what it leaves out has been sent to standard error.
@@ -118,7 +116,7 @@ fn main() -> u8 {
   }
 
   // The codes are written out as README.md gives them, so that a wrong constant can't pass.
-  claim every allocation.allocate(_) returned found {
+  claim every allocation.allocate(_, _) returned found {
     result == 5
       or ((result == 0) == (found is :fairest(_))
         and (result == 1) == (found is :impossible(_))
@@ -136,10 +134,10 @@ fn main() -> u8 {
     last cli.read<Options> returned options and limit == options.time_limit
   }
 
-  claim before allocation.allocate(_) { Deadline.after.calls.size == 1 }
+  claim before allocation.allocate(_, _) { Deadline.after.calls.size == 1 }
 
   // The warnings don't wait for the search, and a run that's refused has none.
-  claim before allocation.allocate(_) { last load returned loaded and warn(loaded.2) returned _ }
+  claim before allocation.allocate(_, _) { last load returned loaded and warn(loaded.2) returned _ }
 
   claim if load failed { warn never called }
 
@@ -149,7 +147,10 @@ fn main() -> u8 {
   }
 
   warn(warnings)
-  outcome = with Timer = Deadline.after(options.time_limit) { allocation.allocate(asked) }
+  outcome = with Timer = Deadline.after(options.time_limit) {
+    allocation.allocate(asked, options.gaps)
+  }
+
   answer = if options.csv {
     // This comes first, since a reader that stops early ends the program. If it can't be written,
     // the exit code still says what was found.

@@ -12,12 +12,12 @@ pub fn wall_time(moment: Moment) -> Text {
   "1970-01-0{1 + hour / 24} {(hour % 24).zero_pad(2)}:00"
 }
 
-pub fn shifts_file(asked: Problem) -> Text {
-  var text = "{shift_header}{if asked.allows_gaps { ",priority" } else { "" }}\n"
+pub fn shifts_file(asked: Problem, has_priorities: Bool = false) -> Text {
+  var text = "{shift_header}{if has_priorities { ",priority" } else { "" }}\n"
   for index, shift in asked.shifts {
     text.add("s{index},{wall_time(shift.time.start)},{wall_time(shift.time.end)},")
     text.add("{shift.skills.join(";")},{shift.min_people},{shift.max_people}")
-    text.add(if asked.allows_gaps { ",{shift.priority.name}\n" } else { "\n" })
+    text.add(if has_priorities { ",{shift.priority.name}\n" } else { "\n" })
   }
 
   text

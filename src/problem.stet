@@ -24,12 +24,8 @@ pub data Volunteer {
   scores: Map<Int, Score>,  // By the shift's index.
 } where max_time is none or (max_time is some(limit) and limit >= 0s)
 
-pub data Problem {
-  shifts: List<Shift>,
-  volunteers: List<Volunteer>,
-  rest: Duration,
-  allows_gaps: Bool = false,  // Shifts may fall below their minimums.
-} where rest >= 0s
+pub data Problem { shifts: List<Shift>, volunteers: List<Volunteer>, rest: Duration }
+  where rest >= 0s
 
 // The indexes of the shifts that one volunteer works.
 pub type Schedule = List<Size>

@@ -67,7 +67,6 @@ pub fn short_problem(edit rng: random.Rng) -> Problem {
   var asked = small_problem(edit rng)
   asked.shifts.truncate(5)
   for edit person in asked.volunteers { person.scores.retain((index, _) => index < 5) }
-  asked.allows_gaps = true
   priorities = Priority.all.filter(_ => rng.chance(0.6))
   for edit each in asked.shifts {
     more = [0, 0, 1, 1, 2, 6][rng.below(6)]
@@ -97,7 +96,7 @@ pub fn busy_problem(people: Int, edit rng: random.Rng) -> Problem {
     max_time: 1h * [10, 12, 16][rng.below(3)],
   })
 
-  Problem { shifts, volunteers, rest: 8h, allows_gaps: true }
+  Problem { shifts, volunteers, rest: 8h }
 }
 
 // Puts problems together, with the first one's rest, and in a mixed order. Each has a skill of its

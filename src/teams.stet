@@ -78,7 +78,6 @@ fn team_of(whole: Problem, people: [Int], shifts: [Int]) -> Team {
     shifts: shifts.map(shift => whole.shifts[shift]),
     volunteers: people.map(person => renumbered(whole.volunteers[person], shifts)),
     rest: whole.rest,
-    allows_gaps: whole.allows_gaps,
   }
 
   Team { people, shifts, asked }

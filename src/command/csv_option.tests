@@ -181,9 +181,8 @@ test "with --gaps --csv, running out of time with no gaps says only that" {
 
 test "--csv gives the report's roster, gaps, warnings and exit code" (seed: u32) {
   var rng = random.new(seed)
-  for asked in [small_problem(edit rng), short_problem(edit rng)] {
-    given = files_for(asked, edit rng)
-    gaps = if asked.allows_gaps { "--gaps" } else { "" }
+  for (asked, gaps) in [(small_problem(edit rng), ""), (short_problem(edit rng), "--gaps")] {
+    given = files_for(asked, edit rng, has_priorities: gaps != "")
     (run, without) = (given.run("{gaps} --csv", asked.rest), given.run(gaps, asked.rest))
     expect run.exit_code == without.exit_code
     if without.exit_code == 1 {

@@ -269,7 +269,7 @@ test "from the files to the report, small cases with gaps agree with trying ever
   var rng = random.new(seed)
   for _ in 0..3 {
     asked = short_problem(edit rng)
-    given = files_for(asked, edit rng)
+    given = files_for(asked, edit rng, has_priorities: true)
     (run, without) = (given.run("--gaps", asked.rest), given.run(rest: asked.rest))
     if brute_force.can_staff(asked, asked.all_shifts()) {
       expect run.exit_code == 0 and run == without

@@ -29,9 +29,9 @@ pub fn files(shift_rows: Str, volunteer_rows: Str, extra_column: Str? = none) ->
   }
 }
 
-pub fn files_for(asked: Problem, edit rng: random.Rng) -> Files {
+pub fn files_for(asked: Problem, edit rng: random.Rng, has_priorities: Bool = false) -> Files {
   Files {
-    shifts: paperwork.shifts_file(asked),
+    shifts: paperwork.shifts_file(asked, has_priorities),
     volunteers: paperwork.volunteers_file(asked, edit rng),
   }
 }
