@@ -4,7 +4,7 @@ import ./effort { OutOfTime, Timer }
 import ./fairness
 import ./gaps
 import ./problem { Problem, Roster, Schedule }
-import ./rounds as turns { Rounds }
+import ./rounds { Rounds }
 import ./rules
 import ./teams { Division }
 
@@ -86,11 +86,11 @@ fn allocate_in_full(asked: Problem, division: Division) -> Outcome {
 
   while not rounds.are_all_settled() {
     rounds.play(stage => stage is not :settled(_)) catch OutOfTime(_) {
-      return :out_of_time(checked_roster(asked, rounds, asked.all_shifts()))
+      return :out_of_time(joined_roster(asked, rounds, asked.all_shifts()))
     }
   }
 
-  roster = checked_roster(asked, rounds, asked.all_shifts())
+  roster = joined_roster(asked, rounds, asked.all_shifts())
   proof gaps.the_best_without_gaps_is_the_fairest(asked, roster, asked.all_shifts())
   :fairest(roster)
 }
@@ -101,17 +101,17 @@ fn allocate_with_gaps(asked: Problem, division: Division) -> Outcome {
   var rounds = Rounds(division, allows_gaps: true)
   loop {
     rounds.play(stage => stage is not :settled(_)) catch OutOfTime(_) {
-      return cut_short(asked, checked_roster(asked, rounds, []))
+      return cut_short(asked, joined_roster(asked, rounds, []))
     }
 
     if rounds.attempts.all(each => each.has_no_gaps()) {
-      return start_again(asked, division, checked_roster(asked, rounds, asked.all_shifts()))
+      return start_again(asked, division, joined_roster(asked, rounds, asked.all_shifts()))
     }
 
     if rounds.are_all_settled() { break }
   }
 
-  roster = checked_roster(asked, rounds, [])
+  roster = joined_roster(asked, rounds, [])
   if rules.is_valid(asked, roster, asked.all_shifts()) {
     panic("the roster doesn't have the gaps that the search thought")
   }
@@ -141,7 +141,8 @@ fn cut_short(asked: Problem, take roster: Roster) -> Outcome {
   if is_full { :out_of_time(roster) } else { :out_of_time_with_gaps(roster) }
 }
 
-fn checked_roster(asked: Problem, rounds: Rounds, required: [Size]) -> Roster {
+// The teams' best rosters so far, put together and checked against the whole problem's rules.
+fn joined_roster(asked: Problem, rounds: Rounds, required: [Size]) -> Roster {
   proved require rounds.division.divides(asked)
   claim rules.staffs(asked, result, required)
   claim if rounds.are_all_settled() { gaps.is_unbeaten(asked, result) }

@@ -81,7 +81,7 @@ fn Attempt.share(edit self, edit meter: Meter) {
   leximin.make_fairest(@model, edit @best, edit meter)
   all = @asked.all_shifts()
   proof models.no_fairer_plan_means_no_fairer_roster(@model, @asked, all, models.ranking_of(@best))
-  roster = @checked_roster(all)
+  roster = @roster_of_best(all)
   proof gaps.the_fairest_without_gaps_is_the_best(@asked, roster, all)
   @stage = :settled(roster)
 }
@@ -91,7 +91,7 @@ fn Attempt.share_with_gaps(edit self, least: [Int], edit meter: Meter) {
   claim (fails OutOfTime {}) == (Timer.is_up returned true)
 
   shortage.make_fairest(@model, @goals, least, edit @best, edit meter)
-  roster = @checked_roster([])
+  roster = @roster_of_best([])
   counts = rules.headcounts(roster, @asked.shifts.size)
   if shortage.shortfalls(counts, @goals) != least {
     panic("the roster doesn't have the gaps that the search thought")
@@ -107,12 +107,13 @@ fn Attempt.share_with_gaps(edit self, least: [Int], edit meter: Meter) {
 pub fn Attempt.roster(self) -> Roster {
   claim if @stage is :settled(_) { gaps.is_unbeaten(@asked, result) }
 
-  if @stage is :settled(roster) { roster } else { @checked_roster([]) }
+  if @stage is :settled(roster) { roster } else { @roster_of_best([]) }
 }
 
 pub fn Attempt.has_no_gaps(self) -> Bool { @model.is_met_by(@best, []) }
 
-fn Attempt.checked_roster(self, required: [Size]) -> Roster {
+// The best plan as a roster, checked to keep the team's rules and to be as fair as the plan.
+fn Attempt.roster_of_best(self, required: [Size]) -> Roster {
   claim rules.staffs(@asked, result, required)
   claim rules.ranking_of(@asked, result) == models.ranking_of(@best)
 

@@ -8,8 +8,8 @@ import ./relaxation { Share }
 // Some people, and which kind each shift is to them. `sizes` counts the shifts of each kind.
 type Grouping { people: List<Int>, kinds: List<Int>, sizes: List<Int> }
 
-// Each round has finer groupings than the one before.
-pub type Groups { rounds: List<List<Grouping>> }
+// Each layer has finer groupings than the one before.
+pub type Groups { layers: List<List<Grouping>> }
 
 // A count that's this close to a whole number may only miss it by rounding errors.
 const least_doubt = 0.01
@@ -26,16 +26,16 @@ pub fn Groups.new(model: Model) -> Groups {
 
   everyone = List.filled_by(scores.size, person => person)
   alike = everyone.group_by(person => copy scores[person]).values().filter(crowd => crowd.size > 1)
-  var rounds = List<List<Grouping>>()
+  var layers = List<List<Grouping>>()
   for crowds in [List.filled(1, everyone), alike, everyone.map(person => List.filled(1, person))] {
-    rounds.push(crowds.map(crowd => Grouping(crowd, lengths.size, _ => 0)))
-    rounds.push(crowds.map(crowd => Grouping(crowd, lengths.size, shift => lengths[shift])))
-    rounds.push(crowds.map(crowd => Grouping(crowd, lengths.size, shift => {
+    layers.push(crowds.map(crowd => Grouping(crowd, lengths.size, _ => 0)))
+    layers.push(crowds.map(crowd => Grouping(crowd, lengths.size, shift => lengths[shift])))
+    layers.push(crowds.map(crowd => Grouping(crowd, lengths.size, shift => {
       (lengths[shift], crowd.map(person => scores[person][shift]))
     })))
   }
 
-  Groups { rounds }
+  Groups { layers }
 }
 
 // Shifts with the same key are of one kind.
@@ -51,14 +51,14 @@ fn Grouping.new<K: Key + Copy>(people: [Int], shift_count: Int, key: fn(Int) -> 
   Grouping { people, kinds, sizes }
 }
 
-// Finds the first round in which the fractional solution has a count that isn't whole, and rounds
+// Finds the first layer in which the fractional solution has a count that isn't whole, and rounds
 // the one that's most in doubt.
 pub fn Groups.advised_cut(self, shares: [List<Share>], edit meter: Meter) -> Cut? {
   claim (fails OutOfTime {}) == (Timer.is_up returned true)
 
-  for round in @rounds {
+  for layer in @layers {
     var best: Cut? = none, most_doubt = least_doubt
-    for grouping in round {
+    for grouping in layer {
       meter.spend(20 * grouping.people.sum(person => shares[person].size) + grouping.sizes.size)
       for kind, count in grouping.counts(shares) {
         // The search has a stronger split for one person and one shift.

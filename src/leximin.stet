@@ -24,7 +24,7 @@ pub fn make_fairest(model: Model, edit best: Plan, edit meter: Meter) {
   claim if succeeds { model.has_none_fairer(ranking_of(best), best.size) }
 
   var trader = Trader(model)
-  trade(edit trader, edit best, 4 * model.turn_length(), edit meter)
+  trade(edit trader, edit best, 4 * model.stint_length(), edit meter)
 
   var settled = 0  // No plan is fairer in these first places of the ranking.
   var stride = 1   // How many people to try to lift at once.
@@ -68,11 +68,11 @@ fn lift(
   claim if succeeds { is_as_fair(best, old best) }
   claim if succeeds and not result { no_plan_reaches(model, floors) }
 
-  turn = model.turn_length()
+  stint = model.stint_length()
   var search = Search(model, models.quotas_for(floors), best)
   loop {
     spec at_start = best
-    match search.run(4 * turn, edit meter) {
+    match search.run(4 * stint, edit meter) {
       :found(plan) => {
         before = models.ranking(best)
         best = plan
@@ -83,7 +83,7 @@ fn lift(
     }
 
     proof as_fair_is_transitive(best, at_start, old best)
-    trade(edit trader, edit best, turn, edit meter)
+    trade(edit trader, edit best, stint, edit meter)
     if models.ranking(best)[..floors.size] >= floors { return true }
     search.restart_if_stuck(best)
   }

@@ -199,8 +199,8 @@ pub fn Relaxation.shares(self) -> List<List<Share>> {
   shares
 }
 
-// Does a round of pivots, and then asks each person for a better schedule.
-pub fn Relaxation.step(edit self, edit meter: Meter) -> Verdict {
+// Does some pivots, and then asks each person for a better schedule.
+pub fn Relaxation.iterate(edit self, edit meter: Meter) -> Verdict {
   claim (fails OutOfTime {}) == (Timer.is_up returned true)
   claim @terms == old @terms,
     @cuts == old @cuts,

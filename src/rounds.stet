@@ -1,4 +1,5 @@
 // Shares the time between the teams, so that one that's hard to settle doesn't starve the others.
+// In each round, every team that has work to do gets one turn.
 import ./attempt { Attempt, Stage }
 import ./effort { Meter, OutOfTime, Timer, TurnIsOver }
 import ./gaps

@@ -32,24 +32,24 @@ pub type Search {
   groups: Groups? = none,  // It only splits on counts once it has these.
   dead_ends: Int = 0,
   max_dead_ends: Int = 30,
-  rounds_here: Int = 0,
-  max_rounds: Int,
+  iterations_here: Int = 0,
+  max_iterations: Int,
 }
   claim identical(@relaxation.model, @model), @relaxation.quotas == @quotas
   // Every solution is in the branch that's being searched, or in one that's still to come.
   claim has_missed_nothing(@model, @quotas, @relaxation.terms, @relaxation.cuts, @path)
 
-// A relaxation that takes more than `max_rounds` may be going in circles, so the search then
+// A relaxation that takes more than `max_iterations` may be going in circles, so the search then
 // branches without its advice.
 pub fn Search.new(
   model: read Model,
   quotas: [Quota],
   start: Plan,
-  max_rounds: Int = 10_000,
+  max_iterations: Int = 10_000,
 ) -> Search {
   claim identical(result.model, model), result.quotas == quotas
 
-  Search { model, quotas, relaxation: Relaxation(model, quotas, start), max_rounds }
+  Search { model, quotas, relaxation: Relaxation(model, quotas, start), max_iterations }
 }
 
 // After many dead ends, starts again from this plan and splits on counts first. An early mistake
@@ -60,7 +60,7 @@ pub fn Search.restart_if_stuck(edit self, start: Plan) {
 
   if @dead_ends <= @max_dead_ends { return }
   self = Search {
-    ..Search(@model, @quotas, start, @max_rounds),
+    ..Search(@model, @quotas, start, @max_iterations),
     groups: Groups(@model),
     max_dead_ends: @max_dead_ends + @max_dead_ends / 2,
   }
@@ -75,8 +75,13 @@ pub fn Search.run(edit self, work: Int, edit meter: Meter) -> Answer {
   stop_at = meter.spent + work
   while meter.spent < stop_at {
     meter.spend(@model.people.size + @model.needs.size + 1)
-    @rounds_here += 1
-    verdict = if @rounds_here > @max_rounds { :stuck } else { @relaxation.step(edit meter) }
+    @iterations_here += 1
+    verdict = if @iterations_here > @max_iterations {
+      :stuck
+    } else {
+      @relaxation.iterate(edit meter)
+    }
+
     if verdict == :unfinished { continue }
 
     var split: Split? = none
@@ -98,7 +103,7 @@ pub fn Search.run(edit self, work: Int, edit meter: Meter) -> Answer {
     }
 
     if split is some(chosen) {
-      // allow(slow-guard): It reads one person's choices, and each round reads everyone's.
+      // allow(slow-guard): It reads one person's choices, and each iteration reads everyone's.
       @descend(chosen, is_true: true)
     } else if not @backtrack() {
       return :impossible
@@ -129,7 +134,7 @@ fn Search.descend(edit self, split: Split, is_true: Bool) {
   spec made = branch
   @path.push(:asked(branch))
   @relaxation.set_terms(split.person, terms)
-  @rounds_here = 0
+  @iterations_here = 0
   proof descending_misses_nothing(
     @model,
     @quotas,
@@ -147,7 +152,7 @@ fn Search.make_cut(edit self, take cut: Cut, is_first: Bool) {
 
   @path.push(:cut(is_first))
   @relaxation.push_cut(cut)
-  @rounds_here = 0
+  @iterations_here = 0
 }
 
 fn Search.is_a_real_split(self, split: Split) -> Bool {

@@ -18,9 +18,9 @@ fn some_roster_reaches(asked: Problem, floors: [Int]) -> Bool {
 }
 
 // Searches a little at a time, so that it has to carry on where it stopped.
-fn check_floors(asked: Problem, floors: [Int], max_rounds: Int, by_counts: Bool = false) {
+fn check_floors(asked: Problem, floors: [Int], max_iterations: Int, by_counts: Bool = false) {
   model = Model(asked)
-  var search = Search(model, models.quotas_for(floors), model.empty_plan(), max_rounds)
+  var search = Search(model, models.quotas_for(floors), model.empty_plan(), max_iterations)
   if by_counts { search.groups = Groups(model) }
   var meter = Meter(), answer = Answer.undecided
   while answer == :undecided { answer = search.run(100, edit meter) }
@@ -48,8 +48,8 @@ test "it's still exact if the relaxation gives little advice, or none" (seed: u3
   var rng = random.new(seed)
   asked = small_problem(edit rng)
   if asked.shifts.size * asked.volunteers.size > 12 { return }
-  for max_rounds in 0..3 {
-    check_floors(asked, floors_near(asked, edit rng), max_rounds)
+  for max_iterations in 0..3 {
+    check_floors(asked, floors_near(asked, edit rng), max_iterations)
   }
 }
 

@@ -1,4 +1,4 @@
-// Makes a plan the best when shifts may have gaps. It lowers each shortfall in turn as far as it
+// Makes a plan the best when shifts may have gaps. It lowers each shortfall in stint as far as it
 // will go, and caps it there, so that the later ones and fairness can only settle ties.
 part proofs/shortage
 
@@ -60,7 +60,7 @@ pub fn lower_all(model: Model, goals: [Goal], edit best: Plan, edit meter: Meter
 
   ideal = within(model, goals, List.filled(goals.size, 0))
   var filler = Filler(ideal), least = List<Int>()
-  improve(model, goals, edit filler, edit best, 4 * model.turn_length(), edit meter)
+  improve(model, goals, edit filler, edit best, 4 * model.stint_length(), edit meter)
   while least.size < goals.size {
     // However `best` changes, no plan can do better on the steps that are settled.
     invariant are_least(least, model, goals)
@@ -90,10 +90,10 @@ fn lower(
   claim if succeeds and not result { no_plan_is_within(model, goals, limits) }
 
   capped = within(model, goals, limits)
-  turn = model.turn_length()
+  stint = model.stint_length()
   var search = Search(capped, [], best)
   loop {
-    match search.run(4 * turn, edit meter) {
+    match search.run(4 * stint, edit meter) {
       :found(plan) => {
         best = plan
         return true
@@ -102,13 +102,13 @@ fn lower(
       :undecided => {}
     }
 
-    improve(model, goals, edit filler, edit best, turn, edit meter)
+    improve(model, goals, edit filler, edit best, stint, edit meter)
     if shortfalls(model.headcounts(best), goals)[..limits.size] <= limits { return true }
     search.restart_if_stuck(best)
   }
 }
 
-// A turn of the local searches. It trades too, so that the plan is fairly shared even if the gaps
+// A stint of the local searches. It trades too, so that the plan is fairly shared even if the gaps
 // are never settled.
 fn improve(
   model: Model,

@@ -1,5 +1,5 @@
 // Staffs a set of shifts to their minimums, or shows that it can't be done. A local search, which
-// is quick to find plans, takes turns with the exact search, which can rule them out.
+// is quick to find plans, alternates with the exact search, which can rule them out.
 import random
 import ./draft { Candidate, Draft }
 import ./effort { Meter, OutOfTime, Timer }
@@ -31,15 +31,15 @@ pub fn Staffer.staff(edit self, required: [Size], edit meter: Meter) -> Plan? {
   reduced = @model.only(required)
   start = @draft.plan.map(taken => taken.filter(choice => reduced.needs[choice.shift].max > 0))
   var search = Search(reduced, [], start)
-  turn = @model.turn_length()
+  stint = @model.stint_length()
   loop {
-    match search.run(2 * turn, edit meter) {
+    match search.run(2 * stint, edit meter) {
       :found(plan) => {
         @draft.reset_to(plan)
         return plan
       }
       :impossible => return none
-      :undecided => if @repair(turn, edit meter) { return @draft.plan }
+      :undecided => if @repair(stint, edit meter) { return @draft.plan }
     }
 
     search.restart_if_stuck(start)
@@ -52,7 +52,7 @@ pub fn Staffer.try_quickly(edit self, required: [Size], edit meter: Meter) -> Pl
 
   @minimums = List.filled(@model.needs.size, 0)
   for shift in required { @minimums[shift] = @model.needs[shift].min }
-  if @repair(@model.turn_length(), edit meter) { @draft.plan } else { none }
+  if @repair(@model.stint_length(), edit meter) { @draft.plan } else { none }
 }
 
 // Keeps moving someone to a short shift. It prefers to take people from shifts that have been less
