@@ -1,4 +1,5 @@
 // A plan that's being changed. It always suits each person, but shifts may be short or overfull.
+import random
 import ./model as models { Choice, Model, Plan }
 
 pub data Candidate { person: Int, choice: Choice }
@@ -96,4 +97,32 @@ pub fn Draft.find_displaced(
     dropped.push(least)
     time -= least.length
   }
+}
+
+// Where to start looking among a shift's candidates, if it has any. A random place breaks ties.
+pub fn Draft.random_start(self, shift: Size, edit rng: random.Rng) -> Int? {
+  if @candidates[shift].is_empty() { none } else { rng.below(@candidates[shift].size) }
+}
+
+// Whoever would give up the least to join the shift, of those who may move. It asks about each
+// candidate in order from `start`, and stops at one who'd give up nothing.
+pub fn Draft.easiest_to_move<E>(
+  self,
+  shift: Size,
+  start: Int,
+  may_move: fn(Int) -> Bool fails E,
+  cost_of_losing: fn(Choice) -> Int,
+) -> Candidate? {
+  candidates = @candidates[shift]
+  var best: Candidate? = none, least = Int.max_value(), dropped = List<Choice>()
+  for i in 0..candidates.size {
+    candidate = candidates[(start + i) % candidates.size]
+    if not may_move(candidate.person) or @has(candidate.person, shift) { continue }
+    @find_displaced(candidate.person, candidate.choice, edit dropped, cost_of_losing)
+    cost = dropped.sum(cost_of_losing)
+    if cost < least { (best, least) = (candidate, cost) }
+    if cost == 0 { break }
+  }
+
+  best
 }

@@ -17,6 +17,7 @@ pub type Filler {
 }
 
 const longest_chain = 5
+const work_per_candidate = 50
 
 pub fn Filler.new(model: read Model) -> Filler {
   Filler {
@@ -54,7 +55,7 @@ fn Filler.try_chain(edit self, first: Size, before: [Int], edit meter: Meter) {
   @undo.clear()
   var shift = first, dropped = List<Choice>()
   for _ in 0..longest_chain {
-    Candidate { person, choice } = @easiest_to_move(shift, edit meter) else break
+    Candidate { person, choice } = @pick_mover(shift, edit meter) else break
     @undo.push((person, @draft.plan[person]))
     @draft.find_displaced(person, choice, edit dropped, lost => @cost_of_losing(lost))
     costliest = dropped.max_by(lost => @cost_of_losing(lost))
@@ -70,26 +71,20 @@ fn Filler.try_chain(edit self, first: Size, before: [Int], edit meter: Meter) {
   }
 }
 
-fn Filler.easiest_to_move(edit self, shift: Size, edit meter: Meter) -> Candidate? {
+// Nobody moves twice in a chain, since that could just take back its first move.
+fn Filler.pick_mover(edit self, shift: Size, edit meter: Meter) -> Candidate? {
   claim (fails OutOfTime {}) == (Timer.is_up returned true)
 
-  candidates = @draft.candidates[shift]
-  if candidates.is_empty() { return none }
-
-  // Starting at a random place breaks ties.
-  first = @rng.below(candidates.size)
-  var best: Candidate? = none, least = Int.max_value(), dropped = List<Choice>()
-  for i in 0..candidates.size {
-    meter.spend(50)
-    Candidate { person, choice } = candidates[(first + i) % candidates.size]
-    if @draft.has(person, shift) or @undo.any(((moved, _)) => moved == person) { continue }
-    @draft.find_displaced(person, choice, edit dropped, lost => @cost_of_losing(lost))
-    cost = dropped.sum(lost => @cost_of_losing(lost))
-    if cost < least { (best, least) = (Candidate { person, choice }, cost) }
-    if cost == 0 { break }
-  }
-
-  best
+  start = try @draft.random_start(shift, edit @rng)
+  @draft.easiest_to_move(
+    shift,
+    start,
+    person => {
+      meter.spend(work_per_candidate)
+      not @undo.any(((moved, _)) => moved == person)
+    },
+    lost => @cost_of_losing(lost),
+  )
 }
 
 fn Filler.cost_of_losing(self, choice: Choice) -> Int {

@@ -15,6 +15,9 @@ pub type Staffer {
   rng: random.Rng = random.new(0),
 }
 
+const random_move_chance = 0.02  // A few random moves keep it from going in circles.
+const work_per_candidate = 20
+
 pub fn Staffer.new(model: read Model) -> Staffer {
   claim identical(result.model, model)
 
@@ -70,9 +73,9 @@ fn Staffer.repair(edit self, work: Int, edit meter: Meter) -> Bool {
     if meter.spent >= stop_at { return false }
     at = @rng.below(short.size)
     shift = short[at]
-    meter.spend(20 * (1 + @draft.candidates[shift].size))
+    meter.spend(work_per_candidate * (1 + @draft.candidates[shift].size))
     @trouble[shift] += 1
-    Candidate { person, choice } = @easiest_to_move(shift) else continue
+    Candidate { person, choice } = @pick_mover(shift) else continue
     @draft.find_displaced(person, choice, edit dropped, lost => @cost_of_losing(lost))
     @draft.add(person, choice)
     if @draft.crews[shift].size == @minimums[shift] { short.swap_remove(at) }
@@ -89,27 +92,14 @@ fn Staffer.cost_of_losing(self, choice: Choice) -> Int {
   if @draft.crews[choice.shift].size > @minimums[choice.shift] { 0 } else { @trouble[choice.shift] }
 }
 
-fn Staffer.easiest_to_move(edit self, shift: Size) -> Candidate? {
-  candidates = @draft.candidates[shift]
-  if candidates.is_empty() { return none }
-
-  // Starting at a random place breaks ties, and a few random moves keep it from going in circles.
-  first = @rng.below(candidates.size)
-  is_random = @rng.chance(0.02)
-  var best: Candidate? = none, least = Int.max_value(), dropped = List<Choice>()
-  for i in 0..candidates.size {
-    candidate = candidates[(first + i) % candidates.size]
-    if @draft.has(candidate.person, shift) { continue }
-    @draft.find_displaced(
-      candidate.person,
-      candidate.choice,
-      edit dropped,
-      lost => @cost_of_losing(lost),
-    )
-    cost = dropped.sum(lost => @cost_of_losing(lost))
-    if cost < least { (best, least) = (candidate, cost) }
-    if cost == 0 or is_random { break }
-  }
-
-  best
+// Anyone may move. Now and then it ignores what that costs, and so picks someone at random.
+fn Staffer.pick_mover(edit self, shift: Size) -> Candidate? {
+  start = try @draft.random_start(shift, edit @rng)
+  is_random = @rng.chance(random_move_chance)
+  @draft.easiest_to_move(
+    shift,
+    start,
+    _ => true,
+    lost => if is_random { 0 } else { @cost_of_losing(lost) },
+  )
 }
