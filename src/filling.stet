@@ -17,12 +17,24 @@ pub type Filler {
 }
 
 const longest_chain = 5
+const work_per_chain = 20
 const work_per_candidate = 50
+
+// It gives up after this much work without a gain, which is enough to look at every candidate for
+// every shift ten times.
+const least_patience = 2000
+const patience_per_choice = 10 * work_per_candidate
+
+// A cap's place costs this many times as much as the next cap's. So losing it outweighs the few
+// lesser places that one move may give up. That only guides the choice, since a chain is judged by
+// the exact counts.
+const cap_weight = 4
 
 pub fn Filler.new(model: read Model) -> Filler {
   Filler {
     draft: Draft(model),
-    patience: 2000 + 500 * model.people.sum(person => person.choices.size),
+    patience: least_patience
+      + patience_per_choice * model.people.sum(person => person.choices.size),
   }
 }
 
@@ -34,7 +46,7 @@ pub fn Filler.improve(edit self, edit best: Plan, edit meter: Meter) {
   @draft.reset_to(best)
   var stop_at = meter.spent + @patience, moved = Set<Int>()
   while meter.spent < stop_at and @draft.missing.any(count => count > 0) {
-    meter.spend(20)
+    meter.spend(work_per_chain)
     shift = Size(@rng.below(@draft.crews.size))
     if @cost_of_place(shift, @draft.crews[shift].size) == 0 { continue }
     before = copy @draft.missing
@@ -65,6 +77,12 @@ fn Filler.try_chain(edit self, first: Size, before: [Int], edit meter: Meter) {
     shift = (costliest else break).shift
   }
 
+  @undo_chain()
+}
+
+// Puts back whole schedules, each in its old order. The trader's way of undoing would reorder them,
+// and the order decides ties, so the two can't be swapped without changing which roster is found.
+fn Filler.undo_chain(edit self) {
   while @undo.pop() is some((person, taken)) {
     for choice in copy @draft.plan[person] { @draft.remove(person, choice.shift) }
     for choice in taken { @draft.add(person, choice) }
@@ -94,6 +112,6 @@ fn Filler.cost_of_losing(self, choice: Choice) -> Int {
 // Roughly how much the caps want a shift's place, counting from 0, to be filled.
 fn Filler.cost_of_place(self, shift: Size, place: Int) -> Int {
   var cost = 0
-  for cap in @draft.model.caps { cost = 4 * cost + Int(place < cap.wanted[shift]) }
+  for cap in @draft.model.caps { cost = cap_weight * cost + Int(place < cap.wanted[shift]) }
   cost
 }

@@ -18,6 +18,18 @@ pub type Trader {
 }
 
 const longest_chain = 5
+const work_per_move = 500
+const work_per_choice = 10
+
+// A mover wants the best of up to this many shifts, drawn at random. The number varies, so that
+// most moves are to a favorite but any shift can be tried.
+const most_draws = 12
+
+// How often a mover looks for a gap that the chain has left instead, which could finish the chain.
+const gap_chance = 0.5
+
+// How often a mover also gives up a shift that they could have kept, for someone else to take.
+const extra_drop_chance = 0.3
 
 pub fn Trader.new(model: read Model) -> Trader { Trader { model, draft: Draft(model) } }
 
@@ -47,7 +59,7 @@ fn Trader.try_chain(edit self, edit meter: Meter) -> Bool {
   (a, b) = (@rng.below(@satisfactions.size), @rng.below(@satisfactions.size))
   var mover = if @satisfactions[a] < @satisfactions[b] { a } else { b }
   for _ in 0..longest_chain {
-    meter.spend(500 + 10 * @model.people[mover].choices.size)
+    meter.spend(work_per_move + work_per_choice * @model.people[mover].choices.size)
     pushed_out = @move(mover)
     link_end = @changes.size
     if pushed_out is some(person) { @top_up(person) }
@@ -69,12 +81,12 @@ fn Trader.try_chain(edit self, edit meter: Meter) -> Bool {
 fn Trader.move(edit self, person: Int) -> Int? {
   choices = @model.people[person].choices
   var wanted = try @rng.choice(choices)
-  for _ in 0..@rng.below(12) {
+  for _ in 0..@rng.below(most_draws) {
     other = choices[@rng.below(choices.size)]
     if other.score > wanted.score and not @draft.has(person, other.shift) { wanted = other }
   }
 
-  if @changes.size > 0 and @rng.chance(0.5) {
+  if @changes.size > 0 and @rng.chance(gap_chance) {
     gap = @changes[@rng.below(@changes.size)].choice.shift
     if @draft.is_short(gap, @missing_before)
         and choices.first_where(choice => choice.shift == gap) is some(choice) {
@@ -89,7 +101,7 @@ fn Trader.move(edit self, person: Int) -> Int? {
 
   var dropped = List<Choice>()
   @draft.find_displaced(person, wanted, edit dropped, lost => lost.score)
-  if @rng.chance(0.3)
+  if @rng.chance(extra_drop_chance)
       and @rng.choice(@draft.plan[person]) is some(extra)
       and not dropped.has(extra) {
     @apply(Change { person, choice: extra, is_added: false })
@@ -129,7 +141,7 @@ fn Trader.fill_gaps(edit self, edit meter: Meter) -> Bool {
   for at in 0..@changes.size {
     shift = @changes[at].choice.shift
     if not @draft.is_short(shift, @missing_before) { continue }
-    meter.spend(10 * @draft.candidates[shift].size)
+    meter.spend(work_per_choice * @draft.candidates[shift].size)
     var best: Candidate? = none
     for candidate in @draft.candidates[shift] {
       if (best is none or (best is some(other) and candidate.choice.score > other.choice.score))
@@ -169,6 +181,8 @@ fn Trader.apply(edit self, change: Change) {
   @changes.push(change)
 }
 
+// Reverses one change at a time, where the filler puts back whole schedules. A chain here is partly
+// undone after each move, and its changes also give its gains and the shifts that it left short.
 fn Trader.undo_to(edit self, count: Int) {
   while @changes.size > count and @changes.pop() is some(change) {
     @perform(Change { ..change, is_added: not change.is_added })
