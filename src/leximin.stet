@@ -1,10 +1,10 @@
 // Makes a plan the fairest, one level of satisfaction at a time, from the lowest up.
 part proofs/leximin
 
+import ./alternation { alternate, exact_share, head_start }
 import ./effort { Meter, OutOfTime, Timer }
 import ./fairness { gains_within, outranks }
 import ./model as models { AnyPlan, Choice, Model, Plan, ranking_of, reaches }
-import ./search { Search }
 import ./trading { Trader }
 
 spec fn is_as_fair(now: [List<Choice>], before: [List<Choice>]) -> Bool {
@@ -24,7 +24,7 @@ pub fn make_fairest(model: Model, edit best: Plan, edit meter: Meter) {
   claim if succeeds { model.has_none_fairer(ranking_of(best), best.size) }
 
   var trader = Trader(model)
-  trade(edit trader, edit best, 4 * model.stint_length(), edit meter)
+  trade(edit trader, edit best, head_start * model.stint_length(), edit meter)
 
   var settled = 0  // No plan is fairer in these first places of the ranking.
   var stride = 1   // How many people to try to lift at once.
@@ -69,24 +69,35 @@ fn lift(
   claim if succeeds and not result { no_plan_reaches(model, floors) }
 
   stint = model.stint_length()
-  var search = Search(model, models.quotas_for(floors), best)
-  loop {
-    spec at_start = best
-    match search.run(4 * stint, edit meter) {
-      :found(plan) => {
-        before = models.ranking(best)
-        best = plan
-        check_no_less_fair(best, before)
-      }
-      :impossible => return false
-      :undecided => {}
-    }
+  quotas = models.quotas_for(floors)
+  spec first = best
+  ending = alternate(
+    model,
+    quotas,
+    edit best,
+    exact_share * stint,
+    edit meter,
+    (edit plan, edit lent_meter) => {
+      spec earlier = plan
+      trade(edit trader, edit plan, stint, edit lent_meter)
+      proof as_fair_is_transitive(plan, earlier, first)
+      models.ranking(plan)[..floors.size] >= floors
+    },
+  )
 
-    proof as_fair_is_transitive(best, at_start, old best)
+  // The exact search only aims for the floors, so trades may take its plan further.
+  if ending is :found_exactly(plan) {
+    spec earlier = best
+    before = models.ranking(best)
+    best = plan
+    check_no_less_fair(best, before)
+    proof as_fair_is_transitive(best, earlier, first)
+    spec found = best
     trade(edit trader, edit best, stint, edit meter)
-    if models.ranking(best)[..floors.size] >= floors { return true }
-    search.restart_if_stuck(best)
+    proof as_fair_is_transitive(best, found, first)
   }
+
+  ending != :impossible
 }
 
 fn trade(edit trader: Trader, edit best: Plan, patience: Int, edit meter: Meter) {

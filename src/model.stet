@@ -331,9 +331,9 @@ pub fn Model.capped(self, take caps: List<Cap>) -> Model {
   Model { needs: @needs.map(need => Need { min: 0, max: need.max }), people: @people, caps }
 }
 
-// The work in a short stint, which one search does before the other takes over. It grows with the
-// square of the model's size, as the exact search's memory does, so the local searches get a head
-// start on a large one.
+// The work that a local search does before the exact one takes over, which gets a few times as
+// much. It grows with the square of the model's size, as the exact search's memory does, so the
+// local searches get a head start on a large one.
 pub fn Model.stint_length(self) -> Int {
   size = @needs.size + @people.size
   2000 + 10 * size * size + 50 * @people.sum(person => person.choices.size)

@@ -2,6 +2,7 @@
 // will go, and caps it there, so that the later ones and fairness can only settle ties.
 part proofs/shortage
 
+import ./alternation { alternate, exact_share, head_start }
 import ./effort { Meter, OutOfTime, Timer }
 import ./fairness { gains_within, outranks }
 import ./filling { Filler }
@@ -10,7 +11,6 @@ import ./leximin
 import ./model as models { AnyPlan, Cap, Choice, Model, Plan, missing_from }
 import ./problem { Priority, Problem, Roster }
 import ./rules
-import ./search { Search }
 import ./trading { Trader }
 
 // How many people each shift wants. The people who are missing from that are one of the shortfalls.
@@ -60,7 +60,7 @@ pub fn lower_all(model: Model, goals: [Goal], edit best: Plan, edit meter: Meter
 
   ideal = within(model, goals, List.filled(goals.size, 0))
   var filler = Filler(ideal), least = List<Int>()
-  improve(model, goals, edit filler, edit best, 4 * model.stint_length(), edit meter)
+  improve(model, goals, edit filler, edit best, head_start * model.stint_length(), edit meter)
   while least.size < goals.size {
     // However `best` changes, no plan can do better on the steps that are settled.
     invariant are_least(least, model, goals)
@@ -91,21 +91,20 @@ fn lower(
 
   capped = within(model, goals, limits)
   stint = model.stint_length()
-  var search = Search(capped, [], best)
-  loop {
-    match search.run(4 * stint, edit meter) {
-      :found(plan) => {
-        best = plan
-        return true
-      }
-      :impossible => return false
-      :undecided => {}
-    }
+  ending = alternate(
+    capped,
+    [],
+    edit best,
+    exact_share * stint,
+    edit meter,
+    (edit plan, edit lent_meter) => {
+      improve(model, goals, edit filler, edit plan, stint, edit lent_meter)
+      shortfalls(model.headcounts(plan), goals)[..limits.size] <= limits
+    },
+  )
 
-    improve(model, goals, edit filler, edit best, stint, edit meter)
-    if shortfalls(model.headcounts(best), goals)[..limits.size] <= limits { return true }
-    search.restart_if_stuck(best)
-  }
+  if ending is :found_exactly(plan) { best = plan }
+  ending != :impossible
 }
 
 // A stint of the local searches. It trades too, so that the plan is fairly shared even if the gaps

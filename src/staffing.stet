@@ -1,10 +1,9 @@
-// Staffs a set of shifts to their minimums, or shows that it can't be done. A local search, which
-// is quick to find plans, alternates with the exact search, which can rule them out.
+// Staffs a set of shifts to their minimums, or shows that it can't be done.
 import random
+import ./alternation { alternate }
 import ./draft { Candidate, Draft }
 import ./effort { Meter, OutOfTime, Timer }
 import ./model as models { Choice, Model, Plan }
-import ./search { Search }
 
 // It starts each set of shifts from its last plan, which usually needs only a few changes.
 pub type Staffer {
@@ -17,6 +16,10 @@ pub type Staffer {
 
 const random_move_chance = 0.02  // A few random moves keep it from going in circles.
 const work_per_candidate = 20
+
+// The exact search gets this many times the local one's work. That's less than when a plan is being
+// improved, since any plan will do here, and repairs are the quicker way to one.
+const staffing_share = 2
 
 pub fn Staffer.new(model: read Model) -> Staffer {
   claim identical(result.model, model)
@@ -32,20 +35,26 @@ pub fn Staffer.staff(edit self, required: [Size], edit meter: Meter) -> Plan? {
   if @try_quickly(required, edit meter) is some(plan) { return plan }
 
   reduced = @model.only(required)
-  start = @draft.plan.map(taken => taken.filter(choice => reduced.needs[choice.shift].max > 0))
-  var search = Search(reduced, [], start)
+  var start = @draft.plan.map(taken => taken.filter(choice => reduced.needs[choice.shift].max > 0))
   stint = @model.stint_length()
-  loop {
-    match search.run(2 * stint, edit meter) {
-      :found(plan) => {
-        @draft.reset_to(plan)
-        return plan
-      }
-      :impossible => return none
-      :undecided => if @repair(stint, edit meter) { return @draft.plan }
-    }
 
-    search.restart_if_stuck(start)
+  // Repairs go on in the draft, and leave `start` as it is.
+  ending = alternate(
+    reduced,
+    [],
+    edit start,
+    staffing_share * stint,
+    edit meter,
+    (edit _start, edit lent_meter) => { @repair(stint, edit lent_meter) },
+  )
+
+  match ending {
+    :found_exactly(plan) => {
+      @draft.reset_to(plan)
+      plan
+    }
+    :found_locally => @draft.plan
+    :impossible => none
   }
 }
 
