@@ -6,24 +6,22 @@ part proofs/relaxation
 import random
 import ./cuts { Cut }
 import ./effort { Meter, OutOfTime, Timer }
+import ./layout { Layout, lay_out }
 import ./model as models { AnyPlan, Choice, Model, Plan, Quota, satisfaction }
 import ./pricing { Offer, Prices, Terms }
 import ./simplex { Bounds, Simplex }
 
-// The rows are the people, then the quotas, then the caps, then those of the shifts that take
-// anyone, and last the cuts.
 pub type Relaxation {
   pub readonly model: read Model,
   pub readonly quotas: List<Quota>,
-  shift_rows: List<u32?>,
+  layout: Layout,
   simplex: Simplex,
   offers: List<(Int, Offer)?> = [],  // The person and the offer for each column that isn't a gap.
   pub readonly terms: List<Terms>,
   pub readonly cuts: List<Cut> = [],
-  first_cut_row: Int,
   rng: random.Rng,
 }
-  claim @terms.size == @model.people.size, @shift_rows.size == @model.needs.size
+  claim @terms.size == @model.people.size, @layout.shift_rows.size == @model.needs.size
 
 // `stuck` means that rounding errors have left it unable to tell.
 pub type Verdict = has_solution | refuted | stuck | unfinished
@@ -62,25 +60,13 @@ pub fn Relaxation.new(model: read Model, quotas: [Quota], start: Plan) -> Relaxa
   }
 
   var rng = random.new(0)
-  var bounds = List.filled(model.people.size, Bounds { low: 1.0, high: 1.0 })
-  for quota in quotas { bounds.push(simplex.loosened(-1, quota.max_below, edit rng)) }
-  first_cap_row = bounds.size
-  for cap in model.caps { bounds.push(simplex.loosened(-1, cap.most, edit rng)) }
-  var shift_rows = List<u32?>(), gaps = List<List<u32>>()
-  for shift, need in model.needs {
-    shift_rows.push(if need.max > 0 { u32(bounds.size) } else { none })
-    if need.max > 0 {
-      gaps += lay_out_shift(model, shift, first_cap_row, edit bounds, edit rng)
-    }
-  }
-
+  (layout, bounds, gaps) = lay_out(model, quotas, edit rng)
   levels = quotas.map(quota => quota.level)
   open = Terms { min_tier: quotas.count(quota => quota.max_below == 0), max_tier: quotas.size }
   var relaxation = Relaxation {
     model,
     quotas,
-    shift_rows,
-    first_cut_row: bounds.size,
+    layout,
     simplex: Simplex(bounds),
     terms: List.filled(model.people.size, open),
     rng,
@@ -89,7 +75,7 @@ pub fn Relaxation.new(model: read Model, quotas: [Quota], start: Plan) -> Relaxa
   proof first_terms_lose_nothing(model, quotas, relaxation.terms)
   for person, taken in start {
     relaxation.add(person, Offer { taken, tier: pricing.tier_of(levels, satisfaction(taken)) })
-    relaxation.simplex.start_with(column: person, row: person)
+    relaxation.simplex.start_with(column: person, row: relaxation.layout.person_row(person))
   }
 
   for rows in gaps {
@@ -100,50 +86,15 @@ pub fn Relaxation.new(model: read Model, quotas: [Quota], start: Plan) -> Relaxa
   relaxation
 }
 
-// Adds a shift's rows, and returns the columns for its gaps. A gap fills a place as a person would,
-// and counts toward each cap that wants that place. The first places are wanted by the most caps,
-// so a column for later ones has a row of its own, which says how many of them there are.
-fn lay_out_shift(
-  model: Model,
-  shift: Int,
-  first_cap_row: Int,
-  edit bounds: List<Bounds>,
-  edit rng: random.Rng,
-) -> List<List<u32>> {
-  need = model.needs[shift]
-  var ends = model.caps.map(cap => cap.wanted[shift]).filter(end => end > need.min).sorted()
-  ends.dedup()
-  shift_row = u32(bounds.size)
-  bounds.push(simplex.loosened(ends.last() else need.min, need.max, edit rng))
-
-  var columns = List<List<u32>>(), start = 0
-  for end in ends {
-    var rows: List<u32> = [shift_row]
-    for index, cap in model.caps {
-      if cap.wanted[shift] >= end { rows.push(u32(first_cap_row + index)) }
-    }
-
-    if start > 0 {
-      rows.push(u32(bounds.size))
-      bounds.push(simplex.loosened(-1, end - start, edit rng))
-    }
-
-    columns.push(rows)
-    start = end
-  }
-
-  columns
-}
-
 fn Relaxation.add(edit self, person: Int, take offer: Offer) {
-  var rows: List<u32> = [u32(person)]
-  for quota in offer.tier..@quotas.size { rows.push(u32(@terms.size + quota)) }
+  var rows: List<u32> = [u32(@layout.person_row(person))]
+  for quota in offer.tier..@quotas.size { rows.push(u32(@layout.quota_row(quota))) }
   for choice in offer.taken {
-    rows.push(@shift_rows[choice.shift] else panic("a choice has room"))
+    rows.push(@layout.shift_rows[choice.shift] else panic("a choice has room"))
   }
 
   for index, cut in @cuts {
-    rows.grow_by(cut.count_for(person, offer.taken), u32(@first_cut_row + index))
+    rows.grow_by(cut.count_for(person, offer.taken), u32(@layout.cut_row(index)))
   }
 
   @simplex.add_column(rows)
@@ -190,7 +141,7 @@ pub fn Relaxation.pop_cut(edit self) -> Cut {
 
 // Each person's part of the solution.
 pub fn Relaxation.shares(self) -> List<List<Share>> {
-  var shares = List.filled(@terms.size, List<Share>())
+  var shares = List.filled(@model.people.size, List<Share>())
   for (column, weight) in @simplex.weights() {
     (person, offer) = @offers[column] else continue
     shares[person].push(Share { offer, weight })
@@ -220,7 +171,9 @@ pub fn Relaxation.iterate(edit self, edit meter: Meter) -> Verdict {
     invariant pay_at_least(@model, @terms, prices, @cuts, tolls, index, least_paid)
 
     // A schedule that costs less than this would help. The margin covers the rounding of prices.
-    ceiling = -scaled[index] - 256 - 2 * (person.most_shifts * (1 + @cuts.size) + @quotas.size)
+    ceiling = -scaled[@layout.person_row(index)]
+      - 256
+      - 2 * (person.most_shifts * (1 + @cuts.size) + @quotas.size)
     quote = @quote_for(index, prices, tolls, ceiling, edit meter)
     proof one_more_person(@model, @terms, prices, @cuts, tolls, index, least_paid, quote.least)
     least_paid += quote.least
@@ -230,7 +183,7 @@ pub fn Relaxation.iterate(edit self, edit meter: Meter) -> Verdict {
     }
   }
 
-  fines = List.filled_by(@model.caps.size, cap => max(scaled[@terms.size + @quotas.size + cap], 0))
+  fines = List.filled_by(@model.caps.size, cap => max(scaled[@layout.cap_row(cap)], 0))
   most = most_collected(@model, @quotas, prices, fines) + most_tolls(@cuts, tolls)
   if least_paid > most { return :refuted }
   if has_added or progress == :unfinished { :unfinished } else { :stuck }
@@ -241,7 +194,7 @@ fn Relaxation.tolls_from(self, scaled: [Int]) -> List<Int> {
   claim are_tolls_for(result, @cuts)
 
   List.filled_by(@cuts.size, index => {
-    price = scaled[@first_cut_row + index]
+    price = scaled[@layout.cut_row(index)]
     if @cuts[index].is_floor { min(price, 0) } else { max(price, 0) }
   })
 }
@@ -308,11 +261,11 @@ fn Relaxation.prices_from(self, scaled: [Int]) -> Prices {
 
   var tiers = List.filled(@quotas.size + 1, 0)
   for quota in reverse 0..@quotas.size {
-    tiers[quota] = tiers[quota + 1] + max(scaled[@terms.size + quota], 0)
+    tiers[quota] = tiers[quota + 1] + max(scaled[@layout.quota_row(quota)], 0)
   }
 
   Prices {
-    shifts: @shift_rows.map(row => if row is some(index) { scaled[index] } else { 0 }),
+    shifts: @layout.shift_rows.map(row => if row is some(index) { scaled[index] } else { 0 }),
     levels: @quotas.map(quota => quota.level),
     tiers,
   }
