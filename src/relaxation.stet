@@ -31,6 +31,12 @@ pub data Share { offer: Offer, weight: F64 }
 // The largest price, once they're scaled to integers.
 const price_scale = F64(1 << 30)
 
+// On that scale, the simplex method's tolerance is about 100, so it may ignore a smaller saving.
+const least_saving = 256
+
+// An iteration does this many pivots, and one more for each person, who may have a new schedule.
+const least_pivots = 20
+
 pub spec fn levels_of(quotas: [Quota]) -> [Int] { quotas.map(quota => quota.level) }
 
 pub spec fn keeps_terms(plan: [List<Choice>], terms: [Terms], levels: [Int]) -> Bool {
@@ -159,34 +165,86 @@ pub fn Relaxation.iterate(edit self, edit meter: Meter) -> Verdict {
     identical(@model, old @model)
   claim if succeeds and result == :refuted { is_dead_end(@model, @quotas, @terms, @cuts) }
 
-  progress = @simplex.improve(20 + @terms.size, edit meter)
+  progress = @simplex.improve(least_pivots + @model.people.size, edit meter)
   if progress == :feasible { return :has_solution }
 
-  if @simplex.prune() is some(kept) { @offers = kept.map(column => @offers[column]) }
+  @prune()
   scaled = to_integers(@simplex.prices) else return :stuck
-  prices = @prices_from(scaled)
-  tolls = @tolls_from(scaled)
-  var least_paid = 0, has_added = false
-  for index, person in @model.people {
-    invariant pay_at_least(@model, @terms, prices, @cuts, tolls, index, least_paid)
+  (prices, tolls, fines) = (@prices_from(scaled), @tolls_from(scaled), @fines_from(scaled))
+  (least_paid, has_added) = @ask_everyone(scaled, prices, tolls, edit meter)
+  if @is_refuted_by(prices, tolls, fines, least_paid) { return :refuted }
+  if has_added or progress == :unfinished { :unfinished } else { :stuck }
+}
 
-    // A schedule that costs less than this would help. The margin covers the rounding of prices.
-    ceiling = -scaled[@layout.person_row(index)]
-      - 256
-      - 2 * (person.most_shifts * (1 + @cuts.size) + @quotas.size)
-    quote = @quote_for(index, prices, tolls, ceiling, edit meter)
-    proof one_more_person(@model, @terms, prices, @cuts, tolls, index, least_paid, quote.least)
+fn Relaxation.prune(edit self) {
+  if @simplex.prune() is some(kept) { @offers = kept.map(column => @offers[column]) }
+}
+
+// Gets each person's cheapest schedule, and adds those that would help. Returns the least that they
+// could all pay, and whether it added any.
+fn Relaxation.ask_everyone(
+  edit self,
+  scaled: [Int],
+  prices: Prices,
+  tolls: [Int],
+  edit meter: Meter,
+) -> (Int, Bool) {
+  proved require are_tolls_for(tolls, @cuts), are_prices_for(prices, @model, @quotas)
+  claim (fails OutOfTime {}) == (Timer.is_up returned true)
+  claim @terms == old @terms,
+    @cuts == old @cuts,
+    @quotas == old @quotas,
+    identical(@model, old @model)
+  claim if succeeds {
+    pay_at_least(@model, @terms, prices, @cuts, tolls, @model.people.size, result.0)
+  }
+
+  var least_paid = 0, has_added = false
+  for person in 0..@model.people.size {
+    invariant pay_at_least(@model, @terms, prices, @cuts, tolls, person, least_paid)
+
+    quote = @quote_for(person, prices, tolls, @ceiling_for(person, scaled), edit meter)
+    proof one_more_person(@model, @terms, prices, @cuts, tolls, person, least_paid, quote.least)
     least_paid += quote.least
     if quote.offer is some(found) {
-      @add(index, found)
+      @add(person, found)
       has_added = true
     }
   }
 
-  fines = List.filled_by(@model.caps.size, cap => max(scaled[@layout.cap_row(cap)], 0))
-  most = most_collected(@model, @quotas, prices, fines) + most_tolls(@cuts, tolls)
-  if least_paid > most { return :refuted }
-  if has_added or progress == :unfinished { :unfinished } else { :stuck }
+  (least_paid, has_added)
+}
+
+// A schedule that costs less than this would help. The margin covers the rounding of each price
+// that the schedule could be charged.
+fn Relaxation.ceiling_for(self, person: Int, scaled: [Int]) -> Int {
+  most_charges = @model.people[person].most_shifts * (1 + @cuts.size) + @quotas.size
+  margin = least_saving + 2 * most_charges
+  -scaled[@layout.person_row(person)] - margin
+}
+
+// Whether the people would have to pay more than any solution could collect.
+fn Relaxation.is_refuted_by(
+  self,
+  prices: Prices,
+  tolls: [Int],
+  fines: [Int],
+  least_paid: Int,
+) -> Bool {
+  proved require are_prices_for(prices, @model, @quotas),
+    are_tolls_for(tolls, @cuts),
+    are_fines_for(fines, @model)
+  proved require pay_at_least(@model, @terms, prices, @cuts, tolls, @model.people.size, least_paid)
+  claim if result { is_dead_end(@model, @quotas, @terms, @cuts) }
+
+  least_paid > most_collected(@model, @quotas, prices, fines) + most_tolls(@cuts, tolls)
+}
+
+// A cap has a fine for each person who's missing.
+fn Relaxation.fines_from(self, scaled: [Int]) -> List<Int> {
+  claim are_fines_for(result, @model)
+
+  List.filled_by(@model.caps.size, cap => max(scaled[@layout.cap_row(cap)], 0))
 }
 
 // A cut has a toll for each place that it counts. A floor's toll is a reward.
@@ -283,8 +341,8 @@ spec fn are_prices_for(prices: Prices, model: Model, quotas: [Quota]) -> Bool {
 
 // The most that the people could pay between them, in a plan that meets the needs, the caps and the
 // quotas. If their cheapest schedules come to more, there's no such plan. That holds for any prices
-// at all. Each cap has a fine for a missing person. The shifts' fines are taken off, and then all
-// that the caps allow is added back, so they can't make the total too low.
+// at all. The shifts' fines are taken off, and then all that the caps allow is added back, so they
+// can't make the total too low.
 fn most_collected(model: Model, quotas: [Quota], prices: Prices, fines: [Int]) -> Int {
   proved require are_prices_for(prices, model, quotas), are_fines_for(fines, model)
   claim every each: AnyPlan {
