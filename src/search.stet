@@ -24,15 +24,22 @@ data Branch { split: Split, is_true: Bool, terms_before: Terms }
 // A step on the way to the branch that's being searched. A cut comes before its opposite.
 type Step = asked(Branch) | cut(is_first: Bool)
 
+type Move = carry_on | finish(Plan) | cut(Cut) | split(Split) | backtrack
+
+// A search starts by splitting on one person at a time. If that gets stuck, it tries counts first.
+type Strategy = people_only | counts_first(Groups)
+
+const work_per_person = 100
+
 pub type Search {
   pub readonly model: read Model,
   pub readonly quotas: List<Quota>,
   relaxation: Relaxation,
   path: List<Step> = [],
-  groups: Groups? = none,  // It only splits on counts once it has these.
+  strategy: Strategy = :people_only,
   dead_ends: Int = 0,
-  max_dead_ends: Int = 30,
-  iterations_here: Int = 0,
+  max_dead_ends: Int = 30,   // After more than this many, it's stuck.
+  iterations_here: Int = 0,  // Those since it came to this branch.
   max_iterations: Int,
 }
   claim identical(@relaxation.model, @model), @relaxation.quotas == @quotas
@@ -61,7 +68,7 @@ pub fn Search.restart_if_stuck(edit self, start: Plan) {
   if @dead_ends <= @max_dead_ends { return }
   self = Search {
     ..Search(@model, @quotas, start, @max_iterations),
-    groups: Groups(@model),
+    strategy: :counts_first(Groups(@model)),
     max_dead_ends: @max_dead_ends + @max_dead_ends / 2,
   }
 }
@@ -74,43 +81,58 @@ pub fn Search.run(edit self, work: Int, edit meter: Meter) -> Answer {
 
   stop_at = meter.spent + work
   while meter.spent < stop_at {
-    meter.spend(@model.people.size + @model.needs.size + 1)
-    @iterations_here += 1
-    verdict = if @iterations_here > @max_iterations {
-      :stuck
-    } else {
-      @relaxation.iterate(edit meter)
-    }
-
-    if verdict == :unfinished { continue }
-
-    var split: Split? = none
-    if verdict == :has_solution {
-      shares = @relaxation.shares()
-      meter.spend(100 * shares.size)
-      if rounded(shares) is some(plan) and @model.is_met_by(plan, @quotas) { return :found(plan) }
-      if @advised_cut(shares, edit meter) is some(cut) {
-        @make_cut(cut, is_first: true)
-        continue
-      }
-
-      split = @advised_split(shares)
-    }
-
-    if verdict != :refuted and split is none {
-      split = @any_split()
-      if split is none and @decided_plan() is some(plan) { return :found(plan) }
-    }
-
-    if split is some(chosen) {
+    match @next_move(edit meter) {
+      :carry_on => {}
+      :finish(plan) => return :found(plan)
+      :cut(cut) => @make_cut(cut, is_first: true)
       // allow(slow-guard): It reads one person's choices, and each iteration reads everyone's.
-      @descend(chosen, is_true: true)
-    } else if not @backtrack() {
-      return :impossible
+      :split(split) => @descend(split, is_true: true)
+      :backtrack => if not @backtrack() { return :impossible }
     }
   }
 
   :undecided
+}
+
+// Works on the branch's relaxation for an iteration, and decides what to do about the result.
+fn Search.next_move(edit self, edit meter: Meter) -> Move {
+  claim (fails OutOfTime {}) == (Timer.is_up returned true)
+  claim identical(@model, old @model), @quotas == old @quotas
+  claim if succeeds and result == :backtrack {
+    is_dead_end(@model, @quotas, @relaxation.terms, @relaxation.cuts)
+  }
+
+  meter.spend(@model.people.size + @model.needs.size + 1)
+  @iterations_here += 1
+  if @iterations_here > @max_iterations { return @unadvised_move() }
+  match @relaxation.iterate(edit meter) {
+    :unfinished => :carry_on
+    :refuted => :backtrack
+    :stuck => @unadvised_move()
+    :has_solution => @advised_move(edit meter) else @unadvised_move()
+  }
+}
+
+// What the fractional solution suggests, if anything.
+fn Search.advised_move(self, edit meter: Meter) -> Move? {
+  claim (fails OutOfTime {}) == (Timer.is_up returned true)
+  claim if succeeds { result != Move.backtrack }
+
+  shares = @relaxation.shares()
+  meter.spend(work_per_person * shares.size)
+  if rounded(shares) is some(plan) and @model.is_met_by(plan, @quotas) { return :finish(plan) }
+  if @advised_cut(shares, edit meter) is some(cut) { return :cut(cut) }
+  :split(try @advised_split(shares))
+}
+
+// Splits on any choice that's still open. If there's none, the branch holds just one plan.
+fn Search.unadvised_move(self) -> Move {
+  claim if result == :backtrack {
+    is_dead_end(@model, @quotas, @relaxation.terms, @relaxation.cuts)
+  }
+
+  if @any_split() is some(split) { return :split(split) }
+  if @decided_plan() is some(plan) { :finish(plan) } else { :backtrack }
 }
 
 fn rounded(shares: [List<Share>]) -> Plan? {
@@ -224,7 +246,8 @@ fn holds_for(share: Share, question: Question) -> Bool {
 fn Search.advised_cut(self, shares: [List<Share>], edit meter: Meter) -> Cut? {
   claim (fails OutOfTime {}) == (Timer.is_up returned true)
 
-  cut = try (try @groups).advised_cut(shares, edit meter)
+  :counts_first(groups) = @strategy else return none
+  cut = try groups.advised_cut(shares, edit meter)
   if @relaxation.cuts.has(cut) or @relaxation.cuts.has(cut.opposite()) { none } else { cut }
 }
 
@@ -264,7 +287,7 @@ fn Search.any_split(self) -> Split? {
   none
 }
 
-// Once every choice is decided, the branch holds just one plan. Returns it if it's a solution.
+// The one plan that's left once every choice is decided, if it's a solution.
 fn Search.decided_plan(self) -> Plan? {
   proved require is_all_decided(@model, @relaxation.terms)
   claim if result is none {

@@ -21,7 +21,7 @@ fn some_roster_reaches(asked: Problem, floors: [Int]) -> Bool {
 fn check_floors(asked: Problem, floors: [Int], max_iterations: Int, by_counts: Bool = false) {
   model = Model(asked)
   var search = Search(model, models.quotas_for(floors), model.empty_plan(), max_iterations)
-  if by_counts { search.groups = Groups(model) }
+  if by_counts { search.strategy = :counts_first(Groups(model)) }
   var meter = Meter(), answer = Answer.undecided
   while answer == :undecided { answer = search.run(100, edit meter) }
   expect (answer is :found(_)) == some_roster_reaches(asked, floors)
@@ -82,7 +82,7 @@ test "it reaches the fairest division, and can't pass it in any place" (seed: u3
     for extra in 0..2 {
       floors = fairest[..place] + [fairest[place] + extra]
       var search = Search(model, models.quotas_for(floors), model.empty_plan()), meter = Meter()
-      if by_counts { search.groups = Groups(model) }
+      if by_counts { search.strategy = :counts_first(Groups(model)) }
       answer = search.run(1 << 40, edit meter)
       expect if extra == 0 { answer is :found(_) } else { answer == :impossible }
     }
@@ -112,7 +112,7 @@ test "it finds a plan exactly when some roster keeps the caps and reaches the fl
 
   model = full.capped(caps)
   var search = Search(model, models.quotas_for(floors), model.empty_plan())
-  if each(false, true) { search.groups = Groups(model) }
+  if each(false, true) { search.strategy = :counts_first(Groups(model)) }
   answer = search.run(1 << 40, edit meter)
   expect (answer is :found(_)) == is_possible
   :found(plan) = answer else return
