@@ -5,8 +5,9 @@ import system
 import tzdata
 import zone { Zone }
 import ./allocation { Outcome }
+import ./csv_input { InputError }
 import ./effort { Deadline, Timer }
-import ./input { InputError }
+import ./input
 import ./problem { Problem }
 import ./report
 import ./skills { Mention }
