@@ -6,6 +6,7 @@ import tzdata
 import zone { Zone }
 import ./allocation { Outcome }
 import ./csv_input { InputError }
+import ./csv_output
 import ./effort { Deadline, Timer }
 import ./input
 import ./problem { Problem }
@@ -97,7 +98,7 @@ fn main() -> u8 {
       and identical(found, shown)
   }
 
-  claim before report.render_csv(given, shown, _) {
+  claim before csv_output.render(given, shown, _) {
     last allocation.allocate(solved, _) returned found
       and identical(solved, given)
       and identical(found, shown)
@@ -109,7 +110,7 @@ fn main() -> u8 {
   }
 
   // There's no CSV until what it leaves out has been sent to standard error.
-  claim before report.render_csv(given, shown, _) {
+  claim before csv_output.render(given, shown, _) {
     last report.notice_for_csv(about, told, _) returned notice
       and identical(about, given)
       and identical(told, shown)
@@ -156,7 +157,7 @@ fn main() -> u8 {
     // This comes first, since a reader that stops early ends the program. If it can't be written,
     // the exit code still says what was found.
     _ = Stderr.write(report.notice_for_csv(asked, outcome, local))
-    report.render_csv(asked, outcome, local)
+    csv_output.render(asked, outcome, local)
   } else {
     report.render(asked, outcome, local)
   }

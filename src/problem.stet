@@ -51,3 +51,32 @@ pub fn Problem.all_shifts(self) -> List<Size> {
 
   List.filled_by(@shifts.size, shift => Size(shift))
 }
+
+pub fn Problem.in_time_order(self, shifts: [Size]) -> List<Size> {
+  claim is_permutation(result, shifts)
+
+  shifts.sorted_by(shift => @shifts[shift].time.start)
+}
+
+// Who is on each shift, by their indexes.
+pub fn Problem.crews_of(self, roster: Roster) -> List<List<Int>> {
+  claim result.size == @shifts.size
+  claim every shift in 0..result.size {
+    result[shift] == range_list(0, roster.size).filter(person => roster[person].has(Size(shift)))
+  }
+
+  var crews = List.filled(@shifts.size, List<Int>())
+  for person, schedule in roster {
+    for at, shift in schedule {
+      invariant every each in 0..crews.size {
+        crews[each]
+          == range_list(0, person).filter(other => roster[other].has(Size(each)))
+            + if schedule[..at].has(Size(each)) { [person] } else { [] }
+      }
+
+      if not schedule[..at].has(shift) { crews[shift].push(person) }
+    }
+  }
+
+  crews
+}

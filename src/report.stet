@@ -1,18 +1,14 @@
 // Words an outcome for the coordinator.
-part proofs/report
-
-import csv
 import unicode
 import zone { Zone }
 import ./allocation { Outcome }
 import ./gaps
 import ./naming
-import ./problem { Problem, Roster, Shift, Volunteer }
+import ./problem { Problem, Roster }
 import ./rules
 import ./times
 
 pub fn render(asked: Problem, outcome: Outcome, local: Zone) -> Text {
-  claim has_opening_for(result, outcome)
   claim result.starts_with("This is the fairest roster.") == (outcome is :fairest(_))
   claim result.starts_with("No roster exists.") == (outcome is :impossible(_))
   claim result.starts_with("Not every shift can be staffed.") == (outcome is :best_with_gaps(_))
@@ -32,20 +28,6 @@ pub fn render(asked: Problem, outcome: Outcome, local: Zone) -> Text {
 
   proof only_one_opening_fits(text, outcome)
   text
-}
-
-// The roster for a spreadsheet, or nothing if there's no roster.
-pub fn render_csv(asked: Problem, outcome: Outcome, local: Zone) -> Text {
-  claim (result == "") == (outcome is :impossible(_) | :out_of_time(none))
-  claim if outcome is :fairest(found)
-      | :out_of_time(some(found))
-      | :best_with_gaps(found)
-      | :out_of_time_with_gaps(found) {
-    csv.rows(result, ',') == csv_rows(asked, found, local)
-  }
-
-  roster = outcome.roster() else return ""
-  csv_text(csv_rows(asked, roster, local))
 }
 
 // What the CSV can't say: that there's no roster, that it has gaps or that time ran out.
@@ -69,6 +51,16 @@ spec fn has_opening_for(text: [u8], outcome: Outcome) -> Bool {
     :best_with_gaps(_) => text.starts_with("Not every shift can be staffed.")
     :out_of_time(_) | :out_of_time_with_gaps(_) => text.starts_with("Time ran out")
   }
+}
+
+proof fn only_one_opening_fits(text: [u8], outcome: Outcome) {
+  require has_opening_for(text, outcome)
+  claim text.starts_with("This is the fairest roster.") == (outcome is :fairest(_))
+  claim text.starts_with("No roster exists.") == (outcome is :impossible(_))
+  claim text.starts_with("Not every shift can be staffed.") == (outcome is :best_with_gaps(_))
+  claim text.starts_with("Time ran out") == (outcome is :out_of_time(_) | :out_of_time_with_gaps(_))
+
+  prove if text.starts_with("No roster exists.") { text[1] == 'o' and text[2] == ' ' }
 }
 
 fn opening_of(asked: Problem, outcome: Outcome) -> Text {
@@ -110,39 +102,10 @@ fn tables_with_gaps(asked: Problem, roster: Roster, local: Zone) -> Text {
   "{roster_tables(asked, roster, local)}\n{gap_table(asked, roster)}"
 }
 
-fn in_time_order(asked: Problem, shifts: [Size]) -> List<Size> {
-  claim is_permutation(result, shifts)
-
-  shifts.sorted_by(shift => asked.shifts[shift].time.start)
-}
-
-// Who is on each shift, by their indexes.
-fn crews_of(asked: Problem, roster: Roster) -> List<List<Int>> {
-  claim result.size == asked.shifts.size
-  claim every shift in 0..result.size {
-    result[shift] == range_list(0, roster.size).filter(person => roster[person].has(Size(shift)))
-  }
-
-  var crews = List.filled(asked.shifts.size, List<Int>())
-  for person, schedule in roster {
-    for at, shift in schedule {
-      invariant every each in 0..crews.size {
-        crews[each]
-          == range_list(0, person).filter(other => roster[other].has(Size(each)))
-            + if schedule[..at].has(Size(each)) { [person] } else { [] }
-      }
-
-      if not schedule[..at].has(shift) { crews[shift].push(person) }
-    }
-  }
-
-  crews
-}
-
 fn shift_table(asked: Problem, roster: Roster, local: Zone) -> Text {
-  crews = crews_of(asked, roster)
+  crews = asked.crews_of(roster)
   var rows: List<List<Text>> = [["Shift", "When", "Needs", "Volunteers"]]
-  for index in in_time_order(asked, asked.all_shifts()) {
+  for index in asked.in_time_order(asked.all_shifts()) {
     shift = asked.shifts[index]
     (least, most) = (shift.min_people, shift.max_people)
     needs = if least == most { "{least}" } else { "{least}-{most}" }
@@ -153,83 +116,13 @@ fn shift_table(asked: Problem, roster: Roster, local: Zone) -> Text {
   table_text(rows)
 }
 
-fn csv_rows(asked: Problem, roster: Roster, local: Zone) -> List<List<Text>> {
-  spec filled = places(asked, roster)
-  claim result.size == 1 + filled.size, every row in result { row.size == 4 }
-  claim every i in 0..filled.size {
-    (row, shift) = (result[i + 1], asked.shifts[filled[i].0])
-    row[0] == shift.name
-      and row[1] == times.format_with_date(shift.time.start, local)
-      and row[2] == times.format_with_date(shift.time.end, local)
-      and row[3] == asked.volunteers[filled[i].1].name
-  }
-
-  header: List<List<Text>> = [["shift", "start", "end", "volunteer"]]
-  header + places(asked, roster)
-    .map(((shift, person)) => csv_row(asked.shifts[shift], asked.volunteers[person], local))
-}
-
-// Each shift with each person who's on it, by their indexes.
-fn places(asked: Problem, roster: Roster) -> List<(Size, Int)> {
-  claim every (shift, person) in result {
-    shift < asked.shifts.size and 0 <= person < roster.size and roster[person].has(shift)
-  }
-
-  claim every shift in 0..asked.shifts.size {
-    every person in 0..roster.size {
-      if roster[person].has(Size(shift)) { result.count_of((Size(shift), person)) == 1 }
-    }
-  }
-
-  crews = crews_of(asked, roster)
-  order = in_time_order(asked, asked.all_shifts())
-  prove every shift in 0..crews.size {
-    every person in 0..roster.size {
-      if roster[person].has(Size(shift)) {
-        paired(order, crews).count_of((Size(shift), person)) == 1
-      }
-    }
-  } by {
-    index_is_listed_once(asked.all_shifts(), Size(shift))
-    person_is_in_crew_once(roster, roster.size, Size(shift), person)
-    pair_is_listed_as_often_as_its_shift(order, crews, Size(shift), person)
-  }
-
-  order.flat_map(shift => crews[shift].map(person => (shift, person)))
-}
-
-fn csv_row(shift: Shift, volunteer: Volunteer, local: Zone) -> List<Text> {
-  start = times.format_with_date(shift.time.start, local)
-  end = times.format_with_date(shift.time.end, local)
-  [shift.name, start, end, volunteer.name]
-}
-
-// The library's writer for people would alter a name that looks like a formula or a number.
-fn csv_text(rows: [List<Text>]) -> Text {
-  proved require csv.has_valid_row_sizes(rows)
-  claim csv.rows(result, ',') == rows
-
-  var writer = csv.Writer.for_programs(',', line_ending: :lf)
-  for at, row in rows {
-    invariant not writer.escapes_formulas() and writer.separator_byte() == ','
-    invariant csv.is_written_table(writer.pending_text(), rows[..at], ',', false)
-
-    spec earlier = writer.pending_text()
-    writer.write_row(row)
-    proof csv.written_table_grows(writer.pending_text(), earlier, rows, at, writer)
-  }
-
-  proof csv.written_table_reads_back(writer.pending_text(), rows, ',', false)
-  writer.take_text()
-}
-
 // The least satisfied come first.
 fn volunteer_table(asked: Problem, roster: Roster) -> Text {
   var rows = List<(Int, List<Text>)>()
   for person, volunteer in asked.volunteers {
     satisfaction = volunteer.satisfaction(roster[person])
     var worked = 0s, names = List<Str>()
-    for shift in in_time_order(asked, roster[person]) {
+    for shift in asked.in_time_order(roster[person]) {
       worked += asked.shifts[shift].time.length()
       names.push(asked.shifts[shift].name)
     }
@@ -266,7 +159,7 @@ fn short_shifts(asked: Problem, roster: Roster) -> List<(Size, Int)> {
   }
 
   counts = gaps.by_shift(asked, roster)
-  in_time_order(asked, asked.all_shifts())
+  asked.in_time_order(asked.all_shifts())
     .filter(shift => counts[shift] > 0)
     .map(shift => (shift, counts[shift]))
 }
@@ -290,7 +183,7 @@ fn could_ask(asked: Problem, roster: Roster, shift: Size) -> List<Int> {
 
 fn conflict_table(asked: Problem, shifts: [Size], local: Zone) -> Text {
   var rows: List<List<Text>> = [["Shift", "When", "Needs", "Qualified and available"]]
-  for index in in_time_order(asked, shifts) {
+  for index in asked.in_time_order(shifts) {
     shift = asked.shifts[index]
     able = asked.volunteers.filter_map(volunteer => if rules.can_work(volunteer, shift) {
       volunteer.name[..]

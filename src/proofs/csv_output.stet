@@ -1,5 +1,5 @@
 // Why the CSV has just one row for each person on a shift.
-part of report
+part of csv_output
 
 spec fn with_shift(shift: Size, crews: [List<Int>]) -> List<(Size, Int)> {
   if shift < crews.size { crews[shift].map(person => (shift, person)) } else { [] }
@@ -47,14 +47,4 @@ proof fn pair_is_listed_as_often_as_its_shift(
     pair_is_listed_as_often_as_its_shift(order[..order.size - 1], crews, shift, person)
     if last < crews.size { pairing_keeps_counts(crews[last], last, shift, person) }
   }
-}
-
-proof fn only_one_opening_fits(text: [u8], outcome: Outcome) {
-  require has_opening_for(text, outcome)
-  claim text.starts_with("This is the fairest roster.") == (outcome is :fairest(_))
-  claim text.starts_with("No roster exists.") == (outcome is :impossible(_))
-  claim text.starts_with("Not every shift can be staffed.") == (outcome is :best_with_gaps(_))
-  claim text.starts_with("Time ran out") == (outcome is :out_of_time(_) | :out_of_time_with_gaps(_))
-
-  prove if text.starts_with("No roster exists.") { text[1] == 'o' and text[2] == ' ' }
 }
