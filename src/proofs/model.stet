@@ -1,11 +1,6 @@
 // Why the model loses no schedule or roster, and what else the searches need to know of it.
 part of model
 
-pub proof fn most_shifts_is_enough(person: Person, taken: [Choice]) {
-  require person.allows(taken)
-  claim taken.size <= person.most_shifts
-}
-
 spec fn starts_before(taken: [Choice], time: Int) -> Int {
   taken.count(choice => choice.start < time)
 }
@@ -45,25 +40,12 @@ pub proof fn sum_of_part(part: [Choice], whole: [Choice], f: fn(Choice) -> Int) 
   }
 }
 
-pub proof fn any_two_are_apart(taken: [Choice]) {
-  require are_apart(taken)
-  claim every a in taken {
-    every b in taken { a == b or a.free_at <= b.start or b.free_at <= a.start }
-  }
-}
-
 pub proof fn part_is_allowed(person: Person, part: [Choice], whole: [Choice]) {
   require person.allows(whole), are_apart(part), is_part_of(part, whole)
   claim person.allows(part)
 
   sum_of_part(part, whole, _ => 1)
   sum_of_part(part, whole, choice => choice.length)
-}
-
-pub proof fn one_more_is_apart(part: [Choice], choice: Choice, whole: [Choice]) {
-  require are_apart(part), are_apart(whole), is_part_of(part, whole)
-  require whole.has(choice), not part.has(choice)
-  claim are_apart(part + [choice]), is_part_of(part + [choice], whole)
 }
 
 pub proof fn ranking_counts_those_below(plan: [List<Choice>], level: Int) {
