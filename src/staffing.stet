@@ -34,7 +34,16 @@ pub fn Staffer.staff(edit self, required: [Size], edit meter: Meter) -> Plan? {
 
   if @try_quickly(required, edit meter) is some(plan) { return plan }
 
-  reduced = @model.only(required)
+  @decide(@model.only(required), edit meter)
+}
+
+// Goes on from the draft until it has a plan, or knows that there's none. In `reduced`, only the
+// required shifts are open.
+fn Staffer.decide(edit self, reduced: Model, edit meter: Meter) -> Plan? {
+  claim (fails OutOfTime {}) == (Timer.is_up returned true)
+  claim identical(@model, old @model)
+  claim if succeeds and result is none { reduced.has_no_solution([]) }
+
   var start = @draft.plan.map(taken => taken.filter(choice => reduced.needs[choice.shift].max > 0))
   stint = @model.stint_length()
 
