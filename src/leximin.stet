@@ -78,9 +78,7 @@ fn lift(
     exact_share * stint,
     edit meter,
     (edit plan, edit lent_meter) => {
-      spec earlier = plan
       trade(edit trader, edit plan, stint, edit lent_meter)
-      proof as_fair_is_transitive(plan, earlier, first)
       models.ranking(plan)[..floors.size] >= floors
     },
   )
@@ -92,9 +90,7 @@ fn lift(
     best = plan
     check_no_less_fair(best, before)
     proof as_fair_is_transitive(best, earlier, first)
-    spec found = best
     trade(edit trader, edit best, stint, edit meter)
-    proof as_fair_is_transitive(best, found, first)
   }
 
   ending != :impossible

@@ -201,6 +201,7 @@ fn Relaxation.ask_everyone(
 
   var least_paid = 0, has_added = false
   for person in 0..@model.people.size {
+    // In any plan on this branch, the people so far pay at least this much.
     invariant pay_at_least(@model, @terms, prices, @cuts, tolls, person, least_paid)
 
     quote = @quote_for(person, prices, tolls, @ceiling_for(person, scaled), edit meter)
